@@ -1,0 +1,39 @@
+// The people, and who met whom and when.
+import ./clock { Minute }
+
+// A position in a day's list of names.
+pub type Person = Size
+
+// The two people are kept in order, so that each meeting has just one spelling.
+pub data Meeting { minute: Minute, first: Person, second: Person } where first < second
+
+pub type Day { pub readonly names: List<Text>, pub readonly meetings: List<Meeting> }
+  claim every meeting in @meetings { meeting.second < @names.size }
+  claim every later in 0..@meetings.size {
+    every earlier in 0..later { @meetings[earlier].minute <= @meetings[later].minute }
+  }
+
+pub fn Meeting.between(one: Person, other: Person, minute: Minute) -> Meeting {
+  require one != other
+
+  Meeting { minute, first: min(one, other), second: max(one, other) }
+}
+
+// Puts the meetings in one fixed order, whatever order they came in, and drops repeats.
+pub fn Day.new(take names: List<Text>, listed: [Meeting]) -> Day {
+  require every meeting in listed { meeting.second < names.size }
+
+  claim every meeting in listed { result.meetings.has(meeting) }
+  claim every meeting in result.meetings { listed.has(meeting) }
+
+  var meetings = Set.of(listed).keys()
+  meetings.sort_by(meeting => (meeting.minute, meeting.first, meeting.second))
+  Day { names, meetings }
+}
+
+test "meetings are sorted by time and then by who met, and a repeat counts once" {
+  late = Meeting.between(0, 1, 600)
+  tied = [Meeting.between(0, 2, 540), Meeting.between(1, 2, 540)]
+  day = Day(["Ana", "Ben", "Cai"], [late, tied[1], Meeting.between(1, 0, 600), tied[0]])
+  expect day.meetings == [tied[0], tied[1], late]
+}

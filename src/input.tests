@@ -1,0 +1,35 @@
+test "reads people and meetings in any order, with comments and loose spacing" {
+  day = parse("\u{feff}9:30\tmary  ann ,BEN # late\r\n\n# cast\nPeople: Mary Ann, Zoë\npeople:Ben")
+  expect day.names == ["Ben", "Mary Ann", "Zoë"]
+  expect day.meetings == [Meeting.between(0, 1, 570)]
+  expect find_person(day, " ZOE\u{308}") == 2
+  expect find_person(day, "Zoe") is none
+}
+
+expect parse("").names.is_empty()
+
+fn problem_with(line: Str) -> Problem? {
+  _ = parse("people: Ana, Ben\n\n{line}") catch mistake {
+    expect mistake.line_number == 3
+    return mistake.problem
+  }
+
+  none
+}
+
+test "each mistake is reported with its line" {
+  expect problem_with("Ana met Ben") == :unknown_line
+  expect problem_with("24:00 Ana, Ben") == :bad_time("24:00")
+  expect problem_with(each("9:00", "9:00 Ana Ben", "9:00 Ana, Ben, Ana")) == :not_a_pair
+  expect problem_with(each("9:00 Ana,", "people:", "people: Cai,, Dev")) == :empty_name
+  expect problem_with("people: C\u{1b}ai") == :unprintable_name
+  expect problem_with("people: ANA") == :named_twice("ANA")
+  expect problem_with("9:00 Ana, Bem") == :stranger("Bem")
+  expect problem_with("9:00 Ana, ana") == :meets_self("Ana")
+}
+
+test "damaged input is read or refused, without a panic" (position: u8, noise: Text) {
+  var text = "people: Ana, Ben, Cai # all\n09:00 Ana, Ben\n9:30 Cai, Ben\n"
+  text.insert(Int(position) % text.size, noise)
+  _ = parse(text) catch mistake { expect 1 <= mistake.line_number <= text.lines().size }
+}

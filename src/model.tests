@@ -1,0 +1,65 @@
+// Random small days, and a slow model of the rules that shares no code with the program.
+import random
+
+pub data Line { minute: Int, one: Int, other: Int }
+
+pub data Case {
+  people_count: Int,
+  lines: List<Line>,
+  source: Int,
+  start: Int,
+  delay: Int,
+  memory: Int?,
+}
+
+// The times are crowded together, so that ties, repeats and near misses are common.
+pub fn random_case(seed: u32) -> Case {
+  var rng = random.new(seed)
+  people_count = 2 + rng.below(6)
+  var lines = List<Line>()
+  for _ in 0..rng.below(24) {
+    one = rng.below(people_count)
+    other = (one + 1 + rng.below(people_count - 1)) % people_count
+    lines.push(Line { minute: rng.below(16), one, other })
+  }
+
+  Case {
+    people_count,
+    lines,
+    source: rng.below(people_count),
+    start: rng.below(4),
+    delay: rng.below(4),
+    memory: if rng.below(3) == 0 { none } else { 1 + rng.below(8) },
+  }
+}
+
+pub fn name(person: Int) -> Text { "P{person}" }
+
+pub fn Case.met(self, one: Int, other: Int, minute: Int) -> Bool {
+  @lines.has(Line { minute, one, other }) or @lines.has(Line { minute, one: other, other: one })
+}
+
+// Whether someone who got the news at `since` may pass it on at `now`.
+pub fn Case.may_tell(self, since: Int, now: Int, is_firsthand: Bool) -> Bool {
+  if @memory is some(memory) and now >= since + memory { return false }
+  if is_firsthand { now >= since } else { now > since and now >= since + @delay }
+}
+
+// Tries every chain, and keeps each person's best time.
+pub fn Case.arrivals(self) -> Map<Int, Int> {
+  var best = Map<Int, Int>()
+  var pending: List<(Int, Int, Bool)> = [(@source, @start, true)]
+  var seen = Set<(Int, Int)>()
+  while pending.pop() is some((person, since, is_firsthand)) {
+    best[person] = min(best.get(person) else since, since)
+    for line in @lines {
+      if line.one != person and line.other != person { continue }
+      listener = if line.one == person { line.other } else { line.one }
+      if @may_tell(since, line.minute, is_firsthand) and seen.add((listener, line.minute)) {
+        pending.push((listener, line.minute, false))
+      }
+    }
+  }
+
+  best
+}

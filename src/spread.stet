@@ -1,0 +1,104 @@
+// Follows the news through a day.
+import ./clock { Minute }
+import ./day { Day, Meeting, Person }
+
+pub data Rules {
+  source: Person,
+  start: Minute,         // when the source has the news, and can first tell it
+  delay: Size = 0,       // minutes from hearing it until it can be retold
+  memory: Size? = none,  // minutes from hearing it until it's forgotten, if it ever is
+}
+
+// One handshake that carried the news.
+pub data Telling { minute: Minute, teller: Person, listener: Person }
+
+pub data Arrival { person: Person, minute: Minute }
+
+pub fn Rules.remembers(self, heard_at: Minute, now: Minute) -> Bool {
+  if @memory is some(memory) { now - heard_at < memory } else { true }
+}
+
+pub fn Rules.has_waited(self, heard_at: Minute, now: Minute) -> Bool {
+  now - heard_at >= max(@delay, 1)
+}
+
+pub fn Rules.knows_firsthand(self, person: Person, now: Minute) -> Bool {
+  person == @source and now >= @start and @remembers(@start, now)
+}
+
+// `heard` has all that each person was told, in order of time. Their first hearing isn't enough,
+// since a later one can keep the news alive after the first is forgotten.
+pub type Spread {
+  pub readonly day: Day,
+  pub readonly rules: Rules,
+  pub readonly heard: List<List<Telling>>,
+}
+
+pub fn follow(take day: Day, rules: Rules) -> Spread {
+  require rules.source < day.names.size
+
+  var heard = List.filled(day.names.size, List<Telling>())
+  for meeting in day.meetings {
+    Meeting { minute, first, second } = meeting
+    offer(edit heard, rules, Telling { minute, teller: first, listener: second })
+    offer(edit heard, rules, Telling { minute, teller: second, listener: first })
+  }
+
+  Spread { day, rules, heard }
+}
+
+// Records a telling, if its teller has the news to tell.
+fn offer(edit heard: List<List<Telling>>, rules: Rules, telling: Telling) {
+  can_tell = rules.knows_firsthand(telling.teller, telling.minute)
+    or recall(heard[telling.teller], rules, telling.minute) is not none
+  if can_tell { heard[telling.listener].push(telling) }
+}
+
+// Returns a hearing that can be retold now. If any can, then the oldest that's remembered can.
+fn recall(hearings: [Telling], rules: Rules, now: Minute) -> Telling? {
+  forgotten_count = hearings.partition_point(hearing => not rules.remembers(hearing.minute, now))
+  oldest = try hearings.get(forgotten_count)
+  if rules.has_waited(oldest.minute, now) { oldest } else { none }
+}
+
+// The earliest moment that a person has the news.
+pub fn Spread.arrival(self, person: Person) -> Minute? {
+  if person == @rules.source { @rules.start } else { @heard[person].first()?.minute }
+}
+
+// The source counts as reached, and so does someone who has since forgotten.
+pub fn Spread.reaches(self, person: Person) -> Bool { @arrival(person) is not none }
+
+pub fn Spread.reached_count(self) -> Size {
+  var count = 0
+  for person in 0..@heard.size {
+    if @reaches(person) { count += 1 }
+  }
+
+  count
+}
+
+// Everyone who is reached, in the order that they get the news.
+pub fn Spread.arrivals(self) -> List<Arrival> {
+  var arrivals = List<Arrival>()
+  for person in 0..@heard.size {
+    if @arrival(person) is some(minute) { arrivals.push(Arrival { person, minute }) }
+  }
+
+  arrivals.sort_by(arrival => (arrival.minute, arrival.person != @rules.source))
+  arrivals
+}
+
+// The tellings that first bring the news to a person. There are none for the source, or for anyone
+// who isn't reached.
+pub fn Spread.chain_to(self, person: Person) -> List<Telling> {
+  if person == @rules.source { return [] }
+  var step = @heard[person].first() else return []
+  var backward: List<Telling> = [step]
+  while not @rules.knows_firsthand(step.teller, step.minute) {
+    step = recall(@heard[step.teller], @rules, step.minute) else panic("a teller had heard it")
+    backward.push(step)
+  }
+
+  backward.reversed()
+}

@@ -5,6 +5,10 @@ pub const minutes_per_day = 24 * 60
 // Minutes since midnight.
 pub type Minute = Int where 0 <= it < minutes_per_day
 
+pub const midnight: Minute = 0
+
+pub type Minutes = Int where it >= 0, "can't be negative"
+
 // Reads a time on the 24-hour clock, such as "9:05" or "17:30".
 pub fn parse(text: Str) -> Minute? {
   (hour_digits, some(minute_digits)) = text.cut(':') else return none

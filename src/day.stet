@@ -19,6 +19,8 @@ pub fn Meeting.between(one: Person, other: Person, minute: Minute) -> Meeting {
   Meeting { minute, first: min(one, other), second: max(one, other) }
 }
 
+pub fn Meeting.involves(self, person: Person) -> Bool { person == @first or person == @second }
+
 // Puts the meetings in one fixed order, whatever order they came in, and drops repeats.
 pub fn Day.new(take names: List<Text>, listed: [Meeting]) -> Day {
   require every meeting in listed { meeting.second < names.size }
@@ -29,6 +31,10 @@ pub fn Day.new(take names: List<Text>, listed: [Meeting]) -> Day {
   var meetings = Set.of(listed).keys()
   meetings.sort_by(meeting => (meeting.minute, meeting.first, meeting.second))
   Day { names, meetings }
+}
+
+pub fn Day.first_meeting_of(self, person: Person) -> Meeting? {
+  @meetings.first_where(meeting => meeting.involves(person))
 }
 
 test "meetings are sorted by time and then by who met, and a repeat counts once" {

@@ -63,3 +63,22 @@ pub fn Case.arrivals(self) -> Map<Int, Int> {
 
   best
 }
+
+// The case as a file, whose lines and pairs are in an order that depends on the seed.
+pub fn Case.file(self, order_seed: u32) -> Text {
+  var rng = random.new(order_seed)
+  var lines = List.filled_by(@people_count, person => "people: {name(person)}")
+  for line in @lines {
+    var pair: List<Text> = [name(line.one), name(line.other)]
+    rng.shuffle(edit pair)
+    lines.push("0:{line.minute.zero_pad(2)} {pair.join(", ")}")
+  }
+
+  rng.shuffle(edit lines)
+  lines.join("\n")
+}
+
+pub fn Case.options(self) -> Text {
+  forget = if @memory is some(memory) { " --forget {memory}" } else { "" }
+  "--from {name(@source)} --at 0:{@start.zero_pad(2)} --delay {@delay}{forget}"
+}

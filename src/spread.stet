@@ -1,12 +1,12 @@
 // Follows the news through a day.
-import ./clock { Minute }
+import ./clock { Minute, Minutes }
 import ./day { Day, Meeting, Person }
 
 pub data Rules {
   source: Person,
-  start: Minute,         // when the source has the news, and can first tell it
-  delay: Size = 0,       // minutes from hearing it until it can be retold
-  memory: Size? = none,  // minutes from hearing it until it's forgotten, if it ever is
+  start: Minute,            // when the source has the news, and can first tell it
+  delay: Minutes = 0,       // minutes from hearing it until it can be retold
+  memory: Minutes? = none,  // minutes from hearing it until it's forgotten, if it ever is
 }
 
 // One handshake that carried the news.

@@ -1,0 +1,42 @@
+// Phrases that the report and the film share.
+import ./clock
+import ./day { Person }
+import ./spread { Spread }
+
+// What is spreading. It changes the words and the picture, and none of the rules.
+pub table News | noun: Str     | passes: Str | loses: Str {
+  rumor        | "rumor"       | "retell"    | "forget"
+  token        | "lucky token" | "share"     | "lose"
+}
+
+pub fn opening(spread: Spread, news: News) -> Text {
+  source = spread.day.names[spread.rules.source]
+  "A {news.noun} starts with {source} at {clock.text(spread.rules.start)}"
+}
+
+pub fn rules(spread: Spread, news: News) -> Text {
+  delay = max(spread.rules.delay, 1).with_noun("minute", "minutes")
+  ending = if spread.rules.memory is some(memory) {
+    "{news.loses} it after {memory.with_noun("minute", "minutes")}"
+  } else {
+    "never {news.loses} it"
+  }
+
+  "People can {news.passes} it after {delay}, and {ending}"
+}
+
+pub fn tally(spread: Spread) -> Text {
+  everyone = spread.day.names.size.with_noun("person", "people")
+  "Reached {spread.reached_count().with_commas()} of {everyone}"
+}
+
+// The stops on the earliest chain to a person who is reached, such as "Ana" and "Ben 09:00".
+pub fn stops(spread: Spread, person: Person) -> List<Text> {
+  names = spread.day.names
+  var stops: List<Text> = [names[spread.rules.source]]
+  for step in spread.chain_to(person) {
+    stops.push("{names[step.listener]} {clock.text(step.minute)}")
+  }
+
+  stops
+}

@@ -33,6 +33,10 @@ pub fn Day.new(take names: List<Text>, listed: [Meeting]) -> Day {
   Day { names, meetings }
 }
 
+pub fn Day.without(self, canceled: Meeting) -> Day {
+  Day { names: @names, meetings: @meetings.filter(meeting => meeting != canceled) }
+}
+
 pub fn Day.first_meeting_of(self, person: Person) -> Meeting? {
   @meetings.first_where(meeting => meeting.involves(person))
 }

@@ -5,11 +5,12 @@ import system
 import ./clock { Minute, Minutes }
 import ./day { Day }
 import ./input
+import ./replay
 import ./report
 import ./spread { Rules }
 import ./wording { News }
 
-// Follows news through a day of meetings, and finds the earliest chain to each person.
+// Follows news through a day of meetings, and finds the meeting that mattered most.
 data Options {
   // lines like "people: Ana, Ben" and "09:00 Ana, Ben", or - for standard input
   file: cli.FileOrDash,
@@ -63,7 +64,8 @@ fn run(options: Options) {
   day = read_day(options.file)
   rules = options.rules(day)
   actual = spread.follow(day, rules)
-  io.with_stdout(add => add(report.text(actual, options.news))) catch e {
+  worst = replay.worst(actual)
+  io.with_stdout(add => add(report.text(actual, worst, options.news))) catch e {
     fail Failure { exit_code: lost_output, message: "{e}" }
   }
 }

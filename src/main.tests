@@ -24,6 +24,16 @@ test "the report" with scenarios {
 
     Reached 3 of 4 people.
 
+    The meeting that mattered most: Ana and Ben at 09:00.
+    Without it, 2 people miss out.
+
+    09:00  Ana  Ana
+    never  Ben
+    never  Cai
+    never  Dev
+
+    Reached 1 of 4 people in the replay.
+
     """
   with_tool(() => {
     expect run_command("in --from ana --delay 5 --forget 60") == CommandResult { stdout }
@@ -35,6 +45,7 @@ test "a source who meets nobody is the only one reached" with scenarios {
     stdout = run_command("- --from Ana --news token", input: "people: Ana").stdout
     expect stdout.starts_with("A lucky token starts with Ana at 00:00.")
     expect stdout.contains("Reached 1 of 1 person.")
+    expect stdout.ends_with("No single meeting's loss would change who is reached, or when.\n")
   })
 }
 

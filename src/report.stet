@@ -1,14 +1,28 @@
 // The findings as plain text.
 import unicode
 import ./clock
+import ./replay { Replay }
 import ./spread { Spread }
 import ./wording { News }
 
-pub fn text(spread: Spread, news: News) -> Text {
-  "{wording.opening(spread, news)}.\n{wording.rules(spread, news)}.\n\n{outcome(spread)}"
+pub fn text(actual: Spread, worst: Replay?, news: News) -> Text {
+  heading = "{wording.opening(actual, news)}.\n{wording.rules(actual, news)}.\n"
+  ending = if worst is some(replay) {
+    """
+      The meeting that mattered most: {wording.meeting(actual.day, replay.canceled)}.
+      {wording.cost(actual, replay)}.
+
+      {outcome(replay.spread)}
+      {wording.tally(replay.spread)} in the replay.
+      """
+  } else {
+    "{wording.no_key_meeting}."
+  }
+
+  "{heading}\n{outcome(actual)}\n{wording.tally(actual)}.\n\n{ending}\n"
 }
 
-// A row for each person, and then the total.
+// A table of when each person is reached, and by what chain.
 fn outcome(spread: Spread) -> Text {
   var rows = List<List<Text>>()
   for arrival in spread.arrivals() {
@@ -20,5 +34,5 @@ fn outcome(spread: Spread) -> Text {
     if not spread.reaches(person) { rows.push(["never", name]) }
   }
 
-  "{unicode.format_table(rows, [])}\n{wording.tally(spread)}.\n"
+  unicode.format_table(rows, [])
 }

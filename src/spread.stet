@@ -10,9 +10,11 @@ pub data Rules {
 }
 
 // One handshake that carried the news.
-pub data Telling { minute: Minute, teller: Person, listener: Person }
+pub data Telling { minute: Minute, teller: Person, listener: Person } where teller != listener
 
 pub data Arrival { person: Person, minute: Minute }
+
+pub fn Telling.meeting(self) -> Meeting { Meeting.between(@teller, @listener, @minute) }
 
 pub fn Rules.remembers(self, heard_at: Minute, now: Minute) -> Bool {
   if @memory is some(memory) { now - heard_at < memory } else { true }

@@ -1,6 +1,7 @@
 // Phrases that the report and the film share.
 import ./clock
-import ./day { Person }
+import ./day { Day, Meeting, Person }
+import ./replay { Replay }
 import ./spread { Spread }
 
 // What is spreading. It changes the words and the picture, and none of the rules.
@@ -28,6 +29,22 @@ pub fn rules(spread: Spread, news: News) -> Text {
 pub fn tally(spread: Spread) -> Text {
   everyone = spread.day.names.size.with_noun("person", "people")
   "Reached {spread.reached_count().with_commas()} of {everyone}"
+}
+
+pub fn meeting(day: Day, meeting: Meeting) -> Text {
+  "{day.names[meeting.first]} and {day.names[meeting.second]} at {clock.text(meeting.minute)}"
+}
+
+pub const no_key_meeting = "No single meeting's loss would change who is reached, or when"
+
+// What is lost along with the meeting that mattered most.
+pub fn cost(actual: Spread, replay: Replay) -> Text {
+  missed = actual.reached_count() - replay.spread.reached_count()
+  if missed > 0 {
+    "Without it, {missed.with_noun("person misses", "people miss")} out"
+  } else {
+    "Without it, nobody misses out, but they wait {replay.minutes_late.with_noun("minute", "minutes")} longer in all"
+  }
 }
 
 // The stops on the earliest chain to a person who is reached, such as "Ana" and "Ben 09:00".

@@ -4,21 +4,23 @@ import io
 import system
 import ./clock { Minute, Minutes }
 import ./day { Day }
+import ./film/film
 import ./input
-import ./replay
+import ./replay { Replay }
 import ./report
-import ./spread { Rules }
+import ./spread { Rules, Spread }
 import ./wording { News }
 
 // Follows news through a day of meetings, and finds the meeting that mattered most.
 data Options {
   // lines like "people: Ana, Ben" and "09:00 Ana, Ben", or - for standard input
   file: cli.FileOrDash,
-  from: Text,           // who starts with the news
-  at: Text?,            // when they get it (default: at their first meeting)
-  delay: Minutes = 0,   // how long after hearing it a person can retell it
-  forget: Minutes?,     // how long after hearing it a person forgets it (default: never)
-  news: News = :rumor,  // what is spreading
+  from: Text,            // who starts with the news
+  at: Text?,             // when they get it (default: at their first meeting)
+  delay: Minutes = 0,    // how long after hearing it a person can retell it
+  forget: Minutes?,      // how long after hearing it a person forgets it (default: never)
+  news: News = :rumor,   // what is spreading
+  out: cli.FileOrDash?,  // save the film here as SVG, or with - print it in place of the report
 } where forget != 0, "--forget has to be at least 1"
 
 Options is cli.Cli {
@@ -28,6 +30,8 @@ Options is cli.Cli {
   delay as "--delay MINUTES",
   forget as "--forget MINUTES",
   news as "--news"
+
+  out as "-o --out FILE"
 }
 
 type Failure { exit_code: u8, message: Text }
@@ -60,14 +64,36 @@ fn Options.rules(self, day: Day) -> Rules {
   Rules { source, start, delay: @delay, memory: @forget }
 }
 
+fn refuse_to_replace_list(options: Options) {
+  list = options.file.path() else return
+  out = options.out?.path() else return
+  is_same = io.is_same_file(list, out) catch e {
+    fail Failure { exit_code: lost_output, message: "{e}" }
+  }
+
+  if is_same {
+    fail Failure { exit_code: bad_command, message: "--out would replace the list" }
+  }
+}
+
 fn run(options: Options) {
   day = read_day(options.file)
   rules = options.rules(day)
+  refuse_to_replace_list(options)
+
   actual = spread.follow(day, rules)
-  worst = replay.worst(actual)
-  io.with_stdout(add => add(report.text(actual, worst, options.news))) catch e {
+  write_findings(options, actual, replay.worst(actual)) catch e {
     fail Failure { exit_code: lost_output, message: "{e}" }
   }
+}
+
+fn write_findings(options: Options, actual: Spread, worst: Replay?) {
+  if options.out is some(out) {
+    io.save_or_print(out.path(), add => add(film.svg(actual, worst, options.news)))
+    if out.file() is none { return }
+  }
+
+  io.with_stdout(add => add(report.text(actual, worst, options.news)))
 }
 
 fn main() -> u8 {

@@ -1,5 +1,5 @@
 // These tests run the real main on a simulated machine.
-import server/scenarios { CommandResult, run_command }
+import server/scenarios { CommandResult, read_file, run_command }
 import ./model
 
 const list = "people: Ana, Ben, Cai, Dev\n9:30 Ben, Cai\n9:00 Ana, Ben\n9:10 Cai, Dev\n"
@@ -24,8 +24,7 @@ test "the report" with scenarios {
 
     Reached 3 of 4 people.
 
-    The meeting that mattered most: Ana and Ben at 09:00.
-    Without it, 2 people miss out.
+    The meeting that mattered most: Ana and Ben at 09:00. Without it, 2 people miss out.
 
     09:00  Ana  Ana
     never  Ben
@@ -77,5 +76,24 @@ test "the report has the model's count, in any order of lines" (seed: u32) with 
     expect result == run_command("- {case.options()}", input: case.file(2))
     expect result.stdout.lines().first_where(line => line.starts_with("Reached"))
       == "Reached {case.arrivals().size} of {case.people_count} people."
+  })
+}
+
+test "the film is the same in any order of lines" (seed: u32) with scenarios {
+  case = model.random_case(seed)
+  with_tool(() => {
+    result = run_command("- {case.options()} -o -", input: case.file(1))
+    expect result == run_command("- {case.options()} -o -", input: case.file(2))
+    expect result.stdout.starts_with("<svg") and result.stdout.ends_with("</svg>\n")
+  })
+}
+
+test "the film is saved beside the report, but never over the list" with scenarios {
+  with_tool(() => {
+    expect run_command("in --from Ana -o day.svg") == run_command("in --from Ana")
+    expect read_file("day.svg") == run_command("in --from Ana -o -").stdout
+    expect run_command("in --from Ana -o ./in") == refusal(2, "--out would replace the list")
+    expect read_file("in") == list
+    expect run_command("in --from Ana -o nowhere/day.svg").exit_code == 3
   })
 }

@@ -12,7 +12,7 @@ pub data Replay {
 // Returns the replay that reaches the fewest people. A tie goes to the one that makes the others
 // wait longest, and then to the earlier meeting. Returns none if no single loss changes anything.
 pub fn worst(actual: Spread) -> Replay? {
-  on_chains = meetings_on_chains(actual)
+  on_chains = Set.of(actual.chain_steps().map(step => step.meeting()))
   var worst: Replay? = none, fewest = actual.reached_count(), latest = 0
   for meeting in actual.day.meetings {
     // Losing any other meeting leaves every earliest chain as it was.
@@ -45,13 +45,4 @@ fn total_lateness(actual: Spread, replayed: Spread) -> Int {
   }
 
   minutes
-}
-
-fn meetings_on_chains(actual: Spread) -> Set<Meeting> {
-  var meetings = Set<Meeting>()
-  for person in 0..actual.day.names.size {
-    for step in actual.chain_to(person) { meetings.add(step.meeting()) }
-  }
-
-  meetings
 }

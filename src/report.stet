@@ -6,20 +6,18 @@ import ./spread { Spread }
 import ./wording { News }
 
 pub fn text(actual: Spread, worst: Replay?, news: News) -> Text {
-  heading = "{wording.opening(actual, news)}.\n{wording.rules(actual, news)}.\n"
-  ending = if worst is some(replay) {
-    """
-      The meeting that mattered most: {wording.meeting(actual.day, replay.canceled)}.
-      {wording.cost(actual, replay)}.
-
-      {outcome(replay.spread)}
-      {wording.tally(replay.spread)} in the replay.
-      """
-  } else {
-    "{wording.no_key_meeting}."
+  var paragraphs: List<Text> = [
+    "{wording.opening(actual, news)}.\n{wording.rules(actual, news)}.\n",
+    outcome(actual),
+    "{wording.tally(actual)}.\n",
+    "{wording.verdict(actual, worst)}\n",
+  ]
+  if worst is some(replay) {
+    paragraphs.push(outcome(replay.spread))
+    paragraphs.push("{wording.tally(replay.spread)} in the replay.\n")
   }
 
-  "{heading}\n{outcome(actual)}\n{wording.tally(actual)}.\n\n{ending}\n"
+  paragraphs.join("\n")
 }
 
 // A table of when each person is reached, and by what chain.

@@ -104,3 +104,10 @@ pub fn Spread.chain_to(self, person: Person) -> List<Telling> {
 
   backward.reversed()
 }
+
+// Every telling that's on someone's earliest chain.
+pub fn Spread.chain_steps(self) -> Set<Telling> {
+  var steps = Set<Telling>()
+  for person in 0..@heard.size { steps.extend(@chain_to(person)) }
+  steps
+}

@@ -35,10 +35,13 @@ pub fn meeting(day: Day, meeting: Meeting) -> Text {
   "{day.names[meeting.first]} and {day.names[meeting.second]} at {clock.text(meeting.minute)}"
 }
 
-pub const no_key_meeting = "No single meeting's loss would change who is reached, or when"
+pub fn verdict(actual: Spread, worst: Replay?) -> Text {
+  replay = worst else return "No single meeting's loss would change who is reached, or when."
+  "The meeting that mattered most: {meeting(actual.day, replay.canceled)}. {cost(actual, replay)}."
+}
 
 // What is lost along with the meeting that mattered most.
-pub fn cost(actual: Spread, replay: Replay) -> Text {
+fn cost(actual: Spread, replay: Replay) -> Text {
   missed = actual.reached_count() - replay.spread.reached_count()
   if missed > 0 {
     "Without it, {missed.with_noun("person misses", "people miss")} out"

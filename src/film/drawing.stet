@@ -1,0 +1,34 @@
+// Small pieces that every part of the picture uses.
+import markup
+import unicode
+import vectors { Vec2, vec2 }
+
+pub type Point = Vec2<F64>
+
+// How an arrow is drawn. Each is a class in style.svg.
+pub type Emphasis = carried | key
+
+pub fn number(value: F64) -> Text { value.to_fixed(1).trim_suffix(".0") }
+
+pub fn pair(point: Point) -> Text { "{number(point.x)} {number(point.y)}" }
+
+// A line of text, which is set smaller if it would be wider than `room`.
+pub fn label(text: Str, class: Literal, at: Point, size: F64, room: F64) -> Html {
+  letter_width = 0.55  // as a share of the font's size, on average
+  fitted = min(size, room / (letter_width * F64(max(unicode.display_width(text), 1))))
+  """
+    <text class="{class}" x="{number(at.x)}" y="{number(at.y)}" font-size="{number(fitted)}">{text}</text>
+
+    """
+}
+
+// An arrow along a curve that bends toward `bend`.
+pub fn arrow(from: Point, bend: Point, to: Point, emphasis: Emphasis) -> Html {
+  "<path class='link {emphasis.name}' d='M{pair(from)}Q{pair(bend)} {pair(to)}'/>\n"
+}
+
+// The line along the bottom of the picture.
+pub fn caption(text: Str) -> Html { label(text, "centered", vec2(640.0, 697.0), 22.0, 1220.0) }
+
+// The count at the top right.
+pub fn tally(text: Str) -> Html { label(text, "tally", vec2(1248.0, 44.0), 26.0, 380.0) }

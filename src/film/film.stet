@@ -1,0 +1,51 @@
+// Puts the scenes together as one SVG picture.
+import markup
+import vectors { vec2 }
+import ../replay { Replay }
+import ../spread { Spread }
+import ../wording { News }
+import ./drawing { Emphasis, label }
+import ./plaza { Plaza }
+
+const style: Html = embed "style.svg"
+
+pub fn svg(actual: Spread, worst: Replay?, news: News) -> Text {
+  title = wording.opening(actual, news)
+  picture: Html = """
+    <svg xmlns="http://www.w3.org/2000/svg" viewBox="0 0 1280 720" role="img">
+    <title>{title}</title>
+    {style}<rect class="backdrop" width="1280" height="720"/>
+    {label(title, "title", vec2(32.0, 44.0), 26.0, 820.0)}
+    {label(wording.rules(actual, news), "note", vec2(32.0, 70.0), 16.0, 820.0)}
+    {last_frame(actual, worst)}</svg>
+
+    """
+  picture.xml()
+}
+
+// The end of the real day, with the meeting that mattered most picked out.
+fn last_frame(actual: Spread, worst: Replay?) -> Html {
+  plaza = Plaza(actual.day.names)
+  var on_plaza = List<Html>()
+  for step in actual.chain_steps() {
+    emphasis: Emphasis = if worst?.canceled == step.meeting() { :key } else { :carried }
+    on_plaza.push(plaza.arrow(step, emphasis))
+  }
+
+  for arrival in actual.arrivals() {
+    on_plaza.push(plaza.arrival_label(arrival.person, arrival.minute))
+    if worst is some(replay) and not replay.spread.reaches(arrival.person) {
+      on_plaza.push(plaza.dependent_ring(arrival.person))
+    }
+  }
+
+  for person in 0..actual.day.names.size {
+    on_plaza.push(plaza.figure(person, actual.reaches(person)))
+  }
+
+  """
+    <g id="last-frame">
+    {plaza.frame(on_plaza)}{drawing.tally(wording.tally(actual))}{drawing.caption(wording.verdict(actual, worst))}</g>
+
+    """
+}

@@ -1,0 +1,22 @@
+import ../fixtures { spread_of }
+import ../input
+import ../model
+import ../spread { Rules }
+
+fn film_of(actual: Spread) -> Text { svg(actual, replay.worst(actual), :rumor) }
+
+test "the last frame lights just the people that the model reaches" (seed: u32) {
+  case = model.random_case(seed)
+  frame = film_of(spread_of(case)).cut_text(`id="last-frame"`).1 else panic("it has a last frame")
+  figures = frame.lines().filter(line => line.contains(`class="person"`))
+  reached = case.arrivals()
+  expect figures.map(figure => figure.contains(`color="#ffc94d"`))
+    == List.filled_by(case.people_count, person => reached.has(person))
+  expect frame.contains(">Reached {reached.size} of ")
+}
+
+test "a name can't become markup" {
+  day = input.parse("people: <script>, Q&A\n9:00 <script>, Q&A")
+  film = film_of(spread.follow(day, Rules { source: 0, start: 0 }))
+  expect not film.contains("<script") and film.contains("Q&amp;A")
+}

@@ -51,9 +51,13 @@ pub fn follow(take day: Day, rules: Rules) -> Spread {
 
 // Records a telling, if its teller has the news to tell.
 fn offer(edit heard: List<List<Telling>>, rules: Rules, telling: Telling) {
-  can_tell = rules.knows_firsthand(telling.teller, telling.minute)
-    or recall(heard[telling.teller], rules, telling.minute) is not none
-  if can_tell { heard[telling.listener].push(telling) }
+  if can_tell(heard, rules, telling.teller, telling.minute) {
+    heard[telling.listener].push(telling)
+  }
+}
+
+fn can_tell(heard: [List<Telling>], rules: Rules, person: Person, now: Minute) -> Bool {
+  rules.knows_firsthand(person, now) or recall(heard[person], rules, now) is not none
 }
 
 // Returns a hearing that can be retold now. If any can, then the oldest that's remembered can.
@@ -61,6 +65,10 @@ fn recall(hearings: [Telling], rules: Rules, now: Minute) -> Telling? {
   forgotten_count = hearings.partition_point(hearing => not rules.remembers(hearing.minute, now))
   oldest = try hearings.get(forgotten_count)
   if rules.has_waited(oldest.minute, now) { oldest } else { none }
+}
+
+pub fn Spread.can_tell(self, person: Person, now: Minute) -> Bool {
+  can_tell(@heard, @rules, person, now)
 }
 
 // The earliest moment that a person has the news.

@@ -4,10 +4,12 @@ import vectors { vec2 }
 import ../replay { Replay }
 import ../spread { Spread }
 import ../wording { News }
+import ./chart { Chart }
 import ./drawing { Emphasis, label }
 import ./plaza { Plaza }
 
 const style: Html = embed "style.svg"
+const legend: Html = embed "legend.svg"
 
 pub fn svg(actual: Spread, worst: Replay?, news: News) -> Text {
   title = wording.opening(actual, news)
@@ -17,6 +19,7 @@ pub fn svg(actual: Spread, worst: Replay?, news: News) -> Text {
     {style}<rect class="backdrop" width="1280" height="720"/>
     {label(title, "title", vec2(32.0, 44.0), 26.0, 820.0)}
     {label(wording.rules(actual, news), "note", vec2(32.0, 70.0), 16.0, 820.0)}
+    {legend}{Chart(actual).grid(actual.day.meetings)}
     {last_frame(actual, worst)}</svg>
 
     """
@@ -26,10 +29,12 @@ pub fn svg(actual: Spread, worst: Replay?, news: News) -> Text {
 // The end of the real day, with the meeting that mattered most picked out.
 fn last_frame(actual: Spread, worst: Replay?) -> Html {
   plaza = Plaza(actual.day.names)
-  var on_plaza = List<Html>()
+  chart = Chart(actual)
+  var on_plaza = List<Html>(), on_chart = List<Html>()
   for step in actual.chain_steps() {
     emphasis: Emphasis = if worst?.canceled == step.meeting() { :key } else { :carried }
     on_plaza.push(plaza.arrow(step, emphasis))
+    on_chart.push(chart.arrow(step, emphasis))
   }
 
   for arrival in actual.arrivals() {
@@ -45,7 +50,8 @@ fn last_frame(actual: Spread, worst: Replay?) -> Html {
 
   """
     <g id="last-frame">
-    {plaza.frame(on_plaza)}{drawing.tally(wording.tally(actual))}{drawing.caption(wording.verdict(actual, worst))}</g>
+    {plaza.frame(on_plaza)}{chart.frame(chart.knowledge(actual), on_chart)}
+    {drawing.tally(wording.tally(actual))}{drawing.caption(wording.verdict(actual, worst))}</g>
 
     """
 }

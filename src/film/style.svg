@@ -14,9 +14,15 @@ text { font-family: "Helvetica Neue", Arial, "Liberation Sans", sans-serif; fill
 .carried { stroke: #ffc94d; marker-end: url(#carried-tip) }
 .key { stroke: #ff6b81; marker-end: url(#key-tip) }
 .dependent { fill: none; stroke: #ff6b81; stroke-width: 3 }
+.row { text-anchor: end }
+.rule { stroke: #303b66 }
+.meeting { fill: none; stroke: #7180b0; stroke-width: 2; marker: url(#dot) }
+.waiting { stroke: #3f8fb0; stroke-width: 6 }
+.ready { stroke: #7d6a3e; stroke-width: 12 }
 </style>
 <defs>
 <marker id="carried-tip" viewBox="0 0 10 10" refX="7" refY="5" markerWidth="4" markerHeight="4" orient="auto"><path d="M0 0 10 5 0 10z" fill="#ffc94d"/></marker>
 <marker id="key-tip" viewBox="0 0 10 10" refX="7" refY="5" markerWidth="4" markerHeight="4" orient="auto"><path d="M0 0 10 5 0 10z" fill="#ff6b81"/></marker>
+<marker id="dot" viewBox="-1 -1 2 2" markerWidth="3.5" markerHeight="3.5"><circle r="1" fill="#7180b0"/></marker>
 <g id="body" fill="currentColor"><circle cy="-52" r="10"/><rect x="-11" y="-40" width="22" height="27" rx="8"/><path d="M-3.5-54v1M3.5-54v1M-3-48.5q3 2.5 6 0" fill="none" stroke="#141a30" stroke-width="1.8" stroke-linecap="round"/></g>
 </defs>

@@ -1,0 +1,119 @@
+// The right of the picture: a row for each person, with time running to the right, and a stroke
+// between two rows for each meeting. Like the plaza, it grows with the crowd and is scaled to fit.
+import markup
+import vectors { vec2 }
+import ../clock { Minute }
+import ../day { Meeting, Person }
+import ../spread { Spread, Telling }
+import ../standing
+import ./drawing { Emphasis, Point, label, number, pair }
+
+const frame_size = vec2(620.0, 510.0)
+const names_width = 100.0
+const axis_height = 40.0
+const margin = 24.0
+const least_row_height = 22.0
+
+// The axis runs from the minute `first` to the minute `last`, with a mark every `step`.
+pub type Chart { names: [Text], size: Point, first: Int, pub readonly last: Int, step: Int }
+
+pub fn Chart.new(actual: Spread) -> Chart {
+  start = actual.rules.start
+  earliest = min(start, actual.day.meetings.first()?.minute else start)
+  latest = max(start, actual.day.meetings.last()?.minute else start)
+  step =
+    [1, 2, 5, 10, 15, 30, 60, 120].first_where(minutes => latest - earliest <= 7 * minutes) else 240
+  height = axis_height + margin + least_row_height * F64(actual.day.names.size)
+  Chart {
+    names: actual.day.names,
+    size: frame_size.scale(max(1.0, height / frame_size.y)),
+    first: earliest / step * step,
+    last: (latest + 1).round_up(step),
+    step,
+  }
+}
+
+pub fn Chart.x(self, minute: Int) -> F64 {
+  share = F64(minute - @first) / F64(@last - @first)
+  names_width + share * (@size.x - names_width - margin)
+}
+
+fn Chart.y(self, person: Person) -> F64 {
+  axis_height + (F64(person) + 0.5) * (@size.y - axis_height - margin) / F64(@names.size)
+}
+
+fn Chart.point(self, person: Person, minute: Int) -> Point { vec2(@x(minute), @y(person)) }
+
+pub fn Chart.frame(self, bars: Html, content: [Html]) -> Html {
+  """
+    <svg x="628" y="92" width="{frame_size.x}" height="{frame_size.y}" viewBox="0 0 {pair(@size)}">
+    <use href="#grid"/>{bars}<use href="#meetings"/>{content}</svg>
+
+    """
+}
+
+// The axis, the rows and the meetings, which are drawn once and shown by every frame.
+pub fn Chart.grid(self, meetings: [Meeting]) -> Html {
+  var parts = List<Html>()
+  for mark in @first..=@last by @step {
+    parts.push(@upright(mark, "rule"))
+    minute = Minute.of(mark) else continue  // The midnight that ends the day has no label.
+    parts.push(label(clock.text(minute), "note centered", vec2(@x(mark), 26.0), 14.0, 60.0))
+  }
+
+  for person, name in @names {
+    parts.push(@bar(person, @first, @last, "rule"))
+    parts.push(
+      label(name, "row", vec2(names_width - 18.0, @y(person) + 5.0), 16.0, names_width - 24.0)
+    )
+  }
+
+  var strokes = List<Html>()
+  for meeting in meetings {
+    from = @point(meeting.first, meeting.minute)
+    to = @point(meeting.second, meeting.minute)
+    strokes.push("<path class='meeting' d='M{pair(from)}Q{pair(@bend(meeting))} {pair(to)}'/>\n")
+  }
+
+  """
+    <defs><g id="grid"><rect class="panel" width="{number(@size.x)}" height="{number(@size.y)}" rx="14"/>
+    {parts}</g><g id="meetings">{strokes}</g></defs>
+
+    """
+}
+
+// A line across all the rows.
+pub fn Chart.upright(self, minute: Int, class: Str) -> Html {
+  "<path class='{class}' d='M{number(@x(minute))} {axis_height - 4.0}V{number(@size.y - 14.0)}'/>\n"
+}
+
+// A line along one row.
+pub fn Chart.bar(self, person: Person, from: Int, to: Int, class: Str) -> Html {
+  "<path class='{class}' d='M{pair(@point(person, from))}H{number(@x(to))}'/>\n"
+}
+
+// Longer strokes bow out further, so that meetings in the same minute don't hide each other.
+fn Chart.bend(self, meeting: Meeting) -> Point {
+  top = @point(meeting.first, meeting.minute)
+  bottom = @point(meeting.second, meeting.minute)
+  top.mix(bottom, 0.5) + vec2(40.0 * (bottom.y - top.y) / @size.y, 0.0)
+}
+
+pub fn Chart.arrow(self, step: Telling, emphasis: Emphasis) -> Html {
+  from = @point(step.teller, step.minute)
+  drawing.arrow(from, @bend(step.meeting()), @point(step.listener, step.minute), emphasis)
+}
+
+// Bars for the times when each person has the news.
+pub fn Chart.knowledge(self, spread: Spread) -> Html {
+  var bars = List<Html>()
+  for person in 0..@names.size {
+    for stretch in standing.stretches(spread, person) {
+      if stretch.standing is :waiting | :ready and stretch.first < @last {
+        bars.push(@bar(person, stretch.first, min(stretch.last + 1, @last), stretch.standing.name))
+      }
+    }
+  }
+
+  Html.join(bars)
+}

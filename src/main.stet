@@ -21,7 +21,10 @@ data Options {
   forget: Minutes?,      // how long after hearing it a person forgets it (default: never)
   news: News = :rumor,   // what is spreading
   out: cli.FileOrDash?,  // save the film here as SVG, or with - print it in place of the report
+  pace: Pace = 2s,       // how long each meeting takes on film
 } where forget != 0, "--forget has to be at least 1"
+
+type Pace = Duration where 100ms <= it <= 1h, "has to be from 100ms to 1h"
 
 Options is cli.Cli {
   file as "FILE",
@@ -89,7 +92,10 @@ fn run(options: Options) {
 
 fn write_findings(options: Options, actual: Spread, worst: Replay?) {
   if options.out is some(out) {
-    io.save_or_print(out.path(), add => add(film.svg(actual, worst, options.news)))
+    io.save_or_print(
+      out.path(),
+      add => add(film.svg(actual, worst, options.news, options.pace.ms())),
+    )
     if out.file() is none { return }
   }
 

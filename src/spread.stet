@@ -71,6 +71,14 @@ pub fn Spread.can_tell(self, person: Person, now: Minute) -> Bool {
   can_tell(@heard, @rules, person, now)
 }
 
+// The first and last minutes in which anything happens.
+pub fn Spread.time_span(self) -> (Minute, Minute) {
+  start = @rules.start
+  first = @day.meetings.first() else return (start, start)
+  last = @day.meetings[@day.meetings.size - 1]
+  (min(start, first.minute), max(start, last.minute))
+}
+
 // The earliest moment that a person has the news.
 pub fn Spread.arrival(self, person: Person) -> Minute? {
   if person == @rules.source { @rules.start } else { @heard[person].first()?.minute }

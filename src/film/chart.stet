@@ -18,9 +18,7 @@ const least_row_height = 22.0
 pub type Chart { names: [Text], size: Point, first: Int, pub readonly last: Int, step: Int }
 
 pub fn Chart.new(actual: Spread) -> Chart {
-  start = actual.rules.start
-  earliest = min(start, actual.day.meetings.first()?.minute else start)
-  latest = max(start, actual.day.meetings.last()?.minute else start)
+  (earliest, latest) = actual.time_span()
   step =
     [1, 2, 5, 10, 15, 30, 60, 120].first_where(minutes => latest - earliest <= 7 * minutes) else 240
   height = axis_height + margin + least_row_height * F64(actual.day.names.size)
@@ -46,8 +44,8 @@ fn Chart.point(self, person: Person, minute: Int) -> Point { vec2(@x(minute), @y
 
 pub fn Chart.frame(self, bars: Html, content: [Html]) -> Html {
   """
-    <svg x="628" y="92" width="{frame_size.x}" height="{frame_size.y}" viewBox="0 0 {pair(@size)}">
-    <use href="#grid"/>{bars}<use href="#meetings"/>{content}</svg>
+    <g transform="translate(628 92) scale({frame_size.y / @size.y})">
+    <use href="#grid"/>{bars}<use href="#meetings"/>{content}</g>
 
     """
 }

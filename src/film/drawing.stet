@@ -6,7 +6,7 @@ import vectors { Vec2, vec2 }
 pub type Point = Vec2<F64>
 
 // How an arrow is drawn. Each is a class in style.svg.
-pub type Emphasis = carried | key
+pub type Emphasis = faint | carried | key
 
 pub fn number(value: F64) -> Text { value.to_fixed(1).trim_suffix(".0") }
 

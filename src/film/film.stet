@@ -6,12 +6,23 @@ import ../spread { Spread }
 import ../wording { News }
 import ./chart { Chart }
 import ./drawing { Emphasis, label }
+import ./figures
+import ./motion { Millis }
+import ./playing
 import ./plaza { Plaza }
+import ./schedule { Schedule }
 
 const style: Html = embed "style.svg"
 const legend: Html = embed "legend.svg"
 
-pub fn svg(actual: Spread, worst: Replay?, news: News) -> Text {
+pub fn svg(actual: Spread, worst: Replay?, news: News, pace: Millis) -> Text {
+  plaza = Plaza(actual.day.names)
+  chart = Chart(actual)
+  schedule = Schedule(actual.day.meetings, actual.time_span().0, chart.last, 0, pace)
+  scenes = [
+    motion.shown(playing.scene(actual, plaza, chart, schedule), 0, schedule.end()),
+    motion.shown_last(last_frame(actual, worst, plaza, chart), schedule.end()),
+  ]
   title = wording.opening(actual, news)
   picture: Html = """
     <svg xmlns="http://www.w3.org/2000/svg" viewBox="0 0 1280 720" role="img">
@@ -19,17 +30,15 @@ pub fn svg(actual: Spread, worst: Replay?, news: News) -> Text {
     {style}<rect class="backdrop" width="1280" height="720"/>
     {label(title, "title", vec2(32.0, 44.0), 26.0, 820.0)}
     {label(wording.rules(actual, news), "note", vec2(32.0, 70.0), 16.0, 820.0)}
-    {legend}{Chart(actual).grid(actual.day.meetings)}
-    {last_frame(actual, worst)}</svg>
+    {legend}{chart.grid(actual.day.meetings)}
+    {Html.join(scenes)}</svg>
 
     """
   picture.xml()
 }
 
 // The end of the real day, with the meeting that mattered most picked out.
-fn last_frame(actual: Spread, worst: Replay?) -> Html {
-  plaza = Plaza(actual.day.names)
-  chart = Chart(actual)
+fn last_frame(actual: Spread, worst: Replay?, plaza: Plaza, chart: Chart) -> Html {
   var on_plaza = List<Html>(), on_chart = List<Html>()
   for step in actual.chain_steps() {
     emphasis: Emphasis = if worst?.canceled == step.meeting() { :key } else { :carried }
@@ -44,10 +53,7 @@ fn last_frame(actual: Spread, worst: Replay?) -> Html {
     }
   }
 
-  for person in 0..actual.day.names.size {
-    on_plaza.push(plaza.figure(person, actual.reaches(person)))
-  }
-
+  on_plaza.push(figures.at_rest(plaza, actual))
   """
     <g id="last-frame">
     {plaza.frame(on_plaza)}{chart.frame(chart.knowledge(actual), on_chart)}

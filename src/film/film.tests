@@ -3,7 +3,7 @@ import ../input
 import ../model
 import ../spread { Rules }
 
-fn film_of(actual: Spread) -> Text { svg(actual, replay.worst(actual), :rumor) }
+fn film_of(actual: Spread) -> Text { svg(actual, replay.worst(actual), :rumor, pace: 1000) }
 
 test "the last frame lights just the people that the model reaches" (seed: u32) {
   case = model.random_case(seed)

@@ -2,19 +2,17 @@
 // the crowd, and is scaled down to fit its frame.
 import markup
 import math { tau }
-import unicode
 import vectors { vec2 }
 import ../clock { Minute }
-import ../day { Person }
+import ../day { Meeting, Person }
 import ../spread { Telling }
 import ./drawing { Emphasis, Point, label, number, pair }
 
-pub const lit_color: Literal = "#ffc94d"
-pub const unlit_color: Literal = "#7180b0"
-
 const home_spacing = 115.0
+const arm_reach = 29.0
+const frame_radius = 288.0
 
-pub type Plaza { names: [Text], radius: F64 }
+pub type Plaza { pub readonly names: [Text], radius: F64 }
 
 pub fn Plaza.new(names: [Text]) -> Plaza {
   Plaza { names, radius: max(235.0, F64(names.size) * home_spacing / tau) }
@@ -28,7 +26,6 @@ pub fn Plaza.home(self, person: Person) -> Point {
 
 pub fn Plaza.frame(self, content: [Html]) -> Html {
   reach = @radius + 85.0
-  view = "{pair(vec2(-reach, -reach - 15.0))} {pair(vec2(reach, reach).scale(2.0))}"
   var homes = List<Html>()
   for person, name in @names {
     homes.push(@mat(person, "home"))
@@ -36,9 +33,9 @@ pub fn Plaza.frame(self, content: [Html]) -> Html {
   }
 
   """
-    <svg x="24" y="84" width="580" height="580" viewBox="{view}">
+    <g transform="translate(314 376) scale({frame_radius / reach}) translate(0 15)">
     <circle class="panel" cy="-15" r="{number(reach)}"/>
-    {homes}{content}</svg>
+    {homes}{content}</g>
 
     """
 }
@@ -71,18 +68,12 @@ fn step_toward(from: Point, target: Point) -> Point {
   from + (target - from).normalize_or_zero().times(vec2(44.0, 70.0))
 }
 
-// A person standing still at home.
-pub fn Plaza.figure(self, person: Person, is_lit: Bool) -> Html {
-  color = if is_lit { lit_color } else { unlit_color }
-  """
-    <g class="person" color="{color}" transform="translate({pair(@home(person))})">
-    <path class="limb" d="M-5-15-5-2M5-15 5-2M-10-35-17-20M10-35 17-20"/>{@body(person)}</g>
-
-    """
+// Two people meet between their homes, and toward the middle, where they're clear of the others.
+pub fn Plaza.spot(self, person: Person, meeting: Meeting) -> Point {
+  middle = @home(meeting.first).mix(@home(meeting.second), 0.5).scale(0.4)
+  middle + vec2(if @stands_left(person, meeting) { -arm_reach } else { arm_reach }, 20.0)
 }
 
-// A head and a shirt with the person's initial, drawn with their feet at the origin.
-pub fn Plaza.body(self, person: Person) -> Html {
-  initial = unicode.first_graphemes(@names[person], 1)
-  "<use href='#body'/>{label(initial, "initial", vec2(0.0, -21.0), 15.0, 20.0)}"
+pub fn Plaza.stands_left(self, person: Person, meeting: Meeting) -> Bool {
+  (person == meeting.first) == (@home(meeting.first).x <= @home(meeting.second).x)
 }

@@ -11,7 +11,8 @@ text { font-family: "Helvetica Neue", Arial, "Liberation Sans", sans-serif; fill
 .home { fill: #303b66 }
 .limb { fill: none; stroke: currentColor; stroke-width: 5; stroke-linecap: round }
 .link { fill: none; stroke-width: 3; stroke-linecap: round }
-.carried { stroke: #ffc94d; marker-end: url(#carried-tip) }
+.faint { opacity: 0.35 }
+.faint, .carried { stroke: #ffc94d; marker-end: url(#carried-tip) }
 .key { stroke: #ff6b81; marker-end: url(#key-tip) }
 .dependent { fill: none; stroke: #ff6b81; stroke-width: 3 }
 .row { text-anchor: end }

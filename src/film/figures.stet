@@ -1,0 +1,115 @@
+// The people, each drawn with their feet at the origin. Someone is lit once they've been reached.
+import markup
+import unicode
+import vectors { vec2 }
+import ../day { Meeting, Person }
+import ../spread { Spread }
+import ./drawing { label, pair }
+import ./motion { Millis, Waypoint }
+import ./plaza { Plaza }
+import ./schedule { Schedule }
+
+const lit_color: Literal = "#ffc94d"
+const unlit_color: Literal = "#7180b0"
+
+const legs: Literal = "M-5-15L-5-2M5-15L5-2"
+const arms: Literal = "M-10-35L-17-20M10-35L17-20"
+
+const stride: Literal =
+  "M-5-15L-5-2M5-15L5-2;M-5-15L-12-7M5-15L9-2;M-5-15L-9-2M5-15L12-7;M-5-15L-5-2M5-15L5-2"
+
+const shake_to_right: Literal =
+  "M-10-35L-17-20M10-35L29-31;M-10-35L-17-20M10-35L29-22;M-10-35L-17-20M10-35L29-31"
+
+const shake_to_left: Literal =
+  "M-10-35L-29-31M10-35L17-20;M-10-35L-29-22M10-35L17-20;M-10-35L-29-31M10-35L17-20"
+
+// Everyone at home, at the end of the day.
+pub fn at_rest(plaza: Plaza, spread: Spread) -> Html {
+  Html.join(
+    List.filled_by(
+      plaza.names.size,
+      person => figure(plaza, person, spread.reaches(person), Acting {}),
+    )
+  )
+}
+
+// Everyone going to their meetings, and lighting up when the news reaches them.
+pub fn in_motion(plaza: Plaza, spread: Spread, schedule: Schedule) -> Html {
+  var diaries = List.filled(plaza.names.size, List<Meeting>())
+  for meeting in spread.day.meetings {
+    diaries[meeting.first].push(meeting)
+    diaries[meeting.second].push(meeting)
+  }
+
+  var figures = List<Html>()
+  for person, diary in diaries {
+    var acting = act_out(plaza, schedule, person, diary)
+    if schedule.lit_at(spread, person) is some(time) {
+      acting.whole.add(motion.set("color", lit_color, time))
+    }
+
+    figures.push(figure(plaza, person, is_lit: false, acting: acting))
+  }
+
+  Html.join(figures)
+}
+
+// The animations of a figure and its limbs.
+type Acting { whole: Html = "", legs: Html = "", arms: Html = "" }
+
+fn figure(plaza: Plaza, person: Person, is_lit: Bool, acting: Acting) -> Html {
+  color = if is_lit { lit_color } else { unlit_color }
+  initial = unicode.first_graphemes(plaza.names[person], 1)
+  """
+    <g class="person" color="{color}" transform="translate({pair(plaza.home(person))})">
+    {acting.whole}
+    <path class="limb" d="{legs}">{acting.legs}</path>
+    <path class="limb" d="{arms}">{acting.arms}</path>
+    <use href="#body"/>{label(initial, "initial", vec2(0.0, -21.0), 15.0, 20.0)}</g>
+
+    """
+}
+
+fn act_out(plaza: Plaza, schedule: Schedule, person: Person, diary: [Meeting]) -> Acting {
+  stops = route(plaza, schedule, person, diary)
+  var departures = List<Millis>()
+  for index in 1..stops.size {
+    if stops[index].point != stops[index - 1].point { departures.push(stops[index - 1].time) }
+  }
+
+  var from_left = List<Millis>(), from_right = List<Millis>()
+  for meeting in diary {
+    edit greetings = if plaza.stands_left(person, meeting) { from_left } else { from_right }
+    greetings.push(schedule.beat(meeting).greet)
+  }
+
+  Acting {
+    whole: motion.travel(stops),
+    legs: motion.gesture(stride, departures, schedule.walk_length()),
+    arms: Html.join([
+      motion.gesture(shake_to_right, from_left, schedule.handshake_length()),
+      motion.gesture(shake_to_left, from_right, schedule.handshake_length()),
+    ]),
+  }
+}
+
+// A person goes home after each meeting, unless they're in the very next one.
+fn route(plaza: Plaza, schedule: Schedule, person: Person, diary: [Meeting]) -> List<Waypoint> {
+  home = plaza.home(person)
+  var stops = List<Waypoint>()
+  for index, meeting in diary {
+    beat = schedule.beat(meeting)
+    spot = plaza.spot(person, meeting)
+    if stops.last()?.time != beat.begin { stops.push(Waypoint { time: beat.begin, point: home }) }
+    stops.push(Waypoint { time: beat.greet, point: spot })
+    stops.push(Waypoint { time: beat.end, point: spot })
+
+    goes_straight_on = diary.get(index + 1) is some(next) and schedule.beat(next).begin == beat.end
+    if not goes_straight_on {
+      stops.push(Waypoint { time: beat.end + schedule.walk_length(), point: home })
+    }
+  }
+
+  stops
+}

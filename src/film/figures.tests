@@ -1,0 +1,27 @@
+import ../fixtures { spread_of }
+import ../model
+
+test "everyone is within reach for each of their handshakes, and ends at home" (seed: u32) {
+  day = spread_of(model.random_case(seed)).day
+  plaza = Plaza(day.names)
+  schedule = Schedule(day.meetings, first_minute: 0, last_minute: 20, begin: 0, pace: 100)
+  routes = List.filled_by(day.names.size, person => {
+    route(plaza, schedule, person, day.meetings.filter(meeting => meeting.involves(person)))
+  })
+
+  for person, stops in routes {
+    for index in 1..stops.size { expect stops[index - 1].time < stops[index].time }
+    if stops.last() is some(last) { expect last.point == plaza.home(person) }
+  }
+
+  for meeting in day.meetings {
+    for time in [schedule.beat(meeting).greet, schedule.beat(meeting).end] {
+      for person in [meeting.first, meeting.second] {
+        expect routes[person].has(Waypoint { time, point: plaza.spot(person, meeting) })
+      }
+    }
+
+    gap = plaza.spot(meeting.first, meeting) - plaza.spot(meeting.second, meeting)
+    expect gap.length().round() == 58.0
+  }
+}

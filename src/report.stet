@@ -9,12 +9,12 @@ pub fn text(actual: Spread, worst: Replay?, news: News) -> Text {
   var paragraphs: List<Text> = [
     "{wording.opening(actual, news)}.\n{wording.rules(actual, news)}.\n",
     outcome(actual),
-    "{wording.tally(actual)}.\n",
+    "{wording.tally(actual.day, actual.reached_count())}.\n",
     "{wording.verdict(actual, worst)}\n",
   ]
   if worst is some(replay) {
     paragraphs.push(outcome(replay.spread))
-    paragraphs.push("{wording.tally(replay.spread)} in the replay.\n")
+    paragraphs.push("{wording.tally(actual.day, replay.spread.reached_count())} in the replay.\n")
   }
 
   paragraphs.join("\n")

@@ -5,9 +5,9 @@ import ./replay { Replay }
 import ./spread { Spread }
 
 // What is spreading. It changes the words and the picture, and none of the rules.
-pub table News | noun: Str     | passes: Str | loses: Str {
-  rumor        | "rumor"       | "retell"    | "forget"
-  token        | "lucky token" | "share"     | "lose"
+pub table News | noun: Str     | passes: Str | loses: Str | lost: Str {
+  rumor        | "rumor"       | "retell"    | "forget"   | "forgotten"
+  token        | "lucky token" | "share"     | "lose"     | "lost"
 }
 
 pub fn opening(spread: Spread, news: News) -> Text {
@@ -26,9 +26,8 @@ pub fn rules(spread: Spread, news: News) -> Text {
   "People can {news.passes} it after {delay}, and {ending}"
 }
 
-pub fn tally(spread: Spread) -> Text {
-  everyone = spread.day.names.size.with_noun("person", "people")
-  "Reached {spread.reached_count().with_commas()} of {everyone}"
+pub fn tally(day: Day, reached: Int) -> Text {
+  "Reached {reached.with_commas()} of {day.names.size.with_noun("person", "people")}"
 }
 
 pub fn meeting(day: Day, meeting: Meeting) -> Text {

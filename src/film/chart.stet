@@ -15,7 +15,13 @@ const margin = 24.0
 const least_row_height = 22.0
 
 // The axis runs from the minute `first` to the minute `last`, with a mark every `step`.
-pub type Chart { names: [Text], size: Point, first: Int, pub readonly last: Int, step: Int }
+pub type Chart {
+  names: [Text],
+  pub readonly size: Point,
+  first: Int,
+  pub readonly last: Int,
+  step: Int,
+}
 
 pub fn Chart.new(actual: Spread) -> Chart {
   (earliest, latest) = actual.time_span()

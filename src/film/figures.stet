@@ -4,6 +4,8 @@ import unicode
 import vectors { vec2 }
 import ../day { Meeting, Person }
 import ../spread { Spread }
+import ../standing
+import ../wording { News }
 import ./drawing { label, pair }
 import ./motion { Millis, Waypoint }
 import ./plaza { Plaza }
@@ -11,6 +13,8 @@ import ./schedule { Schedule }
 
 const lit_color: Literal = "#ffc94d"
 const unlit_color: Literal = "#7180b0"
+
+pub const overhead = vec2(0.0, -79.0)
 
 const legs: Literal = "M-5-15L-5-2M5-15L5-2"
 const arms: Literal = "M-10-35L-17-20M10-35L17-20"
@@ -35,7 +39,7 @@ pub fn at_rest(plaza: Plaza, spread: Spread) -> Html {
 }
 
 // Everyone going to their meetings, and lighting up when the news reaches them.
-pub fn in_motion(plaza: Plaza, spread: Spread, schedule: Schedule) -> Html {
+pub fn in_motion(plaza: Plaza, spread: Spread, schedule: Schedule, news: News) -> Html {
   var diaries = List.filled(plaza.names.size, List<Meeting>())
   for meeting in spread.day.meetings {
     diaries[meeting.first].push(meeting)
@@ -45,6 +49,7 @@ pub fn in_motion(plaza: Plaza, spread: Spread, schedule: Schedule) -> Html {
   var figures = List<Html>()
   for person, diary in diaries {
     var acting = act_out(plaza, schedule, person, diary)
+    acting.whole.add(badges(spread, schedule, person, news))
     if schedule.lit_at(spread, person) is some(time) {
       acting.whole.add(motion.set("color", lit_color, time))
     }
@@ -53,6 +58,29 @@ pub fn in_motion(plaza: Plaza, spread: Spread, schedule: Schedule) -> Html {
   }
 
   Html.join(figures)
+}
+
+// The signs over a person's head: an hourglass while they wait, the news while they can pass it on,
+// and a question mark once they've forgotten it.
+fn badges(spread: Spread, schedule: Schedule, person: Person, news: News) -> Html {
+  var signs = List<Html>()
+  for stretch in standing.stretches(spread, person) {
+    sign: Html = match stretch.standing {
+      :unaware => continue
+      :ready => "<use href='#{news}' y='{overhead.y}'/>"
+      :waiting | :forgotten => "<use href='#{stretch.standing}' y='{overhead.y}'/>"
+    }
+
+    var from = schedule.time_of(stretch.first)
+    if stretch.standing is :waiting
+        and spread.heard[person].first_where(step => step.minute == stretch.first) is some(cause) {
+      from = schedule.beat(cause.meeting()).pass
+    }
+
+    signs.push(motion.shown(sign, from, schedule.time_of(stretch.last + 1)))
+  }
+
+  Html.join(signs)
 }
 
 // The animations of a figure and its limbs.

@@ -13,6 +13,7 @@ import ./plaza { Plaza }
 import ./schedule { Schedule }
 
 const style: Html = embed "style.svg"
+const badges: Html = embed "badges.svg"
 const legend: Html = embed "legend.svg"
 
 pub fn svg(actual: Spread, worst: Replay?, news: News, pace: Millis) -> Text {
@@ -20,14 +21,14 @@ pub fn svg(actual: Spread, worst: Replay?, news: News, pace: Millis) -> Text {
   chart = Chart(actual)
   schedule = Schedule(actual.day.meetings, actual.time_span().0, chart.last, 0, pace)
   scenes = [
-    motion.shown(playing.scene(actual, plaza, chart, schedule), 0, schedule.end()),
+    motion.shown(playing.scene(actual, plaza, chart, schedule, news), 0, schedule.end()),
     motion.shown_last(last_frame(actual, worst, plaza, chart), schedule.end()),
   ]
   title = wording.opening(actual, news)
   picture: Html = """
     <svg xmlns="http://www.w3.org/2000/svg" viewBox="0 0 1280 720" role="img">
     <title>{title}</title>
-    {style}<rect class="backdrop" width="1280" height="720"/>
+    {style}{badges}<rect class="backdrop" width="1280" height="720"/>
     {label(title, "title", vec2(32.0, 44.0), 26.0, 820.0)}
     {label(wording.rules(actual, news), "note", vec2(32.0, 70.0), 16.0, 820.0)}
     {legend}{chart.grid(actual.day.meetings)}
@@ -57,7 +58,7 @@ fn last_frame(actual: Spread, worst: Replay?, plaza: Plaza, chart: Chart) -> Htm
   """
     <g id="last-frame">
     {plaza.frame(on_plaza)}{chart.frame(chart.knowledge(actual), on_chart)}
-    {drawing.tally(wording.tally(actual))}{drawing.caption(wording.verdict(actual, worst))}</g>
+    {drawing.tally(wording.tally(actual.day, actual.reached_count()))}{drawing.caption(wording.verdict(actual, worst))}</g>
 
     """
 }

@@ -15,6 +15,9 @@ pub fn set(attribute: Literal, value: Literal, from: Millis, until: Millis? = no
 }
 
 pub fn shown(content: Html, from: Millis, until: Millis) -> Html {
+  require from <= until
+
+  if from == until { return "" }
   "<g display='none'>{set("display", "inline", from, until)}{content}</g>\n"
 }
 

@@ -1,13 +1,17 @@
 // The scene in which a day plays out, one meeting after another.
 import markup
-import ../spread { Spread }
+import vectors { vec2 }
+import ../spread { Spread, Telling }
+import ../wording { News }
 import ./chart { Chart }
+import ./drawing { number }
 import ./figures
-import ./motion { shown }
+import ./motion { Waypoint, shown }
+import ./narration
 import ./plaza { Plaza }
 import ./schedule { Schedule }
 
-pub fn scene(spread: Spread, plaza: Plaza, chart: Chart, schedule: Schedule) -> Html {
+pub fn scene(spread: Spread, plaza: Plaza, chart: Chart, schedule: Schedule, news: News) -> Html {
   end = schedule.end()
   var on_plaza = List<Html>(), on_chart = List<Html>()
   for step in spread.chain_steps() {
@@ -21,6 +25,64 @@ pub fn scene(spread: Spread, plaza: Plaza, chart: Chart, schedule: Schedule) -> 
     on_plaza.push(shown(plaza.arrival_label(arrival.person, arrival.minute), lit_at, end))
   }
 
-  on_plaza.push(figures.in_motion(plaza, spread, schedule))
-  Html.join([plaza.frame(on_plaza), chart.frame(chart.knowledge(spread), on_chart)])
+  on_plaza.push(figures.in_motion(plaza, spread, schedule, news))
+  for hearings in spread.heard {
+    for step in hearings { on_plaza.push(hop(step, plaza, schedule, news)) }
+  }
+
+  Html.join([
+    plaza.frame(on_plaza),
+    chart.frame(sweep(spread, chart, schedule), on_chart),
+    running_tally(spread, schedule),
+    captions(spread, schedule, news),
+  ])
+}
+
+// The news, hopping from the teller's head to the listener's.
+fn hop(step: Telling, plaza: Plaza, schedule: Schedule, news: News) -> Html {
+  beat = schedule.beat(step.meeting())
+  from = plaza.spot(step.teller, step.meeting()) + figures.overhead
+  to = plaza.spot(step.listener, step.meeting()) + figures.overhead
+  flight = motion.travel([
+    Waypoint { time: beat.greet, point: from },
+    Waypoint { time: (beat.greet + beat.pass) / 2, point: from.mix(to, 0.5) - vec2(0.0, 18.0) },
+    Waypoint { time: beat.pass, point: to },
+  ])
+  shown("<use href='#{news}'>{flight}</use>", beat.greet, beat.pass)
+}
+
+// A line that sweeps across the chart with the day's clock, and uncovers the bars as it goes.
+fn sweep(spread: Spread, chart: Chart, schedule: Schedule) -> Html {
+  origin = chart.x(schedule.first_minute)
+  movement = motion.travel(schedule.clock_readings().map(((time, minute)) => {
+    Waypoint { time, point: vec2(chart.x(minute) - origin, 0.0) }
+  }))
+
+  """
+    <clipPath id="past-{schedule.begin}"><rect x="{number(origin - chart.size.x)}" width="{number(chart.size.x)}" height="{number(chart.size.y)}">{movement}</rect></clipPath>
+    <g clip-path="url(#past-{schedule.begin})">{chart.knowledge(spread)}</g>
+    <g>{movement}{chart.upright(schedule.first_minute, "now")}</g>
+
+    """
+}
+
+// The count of people reached, which goes up as each one lights up.
+fn running_tally(spread: Spread, schedule: Schedule) -> Html {
+  lightings = spread.arrivals().filter_map(arrival => schedule.lit_at(spread, arrival.person))
+  changes = [schedule.begin] + lightings.sorted() + [schedule.end()]
+  var tallies = List<Html>()
+  for count in 0..=lightings.size {
+    tallies.push(
+      shown(drawing.tally(wording.tally(spread.day, count)), changes[count], changes[count + 1])
+    )
+  }
+
+  Html.join(tallies)
+}
+
+fn captions(spread: Spread, schedule: Schedule, news: News) -> Html {
+  Html.join(spread.day.meetings.map(meeting => {
+    beat = schedule.beat(meeting)
+    shown(drawing.caption(narration.of_meeting(spread, meeting, news)), beat.begin, beat.end)
+  }))
 }

@@ -50,9 +50,28 @@ pub fn Schedule.time_of(self, minute: Int) -> Millis {
   if minute > @last_minute { return @end() }
 
   next = @meetings.partition_point(meeting => meeting.minute < minute)
-  from: Int = @meetings.get(next - 1)?.minute else @first_minute
-  to: Int = @meetings.get(next)?.minute else @last_minute
+  (from, to) = @minutes_walked(next)
   @beat_at(next).begin + @walk_length() * (minute - from) / (to - from)
+}
+
+// The times at which the day's clock starts or stops running, each with the minute that it shows.
+pub fn Schedule.clock_readings(self) -> List<(Millis, Int)> {
+  var readings = List<(Millis, Int)>()
+  for position in 0..=@meetings.size {
+    (from, to) = @minutes_walked(position)
+    if from == to { continue }
+    readings.push((@beat_at(position).begin, from))
+    readings.push((@beat_at(position).greet, to))
+  }
+
+  readings
+}
+
+// What the clock shows before and after a beat's walk. The walk home at the end counts as one.
+fn Schedule.minutes_walked(self, position: Int) -> (Int, Int) {
+  from: Int = @meetings.get(position - 1)?.minute else @first_minute
+  to: Int = @meetings.get(position)?.minute else @last_minute
+  (from, to)
 }
 
 // When a person lights up, if they're reached.
@@ -68,4 +87,6 @@ test "the clock runs during walks, and meetings in one minute take turns" {
   expect meetings.map(meeting => schedule.beat(meeting).greet) == [2450, 3450, 4450]
   expect [0, 5, 10, 15, 20, 30, 31].map(minute => schedule.time_of(minute))
     == [0, 2225, 2450, 4225, 4450, 5450, 7000]
+  expect schedule.clock_readings()
+    == [(2000, 0), (2450, 10), (4000, 10), (4450, 20), (5000, 20), (5450, 30)]
 }

@@ -17,6 +17,7 @@ text { font-family: "Helvetica Neue", Arial, "Liberation Sans", sans-serif; fill
 .dependent { fill: none; stroke: #ff6b81; stroke-width: 3 }
 .row { text-anchor: end }
 .rule { stroke: #303b66 }
+.now { stroke: #eef1fa; stroke-width: 1.5 }
 .meeting { fill: none; stroke: #7180b0; stroke-width: 2; marker: url(#dot) }
 .waiting { stroke: #3f8fb0; stroke-width: 6 }
 .ready { stroke: #7d6a3e; stroke-width: 12 }

@@ -108,6 +108,11 @@ pub fn Chart.arrow(self, step: Telling, emphasis: Emphasis) -> Html {
   drawing.arrow(from, @bend(step.meeting()), @point(step.listener, step.minute), emphasis)
 }
 
+pub fn Chart.struck_out(self, meeting: Meeting) -> Html {
+  top = @point(meeting.first, meeting.minute)
+  drawing.struck_out(top, @bend(meeting), @point(meeting.second, meeting.minute))
+}
+
 // Bars for the times when each person has the news.
 pub fn Chart.knowledge(self, spread: Spread) -> Html {
   var bars = List<Html>()

@@ -32,3 +32,17 @@ pub fn caption(text: Str) -> Html { label(text, "centered", vec2(640.0, 697.0), 
 
 // The count at the top right.
 pub fn tally(text: Str) -> Html { label(text, "tally", vec2(1248.0, 44.0), 26.0, 380.0) }
+
+// The scene's name, below the count.
+pub fn heading(text: Str) -> Html { label(text, "heading", vec2(1248.0, 72.0), 18.0, 560.0) }
+
+// A dashed curve with a cross at its middle, for a meeting that doesn't happen.
+pub fn struck_out(from: Point, bend: Point, to: Point) -> Html {
+  middle = from.mix(to, 0.5).mix(bend, 0.5)
+  """
+    <path class="erased" d="M{pair(from)}Q{pair(bend)} {pair(to)}"/>
+    <path class="canceled" stroke-dasharray="2 7" d="M{pair(from)}Q{pair(bend)} {pair(to)}"/>
+    <path class="canceled" d="M{pair(middle)}m-9-9 18 18m0-18-18 18"/>
+
+    """
+}

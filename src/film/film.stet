@@ -4,42 +4,54 @@ import vectors { vec2 }
 import ../replay { Replay }
 import ../spread { Spread }
 import ../wording { News }
-import ./chart { Chart }
 import ./drawing { Emphasis, label }
 import ./figures
 import ./motion { Millis }
 import ./playing
-import ./plaza { Plaza }
 import ./schedule { Schedule }
+import ./stage { Stage }
 
 const style: Html = embed "style.svg"
 const badges: Html = embed "badges.svg"
 const legend: Html = embed "legend.svg"
 
 pub fn svg(actual: Spread, worst: Replay?, news: News, pace: Millis) -> Text {
-  plaza = Plaza(actual.day.names)
-  chart = Chart(actual)
-  schedule = Schedule(actual.day.meetings, actual.time_span().0, chart.last, 0, pace)
-  scenes = [
-    motion.shown(playing.scene(actual, plaza, chart, schedule, news), 0, schedule.end()),
-    motion.shown_last(last_frame(actual, worst, plaza, chart), schedule.end()),
-  ]
+  stage = Stage(actual, news)
   title = wording.opening(actual, news)
   picture: Html = """
     <svg xmlns="http://www.w3.org/2000/svg" viewBox="0 0 1280 720" role="img">
     <title>{title}</title>
     {style}{badges}<rect class="backdrop" width="1280" height="720"/>
     {label(title, "title", vec2(32.0, 44.0), 26.0, 820.0)}
-    {label(wording.rules(actual, news), "note", vec2(32.0, 70.0), 16.0, 820.0)}
-    {legend}{chart.grid(actual.day.meetings)}
-    {Html.join(scenes)}</svg>
+    {label(wording.rules(actual, news), "note", vec2(32.0, 70.0), 16.0, 640.0)}
+    {legend}{stage.chart.grid(actual.day.meetings)}
+    {scenes(actual, worst, stage, pace)}</svg>
 
     """
   picture.xml()
 }
 
+fn scenes(actual: Spread, worst: Replay?, stage: Stage, pace: Millis) -> List<Html> {
+  var scenes = List<Html>()
+  var schedule = Schedule(actual.day.meetings, actual.time_span().0, stage.chart.last, 0, pace)
+  var now = schedule.end()
+  scenes.push(motion.shown(playing.real_day(actual, stage, schedule), 0, now))
+
+  if worst is some(replay) {
+    schedule.begin = now
+    scenes.push(
+      motion.shown(playing.replayed_day(actual, replay, stage, schedule), now, schedule.end())
+    )
+    now = schedule.end()
+  }
+
+  scenes.push(motion.shown_last(last_frame(actual, worst, stage), now))
+  scenes
+}
+
 // The end of the real day, with the meeting that mattered most picked out.
-fn last_frame(actual: Spread, worst: Replay?, plaza: Plaza, chart: Chart) -> Html {
+fn last_frame(actual: Spread, worst: Replay?, stage: Stage) -> Html {
+  Stage { plaza, chart, .. } = stage
   var on_plaza = List<Html>(), on_chart = List<Html>()
   for step in actual.chain_steps() {
     emphasis: Emphasis = if worst?.canceled == step.meeting() { :key } else { :carried }
@@ -58,6 +70,7 @@ fn last_frame(actual: Spread, worst: Replay?, plaza: Plaza, chart: Chart) -> Htm
   """
     <g id="last-frame">
     {plaza.frame(on_plaza)}{chart.frame(chart.knowledge(actual), on_chart)}
+    {drawing.heading("The day as listed")}
     {drawing.tally(wording.tally(actual.day, actual.reached_count()))}{drawing.caption(wording.verdict(actual, worst))}</g>
 
     """

@@ -1,6 +1,6 @@
 // The caption for each meeting, which says why the news passed there or didn't.
 import ../clock
-import ../day { Meeting, Person }
+import ../day { Day, Meeting, Person }
 import ../spread { Spread }
 import ../standing
 import ../wording { News }
@@ -16,6 +16,11 @@ pub fn of_meeting(spread: Spread, meeting: Meeting, news: News) -> Text {
   }
 
   "{clock.text(minute)} · {story}"
+}
+
+pub fn of_canceled(day: Day, meeting: Meeting) -> Text {
+  Meeting { minute, first, second } = meeting
+  "{clock.text(minute)} · This time, {day.names[first]} and {day.names[second]} don't meet"
 }
 
 // The caption is about whichever of the two comes closer to passing the news on.

@@ -1,6 +1,8 @@
-// The scene in which a day plays out, one meeting after another.
+// The scenes in which a day plays out, one meeting after another.
 import markup
 import vectors { vec2 }
+import ../day { Meeting }
+import ../replay { Replay }
 import ../spread { Spread, Telling }
 import ../wording { News }
 import ./chart { Chart }
@@ -10,10 +12,57 @@ import ./motion { Waypoint, shown }
 import ./narration
 import ./plaza { Plaza }
 import ./schedule { Schedule }
+import ./stage { Stage }
 
-pub fn scene(spread: Spread, plaza: Plaza, chart: Chart, schedule: Schedule, news: News) -> Html {
+pub fn real_day(actual: Spread, stage: Stage, schedule: Schedule) -> Html {
+  Html.join([
+    play(actual, stage, schedule),
+    drawing.heading("The day as listed"),
+    bookends(
+      "People light up when the {stage.news.noun} first reaches them.",
+      "The day is over.",
+      schedule,
+    ),
+  ])
+}
+
+// The canceled meeting keeps its beat, in which nobody sets off.
+pub fn replayed_day(actual: Spread, replay: Replay, stage: Stage, schedule: Schedule) -> Html {
+  meeting = wording.meeting(actual.day, replay.canceled)
+  beat = schedule.beat(replay.canceled)
+  Html.join([
+    play(replay.spread, stage, schedule, canceled: replay.canceled),
+    drawing.heading("Replay, without {meeting}"),
+    shown(
+      drawing.caption(narration.of_canceled(actual.day, replay.canceled)),
+      beat.begin,
+      beat.end,
+    ),
+    bookends(
+      "Now the same day, without the meeting of {meeting}.",
+      wording.verdict(actual, replay),
+      schedule,
+    ),
+  ])
+}
+
+// Captions for the pauses before the first meeting and after the last.
+fn bookends(opening: Str, closing: Str, schedule: Schedule) -> Html {
+  Html.join([
+    shown(drawing.caption(opening), schedule.begin, schedule.begin + schedule.pause_length()),
+    shown(drawing.caption(closing), schedule.end() - schedule.pause_length(), schedule.end()),
+  ])
+}
+
+fn play(spread: Spread, stage: Stage, schedule: Schedule, canceled: Meeting? = none) -> Html {
+  Stage { plaza, chart, news } = stage
   end = schedule.end()
   var on_plaza = List<Html>(), on_chart = List<Html>()
+  if canceled is some(meeting) {
+    on_plaza.push(plaza.struck_out(meeting))
+    on_chart.push(chart.struck_out(meeting))
+  }
+
   for step in spread.chain_steps() {
     passed = schedule.beat(step.meeting()).pass
     on_plaza.push(shown(plaza.arrow(step, :faint), passed, end))

@@ -8,7 +8,8 @@ import ../day { Meeting, Person }
 import ../spread { Telling }
 import ./drawing { Emphasis, Point, label, number, pair }
 
-const home_spacing = 115.0
+const home_spacing = 140.0
+const name_width = 120.0
 const arm_reach = 29.0
 const frame_radius = 288.0
 
@@ -29,7 +30,7 @@ pub fn Plaza.frame(self, content: [Html]) -> Html {
   var homes = List<Html>()
   for person, name in @names {
     homes.push(@mat(person, "home"))
-    homes.push(label(name, "centered", @home(person) + vec2(0.0, 28.0), 18.0, home_spacing))
+    homes.push(label(name, "centered", @home(person) + vec2(0.0, 28.0), 18.0, name_width))
   }
 
   """
@@ -49,18 +50,28 @@ fn Plaza.mat(self, person: Person, class: Literal) -> Html {
 pub fn Plaza.dependent_ring(self, person: Person) -> Html { @mat(person, "dependent") }
 
 pub fn Plaza.arrival_label(self, person: Person, minute: Minute) -> Html {
-  label(clock.text(minute), "arrival", @home(person) + vec2(0.0, 46.0), 15.0, home_spacing)
+  label(clock.text(minute), "arrival", @home(person) + vec2(0.0, 46.0), 15.0, name_width)
 }
 
-// An arrow from home to home. It bends inward, and to one side, so that a reply doesn't cover it.
 pub fn Plaza.arrow(self, step: Telling, emphasis: Emphasis) -> Html {
+  (from, bend, to) = @curve(step.teller, step.listener)
+  drawing.arrow(from, bend, to, emphasis)
+}
+
+pub fn Plaza.struck_out(self, meeting: Meeting) -> Html {
+  (from, bend, to) = @curve(meeting.first, meeting.second)
+  drawing.struck_out(from, bend, to)
+}
+
+// A curve from home to home. It bends inward, and to one side, so that a reply doesn't cover it.
+fn Plaza.curve(self, one: Person, other: Person) -> (Point, Point, Point) {
   waist = vec2(0.0, -10.0)
-  from = @home(step.teller) + waist
-  to = @home(step.listener) + waist
+  from = @home(one) + waist
+  to = @home(other) + waist
   heading = (to - from).normalize_or_zero()
   middle = from.mix(to, 0.5)
-  bend = middle - middle.normalize_or_zero().scale(45.0) + vec2(-heading.y, heading.x).scale(20.0)
-  drawing.arrow(step_toward(from, bend), bend, step_toward(to, bend), emphasis)
+  bend = middle - middle.normalize_or_zero().scale(60.0) + vec2(-heading.y, heading.x).scale(20.0)
+  (step_toward(from, bend), bend, step_toward(to, bend))
 }
 
 // A point that's clear of the figure at `from`, and of the name below it.

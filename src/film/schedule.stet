@@ -7,14 +7,11 @@ import ./motion { Millis }
 // Two people set off at `begin`, and shake hands from `greet` to `end`. News lands at `pass`.
 pub data Beat { begin: Millis, greet: Millis, pass: Millis, end: Millis }
 
-// The pause before the first meeting and after the last.
-const pause_beats = 2
-
 pub type Schedule {
   pub readonly meetings: [Meeting],
   pub readonly first_minute: Int,
   pub readonly last_minute: Int,
-  pub readonly begin: Millis,
+  pub begin: Millis,
   pace: Millis,
   positions: Map<Meeting, Int>,
 }
@@ -31,7 +28,10 @@ pub fn Schedule.new(
   Schedule { meetings, first_minute, last_minute, begin, pace, positions }
 }
 
-pub fn Schedule.end(self) -> Millis { @begin + (@meetings.size + 2 * pause_beats) * @pace }
+pub fn Schedule.end(self) -> Millis { @begin + @meetings.size * @pace + 2 * @pause_length() }
+
+// The pause before the first meeting, and after the last.
+pub fn Schedule.pause_length(self) -> Millis { 2 * @pace }
 
 pub fn Schedule.walk_length(self) -> Millis { @pace * 45 / 100 }
 
@@ -40,7 +40,7 @@ pub fn Schedule.handshake_length(self) -> Millis { @pace - @walk_length() }
 pub fn Schedule.beat(self, meeting: Meeting) -> Beat { @beat_at(@positions[meeting]) }
 
 fn Schedule.beat_at(self, position: Int) -> Beat {
-  begin = @begin + (pause_beats + position) * @pace
+  begin = @begin + @pause_length() + position * @pace
   Beat { begin, greet: begin + @walk_length(), pass: begin + @pace * 70 / 100, end: begin + @pace }
 }
 

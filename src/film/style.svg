@@ -15,7 +15,9 @@ text { font-family: "Helvetica Neue", Arial, "Liberation Sans", sans-serif; fill
 .faint, .carried { stroke: #ffc94d; marker-end: url(#carried-tip) }
 .key { stroke: #ff6b81; marker-end: url(#key-tip) }
 .dependent { fill: none; stroke: #ff6b81; stroke-width: 3 }
-.row { text-anchor: end }
+.erased { fill: none; stroke: #1c2442; stroke-width: 3 }
+.canceled { fill: none; stroke: #ff6b81; stroke-width: 3; stroke-linecap: round }
+.row, .heading { text-anchor: end }
 .rule { stroke: #303b66 }
 .now { stroke: #eef1fa; stroke-width: 1.5 }
 .meeting { fill: none; stroke: #7180b0; stroke-width: 2; marker: url(#dot) }

@@ -17,8 +17,10 @@ def millis(text):
 def attribute(element, name, time):
     value = element.get(name)
     for change in element.findall(f"{SVG}set[@attributeName='{name}']"):
-        if millis(change.get("begin")) <= time < millis(change.get("end", "inf")):
-            value = change.get("to")
+        for begin in map(millis, change.get("begin").split(";")):
+            end = min(millis(change.get("end", "inf")), begin + millis(change.get("dur", "inf")))
+            if begin <= time < end:
+                value = change.get("to")
     return value
 
 

@@ -10,6 +10,7 @@ import ./motion { Millis }
 import ./playing
 import ./schedule { Schedule }
 import ./stage { Stage }
+import ./tour
 
 const style: Html = embed "style.svg"
 const badges: Html = embed "badges.svg"
@@ -36,6 +37,10 @@ fn scenes(actual: Spread, worst: Replay?, stage: Stage, pace: Millis) -> List<Ht
   var schedule = Schedule(actual.day.meetings, actual.time_span().0, stage.chart.last, 0, pace)
   var now = schedule.end()
   scenes.push(motion.shown(playing.real_day(actual, stage, schedule), 0, now))
+
+  tour_end = now + tour.length(actual, pace)
+  scenes.push(motion.shown(tour.scene(actual, stage, now, pace), now, tour_end))
+  now = tour_end
 
   if worst is some(replay) {
     schedule.begin = now

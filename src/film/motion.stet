@@ -21,6 +21,13 @@ pub fn shown(content: Html, from: Millis, until: Millis) -> Html {
   "<g display='none'>{set("display", "inline", from, until)}{content}</g>\n"
 }
 
+// Shows content for `length` at each of the starts.
+pub fn flashed(content: Html, starts: [Millis], length: Millis) -> Html {
+  timing = "begin='{time_list(starts)}' dur='{length}ms'"
+  showing = markup.any_html("<set attributeName='display' to='inline' {timing}/>")
+  "<g display='none'>{showing}{content}</g>\n"
+}
+
 // Content that appears at `from` and stays. It's all that a viewer without animation shows.
 pub fn shown_last(content: Html, from: Millis) -> Html {
   "<g>{set("display", "none", 0, from)}{content}</g>\n"
@@ -41,9 +48,10 @@ pub fn travel(route: [Waypoint]) -> Html {
 // Takes the enclosing path through its poses twice, at each of the starts.
 pub fn gesture(poses: Literal, starts: [Millis], length: Millis) -> Html {
   if starts.is_empty() { return "" }
-  begin = starts.map(start => "{start}ms").join(";")
   markup.any_html(
     "<animate attributeName='d' values='{poses}'"
-      + " begin='{begin}' dur='{length / 2}ms' repeatCount='2'/>"
+      + " begin='{time_list(starts)}' dur='{length / 2}ms' repeatCount='2'/>"
   )
 }
+
+fn time_list(times: [Millis]) -> Text { times.map(time => "{time}ms").join(";") }

@@ -13,6 +13,7 @@ text { font-family: "Helvetica Neue", Arial, "Liberation Sans", sans-serif; fill
 .link { fill: none; stroke-width: 3; stroke-linecap: round }
 .faint { opacity: 0.35 }
 .faint, .carried { stroke: #ffc94d; marker-end: url(#carried-tip) }
+.held { stroke: #ffc94d }
 .key { stroke: #ff6b81; marker-end: url(#key-tip) }
 .dependent { fill: none; stroke: #ff6b81; stroke-width: 3 }
 .erased { fill: none; stroke: #1c2442; stroke-width: 3 }

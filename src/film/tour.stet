@@ -1,0 +1,71 @@
+// The scene that highlights the earliest chain to each person in turn.
+import markup
+import ../clock { Minute }
+import ../day { Person }
+import ../spread { Spread, Telling }
+import ../wording
+import ./drawing
+import ./figures
+import ./motion { Millis, shown }
+import ./stage { Stage }
+
+// A caption has room for about this many stops.
+const caption_stops = 8
+
+pub fn length(actual: Spread, pace: Millis) -> Millis { listeners(actual).size * pace }
+
+pub fn scene(actual: Spread, stage: Stage, begin: Millis, pace: Millis) -> Html {
+  Stage { plaza, chart, .. } = stage
+  var on_plaza = List<Html>(), on_chart = List<Html>(), words = List<Html>()
+  for step, link in links(actual) {
+    starts = link.turns.map(turn => begin + turn * pace)
+    held = chart.bar(step.teller, link.held_since, step.minute, "link held")
+    on_plaza.push(motion.flashed(plaza.arrow(step, :carried), starts, pace))
+    on_chart.push(motion.flashed(Html.join([held, chart.arrow(step, :carried)]), starts, pace))
+  }
+
+  for arrival in actual.arrivals() {
+    on_plaza.push(plaza.arrival_label(arrival.person, arrival.minute))
+  }
+
+  for turn, person in listeners(actual) {
+    heading = drawing.heading("The earliest chain to {actual.day.names[person]}")
+    caption = drawing.caption(shortened(wording.stops(actual, person)).join(" → "))
+    words.push(shown(Html.join([heading, caption]), begin + turn * pace, begin + (turn + 1) * pace))
+  }
+
+  on_plaza.push(figures.at_rest(plaza, actual))
+  words.push(drawing.tally(wording.tally(actual.day, actual.reached_count())))
+  "{plaza.frame(on_plaza)}{chart.frame(chart.knowledge(actual), on_chart)}{words}"
+}
+
+// Everyone who has a turn, in order.
+fn listeners(actual: Spread) -> List<Person> {
+  actual.arrivals().map(arrival => arrival.person).filter(person => person != actual.rules.source)
+}
+
+// Chains share their first steps, so each step is drawn once, and shown in all of its turns.
+type Link { held_since: Minute, turns: List<Int> = [] }
+
+fn links(actual: Spread) -> Map<Telling, Link> {
+  var links = Map<Telling, Link>()
+  for turn, person in listeners(actual) {
+    var held_since = actual.rules.start
+    for step in actual.chain_to(person) {
+      links.get_or_insert(step, Link { held_since }).turns.push(turn)
+      held_since = step.minute
+    }
+  }
+
+  links
+}
+
+fn shortened(take stops: List<Text>) -> List<Text> {
+  if stops.size > caption_stops {
+    skipped = stops.size - caption_stops + 1
+    stops.remove_range(2, 2 + skipped)
+    stops.insert(2, "({skipped} more)")
+  }
+
+  stops
+}

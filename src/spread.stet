@@ -2,6 +2,8 @@
 import ./clock { Minute, Minutes }
 import ./day { Day, Meeting, Person }
 
+part spread_spec
+
 pub data Rules {
   source: Person,
   start: Minute,            // when the source has the news, and can first tell it
@@ -35,12 +37,27 @@ pub type Spread {
   pub readonly rules: Rules,
   pub readonly heard: List<List<Telling>>,
 }
+  claim @heard.size == @day.names.size and @rules.source < @heard.size
+  claim every hearings in @heard { is_in_order(hearings) }
+  claim is_sound(@heard, @day.meetings, @rules)
+  claim is_complete(@heard, @day.meetings, @rules)
 
 pub fn follow(take day: Day, rules: Rules) -> Spread {
   require rules.source < day.names.size
 
+  claim result.day == old day and result.rules == rules
+
   var heard = List.filled(day.names.size, List<Telling>())
-  for meeting in day.meetings {
+  for index, meeting in day.meetings {
+    invariant heard.size == day.names.size
+    invariant every hearings in heard { is_in_order(hearings) }
+    invariant every hearings in heard {
+      every step in hearings { index > 0 and step.minute <= day.meetings[index - 1].minute }
+    }
+
+    invariant is_sound(heard, day.meetings, rules)
+    invariant is_complete(heard, day.meetings[..index], rules)
+
     Meeting { minute, first, second } = meeting
     offer(edit heard, rules, Telling { minute, teller: first, listener: second })
     offer(edit heard, rules, Telling { minute, teller: second, listener: first })
@@ -51,23 +68,39 @@ pub fn follow(take day: Day, rules: Rules) -> Spread {
 
 // Records a telling, if its teller has the news to tell.
 fn offer(edit heard: List<List<Telling>>, rules: Rules, telling: Telling) {
+  proved require telling.teller < heard.size and is_in_order(heard[telling.teller])
+
   if can_tell(heard, rules, telling.teller, telling.minute) {
     heard[telling.listener].push(telling)
   }
 }
 
 fn can_tell(heard: [List<Telling>], rules: Rules, person: Person, now: Minute) -> Bool {
+  proved require person < heard.size and is_in_order(heard[person])
+
+  claim result == knows(heard, rules, person, now)
+
   rules.knows_firsthand(person, now) or recall(heard[person], rules, now) is not none
 }
 
 // Returns a hearing that can be retold now. If any can, then the oldest that's remembered can.
 fn recall(hearings: [Telling], rules: Rules, now: Minute) -> Telling? {
+  proved require is_in_order(hearings)
+
+  claim if result is some(found) {
+    hearings.has(found) and may_retell(rules, found.minute, now)
+  } else {
+    every hearing in hearings { not may_retell(rules, hearing.minute, now) }
+  }
+
   forgotten_count = hearings.partition_point(hearing => not rules.remembers(hearing.minute, now))
   oldest = try hearings.get(forgotten_count)
   if rules.has_waited(oldest.minute, now) { oldest } else { none }
 }
 
 pub fn Spread.can_tell(self, person: Person, now: Minute) -> Bool {
+  require person < @heard.size
+
   can_tell(@heard, @rules, person, now)
 }
 
@@ -110,10 +143,28 @@ pub fn Spread.arrivals(self) -> List<Arrival> {
 // The tellings that first bring the news to a person. There are none for the source, or for anyone
 // who isn't reached.
 pub fn Spread.chain_to(self, person: Person) -> List<Telling> {
+  require person < @heard.size
+
+  claim if person != @rules.source and @arrival(person) is some(minute) {
+    is_chain(@day.meetings, @rules, result)
+      and result[result.size - 1].listener == person
+      and result[result.size - 1].minute == minute
+  } else {
+    result.is_empty()
+  }
+
   if person == @rules.source { return [] }
   var step = @heard[person].first() else return []
   var backward: List<Telling> = [step]
   while not @rules.knows_firsthand(step.teller, step.minute) {
+    invariant backward.size > 0 and backward[0] == @heard[person][0]
+    invariant step == backward[backward.size - 1]
+    invariant every link in backward { is_listed(@day.meetings, link) }
+    invariant every index in 1..backward.size {
+      backward[index].listener == backward[index - 1].teller
+        and may_retell(@rules, backward[index].minute, backward[index - 1].minute)
+    }
+
     step = recall(@heard[step.teller], @rules, step.minute) else panic("a teller had heard it")
     backward.push(step)
   }

@@ -1,0 +1,102 @@
+// What the claims about a spread mean. None of this calls the code that it describes.
+part of spread
+
+pub spec fn happens_at(step: Telling, meeting: Meeting) -> Bool {
+  step.minute == meeting.minute
+    and ((step.teller == meeting.first and step.listener == meeting.second)
+      or (step.teller == meeting.second and step.listener == meeting.first))
+}
+
+pub spec fn is_listed(meetings: [Meeting], step: Telling) -> Bool {
+  any meeting in meetings { happens_at(step, meeting) }
+}
+
+pub spec fn is_forgotten(rules: Rules, since: Int, now: Int) -> Bool {
+  rules.memory is some(memory) and now >= since + memory
+}
+
+// The source may tell from the start until they forget.
+pub spec fn may_start(rules: Rules, person: Int, now: Int) -> Bool {
+  person == rules.source and rules.start <= now and not is_forgotten(rules, rules.start, now)
+}
+
+// A listener may retell in a later minute, after the delay and until they forget.
+pub spec fn may_retell(rules: Rules, since: Int, now: Int) -> Bool {
+  since < now and since + rules.delay <= now and not is_forgotten(rules, since, now)
+}
+
+// A way for the news to travel from the source, through listed meetings and forward in time.
+pub spec fn is_chain(meetings: [Meeting], rules: Rules, steps: [Telling]) -> Bool {
+  steps.size > 0
+    and may_start(rules, steps[0].teller, steps[0].minute)
+    and (every step in steps { is_listed(meetings, step) })
+    and every index in 1..steps.size {
+      steps[index - 1].listener == steps[index].teller
+        and may_retell(rules, steps[index - 1].minute, steps[index].minute)
+    }
+}
+
+pub spec fn knows(heard: [List<Telling>], rules: Rules, person: Int, now: Int) -> Bool {
+  may_start(rules, person, now)
+    or (0 <= person < heard.size
+      and any hearing in heard[person] { may_retell(rules, hearing.minute, now) })
+}
+
+pub spec fn is_in_order(hearings: [Telling]) -> Bool {
+  every later in 0..hearings.size {
+    every earlier in 0..later { hearings[earlier].minute <= hearings[later].minute }
+  }
+}
+
+// News passes only during a listed meeting, from someone who knows it at that time.
+pub spec fn is_sound(heard: [List<Telling>], meetings: [Meeting], rules: Rules) -> Bool {
+  every person in 0..heard.size {
+    every step in heard[person] {
+      step.listener == person
+        and is_listed(meetings, step)
+        and knows(heard, rules, step.teller, step.minute)
+    }
+  }
+}
+
+pub spec fn is_told_if_known(
+  heard: [List<Telling>],
+  rules: Rules,
+  teller: Int,
+  listener: Int,
+  now: Int,
+) -> Bool {
+  not knows(heard, rules, teller, now)
+    or (0 <= listener < heard.size
+      and any step in heard[listener] { step.teller == teller and step.minute == now })
+}
+
+// No chance to pass the news on is missed.
+pub spec fn is_complete(heard: [List<Telling>], meetings: [Meeting], rules: Rules) -> Bool {
+  every meeting in meetings {
+    is_told_if_known(heard, rules, meeting.first, meeting.second, meeting.minute)
+      and is_told_if_known(heard, rules, meeting.second, meeting.first, meeting.minute)
+  }
+}
+
+// Whoever any chain leads to is reported as reached, and no later than by that chain.
+pub proof fn no_chain_is_sooner(spread: Spread, chain: [Telling]) {
+  require is_chain(spread.day.meetings, spread.rules, chain)
+
+  claim chain.last() is some(step)
+    and spread.arrival(step.listener) is some(minute)
+    and minute <= step.minute
+
+  chain_is_heard(spread, chain, chain.size - 1)
+}
+
+proof fn chain_is_heard(spread: Spread, chain: [Telling], index: Int) {
+  require is_chain(spread.day.meetings, spread.rules, chain), 0 <= index < chain.size
+
+  claim chain[index].listener < spread.heard.size and chain[index].minute >= spread.rules.start
+  claim any step in spread.heard[chain[index].listener] { step.minute == chain[index].minute }
+  decreases index
+
+  if index > 0 { chain_is_heard(spread, chain, index - 1) }
+  prove knows(spread.heard, spread.rules, chain[index].teller, chain[index].minute)
+}

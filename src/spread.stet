@@ -18,6 +18,15 @@ pub data Arrival { person: Person, minute: Minute }
 
 pub fn Telling.meeting(self) -> Meeting { Meeting.between(@teller, @listener, @minute) }
 
+// The two ways that news could pass at a meeting.
+pub fn tellings_at(meeting: Meeting) -> (Telling, Telling) {
+  Meeting { minute, first, second } = meeting
+  (
+    Telling { minute, teller: first, listener: second },
+    Telling { minute, teller: second, listener: first },
+  )
+}
+
 pub fn Rules.remembers(self, heard_at: Minute, now: Minute) -> Bool {
   if @memory is some(memory) { now - heard_at < memory } else { true }
 }
@@ -58,9 +67,9 @@ pub fn follow(take day: Day, rules: Rules) -> Spread {
     invariant is_sound(heard, day.meetings, rules)
     invariant is_complete(heard, day.meetings[..index], rules)
 
-    Meeting { minute, first, second } = meeting
-    offer(edit heard, rules, Telling { minute, teller: first, listener: second })
-    offer(edit heard, rules, Telling { minute, teller: second, listener: first })
+    (forward, backward) = tellings_at(meeting)
+    offer(edit heard, rules, forward)
+    offer(edit heard, rules, backward)
   }
 
   Spread { day, rules, heard }
@@ -121,8 +130,12 @@ pub fn Spread.arrival(self, person: Person) -> Minute? {
 pub fn Spread.reaches(self, person: Person) -> Bool { @arrival(person) is not none }
 
 pub fn Spread.reached_count(self) -> Size {
+  claim result == count_reached(self)
+
   var count = 0
   for person in 0..@heard.size {
+    invariant count == range_list(0, person).count(other => is_reached(self, other))
+
     if @reaches(person) { count += 1 }
   }
 
@@ -174,7 +187,17 @@ pub fn Spread.chain_to(self, person: Person) -> List<Telling> {
 
 // Every telling that's on someone's earliest chain.
 pub fn Spread.chain_steps(self) -> Set<Telling> {
+  claim every person in 0..@heard.size { is_covered(self, result, person) }
+
   var steps = Set<Telling>()
-  for person in 0..@heard.size { steps.extend(@chain_to(person)) }
+  for person in 0..@heard.size {
+    invariant every other in 0..person { is_covered(self, steps, other) }
+
+    chain = @chain_to(person)
+    steps.extend(chain)
+    prove every step in chain { steps.has(step) }
+    prove is_covered(self, steps, person)
+  }
+
   steps
 }

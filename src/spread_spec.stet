@@ -79,6 +79,24 @@ pub spec fn is_complete(heard: [List<Telling>], meetings: [Meeting], rules: Rule
   }
 }
 
+pub spec fn is_reached(spread: Spread, person: Int) -> Bool {
+  person == spread.rules.source
+    or (0 <= person < spread.heard.size and spread.heard[person].size > 0)
+}
+
+pub spec fn count_reached(spread: Spread) -> Int {
+  range_list(0, spread.heard.size).count(person => is_reached(spread, person))
+}
+
+// If the person is told at all, then `steps` has a whole chain to them.
+pub spec fn is_covered(spread: Spread, steps: Set<Telling>, person: Int) -> Bool {
+  person == spread.rules.source or not is_reached(spread, person) or any chain: List<Telling> {
+    is_chain(spread.day.meetings, spread.rules, chain)
+      and chain[chain.size - 1].listener == person
+      and every step in chain { steps.has(step) }
+  }
+}
+
 // Whoever any chain leads to is reported as reached, and no later than by that chain.
 pub proof fn no_chain_is_sooner(spread: Spread, chain: [Telling]) {
   require is_chain(spread.day.meetings, spread.rules, chain)
@@ -99,4 +117,44 @@ proof fn chain_is_heard(spread: Spread, chain: [Telling], index: Int) {
 
   if index > 0 { chain_is_heard(spread, chain, index - 1) }
   prove knows(spread.heard, spread.rules, chain[index].teller, chain[index].minute)
+}
+
+pub spec fn has_all_meetings_of(more: Spread, fewer: Spread) -> Bool {
+  more.rules == fewer.rules
+    and more.heard.size == fewer.heard.size
+    and every meeting in fewer.day.meetings { more.day.meetings.has(meeting) }
+}
+
+// Losing meetings never brings the news to someone new, or to anyone sooner.
+pub proof fn more_meetings_never_hurt(fewer: Spread, more: Spread) {
+  require has_all_meetings_of(more, fewer)
+
+  claim every person in 0..fewer.heard.size {
+    if fewer.arrival(person) is some(later) {
+      more.arrival(person) is some(sooner) and sooner <= later
+    }
+  }
+
+  hearings_are_kept(fewer, more, clock.minutes_per_day)
+}
+
+proof fn hearings_are_kept(fewer: Spread, more: Spread, until: Int) {
+  require has_all_meetings_of(more, fewer), until >= 0
+
+  claim every person in 0..fewer.heard.size {
+    every step in fewer.heard[person] {
+      if step.minute < until {
+        any kept in more.heard[person] { kept.minute == step.minute }
+      }
+    }
+  }
+
+  decreases until
+
+  if until > 0 { hearings_are_kept(fewer, more, until - 1) }
+  prove every person in 0..fewer.heard.size {
+    every step in fewer.heard[person] {
+      if step.minute < until { knows(more.heard, more.rules, step.teller, step.minute) }
+    }
+  }
 }

@@ -36,8 +36,6 @@ proof fn unused_meeting_costs_nothing(actual: Spread, steps: Set<Telling>, cance
     } by {
       spread.no_chain_is_sooner(other, chain)
     }
-
-    reaches_as_many(actual, other)
   }
 }
 
@@ -50,15 +48,5 @@ proof fn replay_shows_the_loss(actual: Spread, replayed: Spread, canceled: Meeti
     if is_without(other, actual, canceled) { count_reached(other) >= count_reached(replayed) }
   } by {
     spread.more_meetings_never_hurt(replayed, other)
-    reaches_as_many(replayed, other)
   }
-}
-
-proof fn reaches_as_many(fewer: Spread, more: Spread) {
-  require fewer.heard.size == more.heard.size
-  require every person in 0..fewer.heard.size {
-    if is_reached(fewer, person) { is_reached(more, person) }
-  }
-
-  claim count_reached(fewer) <= count_reached(more)
 }

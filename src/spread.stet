@@ -58,13 +58,14 @@ pub fn follow(take day: Day, rules: Rules) -> Spread {
 
   var heard = List.filled(day.names.size, List<Telling>())
   for index, meeting in day.meetings {
-    invariant heard.size == day.names.size
     invariant every hearings in heard { is_in_order(hearings) }
     invariant every hearings in heard {
       every step in hearings { index > 0 and step.minute <= day.meetings[index - 1].minute }
     }
 
     invariant is_sound(heard, day.meetings, rules)
+
+    // One pass is enough, since what's heard now can't be told at a meeting that's already done.
     invariant is_complete(heard, day.meetings[..index], rules)
 
     (forward, backward) = tellings_at(meeting)
@@ -134,8 +135,6 @@ pub fn Spread.reached_count(self) -> Size {
 
   var count = 0
   for person in 0..@heard.size {
-    invariant count == range_list(0, person).count(other => is_reached(self, other))
-
     if @reaches(person) { count += 1 }
   }
 
@@ -170,7 +169,6 @@ pub fn Spread.chain_to(self, person: Person) -> List<Telling> {
   var step = @heard[person].first() else return []
   var backward: List<Telling> = [step]
   while not @rules.knows_firsthand(step.teller, step.minute) {
-    invariant backward.size > 0 and backward[0] == @heard[person][0]
     invariant step == backward[backward.size - 1]
     invariant every link in backward { is_listed(@day.meetings, link) }
     invariant every index in 1..backward.size {

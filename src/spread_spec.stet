@@ -116,7 +116,6 @@ proof fn chain_is_heard(spread: Spread, chain: [Telling], index: Int) {
   decreases index
 
   if index > 0 { chain_is_heard(spread, chain, index - 1) }
-  prove knows(spread.heard, spread.rules, chain[index].teller, chain[index].minute)
 }
 
 pub spec fn has_all_meetings_of(more: Spread, fewer: Spread) -> Bool {

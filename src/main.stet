@@ -32,8 +32,7 @@ Options is cli.Cli {
   at as "--at TIME",
   delay as "--delay MINUTES",
   forget as "--forget MINUTES",
-  news as "--news"
-
+  news as "--news",
   out as "-o --out FILE"
 }
 

@@ -44,7 +44,16 @@ test "a source who meets nobody is the only one reached" with scenarios {
     stdout = run_command("- --from Ana --news token", input: "people: Ana").stdout
     expect stdout.starts_with("A lucky token starts with Ana at 00:00.")
     expect stdout.contains("Reached 1 of 1 person.")
+    expect run_command("- --from Ana -o -", input: "people: Ana").stdout.contains("Reached 1 of 1")
     expect stdout.ends_with("No single meeting's loss would change who is reached, or when.\n")
+  })
+}
+
+test "news that starts after the last meeting goes nowhere" with scenarios {
+  pace = each("100ms", "1h")
+  with_tool(() => {
+    film = run_command("in --from Ana --at 23:59 --pace {pace} -o -").stdout
+    expect film.contains("Reached 1 of 4") and not film.contains("Reached 2 of 4")
   })
 }
 
@@ -66,6 +75,7 @@ test "each refusal has its message and exit code" with scenarios {
       == refusal(2, "--at needs a time from 00:00 to 23:59")
     expect run_command("in --from Ana --delay -1").exit_code == 2
     expect run_command("in --from Ana --forget 0").exit_code == 2
+    expect run_command("in --from Ana --pace 0s").exit_code == 2
   })
 }
 

@@ -1,0 +1,28 @@
+#!/bin/sh
+# Runs $PROGRAM on the longest chain that a day can hold, and on a day that's far busier than a
+# lecture needs.
+set -eu
+
+awk 'BEGIN {
+  for (i = 0; i <= 1440; i++) print "people: P" i
+  for (i = 1439; i >= 0; i--) printf "%d:%02d P%d, P%d\n", i / 60, i % 60, i, i + 1
+}' > relay
+"$PROGRAM" relay --from P0 -o relay.svg > report
+grep -qF 'Reached 1,441 of 1,441 people.' report
+grep -qF 'P0 and P1 at 00:00. Without it, 1,440 people miss out.' report
+lit=$(sed -n '/id="last-frame"/,$p' relay.svg | grep -c 'class="person" color="#ffc94d"')
+[ "$lit" = 1441 ]
+
+# Every pair of 200 people meets once, so the source tells everyone.
+awk 'BEGIN {
+  for (i = 0; i < 200; i++) {
+    print "people: P" i
+    for (j = 0; j < i; j++) {
+      minute = (i * 37 + j * 101) % 1440
+      printf "%d:%02d P%d, P%d\n", minute / 60, minute % 60, i, j
+    }
+  }
+}' > crowd
+"$PROGRAM" crowd --from P0 --delay 10 -o crowd.svg > report
+grep -qF 'Reached 200 of 200 people.' report
+sort crowd | "$PROGRAM" - --from P0 --delay 10 -o - | cmp - crowd.svg

@@ -21,3 +21,17 @@
 4. No meeting's loss would leave fewer people reached than the loss of the one that's named.
 5. The reported number reached equals the people lit in the last frame.
 6. The order of the input lines changes nothing in the report or the film.
+
+## Other rules
+- The source counts as reached, can tell at once with no delay, and forgets as anyone else does.
+- A source who meets nobody starts at 00:00, unless `--at` is given. The replay keeps the same start.
+- Heard at 09:00 with `--delay 10 --forget 30`, news can be retold from 09:10 through 09:29.
+- Two people who can both tell remind each other when they meet.
+- Among losses that leave equally few reached, the one that delays the rest by most minutes in all
+  is named, then the earliest, then the first by name. If no loss changes any arrival, there's no
+  replay.
+- A meeting that's listed twice is one meeting, and is lost as one.
+- Names match whatever their case and spacing, and can't hold a comma or `#`. It's a mistake to name
+  someone twice among the people, or to have a meeting with a stranger or with oneself.
+- People are placed in the order of their names. Meetings in the same minute take turns on film.
+- The film is never saved over the file that's named as the list.

@@ -20,7 +20,7 @@ pub fn svg(actual: Spread, worst: Replay?, news: News, pace: Millis) -> Text {
   stage = Stage(actual, news)
   title = wording.opening(actual, news)
   picture: Html = """
-    <svg xmlns="http://www.w3.org/2000/svg" viewBox="0 0 1280 720" role="img">
+    <svg xmlns="http://www.w3.org/2000/svg" viewBox="0 0 1280 720" role="img" style="background: #141a30">
     <title>{title}</title>
     {style}{badges}<rect class="backdrop" width="1280" height="720"/>
     {label(title, "title", vec2(32.0, 44.0), 26.0, 820.0)}

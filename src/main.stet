@@ -20,7 +20,7 @@ data Options {
   delay: Minutes = 0,    // how long after hearing it a person can retell it
   forget: Minutes?,      // how long after hearing it a person forgets it (default: never)
   news: News = :rumor,   // what is spreading
-  out: cli.FileOrDash?,  // where to save the film as SVG, or - for standard output
+  out: cli.FileOrDash?,  // where to save the film as SVG
   pace: Pace = 2s,       // how long each meeting takes on film
 } where forget != 0, "--forget has to be at least 1"
 

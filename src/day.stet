@@ -10,8 +10,15 @@ pub data Meeting { minute: Minute, first: Person, second: Person } where first <
 pub type Day { pub readonly names: List<Text>, pub readonly meetings: List<Meeting> }
   claim every meeting in @meetings { meeting.second < @names.size }
   claim every later in 0..@meetings.size {
-    every earlier in 0..later { @meetings[earlier].minute <= @meetings[later].minute }
+    every earlier in 0..later { comes_before(@meetings[earlier], @meetings[later]) }
   }
+
+// Meetings go by time, and then by who met.
+pub spec fn comes_before(one: Meeting, other: Meeting) -> Bool {
+  one.minute < other.minute
+    or (one.minute == other.minute
+      and (one.first < other.first or (one.first == other.first and one.second < other.second)))
+}
 
 pub fn Meeting.between(one: Person, other: Person, minute: Minute) -> Meeting {
   require one != other
@@ -25,6 +32,7 @@ pub fn Meeting.involves(self, person: Person) -> Bool { person == @first or pers
 pub fn Day.new(take names: List<Text>, listed: [Meeting]) -> Day {
   require every meeting in listed { meeting.second < names.size }
 
+  claim result.names == old names
   claim every meeting in listed { result.meetings.has(meeting) }
   claim every meeting in result.meetings { listed.has(meeting) }
 
@@ -39,6 +47,17 @@ pub fn Day.without(self, canceled: Meeting) -> Day {
 
 pub fn Day.first_meeting_of(self, person: Person) -> Meeting? {
   @meetings.first_where(meeting => meeting.involves(person))
+}
+
+// A day keeps no trace of the order that its meetings were listed in, or of repeats.
+pub proof fn same_meetings_same_day(one: Day, other: Day) {
+  require one.names == other.names
+  require every meeting in one.meetings { other.meetings.has(meeting) }
+  require every meeting in other.meetings { one.meetings.has(meeting) }
+
+  claim one == other
+
+  same_members_sorted(one.meetings, other.meetings, (a, b) => comes_before(a, b))
 }
 
 test "meetings are sorted by time and then by who met, and a repeat counts once" {

@@ -137,26 +137,16 @@ pub proof fn more_meetings_never_hurt(fewer: Spread, more: Spread) {
   hearings_are_kept(fewer, more, clock.minutes_per_day)
 }
 
-// Two lists of the same meetings reach the same people at the same times, in whatever order and
-// however often they list them.
-pub proof fn order_is_ignored(
-  names: List<Text>,
-  one: [Meeting],
-  other: [Meeting],
-  rules: Rules,
-  person: Person,
-) {
-  require rules.source < names.size, person < names.size
+// Two lists of the same meetings give the same spread, and so the same arrivals and chains, in
+// whatever order and however often they list them.
+pub proof fn order_is_ignored(names: List<Text>, one: [Meeting], other: [Meeting], rules: Rules) {
+  require rules.source < names.size
   require every meeting in one { meeting.second < names.size and other.has(meeting) }
   require every meeting in other { one.has(meeting) }
 
-  claim follow(Day(names, one), rules).arrival(person)
-    == follow(Day(names, other), rules).arrival(person)
+  claim follow(Day(names, one), rules) == follow(Day(names, other), rules)
 
-  from_one = follow(Day(names, one), rules)
-  from_other = follow(Day(names, other), rules)
-  more_meetings_never_hurt(from_one, from_other)
-  more_meetings_never_hurt(from_other, from_one)
+  day.same_meetings_same_day(Day(names, one), Day(names, other))
 }
 
 proof fn hearings_are_kept(fewer: Spread, more: Spread, until: Int) {

@@ -31,29 +31,34 @@ pub fn Problem.message(self) -> Text {
   }
 }
 
-// What the lines say, before the meetings' names are looked up.
-type Draft { names_by_key: Map<Text, Text> = Map(), meetings: List<NamedMeeting> = [] }
-type NamedMeeting { line_number: Int, minute: Minute, one: Text, other: Text }
+// Two names are the same person's if they have the same key.
+data Name { key: Text, spelling: Text }
 
-pub fn parse(text: Str) -> Day {
+data NamedMeeting { minute: Minute, one: Name, other: Name }
+
+// What one line says, whatever the others do.
+type Line = blank | people(List<Name>) | meeting(NamedMeeting)
+
+// What the lines say, before the meetings' names are looked up. Each meeting has its line number.
+type Draft { names_by_key: Map<Text, Name> = Map(), meetings: List<(Int, NamedMeeting)> = [] }
+
+pub fn parse(text: Str) -> Day { parse_lines(text.lines()) }
+
+fn parse_lines(lines: [Str]) -> Day {
   var draft = Draft {}
-  for index, line in text.trim_prefix("\u{feff}").lines() {
+  for index, line in lines {
     line_number = index + 1
-    draft.add_line(line, line_number) catch problem { fail Mistake { line_number, problem } }
+    draft.add(parse_line(line), line_number) catch problem { fail Mistake { line_number, problem } }
   }
 
   // People are numbered in the order of their names, so that the order of the lines can't matter.
-  var names = List<Text>(), people = Map<Text, Person>()
-  for key in draft.names_by_key.keys().sorted() {
-    people[key] = names.size
-    names.push(draft.names_by_key[key])
-  }
-
-  meetings = draft.meetings.map(named => {
-    named.resolve(people) catch problem { fail Mistake { line_number: named.line_number, problem } }
+  cast = draft.names_by_key.values().sorted_by(name => name.key)
+  people = Map.of_pairs(List.filled_by(cast.size, person => (cast[person].key, Person(person))))
+  meetings = draft.meetings.map(((line_number, named)) => {
+    named.resolve(people) catch problem { fail Mistake { line_number, problem } }
   })
 
-  Day(names, meetings)
+  Day(cast.map(name => name.spelling), meetings)
 }
 
 // Finds a person by a name that may differ from theirs in case or spacing.
@@ -62,42 +67,50 @@ pub fn find_person(day: Day, typed: Str) -> Person? {
   day.names.find_where(name => unicode.name_key(name) == key)
 }
 
-fn Draft.add_line(edit self, line: Str, line_number: Int) {
-  content = single_spaced(line.cut('#').0)
-  if content.is_empty() { return }
+fn Draft.add(edit self, take line: Line, line_number: Int) {
+  match take line {
+    :blank => {}
+    :people(names) => for name in names {
+      if @names_by_key.has(name.key) { fail Problem.named_twice(name.spelling) }
+      @names_by_key[name.key] = name
+    }
+    :meeting(named) => @meetings.push((line_number, named))
+  }
+}
+
+fn parse_line(line: Str) -> Line {
+  // Sorting a file can move its byte order mark to any line.
+  content = single_spaced(line.trim_prefix("\u{feff}").cut('#').0)
+  if content.is_empty() { return :blank }
 
   if content.cut(':') is (label, some(list)) and label.equals_no_case_ascii("people") {
-    for name in parse_names(list) {
-      key = unicode.name_key(name)
-      if @names_by_key.has(key) { fail Problem.named_twice(name) }
-      @names_by_key[key] = name
-    }
+    :people(parse_names(list))
   } else if content[0].is_digit() {
     (time, list) = content.cut(' ')
     minute = clock.parse(time) else fail Problem.bad_time(time)
     [one, other] = parse_names(list else fail Problem.not_a_pair) else fail Problem.not_a_pair
-    @meetings.push(NamedMeeting { line_number, minute, one, other })
+    :meeting(NamedMeeting { minute, one, other })
   } else {
     fail Problem.unknown_line
   }
 }
 
-fn parse_names(list: Str) -> List<Text> {
-  var names = List<Text>()
+fn parse_names(list: Str) -> List<Name> {
+  var names = List<Name>()
   for part in list.split(',') {
     name = part.trim()
     if name.is_empty() { fail Problem.empty_name }
     if name.chars.any(char => char.is_unsafe_to_print()) { fail Problem.unprintable_name }
-    names.push(name)
+    names.push(Name { key: unicode.name_key(name), spelling: name })
   }
 
   names
 }
 
 fn NamedMeeting.resolve(self, people: Map<Text, Person>) -> Meeting {
-  one = people.get(unicode.name_key(@one)) else fail Problem.stranger(@one)
-  other = people.get(unicode.name_key(@other)) else fail Problem.stranger(@other)
-  if one == other { fail Problem.meets_self(@one) }
+  one = people.get(@one.key) else fail Problem.stranger(@one.spelling)
+  other = people.get(@other.key) else fail Problem.stranger(@other.spelling)
+  if one == other { fail Problem.meets_self(@one.spelling) }
   Meeting.between(one, other, @minute)
 }
 

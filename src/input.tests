@@ -1,3 +1,5 @@
+import random
+
 test "reads people and meetings in any order, with comments and loose spacing" {
   day = parse("\u{feff}9:30\tmary  ann ,BEN # late\r\n\n# cast\nPeople: Mary Ann, Zoë\npeople:Ben")
   expect day.names == ["Ben", "Mary Ann", "Zoë"]
@@ -7,6 +9,18 @@ test "reads people and meetings in any order, with comments and loose spacing" {
 }
 
 expect parse("").names.is_empty()
+
+test "a byte order mark may move with its line" {
+  expect parse("9:00 A, B\n\u{feff}people: A, B") == parse("\u{feff}people: A, B\n9:00 A, B")
+}
+
+test "a list with a mistake is refused in any order" (seed: u32) {
+  mistake = each("people: ana", "people: Cai, CAI", "9:00 Ana, Cai", "9:00 Ben, ben", "Ana met Ben")
+  var lines: List<Str> = ["people: Ana", "people: Ben", "9:00 Ana, Ben", mistake]
+  var rng = random.new(seed)
+  rng.shuffle(edit lines)
+  expect parse(lines.join("\n")) fails Mistake { .. }
+}
 
 fn problem_with(line: Str) -> Problem? {
   _ = parse("people: Ana, Ben\n\n{line}") catch mistake {

@@ -6,6 +6,8 @@ import unicode
 import ./clock { Minute }
 import ./day { Day, Meeting, Person }
 
+part input_spec
+
 pub data Mistake { line_number: Int, problem: Problem }
 
 pub type Problem =
@@ -41,24 +43,13 @@ type Line = blank | people(List<Name>) | meeting(NamedMeeting)
 
 // What the lines say, before the meetings' names are looked up. Each meeting has its line number.
 type Draft { names_by_key: Map<Text, Name> = Map(), meetings: List<(Int, NamedMeeting)> = [] }
+  claim every key, name in @names_by_key { key == name.key }
 
-pub fn parse(text: Str) -> Day { parse_lines(text.lines()) }
+pub fn parse(text: Str) -> Day {
+  claim succeeds == is_valid(text.lines())
+  claim if succeeds { is_day_of(result, text.lines()) }
 
-fn parse_lines(lines: [Str]) -> Day {
-  var draft = Draft {}
-  for index, line in lines {
-    line_number = index + 1
-    draft.add(parse_line(line), line_number) catch problem { fail Mistake { line_number, problem } }
-  }
-
-  // People are numbered in the order of their names, so that the order of the lines can't matter.
-  cast = draft.names_by_key.values().sorted_by(name => name.key)
-  people = Map.of_pairs(List.filled_by(cast.size, person => (cast[person].key, Person(person))))
-  meetings = draft.meetings.map(((line_number, named)) => {
-    named.resolve(people) catch problem { fail Mistake { line_number, problem } }
-  })
-
-  Day(cast.map(name => name.spelling), meetings)
+  Draft.read(text.lines()).day()
 }
 
 // Finds a person by a name that may differ from theirs in case or spacing.
@@ -67,15 +58,72 @@ pub fn find_person(day: Day, typed: Str) -> Person? {
   day.names.find_where(name => unicode.name_key(name) == key)
 }
 
-fn Draft.add(edit self, take line: Line, line_number: Int) {
-  match take line {
+fn Draft.read(lines: [Str]) -> Draft {
+  claim succeeds == (are_readable(lines) and names_in(lines).all_distinct(name => name.key))
+  claim if succeeds {
+    result.names() == names_in(lines) and result.listed() == meetings_in(lines)
+  }
+
+  var draft = Draft {}
+  for index, line in lines {
+    invariant are_readable(lines[..index])
+    invariant draft.names() == names_in(lines[..index])
+    invariant draft.listed() == meetings_in(lines[..index])
+
+    prove names_in(lines)
+      == names_in(lines[..index]) + names_on(line) + names_in(lines[index + 1..])
+    line_number = index + 1
+    draft.add(line, line_number) catch problem { fail Mistake { line_number, problem } }
+  }
+
+  draft
+}
+
+fn Draft.add(edit self, line: Str, line_number: Int) {
+  claim succeeds
+    == (parse_line(line) succeeds
+      and ((old self).names() + names_on(line)).all_distinct(name => name.key))
+  claim if succeeds { @names() == (old self).names() + names_on(line) }
+  claim if succeeds { @listed() == (old self).listed() + meetings_on(line) }
+
+  match parse_line(line) {
     :blank => {}
-    :people(names) => for name in names {
+    :people(names) => for index, name in names {
+      invariant @names() == (old self).names() + names[..index]
+      invariant every key, known in @names_by_key { key == known.key }
+
       if @names_by_key.has(name.key) { fail Problem.named_twice(name.spelling) }
       @names_by_key[name.key] = name
     }
     :meeting(named) => @meetings.push((line_number, named))
   }
+}
+
+fn Draft.day(self) -> Day {
+  claim succeeds == every named in @listed() { is_pair_from(named, @names()) }
+  claim if succeeds { is_day_from(result, @names(), @listed()) }
+
+  // People are numbered in the order of their names, so that the order of the lines can't matter.
+  cast = @names_by_key.values().sorted_by(name => name.key)
+  prove is_cast(cast, @names())
+  var people = Map<Text, Person>()
+  for person, name in cast {
+    invariant every key, known in people { known < cast.size and cast[known].key == key }
+
+    invariant every placed in cast[..person] { people.has(placed.key) }
+
+    people[name.key] = person
+  }
+
+  meetings = @meetings.map(((line_number, named)) => {
+    named.resolve(people) catch problem { fail Mistake { line_number, problem } }
+  })
+
+  prove every index, meeting in meetings { stands_for(meeting, @listed()[index], cast) }
+  day = Day(cast.map(name => name.spelling), meetings)
+  prove are_meetings(meetings, @listed(), cast)
+  prove is_day_with(day, cast, @names(), @listed())
+  day
 }
 
 fn parse_line(line: Str) -> Line {

@@ -1,6 +1,6 @@
 // Finds the meeting whose loss reduces the spread most.
-import ./day { Meeting }
-import ./spread { Spread, Telling, count_reached, is_reached }
+import ./day { Meeting, comes_before }
+import ./spread { Spread, Telling, count_reached, is_reached, reached_at }
 
 part replay_spec
 
@@ -14,10 +14,7 @@ pub data Replay {
 // Returns the replay that reaches the fewest people. A tie goes to the one that makes the others
 // wait longest, and then to the earlier meeting. Returns none if no single loss changes anything.
 pub fn worst(actual: Spread) -> Replay? {
-  claim if result is some(replay) {
-    actual.day.meetings.has(replay.canceled) and is_without(replay.spread, actual, replay.canceled)
-  }
-
+  claim if result is some(replay) { is_worst(actual, replay) } else { no_loss_matters(actual) }
   claim every meeting in actual.day.meetings {
     loss_leaves_at_least(actual, meeting, count_reached(result?.spread else actual))
   }
@@ -26,13 +23,19 @@ pub fn worst(actual: Spread) -> Replay? {
   var worst: Replay? = none, fewest = actual.reached_count(), latest = 0
   for index, meeting in actual.day.meetings {
     invariant fewest == count_reached(worst?.spread else actual)
+    invariant latest == (worst?.minutes_late else 0)
     invariant if worst is some(replay) {
-      actual.day.meetings.has(replay.canceled)
-        and is_without(replay.spread, actual, replay.canceled)
+      is_replay_of(actual, replay)
+        and costs_more(fewest, latest, count_reached(actual), 0)
+        and every earlier in actual.day.meetings {
+          if comes_before(earlier, replay.canceled) {
+            loss_costs_less(actual, earlier, fewest, latest)
+          }
+        }
     }
 
     invariant every tried in actual.day.meetings[..index] {
-      loss_leaves_at_least(actual, tried, fewest)
+      loss_costs_at_most(actual, tried, fewest, latest)
     }
 
     // Losing a meeting that's on no earliest chain changes nothing, so it needs no replay.
@@ -46,10 +49,17 @@ pub fn worst(actual: Spread) -> Replay? {
     proof replay_shows_the_loss(actual, replay.spread, meeting)
     count = replay.spread.reached_count()
     if count < fewest or (count == fewest and replay.minutes_late > latest) {
+      proof every_earlier_loss_costs_less(actual, index, fewest, latest, count, replay.minutes_late)
       fewest = count
       latest = replay.minutes_late
       worst = replay
     }
+  }
+
+  if worst is some(replay) {
+    proof cost_shows_a_change(actual, replay.spread, replay.canceled)
+  } else {
+    proof free_losses_change_nothing(actual)
   }
 
   worst
@@ -57,6 +67,7 @@ pub fn worst(actual: Spread) -> Replay? {
 
 fn without(actual: Spread, canceled: Meeting) -> Replay {
   claim result.canceled == canceled and is_without(result.spread, actual, canceled)
+  claim result.minutes_late == lateness(actual, result.spread)
 
   replayed = spread.follow(actual.day.without(canceled), actual.rules)
   minutes_late = total_lateness(actual, replayed)
@@ -64,8 +75,12 @@ fn without(actual: Spread, canceled: Meeting) -> Replay {
 }
 
 fn total_lateness(actual: Spread, replayed: Spread) -> Int {
+  claim result == lateness(actual, replayed)
+
   var minutes = 0
   for person in 0..actual.day.names.size {
+    invariant minutes == range_list(0, person).sum(other => wait_of(actual, replayed, other))
+
     after = replayed.arrival(person) else continue
     before = actual.arrival(person) else panic("losing a meeting reaches nobody new")
     minutes += after - before

@@ -124,6 +124,8 @@ pub fn Spread.time_span(self) -> (Minute, Minute) {
 
 // The earliest moment that a person has the news.
 pub fn Spread.arrival(self, person: Person) -> Minute? {
+  claim result == reached_at(self, person)
+
   if person == @rules.source { @rules.start } else { @heard[person].first()?.minute }
 }
 

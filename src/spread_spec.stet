@@ -84,15 +84,24 @@ pub spec fn is_reached(spread: Spread, person: Int) -> Bool {
     or (0 <= person < spread.heard.size and spread.heard[person].size > 0)
 }
 
+// When a person first has the news.
+pub spec fn reached_at(spread: Spread, person: Int) -> Minute? {
+  claim (result is not none) == is_reached(spread, person)
+
+  if person == spread.rules.source { return spread.rules.start }
+  if is_reached(spread, person) { spread.heard[person][0].minute } else { none }
+}
+
 pub spec fn count_reached(spread: Spread) -> Int {
   range_list(0, spread.heard.size).count(person => is_reached(spread, person))
 }
 
-// If the person is told at all, then `steps` has a whole chain to them.
+// If the person is told at all, then `steps` has a whole chain that reaches them that soon.
 pub spec fn is_covered(spread: Spread, steps: Set<Telling>, person: Int) -> Bool {
   person == spread.rules.source or not is_reached(spread, person) or any chain: List<Telling> {
     is_chain(spread.day.meetings, spread.rules, chain)
       and chain[chain.size - 1].listener == person
+      and reached_at(spread, person) == chain[chain.size - 1].minute
       and every step in chain { steps.has(step) }
   }
 }

@@ -6,7 +6,7 @@ import ./clock { Minute, Minutes }
 import ./day { Day }
 import ./film/film
 import ./input
-import ./replay { Replay }
+import ./replay { Replay, is_verdict }
 import ./report
 import ./spread { Rules, Spread }
 import ./wording { News }
@@ -90,6 +90,8 @@ fn run(options: Options) {
 }
 
 fn write_findings(options: Options, actual: Spread, worst: Replay?) {
+  proved require is_verdict(actual, worst)
+
   if options.out is some(out) {
     io.save_or_print(
       out.path(),

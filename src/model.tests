@@ -64,6 +64,31 @@ pub fn Case.arrivals(self) -> Map<Int, Int> {
   best
 }
 
+// The case without one meeting, however often and whichever way round it's listed.
+pub fn Case.without(self, lost: Line) -> Case {
+  only = Case { ..self, lines: [lost] }
+  Case { ..self, lines: @lines.filter(kept => not only.met(kept.one, kept.other, kept.minute)) }
+}
+
+pub data Loss { line: Line, reached: Int, minutes_late: Int }
+
+// Tries losing every meeting, and returns the loss that matters most, if any changes an arrival.
+pub fn Case.worst_loss(self) -> Loss? {
+  before = @arrivals()
+  var losses = List<Loss>()
+  for Line { minute, one, other } in @lines {
+    line = Line { minute, one: min(one, other), other: max(one, other) }
+    after = @without(line).arrivals()
+    if after == before { continue }
+    minutes_late = after.keys().sum(person => after[person] - before[person])
+    losses.push(Loss { line, reached: after.size, minutes_late })
+  }
+
+  losses.min_by(
+    loss => (loss.reached, -loss.minutes_late, loss.line.minute, loss.line.one, loss.line.other)
+  )
+}
+
 // The case as a file, whose lines and pairs are in an order that depends on the seed.
 pub fn Case.file(self, order_seed: u32) -> Text {
   var rng = random.new(order_seed)

@@ -14,7 +14,7 @@ pub data Replay {
 // Returns the replay that reaches the fewest people. A tie goes to the one that makes the others
 // wait longest, and then to the earlier meeting. Returns none if no single loss changes anything.
 pub fn worst(actual: Spread) -> Replay? {
-  claim if result is some(replay) { is_worst(actual, replay) } else { no_loss_matters(actual) }
+  claim is_verdict(actual, result)
   claim every meeting in actual.day.meetings {
     loss_leaves_at_least(actual, meeting, count_reached(result?.spread else actual))
   }

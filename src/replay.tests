@@ -1,5 +1,5 @@
 import ./fixtures { from_a, spread_of }
-import ./model { Case }
+import ./model { Line, Loss }
 
 test "a meeting that another could stand in for isn't the one that matters" {
   replay = worst(from_a("0:10 A, B; 0:15 A, B; 0:20 B, C; 0:30 C, D"))
@@ -22,25 +22,11 @@ test "no meeting matters if none carries the news" { expect worst(from_a("0:10 B
 
 test "matches a model that tries losing every meeting" (seed: u32) {
   case = model.random_case(seed)
-  before = case.arrivals()
-
-  // The people reached, the lateness as a negative number, and the meeting. The least is the worst.
-  var losses = List<(Int, Int, Int, Int, Int)>()
-  for line in case.lines {
-    only = Case { ..case, lines: [line] }
-    lines = case.lines.filter(kept => not only.met(kept.one, kept.other, kept.minute))
-    after = Case { ..case, lines }.arrivals()
-    if after == before { continue }
-    late = after.keys().sum(person => after[person] - before[person])
-    losses.push(
-      (after.size, -late, line.minute, min(line.one, line.other), max(line.one, line.other))
-    )
-  }
-
   found = worst(spread_of(case)).map(replay => {
     Meeting { minute, first, second } = replay.canceled
-    (Int(replay.spread.reached_count()), -replay.minutes_late, Int(minute), Int(first), Int(second))
+    line = Line { minute, one: first, other: second }
+    Loss { line, reached: replay.spread.reached_count(), minutes_late: replay.minutes_late }
   })
 
-  expect found == losses.min()
+  expect found == case.worst_loss()
 }

@@ -88,6 +88,11 @@ pub spec fn is_worst(actual: Spread, replay: Replay) -> Bool {
     }
 }
 
+// The meeting that mattered most is named, unless none mattered.
+pub spec fn is_verdict(actual: Spread, worst: Replay?) -> Bool {
+  if worst is some(replay) { is_worst(actual, replay) } else { no_loss_matters(actual) }
+}
+
 // A loss is free just when it changes no arrival.
 proof fn cost_shows_a_change(actual: Spread, other: Spread, canceled: Meeting) {
   require is_without(other, actual, canceled)

@@ -1,11 +1,13 @@
 // The findings as plain text.
 import unicode
 import ./clock
-import ./replay { Replay }
+import ./replay { Replay, is_verdict }
 import ./spread { Spread }
 import ./wording { News }
 
 pub fn text(actual: Spread, worst: Replay?, news: News) -> Text {
+  proved require is_verdict(actual, worst)
+
   var paragraphs: List<Text> = [
     "{wording.opening(actual, news)}.\n{wording.rules(actual, news)}.\n",
     outcome(actual),

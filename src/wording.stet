@@ -1,7 +1,7 @@
 // Phrases that the report and the film share.
 import ./clock
 import ./day { Day, Meeting, Person }
-import ./replay { Replay }
+import ./replay { Replay, is_verdict, no_loss_matters }
 import ./spread { Spread }
 
 // What is spreading. It changes the words and the picture, and none of the rules.
@@ -34,8 +34,14 @@ pub fn meeting(day: Day, meeting: Meeting) -> Text {
   "{day.names[meeting.first]} and {day.names[meeting.second]} at {clock.text(meeting.minute)}"
 }
 
+const nothing_mattered: Str = "No single meeting's loss would change who is reached, or when."
+
 pub fn verdict(actual: Spread, worst: Replay?) -> Text {
-  replay = worst else return "No single meeting's loss would change who is reached, or when."
+  proved require is_verdict(actual, worst)
+
+  claim (result == nothing_mattered) == no_loss_matters(actual)
+
+  replay = worst else return nothing_mattered
   "The meeting that mattered most: {meeting(actual.day, replay.canceled)}. {cost(actual, replay)}."
 }
 

@@ -1,7 +1,7 @@
 // Puts the scenes together as one SVG picture.
 import markup
 import vectors { vec2 }
-import ../replay { Replay }
+import ../replay { Replay, is_verdict }
 import ../spread { Spread }
 import ../wording { News }
 import ./drawing { Emphasis, label }
@@ -17,6 +17,8 @@ const badges: Html = embed "badges.svg"
 const legend: Html = embed "legend.svg"
 
 pub fn svg(actual: Spread, worst: Replay?, news: News, pace: Millis) -> Text {
+  proved require is_verdict(actual, worst)
+
   stage = Stage(actual, news)
   title = wording.opening(actual, news)
   picture: Html = """
@@ -33,6 +35,8 @@ pub fn svg(actual: Spread, worst: Replay?, news: News, pace: Millis) -> Text {
 }
 
 fn scenes(actual: Spread, worst: Replay?, stage: Stage, pace: Millis) -> List<Html> {
+  proved require is_verdict(actual, worst)
+
   var scenes = List<Html>()
   var schedule = Schedule(actual.day.meetings, actual.time_span().0, stage.chart.last, 0, pace)
   var now = schedule.end()
@@ -56,6 +60,8 @@ fn scenes(actual: Spread, worst: Replay?, stage: Stage, pace: Millis) -> List<Ht
 
 // The end of the real day, with the meeting that mattered most picked out.
 fn last_frame(actual: Spread, worst: Replay?, stage: Stage) -> Html {
+  proved require is_verdict(actual, worst)
+
   Stage { plaza, chart, .. } = stage
   var on_plaza = List<Html>(), on_chart = List<Html>()
   for step in actual.chain_steps() {

@@ -2,7 +2,7 @@
 import markup
 import vectors { vec2 }
 import ../day { Meeting }
-import ../replay { Replay }
+import ../replay { Replay, is_verdict }
 import ../spread { Spread, Telling }
 import ../wording { News }
 import ./chart { Chart }
@@ -28,6 +28,8 @@ pub fn real_day(actual: Spread, stage: Stage, schedule: Schedule) -> Html {
 
 // The canceled meeting keeps its beat, in which nobody sets off.
 pub fn replayed_day(actual: Spread, replay: Replay, stage: Stage, schedule: Schedule) -> Html {
+  proved require is_verdict(actual, replay)
+
   meeting = wording.meeting(actual.day, replay.canceled)
   beat = schedule.beat(replay.canceled)
   Html.join([

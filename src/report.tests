@@ -1,0 +1,68 @@
+import ./fixtures { spread_of }
+import ./model { Case }
+
+fn report_of(actual: Spread) -> Text { text(actual, replay.worst(actual), :rumor) }
+
+fn time(minute: Int) -> Text { "00:{minute.zero_pad(2)}" }
+
+// Reads a printed chain, checks each of its steps, and returns who it ends with and when.
+fn end_of_chain(case: Case, chain: [Str]) -> (Int, Int) {
+  expect chain[0] == model.name(case.source)
+  var holder = case.source, since = case.start
+  for at in 1..chain.size by 3 {
+    ["→", name, when] = chain[at..at + 3] else panic("a stop is an arrow, a name and a time")
+    listener = name.trim_prefix("P").to_int() else panic("names are numbered")
+    minute = when.trim_prefix("00:").to_int() else panic("cases are in the first hour")
+    expect case.met(holder, listener, minute) and case.may_tell(since, minute, at == 1)
+    holder = listener
+    since = minute
+  }
+
+  (holder, since)
+}
+
+// A table has each person once: the source, the others by time and then name, and those left out.
+fn expect_table(case: Case, table: Str) {
+  arrivals = case.arrivals()
+  people = List
+    .filled_by(case.people_count, person => Int(person))
+    .sorted_by(person => (person != case.source, arrivals.get(person) else 60))
+  rows = table.lines()
+  expect rows.size == people.size
+  for index, person in people {
+    words = rows[index].words().list()
+    if arrivals.get(person) is some(minute) {
+      expect words[0] == time(minute) and words[1] == model.name(person)
+      expect end_of_chain(case, words[2..]) == (person, minute)
+    } else {
+      expect words.join(" ") == "never {model.name(person)}"
+    }
+  }
+}
+
+test "the tables, the counts and the verdict are the model's" (seed: u32) {
+  case = model.random_case(seed)
+  report = report_of(spread_of(case))
+  paragraphs = report.trim_end().split_text("\n\n").list()
+  reached = case.arrivals().size
+  expect_table(case, paragraphs[1])
+  expect paragraphs[2] == "Reached {reached} of {case.people_count} people."
+
+  loss = case.worst_loss() else {
+    expect paragraphs[3..] == ["No single meeting's loss would change who is reached, or when."]
+    return
+  }
+
+  meeting =
+    "{model.name(loss.line.one)} and {model.name(loss.line.other)} at {time(loss.line.minute)}"
+  cost = match (reached - loss.reached, loss.minutes_late) {
+    (0, 1) => "nobody misses out, but they wait 1 minute longer in all"
+    (0, minutes) => "nobody misses out, but they wait {minutes} minutes longer in all"
+    (1, _) => "1 person misses out"
+    (missed, _) => "{missed} people miss out"
+  }
+
+  expect paragraphs[3] == "The meeting that mattered most: {meeting}. Without it, {cost}."
+  expect_table(case.without(loss.line), paragraphs[4])
+  expect paragraphs[5..] == ["Reached {loss.reached} of {case.people_count} people in the replay."]
+}

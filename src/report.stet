@@ -2,11 +2,13 @@
 import unicode
 import ./clock
 import ./replay { Replay, is_verdict }
-import ./spread { Spread }
+import ./spread { Spread, count_reached }
 import ./wording { News }
 
 pub fn text(actual: Spread, worst: Replay?, news: News) -> Text {
   proved require is_verdict(actual, worst)
+
+  claim result.contains(wording.tally(actual.day, count_reached(actual)) + ".\n")
 
   var paragraphs: List<Text> = [
     "{wording.opening(actual, news)}.\n{wording.rules(actual, news)}.\n",

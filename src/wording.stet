@@ -27,6 +27,8 @@ pub fn rules(spread: Spread, news: News) -> Text {
 }
 
 pub fn tally(day: Day, reached: Int) -> Text {
+  claim result.starts_with("Reached " + decimal_with_commas(reached) + " of ")
+
   "Reached {reached.with_commas()} of {day.names.size.with_noun("person", "people")}"
 }
 

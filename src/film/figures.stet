@@ -3,7 +3,7 @@ import markup
 import unicode
 import vectors { vec2 }
 import ../day { Meeting, Person }
-import ../spread { Spread }
+import ../spread { Spread, count_reached, is_reached }
 import ../standing
 import ../wording { News }
 import ./drawing { label, pair }
@@ -28,13 +28,28 @@ const shake_to_right: Literal =
 const shake_to_left: Literal =
   "M-10-35L-29-31M10-35L17-20;M-10-35L-29-22M10-35L17-20;M-10-35L-29-31M10-35L17-20"
 
+// These read a figure's color from its SVG.
+pub spec fn is_drawn_lit(drawn: Html) -> Bool {
+  drawn.text().starts_with(`<g class="person" color="#ffc94d"`)
+}
+
+spec fn is_drawn_unlit(drawn: Html) -> Bool {
+  drawn.text().starts_with(`<g class="person" color="#7180b0"`)
+}
+
+pub spec fn count_lit(people: [Html]) -> Int { people.count(drawn => is_drawn_lit(drawn)) }
+
 // Everyone at home, at the end of the day.
-pub fn at_rest(plaza: Plaza, spread: Spread) -> Html {
-  Html.join(
-    List.filled_by(
-      plaza.names.size,
-      person => figure(plaza, person, spread.reaches(person), Acting {}),
-    )
+pub fn at_rest(plaza: Plaza, spread: Spread) -> List<Html> {
+  proved require plaza.names == spread.day.names
+
+  claim result.size == spread.day.names.size
+  claim every person, drawn in result { is_drawn_lit(drawn) == is_reached(spread, person) }
+  claim count_lit(result) == count_reached(spread)
+
+  List.filled_by(
+    plaza.names.size,
+    person => figure(plaza, person, spread.reaches(person), Acting {}),
   )
 }
 
@@ -87,14 +102,25 @@ fn badges(spread: Spread, schedule: Schedule, person: Person, news: News) -> Htm
 type Acting { whole: Html = "", legs: Html = "", arms: Html = "" }
 
 fn figure(plaza: Plaza, person: Person, is_lit: Bool, acting: Acting) -> Html {
-  color = if is_lit { lit_color } else { unlit_color }
+  claim if is_lit { is_drawn_lit(result) } else { is_drawn_unlit(result) }
+
   initial = unicode.first_graphemes(plaza.names[person], 1)
-  """
-    <g class="person" color="{color}" transform="translate({pair(plaza.home(person))})">
+  parts: Html = """
     {acting.whole}
     <path class="limb" d="{legs}">{acting.legs}</path>
     <path class="limb" d="{arms}">{acting.arms}</path>
-    <use href="#body"/>{label(initial, "initial", vec2(0.0, -21.0), 15.0, 20.0)}</g>
+    <use href="#body"/>{label(initial, "initial", vec2(0.0, -21.0), 15.0, 20.0)}
+    """
+  painted(parts, is_lit, pair(plaza.home(person)))
+}
+
+fn painted(parts: Html, is_lit: Bool, position: Str) -> Html {
+  claim if is_lit { is_drawn_lit(result) } else { is_drawn_unlit(result) } by { cases is_lit }
+
+  color = if is_lit { lit_color } else { unlit_color }
+  """
+    <g class="person" color="{color}" transform="translate({position})">
+    {parts}</g>
 
     """
 }

@@ -19,23 +19,32 @@ const legend: Html = embed "legend.svg"
 pub fn svg(actual: Spread, worst: Replay?, news: News, pace: Millis) -> Text {
   proved require is_verdict(actual, worst)
 
-  stage = Stage(actual, news)
-  title = wording.opening(actual, news)
-  picture: Html = """
+  picture(actual, worst, Stage(actual, news), pace).xml()
+}
+
+fn picture(actual: Spread, worst: Replay?, stage: Stage, pace: Millis) -> Html {
+  proved require is_verdict(actual, worst), stage.plaza.names == actual.day.names
+
+  claim result.text().ends_with(last_frame(actual, worst, stage).text() + "</g>\n</svg>\n")
+
+  title = wording.opening(actual, stage.news)
+  """
     <svg xmlns="http://www.w3.org/2000/svg" viewBox="0 0 1280 720" role="img" style="background: #141a30">
     <title>{title}</title>
     {style}{badges}<rect class="backdrop" width="1280" height="720"/>
     {label(title, "title", vec2(32.0, 44.0), 26.0, 820.0)}
-    {label(wording.rules(actual, news), "note", vec2(32.0, 70.0), 16.0, 640.0)}
+    {label(wording.rules(actual, stage.news), "note", vec2(32.0, 70.0), 16.0, 640.0)}
     {legend}{stage.chart.grid(actual.day.meetings)}
     {scenes(actual, worst, stage, pace)}</svg>
 
     """
-  picture.xml()
 }
 
 fn scenes(actual: Spread, worst: Replay?, stage: Stage, pace: Millis) -> List<Html> {
-  proved require is_verdict(actual, worst)
+  proved require is_verdict(actual, worst), stage.plaza.names == actual.day.names
+
+  claim result.last() is some(scene)
+    and scene.text().ends_with(last_frame(actual, worst, stage).text() + "</g>\n")
 
   var scenes = List<Html>()
   var schedule = Schedule(actual.day.meetings, actual.time_span().0, stage.chart.last, 0, pace)
@@ -60,7 +69,14 @@ fn scenes(actual: Spread, worst: Replay?, stage: Stage, pace: Millis) -> List<Ht
 
 // The end of the real day, with the meeting that mattered most picked out.
 fn last_frame(actual: Spread, worst: Replay?, stage: Stage) -> Html {
-  proved require is_verdict(actual, worst)
+  proved require is_verdict(actual, worst), stage.plaza.names == actual.day.names
+
+  // It shows these people and no others, and the number that it gives is the number who are lit.
+  spec people = figures.at_rest(stage.plaza, actual)
+  claim result.text().contains(Html.join(people).text())
+  claim result.text()
+    .contains(drawing.tally(wording.tally(actual.day, figures.count_lit(people))).text())
+  claim figures.painted.calls.size == actual.day.names.size
 
   Stage { plaza, chart, .. } = stage
   var on_plaza = List<Html>(), on_chart = List<Html>()
@@ -77,7 +93,7 @@ fn last_frame(actual: Spread, worst: Replay?, stage: Stage) -> Html {
     }
   }
 
-  on_plaza.push(figures.at_rest(plaza, actual))
+  on_plaza.push(Html.join(figures.at_rest(plaza, actual)))
   """
     <g id="last-frame">
     {plaza.frame(on_plaza)}{chart.frame(chart.knowledge(actual), on_chart)}

@@ -30,6 +30,8 @@ pub fn flashed(content: Html, starts: [Millis], length: Millis) -> Html {
 
 // Content that appears at `from` and stays. It's all that a viewer without animation shows.
 pub fn shown_last(content: Html, from: Millis) -> Html {
+  claim result.text().ends_with(content.text() + "</g>\n")
+
   "<g>{set("display", "none", 0, from)}{content}</g>\n"
 }
 

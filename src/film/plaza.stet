@@ -26,6 +26,8 @@ pub fn Plaza.home(self, person: Person) -> Point {
 }
 
 pub fn Plaza.frame(self, content: [Html]) -> Html {
+  claim if content.last() is some(top) { result.text().contains(top.text()) }
+
   reach = @radius + 85.0
   var homes = List<Html>()
   for person, name in @names {

@@ -15,6 +15,8 @@ const caption_stops = 8
 pub fn length(actual: Spread, pace: Millis) -> Millis { listeners(actual).size * pace }
 
 pub fn scene(actual: Spread, stage: Stage, begin: Millis, pace: Millis) -> Html {
+  proved require stage.plaza.names == actual.day.names
+
   Stage { plaza, chart, .. } = stage
   var on_plaza = List<Html>(), on_chart = List<Html>(), words = List<Html>()
   for step, link in links(actual) {
@@ -34,7 +36,7 @@ pub fn scene(actual: Spread, stage: Stage, begin: Millis, pace: Millis) -> Html 
     words.push(shown(Html.join([heading, caption]), begin + turn * pace, begin + (turn + 1) * pace))
   }
 
-  on_plaza.push(figures.at_rest(plaza, actual))
+  on_plaza.append(figures.at_rest(plaza, actual))
   words.push(drawing.tally(wording.tally(actual.day, actual.reached_count())))
   "{plaza.frame(on_plaza)}{chart.frame(chart.knowledge(actual), on_chart)}{words}"
 }

@@ -145,8 +145,29 @@ pub fn Spread.reached_count(self) -> Size {
 
 // Everyone who is reached, in the order that they get the news.
 pub fn Spread.arrivals(self) -> List<Arrival> {
+  claim every arrival in result { reached_at(self, arrival.person) == arrival.minute }
+  claim every person in 0..@heard.size {
+    if is_reached(self, person) {
+      any arrival in result { arrival.person == person }
+    }
+  }
+
+  claim result.all_distinct(arrival => arrival.person)
+
   var arrivals = List<Arrival>()
   for person in 0..@heard.size {
+    invariant every arrival in arrivals {
+      arrival.person < person and reached_at(self, arrival.person) == arrival.minute
+    }
+
+    invariant every other in 0..person {
+      if is_reached(self, other) {
+        any arrival in arrivals { arrival.person == other }
+      }
+    }
+
+    invariant arrivals.all_distinct(arrival => arrival.person)
+
     if @arrival(person) is some(minute) { arrivals.push(Arrival { person, minute }) }
   }
 

@@ -7,7 +7,7 @@ test "what's highlighted in each turn is one unbroken chain, forward in time" (s
   expect listeners(actual).size == case.arrivals().size - 1
   for turn, person in listeners(actual) {
     var holder = case.source, since = case.start, is_firsthand = true
-    for step, link in links(actual) {
+    for step, link in links(actual, listeners(actual)) {
       if not link.turns.has(turn) { continue }
       expect step.teller == holder and link.held_since == since
       expect case.met(holder, step.listener, step.minute)

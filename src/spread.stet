@@ -188,11 +188,17 @@ pub fn Spread.chain_to(self, person: Person) -> List<Telling> {
     result.is_empty()
   }
 
+  claim never panics
+  claim terminates
+
   if person == @rules.source { return [] }
   var step = @heard[person].first() else return []
   var backward: List<Telling> = [step]
   while not @rules.knows_firsthand(step.teller, step.minute) {
+    decreases step.minute
+    invariant backward.size + step.minute <= clock.minutes_per_day
     invariant step == backward[backward.size - 1]
+    invariant knows(@heard, @rules, step.teller, step.minute)
     invariant every link in backward { is_listed(@day.meetings, link) }
     invariant every index in 1..backward.size {
       backward[index].listener == backward[index - 1].teller

@@ -1,98 +1,170 @@
 #!/usr/bin/env python3
-"""Plays the films that $PROGRAM makes of random days, and compares them with its reports."""
+"""Plays the films that $PROGRAM saves, and compares them with its reports and its input."""
+import itertools
 import os
 import random
 import re
 import subprocess
-import xml.etree.ElementTree as ElementTree
 
-SVG = "{http://www.w3.org/2000/svg}"
-LIT = "#ffc94d"
+from player import SVG, THE_END, Film, Frame, cuts, minute_of, spans
 
 
-def millis(text):
-    return float(text.removesuffix("ms"))
+def clock(minute):
+    return "%02d:%02d" % divmod(minute, 60)
 
 
-def attribute(element, name, time):
-    value = element.get(name)
-    for change in element.findall(f"{SVG}set[@attributeName='{name}']"):
-        for begin in map(millis, change.get("begin").split(";")):
-            end = min(millis(change.get("end", "inf")), begin + millis(change.get("dur", "inf")))
-            if begin <= time < end:
-                value = change.get("to")
-    return value
+class Table:
+    """One table of a report. A chain's steps are each a minute, a teller and a listener."""
+
+    def __init__(self, rows):
+        self.arrivals, self.chains = {}, {}
+        for when, name, source, stops in re.findall(r"^(\d\d:\d\d) +(\w+) +(\w+)(.*)", rows, re.M):
+            self.arrivals[name] = minute_of(when)
+            self.chains[name] = []
+            teller = source
+            for listener, told in re.findall(r"→ (\w+) (\S+)", stops):
+                self.chains[name].append((minute_of(told), teller, listener))
+                teller = listener
+        self.source = next(iter(self.arrivals))
+        self.reached = set(self.arrivals)
+        self.steps = {step for chain in self.chains.values() for step in chain}
 
 
-def visible(element, time):
-    if element.tag != SVG + "defs" and attribute(element, "display", time) != "none":
-        yield element
-        for child in element:
-            yield from visible(child, time)
+def read_report(report):
+    """Returns the real day's table and any replay's, and the meeting that mattered most."""
+    tables = []
+    for rows, count in re.findall(r"((?:(?:\d\d:\d\d|never) .*\n)+)\nReached (\d+)", report):
+        tables.append(Table(rows))
+        assert len(tables[-1].reached) == int(count)
+    named = re.search(r"mattered most: (\w+) and (\w+) at (\d\d:\d\d)", report)
+    return tables, named and (minute_of(named[3]), named[1], named[2])
 
 
-def lit_people(film, names, time):
+def meeting_of(step):
+    return step[0], *sorted(step[1:])
+
+
+def lit_people(frame):
     """Returns who is lit, after checking that the count on screen agrees."""
-    frame = list(visible(film, time))
-    figures = [element for element in frame if element.get("class") == "person"]
-    lit = {name for name, figure in zip(names, figures, strict=True)
-           if attribute(figure, "color", time) == LIT}
-    tallies = [element.text for element in frame if element.get("class") == "tally"]
-    assert tallies == [f"Reached {len(lit)} of {len(names)} people"], (time, tallies, lit)
+    lit = frame.lit()
+    assert frame.text("tally") == f"Reached {len(lit)} of {len(frame.people)} people"
     return lit
 
 
-def reported(report):
-    """Returns who is reached in the real day, and then in the replay if there is one."""
-    days = []
-    for table, count in re.findall(r"((?:(?:\d\d:\d\d|never) .*\n)+)\nReached (\d+)", report):
-        days.append(set(re.findall(r"^\d\d:\d\d +(\w+)", table, re.MULTILINE)))
-        assert len(days[-1]) == int(count)
-    return days
+def check_arrows(frame, name, steps):
+    """Checks that the plaza and the chart have just these arrows, from teller to listener."""
+    assert frame.plaza_curves(name) == sorted(step[1:] for step in steps)
+    assert frame.chart_curves(name) == sorted(steps)
 
 
-def check_day(film, scene, names, meetings, source, reached):
+def check_outcome(frame, table):
+    assert lit_people(frame) == table.reached
+    assert frame.arrivals() == sorted(table.arrivals.items())
+
+
+def check_day(film, scene, meetings, table):
     """Checks that people light up one handshake at a time, until they're those reported."""
-    begin, end = (millis(scene.find(SVG + "set").get(edge)) for edge in ("begin", "end"))
+    [(begin, end)] = spans(scene.find(SVG + "set"))
     lightings = scene.findall(f".//{SVG}set[@attributeName='color']")
     before = set()
-    for time in sorted({begin} | {millis(change.get("begin")) for change in lightings}):
-        lit = lit_people(film, names, time)
-        words = "\n".join(element.text or "" for element in visible(scene, time))
-        for listener in lit - before - {source}:
-            clock, teller = re.search(rf"(\S+) · (\w+) passes it to {listener}\b", words).groups()
-            assert teller in before and (clock, {teller, listener}) in meetings
+    for time in sorted({begin} | {spans(change)[0][0] for change in lightings}):
+        frame = Frame(film, time)
+        lit = lit_people(frame)
+        for listener in lit - before - {table.source}:
+            caption = re.fullmatch(rf"(\S+) · (\w+) passes it to {listener}", frame.caption())
+            when, teller = caption.groups()
+            assert teller in before and meeting_of((minute_of(when), teller, listener)) in meetings
         before = lit
-    assert lit_people(film, names, end - 1) == reached
+    check_outcome(Frame(film, end - 1), table)
 
 
-def watch(seed):
-    rng = random.Random(seed)
-    names = list("ABCDEFGH"[:rng.randint(2, 8)])
-    first = rng.choice([0, 530, 1410])
+def check_turn(frame, table, person):
+    """Checks that a frame of the tour shows one person's whole chain, and nothing of another's."""
+    chain = table.chains[person]
+    check_arrows(frame, "link", chain)
+    check_arrows(frame, "carried", chain)
+    check_outcome(frame, table)
 
-    def some_time(spread):
-        return "%02d:%02d" % divmod(first + rng.randrange(spread), 60)
+    # Bars join the arrows on the chart into one line, which runs forward in time.
+    times = [table.arrivals[table.source]] + [minute for minute, _, _ in chain]
+    assert times == sorted(times)
+    assert frame.chart_bars("held") == sorted(
+        (teller, since, minute) for since, (minute, teller, _) in zip(times, chain))
 
-    meetings = [(some_time(30), set(rng.sample(names, 2))) for _ in range(rng.randrange(30))]
-    lines = [f"{time} {', '.join(sorted(pair))}" for time, pair in meetings]
+    stops = [table.source] + [f"{listener} {clock(minute)}" for minute, _, listener in chain]
+    if len(stops) > 8:
+        stops[2:-5] = [f"({len(stops) - 7} more)"]
+    assert frame.caption() == " → ".join(stops)
+
+
+def check_tour(film, scene, table):
+    turns = []
+    for time in cuts(scene):
+        frame = Frame(film, time)
+        turns.append(frame.text("heading").removeprefix("The earliest chain to "))
+        check_turn(frame, table, turns[-1])
+    assert [person for person, _ in itertools.groupby(turns)] == list(table.arrivals)[1:]
+
+
+def check_last_frame(frame, tables, lost):
+    real, replay = tables[0], tables[-1]
+    check_outcome(frame, real)
+    check_arrows(frame, "link", real.steps)
+    check_arrows(frame, "key", [step for step in real.steps if meeting_of(step) == lost])
+    assert frame.ringed() == real.reached - replay.reached
+
+
+def watch(rng, names, meetings, source, delay=0, forget=None, start=None, pace="2s"):
+    lines = [f"{clock(minute)} {one}, {other}" for minute, one, other in meetings]
     lines += [f"people: {name}" for name in names]
     rng.shuffle(lines)
-    source = rng.choice(names)
-    options = ["--from", source, "--delay", str(rng.randrange(4))]
-    options += rng.choice([[], ["--forget", str(rng.randint(1, 15))]])
-    options += rng.choice([[], ["--at", some_time(10)]])
+    options = ["--from", source, "--delay", str(delay), "--pace", pace]
+    options += [] if forget is None else ["--forget", str(forget)]
+    options += [] if start is None else ["--at", clock(start)]
     report = subprocess.check_output([os.environ["PROGRAM"], "-", "-o", "film.svg", *options],
                                      input="\n".join(lines), encoding="utf-8")
 
-    film = ElementTree.parse("film.svg").getroot()
-    days = reported(report)
-    scenes = [scene for scene in film if scene.find(f".//{SVG}clipPath") is not None]
-    for scene, reached in zip(scenes, days, strict=True):
-        check_day(film, scene, names, meetings, source, reached)
-    assert lit_people(film, names, 10**12) == days[0]
+    tables, lost = read_report(report)
+    meetings = set(map(meeting_of, meetings))
+    film = Film("film.svg")
+    scenes = list(film.scenes)
+    check_day(film, scenes.pop(0), meetings, tables[0])
+    if len(tables[0].reached) > 1:
+        check_tour(film, scenes.pop(0), tables[0])
+    if lost:
+        check_day(film, scenes.pop(0), meetings - {lost}, tables[1])
+    assert not scenes
+
+    # Each scene starts as the one before it ends, and the last frame then stays.
+    end = 0
+    for scene in film.scenes:
+        [(begin, next_end)] = spans(scene.find(SVG + "set"))
+        assert begin == end
+        end = next_end
+    for time in (end, THE_END):
+        check_last_frame(Frame(film, time), tables, lost)
+
+
+def watch_random_day(rng):
+    names = list("ABCDEFGH"[:rng.randint(2, 8)])
+    first = rng.choice([0, 530, 1410])
+    meetings = [(first + rng.randrange(30), *rng.sample(names, 2))
+                for _ in range(rng.randrange(30))]
+    watch(rng, names, meetings, source=rng.choice(names), delay=rng.randrange(4),
+          forget=rng.choice([None, rng.randint(1, 15)]),
+          start=rng.choice([None, first + rng.randrange(10)]),
+          pace=rng.choice(["100ms", "333ms", "2s", "1h"]))
 
 
 for seed in range(150):
     print("seed", seed)
-    watch(seed)
+    watch_random_day(random.Random(seed))
+
+print("a chain that passes through B twice, and back along the way it came")
+watch(random.Random(0), "ABCD", [(0, "A", "B"), (8, "B", "C"), (16, "C", "B"), (24, "B", "D")],
+      source="A", forget=10)
+
+print("a chain that fills the day, in a crowd that the picture has to be scaled for")
+crowd = "ZYXWVUTSRQPONMLKJIHGFEDCBA"
+relay = [(at * 59, crowd[at], crowd[at + 1]) for at in range(25)]
+watch(random.Random(0), crowd, relay, source="Z")

@@ -1,4 +1,6 @@
 """Plays a saved film. It learns who and when from the picture's own labels, as a viewer does."""
+import bisect
+import functools
 import math
 import re
 import xml.etree.ElementTree as ElementTree
@@ -7,6 +9,7 @@ SVG = "{http://www.w3.org/2000/svg}"
 LIT = "#ffc94d"
 THE_END = 10**12
 WAIST = 10  # Arrows run between people's waists, which are this far above their homes.
+OVERHEAD = 79  # News is carried this far above their feet.
 
 
 def millis(text):
@@ -18,6 +21,7 @@ def minute_of(clock):
     return int(hour) * 60 + int(minute)
 
 
+@functools.cache
 def numbers(text):
     return [float(number) for number in re.findall(r"-?[\d.]+", text)]
 
@@ -26,6 +30,7 @@ def point(element, x="x", y="y"):
     return float(element.get(x)), float(element.get(y))
 
 
+@functools.cache
 def spans(animation):
     """Returns when each run of an animation begins and ends."""
     length = millis(animation.get("dur", "inf")) * int(animation.get("repeatCount", 1))
@@ -33,24 +38,60 @@ def spans(animation):
             for begin in map(millis, animation.get("begin").split(";"))]
 
 
+@functools.cache
+def changes(element, name):
+    return [(begin, end, change.get("to"))
+            for change in element.findall(f"{SVG}set[@attributeName='{name}']")
+            for begin, end in spans(change)]
+
+
 def attribute(element, name, time):
     value = element.get(name)
-    for change in element:
-        if change.tag == SVG + "set" and change.get("attributeName") == name:
-            if any(begin <= time < end for begin, end in spans(change)):
-                value = change.get("to")
+    for begin, end, to in changes(element, name):
+        if begin <= time < end:
+            value = to
     return value
 
 
+def position(element, time):
+    """Returns where an element has been moved to."""
+    place = numbers(element.get("transform", "0 0"))
+    travel = element.find(SVG + "animateTransform")
+    if travel is not None:
+        [(begin, end)] = spans(travel)
+        share = (time - begin) / (end - begin)
+        shares = numbers(travel.get("keyTimes"))
+        stops = [numbers(stop) for stop in travel.get("values").split(";")]
+        if share >= 1 and travel.get("fill") == "freeze":
+            place = stops[-1]
+        elif 0 <= share < 1:
+            at = bisect.bisect(shares, share)
+            part = (share - shares[at - 1]) / (shares[at] - shares[at - 1])
+            place = [old + part * (new - old) for old, new in zip(stops[at - 1], stops[at])]
+    return place
+
+
+def arm_gestures(element):
+    return [gesture for figure in of_class(element.iter(), "person")
+            for gesture in of_class(figure, "limb")[1]]
+
+
 def visible(element, time):
-    if element.tag != SVG + "defs" and attribute(element, "display", time) != "none":
-        yield element
-        for child in element:
-            yield from visible(child, time)
+    if element.tag == SVG + "defs" or attribute(element, "display", time) == "none":
+        return []
+    shown = [element]
+    for child in element:
+        shown += visible(child, time) if len(child) or child.get("display") else [child]
+    return shown
+
+
+@functools.cache
+def classes(element):
+    return element.get("class", "").split()
 
 
 def of_class(elements, name):
-    return [element for element in elements if name in element.get("class", "").split()]
+    return [element for element in elements if name in classes(element)]
 
 
 def curves(elements, name):
@@ -62,6 +103,14 @@ def cuts(scene):
     [(begin, end)] = spans(scene.find(SVG + "set"))
     edges = {edge for change in scene.iter(SVG + "set") for span in spans(change) for edge in span}
     return sorted({time for edge in edges for time in (edge - 1, edge) if begin <= time < end})
+
+
+@functools.cache
+def homes(plaza):
+    labels = of_class(plaza, "centered")
+    places = [point(mat, "cx", "cy") for mat in of_class(plaza, "home")]
+    return {min(labels, key=lambda label: math.dist(point(label), place)).text: place
+            for place in places}
 
 
 class Film:
@@ -86,8 +135,9 @@ class Film:
         return min(self.rows, key=lambda name: abs(self.rows[name] - y))
 
     def minute_at(self, x):
-        (left, right), (first, second) = self.marks[:2], self.mark_minutes[:2]
-        return round(first + (x - left) / (right - left) * (second - first))
+        left, right = self.marks[0], self.marks[-1]
+        first, last = self.mark_minutes[0], self.mark_minutes[len(self.marks) - 1]
+        return round(first + (x - left) / (right - left) * (last - first))
 
 
 class Frame:
@@ -95,18 +145,13 @@ class Frame:
 
     def __init__(self, film, time):
         self.film, self.time = film, time
-        self.everything = list(visible(film.root, time))
+        self.everything = visible(film.root, time)
         groups = [element for element in self.everything if element.tag == SVG + "g"]
         [plaza] = [group for group in groups if group.find(SVG + "circle") is not None]
         [chart] = [group for group in groups if group.find(f"{SVG}use[@href='#grid']") is not None]
-        self.plaza, self.chart = list(visible(plaza, time)), list(visible(chart, time))
+        self.plaza, self.chart = visible(plaza, time), visible(chart, time)
 
-        labels = of_class(self.plaza, "centered")
-        self.homes = {}
-        for mat in of_class(self.plaza, "home"):
-            home = point(mat, "cx", "cy")
-            self.homes[min(labels, key=lambda label: math.dist(point(label), home)).text] = home
-
+        self.homes = homes(plaza)
         figures = of_class(self.plaza, "person")
         self.people = {self.owner(numbers(figure.get("transform"))): figure for figure in figures}
         assert len(figures) == len(self.people) == len(self.homes)
@@ -127,6 +172,43 @@ class Frame:
     def lit(self):
         return {name for name, figure in self.people.items()
                 if attribute(figure, "color", self.time) == LIT}
+
+    def place(self, name):
+        return position(self.people[name], self.time)
+
+    def minute(self):
+        """Returns the minute at which the chart's moving line stands."""
+        [line] = of_class(self.chart, "now")
+        [group] = [group for group in self.chart if line in group]
+        return self.film.minute_at(numbers(line.get("d"))[0] + position(group, self.time)[0])
+
+    def hands(self):
+        """Returns where the hand is of each person who is shaking it."""
+        hands = {}
+        for name, figure in self.people.items():
+            for gesture in arm_gestures(figure):
+                if any(begin <= self.time < end for begin, end in spans(gesture)):
+                    reach = max(numbers(" ".join(re.findall(r"L(-?\d+)", gesture.get("values")))),
+                                key=abs)
+                    x, y = self.place(name)
+                    hands[name] = (x + reach, y)
+        return hands
+
+    def holders(self):
+        """Returns who has the news over their head, ready to pass on."""
+        return {name for name, figure in self.people.items()
+                if any(sign.get("href") == "#rumor" for sign in visible(figure, self.time))}
+
+    def hops(self):
+        """Returns who each piece of news in flight is going from and to."""
+        def below(place):
+            under = (place[0], place[1] + OVERHEAD)
+            return min(self.people, key=lambda name: math.dist(self.place(name), under))
+
+        flights = [(sign, spans(sign[0])[0]) for sign in self.plaza
+                   if sign.get("href") == "#rumor" and len(sign)]
+        return sorted((below(position(sign, begin)), below(position(sign, end)))
+                      for sign, (begin, end) in flights)
 
     def arrivals(self):
         return sorted((self.owner(point(label)), minute_of(label.text))

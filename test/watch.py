@@ -1,12 +1,13 @@
 #!/usr/bin/env python3
 """Plays the films that $PROGRAM saves, and compares them with its reports and its input."""
 import itertools
+import math
 import os
 import random
 import re
 import subprocess
 
-from player import SVG, THE_END, Film, Frame, cuts, minute_of, spans
+from player import SVG, THE_END, Film, Frame, arm_gestures, cuts, minute_of, spans
 
 
 def clock(minute):
@@ -44,6 +45,19 @@ def meeting_of(step):
     return step[0], *sorted(step[1:])
 
 
+def tellings(meetings, source, start, delay, forget):
+    """Returns every step that carries the news, from the rules alone."""
+    steps = set()
+    for now, *pair in sorted(meetings):
+        for teller, listener in (pair, pair[::-1]):
+            since = [then for then, _, told in steps
+                     if told == teller and now - then >= max(delay, 1)]
+            since += [start] if teller == source and now >= start else []
+            if any(forget is None or now - then < forget for then in since):
+                steps.add((now, teller, listener))
+    return steps
+
+
 def lit_people(frame):
     """Returns who is lit, after checking that the count on screen agrees."""
     lit = frame.lit()
@@ -74,8 +88,49 @@ def check_day(film, scene, meetings, table):
             caption = re.fullmatch(rf"(\S+) · (\w+) passes it to {listener}", frame.caption())
             when, teller = caption.groups()
             assert teller in before and meeting_of((minute_of(when), teller, listener)) in meetings
+            assert frame.hands().keys() == {teller, listener}
+            assert frame.minute() == table.arrivals[listener]
         before = lit
-    check_outcome(Frame(film, end - 1), table)
+
+    frame = Frame(film, end - 1)
+    check_outcome(frame, table)
+    check_arrows(frame, "link", table.steps)
+
+
+def check_handshakes(film, scene, meetings, steps):
+    """Checks that each meeting has one handshake, and that news passes in just the right ones."""
+    handshakes = sorted({span for gesture in arm_gestures(scene) for span in spans(gesture)})
+    shaken, passed = [], []
+    for begin, end in handshakes:
+        for time in (end - 1, begin):
+            frame = Frame(film, time)
+            (one, hand), (other, other_hand) = sorted(frame.hands().items())
+            assert math.dist(hand, other_hand) < 1
+            assert frame.caption().startswith(clock(frame.minute()))
+        shaken.append((frame.minute(), one, other))
+        hops = frame.hops()
+        assert {teller for teller, _ in hops} == frame.holders() & {one, other}
+        passed += [(frame.minute(), *hop) for hop in hops]
+    assert shaken == sorted(meetings)
+    assert sorted(passed) == sorted(steps)
+
+    # No news flies between the handshakes.
+    assert len(scene.findall(f".//{SVG}use/{SVG}animateTransform")) == len(steps)
+
+
+def check_lost_meeting(film, scene, lost):
+    """Checks that the lost meeting is struck out, and that in its turn nobody meets."""
+    minute, one, other = lost
+    frames = [Frame(film, time) for time in cuts(scene)]
+    for frame in frames:
+        assert frame.text("heading") == f"Replay, without {one} and {other} at {clock(minute)}"
+        assert frame.plaza_curves("canceled") == [(one, other)]
+        assert frame.chart_curves("canceled") == [lost]
+
+    caption = f"{clock(minute)} · This time, {one} and {other} don't meet"
+    turn = [frame for frame in frames if frame.caption() == caption]
+    assert turn and not any(frame.hands() or frame.hops() for frame in turn)
+    assert all(math.dist(turn[-1].place(name), home) < 1 for name, home in turn[-1].homes.items())
 
 
 def check_turn(frame, table, person):
@@ -128,11 +183,19 @@ def watch(rng, names, meetings, source, delay=0, forget=None, start=None, pace="
     meetings = set(map(meeting_of, meetings))
     film = Film("film.svg")
     scenes = list(film.scenes)
-    check_day(film, scenes.pop(0), meetings, tables[0])
+    if start is None:
+        start = min((minute for minute, *pair in meetings if source in pair), default=0)
+
+    def check_playing(scene, held, table):
+        check_day(film, scene, held, table)
+        check_handshakes(film, scene, held, tellings(held, source, start, delay, forget))
+
+    check_playing(scenes.pop(0), meetings, tables[0])
     if len(tables[0].reached) > 1:
         check_tour(film, scenes.pop(0), tables[0])
     if lost:
-        check_day(film, scenes.pop(0), meetings - {lost}, tables[1])
+        check_lost_meeting(film, scenes[0], lost)
+        check_playing(scenes.pop(0), meetings - {lost}, tables[1])
     assert not scenes
 
     # Each scene starts as the one before it ends, and the last frame then stays.

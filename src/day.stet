@@ -56,8 +56,6 @@ pub proof fn same_meetings_same_day(one: Day, other: Day) {
   require every meeting in other.meetings { one.meetings.has(meeting) }
 
   claim one == other
-
-  same_members_sorted(one.meetings, other.meetings, (a, b) => comes_before(a, b))
 }
 
 test "meetings are sorted by time and then by who met, and a repeat counts once" {

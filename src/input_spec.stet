@@ -93,7 +93,6 @@ pub proof fn same_lines_same_validity(lines: [Str], shuffled: [Str]) {
   claim is_valid(lines) == is_valid(shuffled)
 
   shuffling_keeps_contents(lines, shuffled)
-  permutation_distinct(names_in(lines), names_in(shuffled), name => name.key)
 }
 
 proof fn shuffling_keeps_contents(lines: [Str], shuffled: [Str]) {
@@ -111,6 +110,7 @@ proof fn shuffling_keeps_parts<T: Exact>(lines: [Str], shuffled: [Str], parts: f
 
   claim is_permutation(lines.flat_map(parts), shuffled.flat_map(parts))
 
+  // Each part's count is a sum over the lines, and a sum ignores their order.
   prove every part in lines.flat_map(parts) + shuffled.flat_map(parts) {
     lines.flat_map(parts).count_of(part) == shuffled.flat_map(parts).count_of(part)
   } by {

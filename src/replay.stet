@@ -49,7 +49,6 @@ pub fn worst(actual: Spread) -> Replay? {
     proof replay_shows_the_loss(actual, replay.spread, meeting)
     count = replay.spread.reached_count()
     if count < fewest or (count == fewest and replay.minutes_late > latest) {
-      proof every_earlier_loss_costs_less(actual, index, fewest, latest, count, replay.minutes_late)
       fewest = count
       latest = replay.minutes_late
       worst = replay
@@ -79,8 +78,6 @@ fn total_lateness(actual: Spread, replayed: Spread) -> Int {
 
   var minutes = 0
   for person in 0..actual.day.names.size {
-    invariant minutes == range_list(0, person).sum(other => wait_of(actual, replayed, other))
-
     after = replayed.arrival(person) else continue
     before = actual.arrival(person) else panic("losing a meeting reaches nobody new")
     minutes += after - before

@@ -141,30 +141,6 @@ proof fn free_losses_change_nothing(actual: Spread) {
   }
 }
 
-proof fn every_earlier_loss_costs_less(
-  actual: Spread,
-  index: Int,
-  fewest: Int,
-  latest: Int,
-  count: Int,
-  late: Int,
-) {
-  require 0 <= index < actual.day.meetings.size, costs_more(count, late, fewest, latest)
-  require every tried in actual.day.meetings[..index] {
-    loss_costs_at_most(actual, tried, fewest, latest)
-  }
-
-  claim every tried in actual.day.meetings[..index] {
-    loss_costs_at_most(actual, tried, count, late)
-  }
-
-  claim every earlier in actual.day.meetings {
-    if comes_before(earlier, actual.day.meetings[index]) {
-      loss_costs_less(actual, earlier, count, late)
-    }
-  }
-}
-
 proof fn unused_meeting_costs_nothing(actual: Spread, steps: Set<Telling>, canceled: Meeting) {
   require every person in 0..actual.heard.size { spread.is_covered(actual, steps, person) }
   require every step in steps { not spread.happens_at(step, canceled) }

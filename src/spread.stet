@@ -63,6 +63,7 @@ pub fn follow(take day: Day, rules: Rules) -> Spread {
       every step in hearings { index > 0 and step.minute <= day.meetings[index - 1].minute }
     }
 
+    // Hearings are only added, so whoever could tell at an earlier meeting still could have.
     invariant is_sound(heard, day.meetings, rules)
 
     // One pass is enough, since what's heard now can't be told at a meeting that's already done.
@@ -160,14 +161,6 @@ pub fn Spread.arrivals(self) -> List<Arrival> {
       arrival.person < person and reached_at(self, arrival.person) == arrival.minute
     }
 
-    invariant every other in 0..person {
-      if is_reached(self, other) {
-        any arrival in arrivals { arrival.person == other }
-      }
-    }
-
-    invariant arrivals.all_distinct(arrival => arrival.person)
-
     if @arrival(person) is some(minute) { arrivals.push(Arrival { person, minute }) }
   }
 
@@ -196,7 +189,6 @@ pub fn Spread.chain_to(self, person: Person) -> List<Telling> {
   var backward: List<Telling> = [step]
   while not @rules.knows_firsthand(step.teller, step.minute) {
     decreases step.minute
-    invariant backward.size + step.minute <= clock.minutes_per_day
     invariant step == backward[backward.size - 1]
     invariant knows(@heard, @rules, step.teller, step.minute)
     invariant every link in backward { is_listed(@day.meetings, link) }

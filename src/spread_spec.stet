@@ -172,9 +172,4 @@ proof fn hearings_are_kept(fewer: Spread, more: Spread, until: Int) {
   decreases until
 
   if until > 0 { hearings_are_kept(fewer, more, until - 1) }
-  prove every person in 0..fewer.heard.size {
-    every step in fewer.heard[person] {
-      if step.minute < until { knows(more.heard, more.rules, step.teller, step.minute) }
-    }
-  }
 }

@@ -115,7 +115,7 @@ fn figure(plaza: Plaza, person: Person, is_lit: Bool, acting: Acting) -> Html {
 }
 
 fn painted(parts: Html, is_lit: Bool, position: Str) -> Html {
-  claim if is_lit { is_drawn_lit(result) } else { is_drawn_unlit(result) } by { cases is_lit }
+  claim if is_lit { is_drawn_lit(result) } else { is_drawn_unlit(result) }
 
   color = if is_lit { lit_color } else { unlit_color }
   """

@@ -73,6 +73,7 @@ fn links(actual: Spread, listeners: [Person]) -> Map<Telling, Link> {
 
   var links = Map<Telling, Link>()
   for turn, person in listeners {
+    // A later turn never changes what an earlier one shows.
     invariant every done in 0..turn {
       every step: Telling {
         is_shown(links, step, done) == actual.chain_to(listeners[done]).has(step)

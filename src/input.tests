@@ -47,3 +47,24 @@ test "damaged input is read or refused, without a panic" (position: u8, noise: T
   text.insert(Int(position) % text.size, noise)
   _ = parse(text) catch mistake { expect 1 <= mistake.line_number <= text.lines().size }
 }
+
+test "each mistake has its own message" {
+  lines = [
+    "Ana met Ben",
+    "24:00 Ana, Ben",
+    "9:00 Ana",
+    "people:",
+    "people: \u{1b}",
+    "people: ANA",
+    "9:00 Ana, ana",
+  ]
+  expect lines.map(line => problem_with(line)?.message() else "accepted") == [
+    `expected a line like "people: Ana, Ben" or "09:00 Ana, Ben"`,
+    `"24:00" isn't a time from 00:00 to 23:59`,
+    "a meeting needs two names, with a comma between them",
+    "a name is missing",
+    "a name has a character that can't be printed",
+    "ANA is already one of the people",
+    "Ana is on both sides of a meeting",
+  ]
+}

@@ -18,7 +18,8 @@
    waited out the delay, and haven't forgotten.
 2. Every chain that's shown starts at the source, ends at its person and runs forward in time.
 3. No chain could reach anyone sooner than reported, or reach anyone reported as not reached.
-4. No meeting's loss would leave fewer people reached than the loss of the one that's named.
+4. No meeting's loss would leave fewer people reached than the loss of the one that's named. That
+   loss changes someone's arrival, and if none is named, then no single loss changes any.
 5. The reported number reached equals the people lit in the last frame.
 6. The order of the input lines changes nothing in the report or the film.
 
@@ -28,10 +29,11 @@
 - Heard at 09:00 with `--delay 10 --forget 30`, news can be retold from 09:10 through 09:29.
 - Two people who can both tell remind each other when they meet.
 - Among losses that leave equally few reached, the one that delays the rest by most minutes in all
-  is named, then the earliest, then the first by name. If no loss changes any arrival, there's no
+  is named, then the earliest, then the first by name. If no meeting is named, there's no
   replay.
 - A meeting that's listed twice is one meeting, and is lost as one.
 - Names match whatever their case and spacing, and can't hold a comma or `#`. It's a mistake to name
   someone twice among the people, or to have a meeting with a stranger or with oneself.
+- A byte order mark is ignored at the start of any line, since sorting a file can move it.
 - People are placed in the order of their names. Meetings in the same minute take turns on film.
 - The film is never saved over the file that's named as the list.

@@ -51,24 +51,50 @@ for output that can't be written. The film reads well up to about 30 people. The
 
 ## What's proved
 
-These hold for the answers that are worked out, for any meetings, delay and memory:
+These hold for any people, meetings, delay and memory, whenever the program gives an answer.
 
+**The spread** (src/spread_spec.stet)
 - News passes only during a listed meeting, from someone who knows it at that time.
 - The chain found for each person starts at the source, runs forward in time through listed
   meetings, keeps to the delay and the memory, and ends with that person's arrival.
 - No chain reaches anyone sooner, or reaches someone who is counted as not reached.
 - The number reached counts the source and everyone who is told, once each.
-- The replay lacks just one listed meeting, and no meeting's loss would leave fewer people reached.
-  If no meeting is named, then no single loss leaves anyone out.
 - Losing a meeting never brings the news to someone new, or to anyone sooner.
-- Reordering or repeating the meetings changes nobody's arrival.
 
-The terms of these claims are in src/spread_spec.stet and src/replay_spec.stet.
+**The meeting that mattered most** (src/replay_spec.stet)
+- The replay lacks just one listed meeting, and that loss changes who is reached, or when.
+- No other loss would leave fewer people reached, or as many with more minutes of waiting in all.
+  Of the losses that tie on both, it's the earliest, and then the first by name.
+- The verdict is "No single meeting's loss would change who is reached, or when" just when that's
+  true. The words of the other verdicts are only tested.
+
+**The order of the lines** (src/input_spec.stet, src/order.stet)
+- A list is accepted just when every line can be read, nobody is named twice, and every meeting is
+  between two of the people. The day then has the people and meetings of those lines, and no others.
+  What a single line means is only tested.
+- Shuffling the lines doesn't change whether the list is accepted. For the same source, start, delay
+  and memory, it changes no arrival and no chain, nor the meeting that's named, nor a byte of the
+  report or the film. Working those four settings out from the options is only tested.
+- Repeating a meeting changes no arrival and no chain.
+
+**The film** (src/film/film.stet, figures.stet and tour.stet)
+- The SVG ends with the last frame. That has a figure for each person, which is given the lit color
+  just if they're reached. The number of lit figures is the number in the report's "Reached" line,
+  and the number that the frame's own tally is made from. Drawing that tally, the conversion to XML,
+  and that the frame shows on time with nothing over it are only tested.
+- Everyone who is reached, apart from the source, has a turn in the tour. The steps that are picked
+  for a turn are all those of that person's chain, and no others. Drawing them is only tested.
 
 ## What's only tested
 
-- Reading the list, printing the report, and that the program finishes without a panic.
-- How ties for the meeting that mattered most are broken, against a model that tries every loss.
-- All of the film: that the people lit in the last frame, and at the end of the replay, are those
-  reported; that they light up at their handshakes; and that each highlight is a whole chain.
-- That shuffling the lines leaves the report and the film the same, byte for byte.
+- Reading a line and the options, saving the film, and that the program finishes without a panic.
+- The report's text. Its tables, chains, counts and verdict are read back, and compared with a slow
+  model that tries every chain and every loss.
+- What the film shows as it plays. test/watch.py plays saved films of about 150 days, with a small
+  player of its own and not a browser, and checks that:
+  - each turn of the tour has just that person's arrows, from teller to listener, on both the plaza
+    and the chart;
+  - each listed meeting has one handshake, and the replay has none for the lost meeting;
+  - news hops, and people light up, only in the handshakes where the rules say so;
+  - each scene ends with the people lit and the arrival times that the report gives, and the last
+    frame picks out the meeting that's named and the people who depend on it.

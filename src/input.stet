@@ -109,7 +109,6 @@ fn Draft.day(self) -> Day {
   var people = Map<Text, Person>()
   for person, name in cast {
     invariant every key, known in people { known < cast.size and cast[known].key == key }
-
     invariant every placed in cast[..person] { people.has(placed.key) }
 
     people[name.key] = person

@@ -27,3 +27,8 @@ expect_text err 'no such file or folder'
 
 expect_exit 0 "$PROGRAM" --help
 expect_text out usage
+
+cp in list
+expect_exit 2 "$PROGRAM" - --from Ana -o list < list
+expect_text err '--out would replace the list'
+cmp list in

@@ -1,0 +1,35 @@
+#!/bin/sh
+# Tries each way of naming the files that $PROGRAM reads and writes. It runs in an empty folder.
+set -eu
+
+fail() {
+  echo "$*"
+  exit 1
+}
+
+printf 'people: Ana, Ben, Cai\n9:30 Ben, Cai\n9:00 Ana, Ben\n' > original
+"$PROGRAM" original --from Ana > report
+"$PROGRAM" original --from Ana -o - > film
+
+cp original list
+ln -s list symlink
+ln list hardlink
+mkdir folder
+names="list ./list folder/../list $PWD/list symlink hardlink"
+
+# However the list is handed over, it's never replaced, and a mere copy of it can be.
+for name in $names; do
+  for operand in "$name" - /dev/stdin; do
+    for out in $names; do
+      code=0
+      "$PROGRAM" "$operand" --from Ana -o "$out" < "$name" > printed 2> err || code=$?
+      cmp -s "$out" original || fail "$operand -o $out < $name replaced the list"
+      [ "$code" = 2 ] && [ ! -s printed ] || fail "$operand -o $out < $name wasn't refused"
+    done
+
+    cp original copy
+    "$PROGRAM" "$operand" --from Ana -o copy < "$name" > printed
+    cmp copy film
+    cmp printed report
+  done
+done

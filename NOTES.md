@@ -36,4 +36,5 @@
   someone twice among the people, or to have a meeting with a stranger or with oneself.
 - A byte order mark is ignored at the start of any line, since sorting a file can move it.
 - People are placed in the order of their names. Meetings in the same minute take turns on film.
-- The film is never saved over the file that's named as the list.
+- The film is never saved over the list, whether that's named or redirected with `<`. A list that
+  comes through a pipe can't be recognized.

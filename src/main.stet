@@ -66,22 +66,28 @@ fn Options.rules(self, day: Day) -> Rules {
   Rules { source, start, delay: @delay, memory: @forget }
 }
 
-fn refuse_to_replace_list(options: Options) {
-  list = options.file.path() else return
-  out = options.out?.path() else return
-  is_same = io.is_same_file(list, out) catch e {
-    fail Failure { exit_code: lost_output, message: "{e}" }
+// The file that holds the list, even if it's on standard input. Ask before reading that.
+fn list_file(file: cli.FileOrDash) -> io.Stat? {
+  if file.path() is some(path) {
+    return io.stat(path) catch e { fail Failure { exit_code: bad_command, message: "{e}" } }
   }
 
-  if is_same {
+  if Stdin.stat_file() is :ok(redirected) { redirected } else { none }
+}
+
+fn refuse_to_replace_list(options: Options) {
+  out = options.out?.path() else return
+  list = list_file(options.file) else return
+  replaced = io.stat(out) catch e { fail Failure { exit_code: lost_output, message: "{e}" } }
+  if replaced is some(file) and file.is_same_file(list) {
     fail Failure { exit_code: bad_command, message: "--out would replace the list" }
   }
 }
 
 fn run(options: Options) {
+  refuse_to_replace_list(options)
   day = read_day(options.file)
   rules = options.rules(day)
-  refuse_to_replace_list(options)
 
   actual = spread.follow(day, rules)
   write_findings(options, actual, replay.worst(actual)) catch e {

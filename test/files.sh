@@ -33,3 +33,9 @@ for name in $names; do
     cmp printed report
   done
 done
+
+# A list that can't be looked at is one that can't be read, and not a film that can't be saved.
+ln -s loop loop
+code=0
+"$PROGRAM" loop --from Ana -o copy 2> err || code=$?
+[ "$code" = 2 ] || fail "an unreadable list gave exit code $code"

@@ -32,3 +32,6 @@ cp in list
 expect_exit 2 "$PROGRAM" - --from Ana -o list < list
 expect_text err '--out would replace the list'
 cmp list in
+
+expect_exit 0 "$PROGRAM" in --from Ana -o /dev/stdout
+[ "$(tail -n 1 out)" = '</svg>' ] || { echo "the film ends with: $(tail -n 1 out)"; exit 1; }

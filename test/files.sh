@@ -39,3 +39,20 @@ ln -s loop loop
 code=0
 "$PROGRAM" loop --from Ana -o copy 2> err || code=$?
 [ "$code" = 2 ] || fail "an unreadable list gave exit code $code"
+
+# Standard output holds the film or the report, and never both, whether it's a file or a pipe.
+ln -s /dev/stdout shortcut
+for out in - /dev/stdout /dev/fd/1 shortcut saved /dev/null; do
+  case $out in
+    saved | /dev/null) expected=report ;;
+    *) expected=film ;;
+  esac
+
+  "$PROGRAM" list --from Ana -o "$out" > printed
+  cmp -s printed "$expected" || fail "-o $out printed more or less than the $expected to a file"
+  "$PROGRAM" list --from Ana -o "$out" | cmp -s - "$expected" \
+    || fail "-o $out printed more or less than the $expected to a pipe"
+done
+
+"$PROGRAM" list --from Ana -o both > both
+cmp both film

@@ -38,3 +38,4 @@
 - People are placed in the order of their names. Meetings in the same minute take turns on film.
 - The film is never saved over the list, whether that's named or redirected with `<`. A list that
   comes through a pipe can't be recognized.
+- Any name for standard output, such as `-o /dev/stdout`, prints the film alone, as `-o -` does.

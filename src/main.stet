@@ -95,15 +95,21 @@ fn run(options: Options) {
   }
 }
 
+fn is_standard_output(out: cli.FileOrDash) -> Bool {
+  path = out.path() else return true
+  io.is_same_file(path, "/dev/stdout")
+}
+
 fn write_findings(options: Options, actual: Spread, worst: Replay?) {
   proved require is_verdict(actual, worst)
 
   if options.out is some(out) {
+    is_printed = is_standard_output(out)
     io.save_or_print(
       out.path(),
       add => add(film.svg(actual, worst, options.news, options.pace.ms())),
     )
-    if out.file() is none { return }
+    if is_printed { return }
   }
 
   io.with_stdout(add => add(report.text(actual, worst, options.news)))

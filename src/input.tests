@@ -68,3 +68,7 @@ test "each mistake has its own message" {
     "Ana is on both sides of a meeting",
   ]
 }
+
+test "a meeting after a lone carriage return isn't dropped" {
+  expect parse("people: Ana, Ben # cast\r9:00 Ana, Ben\r") fails Mistake { line_number: 1, .. }
+}

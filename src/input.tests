@@ -1,4 +1,5 @@
 import random
+import ./model
 
 test "reads people and meetings in any order, with comments and loose spacing" {
   day = parse("\u{feff}9:30\tmary  ann ,BEN # late\r\n\n# cast\nPeople: Mary Ann, Zoë\npeople:Ben")
@@ -71,4 +72,23 @@ test "each mistake has its own message" {
 
 test "a meeting after a lone carriage return isn't dropped" {
   expect parse("people: Ana, Ben # cast\r9:00 Ana, Ben\r") fails Mistake { line_number: 1, .. }
+}
+
+test "however a line ends, the list is read as it looks or is refused" (seed: u32, at: u8) {
+  ending = each("\r\n", "\r", "\u{b}", "\u{c}", "\u{85}", "\u{2028}", "\u{2029}")
+  comment = each("", " # a comment")
+  plain = model.random_case(seed).file(seed)
+  lines = plain.lines()
+  odd_line = Int(at) % lines.size
+  var text = ""
+  for index, line in lines {
+    text.add(line + comment + if index == odd_line { ending } else { "\n" })
+  }
+
+  day = parse(text) catch _ {
+    expect ending != "\r\n" and odd_line != lines.size - 1
+    return
+  }
+
+  expect day == parse(plain)
 }

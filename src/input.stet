@@ -12,6 +12,7 @@ pub data Mistake { line_number: Int, problem: Problem }
 
 pub type Problem =
   | unknown_line
+  | odd_line_break
   | bad_time(Text)
   | not_a_pair
   | empty_name
@@ -23,6 +24,7 @@ pub type Problem =
 pub fn Problem.message(self) -> Text {
   match self {
     :unknown_line => `expected a line like "people: Ana, Ben" or "09:00 Ana, Ben"`
+    :odd_line_break => "this runs into the next line: end each line with LF or CR LF"
     :bad_time(word) => "\"{word}\" isn't a time from 00:00 to 23:59"
     :not_a_pair => "a meeting needs two names, with a comma between them"
     :empty_name => "a name is missing"
@@ -127,7 +129,10 @@ fn Draft.day(self) -> Day {
 
 fn parse_line(line: Str) -> Line {
   // Sorting a file can move its byte order mark to any line.
-  content = single_spaced(line.trim_prefix("\u{feff}").cut('#').0)
+  whole = unicode.trim(line.trim_prefix("\u{feff}"))
+  if whole.chars.any(char => breaks_line(char)) { fail Problem.odd_line_break }
+
+  content = single_spaced(whole.cut('#').0)
   if content.is_empty() { return :blank }
 
   if content.cut(':') is (label, some(list)) and label.equals_no_case_ascii("people") {
@@ -140,6 +145,11 @@ fn parse_line(line: Str) -> Line {
   } else {
     fail Problem.unknown_line
   }
+}
+
+// Some editors start a new line at these and some don't, so there's no telling what was meant.
+fn breaks_line(char: Char) -> Bool {
+  char is '\r' | '\u{b}' | '\u{c}' | '\u{85}' | '\u{2028}' | '\u{2029}'
 }
 
 fn parse_names(list: Str) -> List<Name> {

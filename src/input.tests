@@ -52,6 +52,7 @@ test "damaged input is read or refused, without a panic" (position: u8, noise: T
 test "each mistake has its own message" {
   lines = [
     "Ana met Ben",
+    "people: Cai\rpeople: Dev",
     "24:00 Ana, Ben",
     "9:00 Ana",
     "people:",
@@ -61,6 +62,7 @@ test "each mistake has its own message" {
   ]
   expect lines.map(line => problem_with(line)?.message() else "accepted") == [
     `expected a line like "people: Ana, Ben" or "09:00 Ana, Ben"`,
+    "this runs into the next line: end each line with LF or CR LF",
     `"24:00" isn't a time from 00:00 to 23:59`,
     "a meeting needs two names, with a comma between them",
     "a name is missing",

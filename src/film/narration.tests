@@ -12,3 +12,9 @@ test "each kind of meeting has its own caption" {
     "00:30 · C meets B, but has forgotten it",
   ]
 }
+
+test "a caption doesn't know of a later handshake in the same minute" {
+  spread = from_a("0:00 A, E; 0:05 B, C; 0:05 C, E")
+  expect of_meeting(spread, Meeting.between(1, 2, 5), :rumor)
+    == "00:05 · B and C meet, but neither has it"
+}

@@ -194,10 +194,19 @@ class Frame:
                     hands[name] = (x + reach, y)
         return hands
 
+    def signs(self):
+        """Returns the sign over each head that has one: "#rumor", "#waiting" or "#forgotten"."""
+        signs = {}
+        for name, figure in self.people.items():
+            for sign in visible(figure, self.time):
+                if sign.get("y") == f"-{OVERHEAD}":
+                    assert name not in signs
+                    signs[name] = sign.get("href")
+        return signs
+
     def holders(self):
         """Returns who has the news over their head, ready to pass on."""
-        return {name for name, figure in self.people.items()
-                if any(sign.get("href") == "#rumor" for sign in visible(figure, self.time))}
+        return {name for name, sign in self.signs().items() if sign == "#rumor"}
 
     def hops(self):
         """Returns who each piece of news in flight is going from and to."""

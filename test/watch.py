@@ -58,6 +58,36 @@ def tellings(meetings, source, start, delay, forget):
     return steps
 
 
+def signs_after(steps, now, source, start, delay, forget):
+    """Returns the sign that each person should have at a minute, after just these steps."""
+    ranks = {}
+    hearings = [(then, told, max(delay, 1)) for then, _, told in steps]
+    for then, person, wait in hearings + [(start, source, 0)] * (now >= start):
+        rank = 0 if forget is not None and now - then >= forget else 1 if now - then < wait else 2
+        ranks[person] = max(rank, ranks.get(person, 0))
+    return {person: ("#forgotten", "#waiting", "#rumor")[rank] for person, rank in ranks.items()}
+
+
+def check_story(frame):
+    """Checks that as two people take hands, the caption says what the audience can see of them."""
+    signs = frame.signs()
+    truths = []
+    for one, other in itertools.permutations(frame.hands()):
+        match signs.get(one), signs.get(other):
+            case "#rumor", "#rumor":
+                truths.append(f"{one} and {other} both have it, and pass it to each other")
+            case "#rumor", _:
+                again = ", who has had it before" if other in frame.lit() else ""
+                truths.append(f"{one} passes it to {other}{again}")
+            case "#waiting", "#waiting" | "#forgotten" | None:
+                truths.append(f"{one} meets {other}, too soon to pass it on")
+            case "#forgotten", "#forgotten" | None:
+                truths.append(f"{one} meets {other}, but has forgotten it")
+            case None, None:
+                truths.append(f"{one} and {other} meet, but neither has it")
+    assert frame.caption().split(" · ")[1] in truths, (frame.caption(), signs)
+
+
 def lit_people(frame):
     """Returns who is lit, after checking that the count on screen agrees."""
     lit = frame.lit()
@@ -97,20 +127,26 @@ def check_day(film, scene, meetings, table):
     check_arrows(frame, "link", table.steps)
 
 
-def check_handshakes(film, scene, meetings, steps):
+def check_handshakes(film, scene, meetings, rules):
     """Checks that each meeting has one handshake, and that news passes in just the right ones."""
+    steps = tellings(meetings, *rules)
     handshakes = sorted({span for gesture in arm_gestures(scene) for span in spans(gesture)})
     shaken, passed = [], []
     for begin, end in handshakes:
-        for time in (end - 1, begin):
-            frame = Frame(film, time)
+        greeting, parting = Frame(film, begin), Frame(film, end - 1)
+        for frame in (greeting, parting):
             (one, hand), (other, other_hand) = sorted(frame.hands().items())
             assert math.dist(hand, other_hand) < 1
             assert frame.caption().startswith(clock(frame.minute()))
-        shaken.append((frame.minute(), one, other))
-        hops = frame.hops()
-        assert {teller for teller, _ in hops} == frame.holders() & {one, other}
-        passed += [(frame.minute(), *hop) for hop in hops]
+        shaken.append((greeting.minute(), one, other))
+        hops = greeting.hops()
+        assert {teller for teller, _ in hops} == greeting.holders() & {one, other}
+
+        # The signs and the caption follow from what has been shown so far, and from nothing later.
+        check_story(greeting)
+        assert greeting.signs() == signs_after(passed, greeting.minute(), *rules)
+        passed += [(greeting.minute(), *hop) for hop in hops]
+        assert parting.signs() == signs_after(passed, greeting.minute(), *rules)
     assert shaken == sorted(meetings)
     assert sorted(passed) == sorted(steps)
 
@@ -188,7 +224,7 @@ def watch(rng, names, meetings, source, delay=0, forget=None, start=None, pace="
 
     def check_playing(scene, held, table):
         check_day(film, scene, held, table)
-        check_handshakes(film, scene, held, tellings(held, source, start, delay, forget))
+        check_handshakes(film, scene, held, (source, start, delay, forget))
 
     check_playing(scenes.pop(0), meetings, tables[0])
     if len(tables[0].reached) > 1:

@@ -36,7 +36,8 @@
   someone twice among the people, or to have a meeting with a stranger or with oneself.
 - Lines end with LF or CR LF. Any other line break inside a line, even in a comment, is a mistake.
 - A byte order mark is ignored at the start of any line, since sorting a file can move it.
-- People are placed in the order of their names. Meetings in the same minute take turns on film.
+- People are placed in the order of their names. Meetings in the same minute take turns on film, and
+  a caption or a sign knows nothing of a later turn.
 - The film is never saved over the list, whether that's named or redirected with `<`. A list that
   comes through a pipe can't be recognized.
 - Any name for standard output, such as `-o /dev/stdout`, prints the film alone, as `-o -` does.

@@ -28,6 +28,9 @@ pub fn Meeting.between(one: Person, other: Person, minute: Minute) -> Meeting {
 
 pub fn Meeting.involves(self, person: Person) -> Bool { person == @first or person == @second }
 
+// What a day's meetings are sorted by.
+pub fn Meeting.rank(self) -> (Minute, Person, Person) { (@minute, @first, @second) }
+
 // Puts the meetings in one fixed order, whatever order they came in, and drops repeats.
 pub fn Day.new(take names: List<Text>, listed: [Meeting]) -> Day {
   require every meeting in listed { meeting.second < names.size }
@@ -37,7 +40,7 @@ pub fn Day.new(take names: List<Text>, listed: [Meeting]) -> Day {
   claim every meeting in result.meetings { listed.has(meeting) }
 
   var meetings = Set.of(listed).keys()
-  meetings.sort_by(meeting => (meeting.minute, meeting.first, meeting.second))
+  meetings.sort_by(meeting => meeting.rank())
   Day { names, meetings }
 }
 

@@ -1,24 +1,37 @@
 // Where each person stands with the news at each minute, so that the film can show why it passed or
 // didn't.
 import ./clock { Minute, minutes_per_day }
-import ./day { Person }
-import ./spread { Spread }
+import ./day { Meeting, Person }
+import ./spread { Spread, Telling }
 
 pub type Standing = unaware | waiting | ready | forgotten
 
 // The minutes from `first` to `last`, inclusive, in which a person's standing stays the same.
 pub data Stretch { standing: Standing, first: Minute, last: Minute }
 
+// Where a person stands once all of a minute's meetings are over.
 pub fn at(spread: Spread, person: Person, now: Minute) -> Standing {
+  hearings = spread.heard[person]
+  count = hearings.partition_point(hearing => hearing.minute <= now)
+  given(spread, person, now, hearings[..count])
+}
+
+// Where a person stands as a meeting begins. Meetings in one minute take turns on film, so what
+// they're told in a later turn doesn't count yet.
+pub fn going_into(spread: Spread, person: Person, meeting: Meeting) -> Standing {
+  hearings = spread.heard[person]
+  count = hearings.partition_point(hearing => hearing.meeting().rank() < meeting.rank())
+  given(spread, person, meeting.minute, hearings[..count])
+}
+
+fn given(spread: Spread, person: Person, now: Minute, heard_so_far: [Telling]) -> Standing {
   if spread.can_tell(person, now) { return :ready }
 
-  hearings = spread.heard[person]
-  so_far = hearings[..hearings.partition_point(hearing => hearing.minute <= now)]
-  if so_far.last() is some(latest) and spread.rules.remembers(latest.minute, now) {
-    return :waiting
+  if heard_so_far.last() is some(latest) {
+    return if spread.rules.remembers(latest.minute, now) { :waiting } else { :forgotten }
   }
 
-  if spread.arrival(person) is some(minute) and minute <= now { :forgotten } else { :unaware }
+  if person == spread.rules.source and spread.rules.start <= now { :forgotten } else { :unaware }
 }
 
 // A person's whole day, in order.

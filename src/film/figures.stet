@@ -4,7 +4,7 @@ import unicode
 import vectors { vec2 }
 import ../day { Meeting, Person }
 import ../spread { Spread, count_reached, is_reached }
-import ../standing
+import ../standing { Standing }
 import ../wording { News }
 import ./drawing { label, pair }
 import ./motion { Millis, Waypoint }
@@ -75,27 +75,36 @@ pub fn in_motion(plaza: Plaza, spread: Spread, schedule: Schedule, news: News) -
   Html.join(figures)
 }
 
-// The signs over a person's head: an hourglass while they wait, the news while they can pass it on,
-// and a question mark once they've forgotten it.
+// The signs over a person's head as the day goes by.
 fn badges(spread: Spread, schedule: Schedule, person: Person, news: News) -> Html {
   var signs = List<Html>()
   for stretch in standing.stretches(spread, person) {
-    sign: Html = match stretch.standing {
-      :unaware => continue
-      :ready => "<use href='#{news}' y='{overhead.y}'/>"
-      :waiting | :forgotten => "<use href='#{stretch.standing}' y='{overhead.y}'/>"
-    }
-
     var from = schedule.time_of(stretch.first)
+
+    // A hearing shows only once the news has landed, which is later than the start of its minute.
     if stretch.standing is :waiting
         and spread.heard[person].first_where(step => step.minute == stretch.first) is some(cause) {
-      from = schedule.beat(cause.meeting()).pass
+      landing = schedule.beat(cause.meeting()).pass
+      signs.push(badge(standing.going_into(spread, person, cause.meeting()), news, from, landing))
+      from = landing
     }
 
-    signs.push(motion.shown(sign, from, schedule.time_of(stretch.last + 1)))
+    signs.push(badge(stretch.standing, news, from, schedule.time_of(stretch.last + 1)))
   }
 
   Html.join(signs)
+}
+
+// An hourglass while someone waits, the news while they can pass it on, and a question mark once
+// they've forgotten it.
+fn badge(state: Standing, news: News, from: Millis, until: Millis) -> Html {
+  sign: Html = match state {
+    :unaware => return ""
+    :ready => "<use href='#{news}' y='{overhead.y}'/>"
+    :waiting | :forgotten => "<use href='#{state}' y='{overhead.y}'/>"
+  }
+
+  motion.shown(sign, from, until)
 }
 
 // The animations of a figure and its limbs.

@@ -7,8 +7,8 @@ import ../wording { News }
 
 pub fn of_meeting(spread: Spread, meeting: Meeting, news: News) -> Text {
   Meeting { minute, first, second } = meeting
-  first_leads =
-    interest(standing.at(spread, first, minute)) >= interest(standing.at(spread, second, minute))
+  first_leads = interest(standing.going_into(spread, first, meeting))
+    >= interest(standing.going_into(spread, second, meeting))
   story = if first_leads {
     story_of(spread, meeting, first, second, news)
   } else {
@@ -35,7 +35,7 @@ fn story_of(spread: Spread, meeting: Meeting, lead: Person, other: Person, news:
   name = spread.day.names[lead]
   other_name = spread.day.names[other]
   is_new = other != spread.rules.source and spread.heard[other].first()?.meeting() == meeting
-  match standing.at(spread, lead, meeting.minute) {
+  match standing.going_into(spread, lead, meeting) {
     :ready if is_new => "{name} passes it to {other_name}"
     :ready if spread.can_tell(other, meeting.minute) =>
       "{name} and {other_name} both have it, and pass it to each other"

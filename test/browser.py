@@ -1,0 +1,90 @@
+#!/usr/bin/env python3
+"""Opens the films that $PROGRAM saves in Chromium, to see what an audience would."""
+import json
+import math
+import os
+import pathlib
+import random
+import re
+import shutil
+import subprocess
+import sys
+import urllib.parse
+
+from player import SVG, Film, Frame, of_class, spans
+
+CHROMIUM = shutil.which("chromium") or shutil.which("chromium-browser")
+
+HELPERS = """
+const film = document.documentElement;
+const isShown = part => !part || (getComputedStyle(part).display != "none"
+                                  && isShown(part.parentElement));
+const shown = selector => [...film.querySelectorAll(selector)]
+  .filter(part => !part.closest("defs") && isShown(part));
+const seek = millis => { film.pauseAnimations(); film.setCurrentTime(millis / 1000); };
+"""
+
+
+def ask(svg, expression):
+    """Opens a picture in the browser, and returns the value of an expression in JavaScript."""
+    script = f"""<script><![CDATA[{HELPERS}
+        onload = () => setTimeout(() =>
+          film.setAttribute("answer", encodeURIComponent(JSON.stringify({expression}))));
+        ]]></script></svg>"""
+    page = pathlib.Path("asked.svg").resolve()
+    page.write_text(svg.removesuffix("</svg>\n") + script, encoding="utf-8")
+    dump = subprocess.run(
+        [CHROMIUM, "--headless", "--no-sandbox", "--disable-gpu", "--disable-background-networking",
+         f"--user-data-dir={page.parent / 'profile'}", "--virtual-time-budget=1000", "--dump-dom",
+         page.as_uri()],
+        capture_output=True, check=True, encoding="utf-8", timeout=120)
+    return json.loads(urllib.parse.unquote(re.search(r' answer="([^"]*)"', dump.stdout)[1]))
+
+
+def run(names, meetings, *options):
+    """Returns the report and the film of a day whose news starts with the first name."""
+    lines = [f"people: {name}" for name in names]
+    lines += [f"9:{minute:02} {one}, {other}" for minute, one, other in meetings]
+    report = subprocess.check_output(
+        [os.environ["PROGRAM"], "-", "--from", names[0], "-o", "film.svg", *options],
+        input="\n".join(lines), encoding="utf-8")
+    return report, pathlib.Path("film.svg").read_text(encoding="utf-8")
+
+
+def check_player(rng):
+    """Checks that the browser shows what player.py does, since watch.py relies on that."""
+    names = "ABCDEF"
+    meetings = [(rng.randrange(20), *rng.sample(names, 2)) for _ in range(20)]
+    _, svg = run(names, meetings, "--delay", "2", "--forget", "8")
+    film = Film("film.svg")
+    [(_, end)] = spans(film.scenes[-1].find(SVG + "set"))
+
+    # Everything happens on a whole millisecond, so these times are clear of any rounding.
+    times = [time + 0.5 for time in range(0, int(end) + 2000, 370)]
+    views = ask(svg, f"""{times}.map(time => (seek(time), {{
+        words: shown("text").map(label => label.textContent),
+        arrows: shown(".link").map(path => path.getAttribute("d")),
+        signs: shown("use").map(sign => sign.getAttribute("href")),
+        people: shown(".person").map(figure => {{
+          const place = figure.parentElement.getCTM().inverse().multiply(figure.getCTM());
+          return [getComputedStyle(figure).color == "rgb(255, 201, 77)", place.e, place.f];
+        }}),
+      }}))""")
+    for time, view in zip(times, views, strict=True):
+        frame = Frame(film, time)
+        parts = frame.everything
+        assert view["words"] == [part.text for part in parts if part.tag == SVG + "text"], time
+        assert view["arrows"] == [path.get("d") for path in of_class(parts, "link")], time
+        assert view["signs"] == [part.get("href") for part in parts if part.tag == SVG + "use"], time
+        for name, (is_lit, *place) in zip(frame.people, view["people"], strict=True):
+            assert is_lit == (name in frame.lit()), time
+            assert math.dist(place, frame.place(name)) < 1, time
+
+
+if not CHROMIUM:
+    pathlib.Path(os.environ["SKIP_FILE"]).write_text("Chromium isn't installed")
+    sys.exit()
+
+for seed in range(3):
+    print("seed", seed)
+    check_player(random.Random(seed))

@@ -22,6 +22,16 @@ const isShown = part => !part || (getComputedStyle(part).display != "none"
 const shown = selector => [...film.querySelectorAll(selector)]
   .filter(part => !part.closest("defs") && isShown(part));
 const seek = millis => { film.pauseAnimations(); film.setCurrentTime(millis / 1000); };
+const across = (label, words) => {
+  let at = -1;
+  return words.map(word => {
+    at = label.textContent.indexOf(word, at + 1);
+    const range = new Range();
+    range.setStart(label.firstChild, at);
+    range.setEnd(label.firstChild, at + word.length);
+    return range.getBoundingClientRect().x;
+  });
+};
 """
 
 
@@ -81,6 +91,20 @@ def check_player(rng):
             assert math.dist(place, frame.place(name)) < 1, time
 
 
+def check_reading_order(names):
+    """Checks that a chain through these people is set from left to right, as its arrows point."""
+    meetings = [(at + 1, names[at], names[at + 1]) for at in range(len(names) - 1)]
+    _, svg = run(names, meetings)
+    [(_, end_of_tour)] = spans(Film("film.svg").scenes[1].find(SVG + "set"))
+    words = [names[0]]
+    for minute, _, name in meetings:
+        words += ["→", name, f"09:{minute:02}"]
+
+    caption = 'shown("text").find(label => label.textContent.includes("→"))'
+    places = ask(svg, f"(seek({end_of_tour - 1}), across({caption}, {json.dumps(words)}))")
+    assert places == sorted(places), f"on film: {[word for _, word in sorted(zip(places, words))]}"
+
+
 if not CHROMIUM:
     pathlib.Path(os.environ["SKIP_FILE"]).write_text("Chromium isn't installed")
     sys.exit()
@@ -88,3 +112,6 @@ if not CHROMIUM:
 for seed in range(3):
     print("seed", seed)
     check_player(random.Random(seed))
+
+print("a chain of Hebrew names")
+check_reading_order(["דן", "רות", "משה"])

@@ -9,11 +9,19 @@ import re
 import shutil
 import subprocess
 import sys
+import unicodedata
 import urllib.parse
 
 from player import SVG, Film, Frame, of_class, spans
 
 CHROMIUM = shutil.which("chromium") or shutil.which("chromium-browser")
+
+# Arabic digits, and letters by their direction and by their part of Unicode.
+ALPHABETS = ["abc", "李明", "٣٤٥"] + [
+    [char for char in map(chr, range(start, end))
+     if unicodedata.category(char) == "Lo" and unicodedata.bidirectional(char) in ("R", "AL")]
+    for start, end in [(0, 0x600), (0x600, 0x1000), (0x1000, 0xfe00), (0xfe00, 0x10000),
+                       (0x10000, 0x18000), (0x18000, 0x110000)]]
 
 HELPERS = """
 const film = document.documentElement;
@@ -94,7 +102,7 @@ def check_player(rng):
 def check_reading_order(names):
     """Checks that a chain through these people is set from left to right, as its arrows point."""
     meetings = [(at + 1, names[at], names[at + 1]) for at in range(len(names) - 1)]
-    _, svg = run(names, meetings)
+    report, svg = run(names, meetings)
     [(_, end_of_tour)] = spans(Film("film.svg").scenes[1].find(SVG + "set"))
     words = [names[0]]
     for minute, _, name in meetings:
@@ -104,6 +112,21 @@ def check_reading_order(names):
     places = ask(svg, f"(seek({end_of_tour - 1}), across({caption}, {json.dumps(words)}))")
     assert places == sorted(places), f"on film: {[word for _, word in sorted(zip(places, words))]}"
 
+    # An editor or a terminal may take the direction of a whole line from its first letter.
+    row = report.split("\n\n")[1].splitlines()[-1]
+    words = [words[-1], names[-1]] + words
+    page = f"""<svg xmlns="{SVG[1:-1]}"><text style="unicode-bidi: plaintext">{row}</text></svg>\n"""
+    places = ask(page, f'across(shown("text")[0], {json.dumps(words)})')
+    assert places == sorted(places), f"printed: {[word for _, word in sorted(zip(places, words))]}"
+
+
+def names_in_any_script(rng):
+    """Returns names of one or two characters, most of which are written from right to left."""
+    def character():
+        return rng.choice(rng.choice(ALPHABETS))
+
+    return list(dict.fromkeys(character() + rng.choice(["", character()]) for _ in range(8)))
+
 
 if not CHROMIUM:
     pathlib.Path(os.environ["SKIP_FILE"]).write_text("Chromium isn't installed")
@@ -112,6 +135,10 @@ if not CHROMIUM:
 for seed in range(3):
     print("seed", seed)
     check_player(random.Random(seed))
+
+for seed in range(10):
+    print("names from seed", seed)
+    check_reading_order(names_in_any_script(random.Random(seed)))
 
 print("a chain of Hebrew names")
 check_reading_order(["דן", "רות", "משה"])

@@ -34,6 +34,8 @@
 - A meeting that's listed twice is one meeting, and is lost as one.
 - Names match whatever their case and spacing, and can't hold a comma or `#`. It's a mistake to name
   someone twice among the people, or to have a meeting with a stranger or with oneself.
+- A chain reads from left to right in any script. For that, a name in a script such as Hebrew or
+  Arabic has an invisible mark (U+200E) on each side, in chains and in the report's tables.
 - Lines end with LF or CR LF. Any other line break inside a line, even in a comment, is a mistake.
 - A byte order mark is ignored at the start of any line, since sorting a file can move it.
 - People are placed in the order of their names. Meetings in the same minute take turns on film, and

@@ -2,7 +2,7 @@
 import unicode
 import ./clock
 import ./replay { Replay, is_verdict }
-import ./spread { Spread, count_reached }
+import ./spread { Arrival, Spread, count_reached }
 import ./wording { News }
 
 pub fn text(actual: Spread, worst: Replay?, news: News) -> Text {
@@ -24,17 +24,20 @@ pub fn text(actual: Spread, worst: Replay?, news: News) -> Text {
   paragraphs.join("\n")
 }
 
-// A table of when each person is reached, and by what chain.
+// A table of when each person is reached, and by what chain. It's lined up by hand, because
+// `unicode.format_table` drops the marks that anchor a name.
 fn outcome(spread: Spread) -> Text {
-  var rows = List<List<Text>>()
-  for arrival in spread.arrivals() {
-    chain = wording.stops(spread, arrival.person).join(" → ")
-    rows.push([clock.text(arrival.minute), spread.day.names[arrival.person], chain])
+  names = List.filled_by(spread.day.names.size, person => wording.anchored_name(spread.day, person))
+  width = names.map(name => unicode.display_width(name)).max() else panic("there is a source")
+  var rows = ""
+  for Arrival { person, minute } in spread.arrivals() {
+    chain = wording.stops(spread, person).join(" → ")
+    rows.add("{clock.text(minute)}  {unicode.pad_end(names[person], width)}  {chain}\n")
   }
 
-  for person, name in spread.day.names {
-    if not spread.reaches(person) { rows.push(["never", name]) }
+  for person, name in names {
+    if not spread.reaches(person) { rows.add("never  {name}\n") }
   }
 
-  unicode.format_table(rows, [])
+  rows
 }

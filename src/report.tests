@@ -1,5 +1,7 @@
 import ./fixtures { spread_of }
+import ./input
 import ./model { Case }
+import ./spread { Rules }
 
 fn report_of(actual: Spread) -> Text { text(actual, replay.worst(actual), :rumor) }
 
@@ -65,4 +67,14 @@ test "the tables, the counts and the verdict are the model's" (seed: u32) {
   expect paragraphs[3] == "The meeting that mattered most: {meeting}. Without it, {cost}."
   expect_table(case.without(loss.line), paragraphs[4])
   expect paragraphs[5..] == ["Reached {loss.reached} of {case.people_count} people in the replay."]
+}
+
+test "columns line up on screen, and only a right-to-left name gets marks" {
+  day = input.parse("people: Zoë, 李明, דן, Nobody\n9:00 Zoë, 李明\n9:05 李明, דן")
+  expect outcome(spread.follow(day, Rules { source: 1, start: 540 })).lines() == [
+    "09:00  Zoë     Zoë",
+    "09:00  李明    Zoë → 李明 09:00",
+    "09:05  \u{200e}דן\u{200e}      Zoë → 李明 09:00 → \u{200e}דן\u{200e} 09:05",
+    "never  Nobody",
+  ]
 }

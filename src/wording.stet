@@ -59,11 +59,23 @@ fn cost(actual: Spread, replay: Replay) -> Text {
 
 // The stops on the earliest chain to a person who is reached, such as "Ana" and "Ben 09:00".
 pub fn stops(spread: Spread, person: Person) -> List<Text> {
-  names = spread.day.names
-  var stops: List<Text> = [names[spread.rules.source]]
+  var stops: List<Text> = [anchored_name(spread.day, spread.rules.source)]
   for step in spread.chain_to(person) {
-    stops.push("{names[step.listener]} {clock.text(step.minute)}")
+    stops.push("{anchored_name(spread.day, step.listener)} {clock.text(step.minute)}")
   }
 
   stops
+}
+
+// A name for a line of names, times and arrows. One that's written from right to left would take
+// its neighbors with it and turn a chain around, so it gets a left-to-right mark on each side.
+pub fn anchored_name(day: Day, person: Person) -> Text {
+  name = day.names[person]
+  if name.chars.any(char => is_right_to_left(char)) { "\u{200e}{name}\u{200e}" } else { name }
+}
+
+// The blocks that Unicode keeps for Hebrew, Arabic and other such scripts.
+fn is_right_to_left(char: Char) -> Bool {
+  Int(char) is 0x590..=0x8ff | 0xfb1d..=0xfdff | 0xfe70..=0xfeff | 0x10800..=0x10fff
+    | 0x1e800..=0x1efff
 }

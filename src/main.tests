@@ -107,3 +107,12 @@ test "the film is saved beside the report, but never over the list" with scenari
     expect run_command("in --from Ana -o nowhere/day.svg").exit_code == 3
   })
 }
+
+test "the film shows the kind of news that was asked for, and never the other" with scenarios {
+  (news, other) = each(("rumor", "token"), ("token", "rumor"))
+  with_tool(() => {
+    film = run_command("in --from Ana --news {news} -o -").stdout
+    expect film.contains("href='#{news}'") and film.contains("{news} starts with Ana")
+    expect not film.contains("href='#{other}'") and not film.contains("{other} starts")
+  })
+}

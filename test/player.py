@@ -233,7 +233,9 @@ class Frame:
 
     def chart_curves(self, name):
         """Returns each curve's minute, and who it runs from and to."""
-        paths = curves(self.chart, name)
+        used = [self.film.root.find(f".//*[@id='{use.get('href')[1:]}']")
+                for use in self.chart if use.tag == SVG + "use"]
+        paths = curves(self.chart + [part for group in used for part in group], name)
         assert all(path[0] == path[4] for path in paths)
         return sorted((self.film.minute_at(x), self.film.row_at(top), self.film.row_at(bottom))
                       for x, top, _, _, _, bottom in paths)

@@ -9,6 +9,8 @@ import subprocess
 
 from player import SVG, THE_END, Film, Frame, arm_gestures, cuts, minute_of, spans
 
+PACES = {"100ms": 100, "333ms": 333, "2s": 2000, "1h": 3_600_000}
+
 
 def clock(minute):
     return "%02d:%02d" % divmod(minute, 60)
@@ -104,6 +106,25 @@ def check_arrows(frame, name, steps):
 def check_outcome(frame, table):
     assert lit_people(frame) == table.reached
     assert frame.arrivals() == sorted(table.arrivals.items())
+
+
+def check_chart(frame, meetings, rules):
+    """Checks that the chart's bars cover just the minutes when each person waits or can tell."""
+    steps = tellings(meetings, *rules)
+    expected = set()
+    for now in range(frame.film.minute_at(frame.film.marks[-1])):
+        signs = signs_after([step for step in steps if step[0] <= now], now, *rules)
+        expected |= {(person, now, sign) for person, sign in signs.items() if sign != "#forgotten"}
+
+    assert expected == {(person, now, sign)
+                        for name, sign in [("waiting", "#waiting"), ("ready", "#rumor")]
+                        for person, first, end in frame.chart_bars(name)
+                        for now in range(first, end)}
+
+
+def check_pace(scene, pace):
+    starts = sorted({begin for gesture in arm_gestures(scene) for begin, _ in spans(gesture)})
+    assert all(later - earlier == PACES[pace] for earlier, later in zip(starts, starts[1:]))
 
 
 def check_day(film, scene, meetings, table):
@@ -222,10 +243,14 @@ def watch(rng, names, meetings, source, delay=0, forget=None, start=None, pace="
     if start is None:
         start = min((minute for minute, *pair in meetings if source in pair), default=0)
 
+    rules = source, start, delay, forget
+
     def check_playing(scene, held, table):
         check_day(film, scene, held, table)
-        check_handshakes(film, scene, held, (source, start, delay, forget))
+        check_handshakes(film, scene, held, rules)
+        check_chart(Frame(film, cuts(scene)[-1]), held, rules)
 
+    check_pace(scenes[0], pace)
     check_playing(scenes.pop(0), meetings, tables[0])
     if len(tables[0].reached) > 1:
         check_tour(film, scenes.pop(0), tables[0])
@@ -241,7 +266,11 @@ def watch(rng, names, meetings, source, delay=0, forget=None, start=None, pace="
         assert begin == end
         end = next_end
     for time in (end, THE_END):
-        check_last_frame(Frame(film, time), tables, lost)
+        frame = Frame(film, time)
+        check_last_frame(frame, tables, lost)
+        check_chart(frame, meetings, rules)
+        assert frame.chart_curves("meeting") == sorted(meetings)
+        assert frame.caption() == report.split("\n\n")[3].strip()
 
 
 def watch_random_day(rng):
@@ -252,7 +281,7 @@ def watch_random_day(rng):
     watch(rng, names, meetings, source=rng.choice(names), delay=rng.randrange(4),
           forget=rng.choice([None, rng.randint(1, 15)]),
           start=rng.choice([None, first + rng.randrange(10)]),
-          pace=rng.choice(["100ms", "333ms", "2s", "1h"]))
+          pace=rng.choice(list(PACES)))
 
 
 for seed in range(150):

@@ -12,6 +12,12 @@
   a rumor is, and only the words and the picture differ.
 - **Which frame is "the last", when there's a replay?** After the replay, the film comes back to the
   real day and stops there. The replay's own last frame shows the number reported for the replay.
+- **May a name hold `#`?** Here `#` always starts a comment, so a line that ends with "Agent #7"
+  names "Agent", with no warning. The alternative is to start a comment only at a `#` that begins
+  a line or has a space after it.
+- **How large can a day be?** The spec gives no size. A lecture's day takes no time, but the time
+  can grow with the square of the meetings (README.md). Ruling that out needs a new way to find
+  the meeting that mattered most, and new proofs.
 
 ## Rules that must always hold
 1. News passes only during a listed meeting, from someone who knows it at that time: they have
@@ -38,8 +44,10 @@
   Arabic has an invisible mark (U+200E) on each side, in chains and in the report's tables.
 - Lines end with LF or CR LF. Any other line break inside a line, even in a comment, is a mistake.
 - A byte order mark is ignored at the start of any line, since sorting a file can move it.
-- People are placed in the order of their names. Meetings in the same minute take turns on film, and
-  a caption or a sign knows nothing of a later turn.
+- People are placed in the order of their names, by character code and ignoring case, so P10 comes
+  before P2.
+- Meetings in the same minute take turns on film, and a caption or a sign knows nothing of a later
+  turn.
 - The film is never saved over the list, whether that's named or redirected with `<`. A list that
   comes through a pipe can't be recognized.
 - Any name for standard output, such as `-o /dev/stdout`, prints the film alone, as `-o -` does.

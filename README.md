@@ -46,8 +46,11 @@ starts a comment. Here Dev misses out, because Cai meets Dev before Cai has hear
 | `--pace 1.5s` | how long each meeting takes on film, from 100ms to 1h | `2s` |
 
 It exits with 1 for a mistake in the list, 2 for a wrong option or a file that can't be read, and 3
-for output that can't be written. The film reads well up to about 30 people. There's no limit, and
-1,000 people with 50,000 meetings take a few seconds.
+for output that can't be written. A closed pipe ends it quietly, with 141.
+
+The film reads well up to about 30 people. There's no limit, but the day is replayed once for each
+meeting that's on an earliest chain. So 1,000 people with 50,000 random meetings take a few seconds,
+and nearly two minutes if a short memory puts almost every meeting on a chain.
 
 ## What's proved
 
@@ -65,13 +68,13 @@ These hold for any people, meetings, delay and memory, whenever the program give
 - The replay lacks just one listed meeting, and that loss changes who is reached, or when.
 - No other loss would leave fewer people reached, or as many with more minutes of waiting in all.
   Of the losses that tie on both, it's the earliest, and then the first by name.
-- The verdict is "No single meeting's loss would change who is reached, or when" just when that's
-  true. The words of the other verdicts are only tested.
+- The verdict that no single meeting's loss would change who is reached, or when, is chosen just
+  when that's true. The words of each verdict, and that it's printed and shown, are only tested.
 
 **The order of the lines** (src/input_spec.stet, src/order.stet)
 - A list is accepted just when every line can be read, nobody is named twice, and every meeting is
   between two of the people. The day then has the people and meetings of those lines, and no others.
-  What a single line means is only tested.
+  What a single line means is only tested, and that includes whether it's skipped as a comment.
 - Shuffling the lines doesn't change whether the list is accepted. For the same source, start, delay
   and memory, it changes no arrival and no chain, nor the meeting that's named, nor a byte of the
   report or the film. Working those four settings out from the options is only tested.
@@ -79,22 +82,28 @@ These hold for any people, meetings, delay and memory, whenever the program give
 
 **The film** (src/film/film.stet, figures.stet and tour.stet)
 - The SVG ends with the last frame. That has a figure for each person, which is given the lit color
-  just if they're reached. The number of lit figures is the number in the report's "Reached" line,
-  and the number that the frame's own tally is made from. Drawing that tally, the conversion to XML,
-  and that the frame shows on time with nothing over it are only tested.
+  just if they're reached. The report has a "Reached" line with the number of lit figures, and the
+  frame's own tally is made from that number. The replay's count, drawing the tally, the conversion
+  to XML, and that the frame shows on time with nothing over it are only tested.
 - Everyone who is reached, apart from the source, has a turn in the tour. The steps that are picked
   for a turn are all those of that person's chain, and no others. Drawing them is only tested.
 
 ## What's only tested
 
-- Reading a line and the options, saving the film, and that the program finishes without a panic.
+- Reading a line and the options, and that the program finishes without a panic.
+- Saving the film, and that it never replaces the list or runs into the report (test/files.sh).
 - The report's text. Its tables, chains, counts and verdict are read back, and compared with a slow
   model that tries every chain and every loss.
 - What the film shows as it plays. test/watch.py plays saved films of about 150 days, with a small
-  player of its own and not a browser, and checks that:
+  player of its own, and checks that:
   - each turn of the tour has just that person's arrows, from teller to listener, on both the plaza
     and the chart;
   - each listed meeting has one handshake, and the replay has none for the lost meeting;
   - news hops, and people light up, only in the handshakes where the rules say so;
+  - the captions and the signs over people's heads follow from the handshakes shown so far;
+  - the chart has every meeting, and bars for just the minutes when each person has the news;
   - each scene ends with the people lit and the arrival times that the report gives, and the last
     frame picks out the meeting that's named and the people who depend on it.
+- That a browser shows the same as that player, at moments throughout three films, and that a chain
+  reads forward in any script. test/browser.py uses Chromium, and is skipped if that isn't
+  installed. No other browser has been tried.

@@ -1,4 +1,4 @@
-import ./fixtures { spread_of }
+import ./fixtures { from_a, spread_of }
 import ./input
 import ./model { Case }
 import ./spread { Rules }
@@ -8,14 +8,18 @@ fn report_of(actual: Spread) -> Text { text(actual, replay.worst(actual), :rumor
 fn time(minute: Int) -> Text { "00:{minute.zero_pad(2)}" }
 
 // Reads a printed chain, checks each of its steps, and returns who it ends with and when.
-fn end_of_chain(case: Case, chain: [Str]) -> (Int, Int) {
-  expect chain[0] == model.name(case.source)
+fn end_of_chain(case: Case, chain: Str) -> (Int, Int) {
+  stops = chain.split_text(" → ").list()
+  expect stops[0] == model.name(case.source)
+  arrivals = case.arrivals()
   var holder = case.source, since = case.start
-  for at in 1..chain.size by 3 {
-    ["→", name, when] = chain[at..at + 3] else panic("a stop is an arrow, a name and a time")
+  for at in 1..stops.size {
+    [name, when] =
+      stops[at].trim_suffix(" (again)").words().list() else panic("a stop is a name and a time")
     listener = name.trim_prefix("P").to_int() else panic("names are numbered")
     minute = when.trim_prefix("00:").to_int() else panic("cases are in the first hour")
     expect case.met(holder, listener, minute) and case.may_tell(since, minute, at == 1)
+    expect stops[at].ends_with(" (again)") == (minute > arrivals[listener])
     holder = listener
     since = minute
   }
@@ -35,7 +39,7 @@ fn expect_table(case: Case, table: Str) {
     words = rows[index].words().list()
     if arrivals.get(person) is some(minute) {
       expect words[0] == time(minute) and words[1] == model.name(person)
-      expect end_of_chain(case, words[2..]) == (person, minute)
+      expect end_of_chain(case, words[2..].join(" ")) == (person, minute)
     } else {
       expect words.join(" ") == "never {model.name(person)}"
     }
@@ -67,6 +71,11 @@ test "the tables, the counts and the verdict are the model's" (seed: u32) {
   expect paragraphs[3] == "The meeting that mattered most: {meeting}. Without it, {cost}."
   expect_table(case.without(loss.line), paragraphs[4])
   expect paragraphs[5..] == ["Reached {loss.reached} of {case.people_count} people in the replay."]
+}
+
+test "a stop that's later than its person's arrival is marked, even for the source" {
+  spread = from_a("0:00 A, B; 0:08 A, B; 0:16 A, B; 0:24 A, C", memory: 10)
+  expect wording.stops(spread, 2) == ["A", "B 00:08 (again)", "A 00:16 (again)", "C 00:24"]
 }
 
 test "columns line up on screen, and only a right-to-left name gets marks" {

@@ -57,11 +57,13 @@ fn cost(actual: Spread, replay: Replay) -> Text {
   }
 }
 
-// The stops on the earliest chain to a person who is reached, such as "Ana" and "Ben 09:00".
+// The stops on the earliest chain to a person who is reached, such as "Ana" and "Ben 09:00". A
+// stop that's later than its listener's arrival is marked as a reminder.
 pub fn stops(spread: Spread, person: Person) -> List<Text> {
   var stops: List<Text> = [anchored_name(spread.day, spread.rules.source)]
   for step in spread.chain_to(person) {
-    stops.push("{anchored_name(spread.day, step.listener)} {clock.text(step.minute)}")
+    again = if spread.arrival(step.listener) == step.minute { "" } else { " (again)" }
+    stops.push("{anchored_name(spread.day, step.listener)} {clock.text(step.minute)}{again}")
   }
 
   stops

@@ -203,7 +203,9 @@ def check_turn(frame, table, person):
     assert frame.chart_bars("held") == sorted(
         (teller, since, minute) for since, (minute, teller, _) in zip(times, chain))
 
-    stops = [table.source] + [f"{listener} {clock(minute)}" for minute, _, listener in chain]
+    stops = [table.source] + [
+        f"{listener} {clock(minute)}" + " (again)" * (minute > table.arrivals[listener])
+        for minute, _, listener in chain]
     if len(stops) > 8:
         stops[2:-5] = [f"({len(stops) - 7} more)"]
     assert frame.caption() == " → ".join(stops)

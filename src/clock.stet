@@ -5,6 +5,9 @@ pub const minutes_per_day = 24 * 60
 // Minutes since midnight.
 pub type Minute = Int where 0 <= it < minutes_per_day
 
+// The minute after a span's last, which may be the midnight that ends the day.
+pub type End = Int where 0 < it <= minutes_per_day
+
 pub const midnight: Minute = 0
 
 pub type Minutes = Int where it >= 0, "can't be negative"
@@ -19,7 +22,7 @@ pub fn parse(text: Str) -> Minute? {
   Int(hour) * 60 + Int(minute)
 }
 
-pub fn text(minute: Minute) -> Text { "{(minute / 60).zero_pad(2)}:{(minute % 60).zero_pad(2)}" }
+pub fn text(minute: Int) -> Text { "{(minute / 60).zero_pad(2)}:{(minute % 60).zero_pad(2)}" }
 
 expect parse("9:05") == 545
 expect text(545) == "09:05"

@@ -1,39 +1,52 @@
 // The people, and who met whom and when.
-import ./clock { Minute }
+import ./clock { End, Minute }
 
 // A position in a day's list of names.
 pub type Person = Size
 
-// The two people are kept in order, so that each meeting has just one spelling.
-pub data Meeting { minute: Minute, first: Person, second: Person } where first < second
+// A meeting includes its start, and leaves out its end. Its people are kept in order, so that each
+// meeting has just one spelling.
+pub data Meeting { start: Minute, end: End, people: Members } where start < end
+
+pub type Members = List<Person>
+  where it.size >= 2 and every at in 1..it.size { it[at - 1] < it[at] }
 
 pub type Day { pub readonly names: List<Text>, pub readonly meetings: List<Meeting> }
-  claim every meeting in @meetings { meeting.second < @names.size }
+  claim every meeting in @meetings { is_among(meeting, @names.size) }
   claim every later in 0..@meetings.size {
     every earlier in 0..later { comes_before(@meetings[earlier], @meetings[later]) }
   }
 
-// Meetings go by time, and then by who met.
+pub spec fn is_among(meeting: Meeting, people_count: Int) -> Bool {
+  every person in meeting.people { person < people_count }
+}
+
+// Meetings go by their start, then by their end, and then by who met.
 pub spec fn comes_before(one: Meeting, other: Meeting) -> Bool {
-  one.minute < other.minute
-    or (one.minute == other.minute
-      and (one.first < other.first or (one.first == other.first and one.second < other.second)))
+  one.start < other.start
+    or (one.start == other.start
+      and (one.end < other.end or (one.end == other.end and one.people < other.people)))
+}
+
+pub fn Meeting.new(people: [Person], start: Minute, end: End) -> Meeting {
+  Meeting { start, end, people: people.sorted() }
 }
 
 pub fn Meeting.between(one: Person, other: Person, minute: Minute) -> Meeting {
-  require one != other
-
-  Meeting { minute, first: min(one, other), second: max(one, other) }
+  Meeting([one, other], minute, minute + 1)
 }
 
-pub fn Meeting.involves(self, person: Person) -> Bool { person == @first or person == @second }
+pub fn Meeting.involves(self, person: Person) -> Bool { @people.has(person) }
+
+// Whether it takes more than one minute.
+pub fn Meeting.lasts(self) -> Bool { @end - @start > 1 }
 
 // What a day's meetings are sorted by.
-pub fn Meeting.rank(self) -> (Minute, Person, Person) { (@minute, @first, @second) }
+pub fn Meeting.rank(self) -> (Minute, End, [Person]) { (@start, @end, @people[..]) }
 
 // Puts the meetings in one fixed order, whatever order they came in, and drops repeats.
 pub fn Day.new(take names: List<Text>, listed: [Meeting]) -> Day {
-  require every meeting in listed { meeting.second < names.size }
+  require every meeting in listed { meeting.people.all(person => person < names.size) }
 
   claim result.names == old names
   claim every meeting in listed { result.meetings.has(meeting) }
@@ -66,4 +79,15 @@ test "meetings are sorted by time and then by who met, and a repeat counts once"
   tied = [Meeting.between(0, 2, 540), Meeting.between(1, 2, 540)]
   day = Day(["Ana", "Ben", "Cai"], [late, tied[1], Meeting.between(1, 0, 600), tied[0]])
   expect day.meetings == [tied[0], tied[1], late]
+}
+
+test "meetings that start together go by their ends, and then by their people, one by one" {
+  ordered = [
+    Meeting([2, 3], 540, 550),
+    Meeting([0, 1], 540, 560),
+    Meeting([2, 1, 0], 540, 560),
+    Meeting([0, 2], 540, 560),
+    Meeting([0, 1], 541, 542),
+  ]
+  expect Day(["Ana", "Ben", "Cai", "Dev"], ordered.reversed()).meetings == ordered
 }

@@ -7,7 +7,8 @@ import ./spread { Rules, Spread }
 
 pub fn spread_of(case: Case) -> Spread {
   names = List.filled_by(case.people_count, person => model.name(person))
-  meetings = case.lines.map(line => Meeting.between(line.one, line.other, line.minute))
+  meetings =
+    case.lines.map(line => Meeting(line.people.map(person => Size(person)), line.start, line.end))
   memory = case.memory.map(minutes => Minutes(minutes))
   rules = Rules { source: case.source, start: case.start, delay: case.delay, memory }
   spread.follow(Day(names, meetings), rules)

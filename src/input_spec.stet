@@ -36,10 +36,12 @@ spec fn is_cast(cast: [Name], names: [Name]) -> Bool {
 }
 
 spec fn stands_for(meeting: Meeting, named: NamedMeeting, cast: [Name]) -> Bool {
-  meeting.minute == named.minute
-    and meeting.second < cast.size
-    and ((cast[meeting.first].key == named.one.key and cast[meeting.second].key == named.other.key)
-      or (cast[meeting.first].key == named.other.key and cast[meeting.second].key == named.one.key))
+  meeting.start == named.minute
+    and meeting.people[1] < cast.size
+    and ((cast[meeting.people[0]].key == named.one.key
+        and cast[meeting.people[1]].key == named.other.key)
+      or (cast[meeting.people[0]].key == named.other.key
+        and cast[meeting.people[1]].key == named.one.key))
 }
 
 // `meetings` has every meeting that's listed, and no other.

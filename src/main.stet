@@ -60,7 +60,7 @@ fn Options.rules(self, day: Day) -> Rules {
     clock.parse(time)
       else fail Failure { exit_code: bad_command, message: "--at needs a time from 00:00 to 23:59" }
   } else {
-    day.first_meeting_of(source)?.minute else clock.midnight
+    day.first_meeting_of(source)?.start else clock.midnight
   }
 
   Rules { source, start, delay: @delay, memory: @forget }

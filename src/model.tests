@@ -1,7 +1,7 @@
 // Random small days, and a slow model of the rules that shares no code with the program.
 import random
 
-pub data Line { minute: Int, one: Int, other: Int }
+pub data Line { start: Int, end: Int, people: List<Int> }
 
 pub data Case {
   people_count: Int,
@@ -20,7 +20,8 @@ pub fn random_case(seed: u32) -> Case {
   for _ in 0..rng.below(24) {
     one = rng.below(people_count)
     other = (one + 1 + rng.below(people_count - 1)) % people_count
-    lines.push(Line { minute: rng.below(16), one, other })
+    minute = rng.below(16)
+    lines.push(Line { start: minute, end: minute + 1, people: [one, other] })
   }
 
   Case {
@@ -33,10 +34,50 @@ pub fn random_case(seed: u32) -> Case {
   }
 }
 
+// The same, with fewer meetings, many of which are larger or longer.
+pub fn random_timetable(seed: u32) -> Case {
+  case = random_case(seed)
+  var rng = random.new(seed +% 1)
+  var lines = List<Line>()
+  for line in case.lines.first_items(rng.below(10)) {
+    var people = line.people
+    for _ in 0..rng.below(4) { people.push_unique(rng.below(case.people_count)) }
+    end = line.end + rng.below(2) * rng.below(12)
+    lines.push(Line { start: line.start, end, people })
+    if rng.below(6) == 0 { lines.push(Line { ..line, end: end + rng.below(2) }) }
+  }
+
+  Case { ..case, lines }
+}
+
+// A day of handshakes or a timetable.
+pub fn any_case(seed: u32) -> Case {
+  if seed % 3 == 0 { random_case(seed) } else { random_timetable(seed) }
+}
+
 pub fn name(person: Int) -> Text { "P{person}" }
 
 pub fn Case.met(self, one: Int, other: Int, minute: Int) -> Bool {
-  @lines.has(Line { minute, one, other }) or @lines.has(Line { minute, one: other, other: one })
+  one != other
+    and @lines.any(
+      line => line.start <= minute < line.end and line.people.has(one) and line.people.has(other)
+    )
+}
+
+// The same day as a handshake for every pair in every minute.
+pub fn Case.written_out(self) -> Case {
+  var lines = List<Line>()
+  for line in @lines {
+    for start in line.start..line.end {
+      for at, one in line.people {
+        for other in line.people[..at] {
+          lines.push(Line { start, end: start + 1, people: [one, other] })
+        }
+      }
+    }
+  }
+
+  Case { ..self, lines }
 }
 
 // Whether someone who got the news at `since` may pass it on at `now`.
@@ -53,10 +94,14 @@ pub fn Case.arrivals(self) -> Map<Int, Int> {
   while pending.pop() is some((person, since, is_firsthand)) {
     best[person] = min(best.get(person) else since, since)
     for line in @lines {
-      if line.one != person and line.other != person { continue }
-      listener = if line.one == person { line.other } else { line.one }
-      if @may_tell(since, line.minute, is_firsthand) and seen.add((listener, line.minute)) {
-        pending.push((listener, line.minute, false))
+      if not line.people.has(person) { continue }
+      for now in line.start..line.end {
+        if not @may_tell(since, now, is_firsthand) { continue }
+        for listener in line.people {
+          if listener != person and seen.add((listener, now)) {
+            pending.push((listener, now, false))
+          }
+        }
       }
     }
   }
@@ -64,10 +109,11 @@ pub fn Case.arrivals(self) -> Map<Int, Int> {
   best
 }
 
-// The case without one meeting, however often and whichever way round it's listed.
+fn Line.tidied(self) -> Line { Line { ..self, people: @people.sorted() } }
+
+// The case without one meeting, however often and in whatever order of names it's listed.
 pub fn Case.without(self, lost: Line) -> Case {
-  only = Case { ..self, lines: [lost] }
-  Case { ..self, lines: @lines.filter(kept => not only.met(kept.one, kept.other, kept.minute)) }
+  Case { ..self, lines: @lines.filter(kept => kept.tidied() != lost.tidied()) }
 }
 
 pub data Loss { line: Line, reached: Int, minutes_late: Int }
@@ -76,27 +122,28 @@ pub data Loss { line: Line, reached: Int, minutes_late: Int }
 pub fn Case.worst_loss(self) -> Loss? {
   before = @arrivals()
   var losses = List<Loss>()
-  for Line { minute, one, other } in @lines {
-    line = Line { minute, one: min(one, other), other: max(one, other) }
+  for line in @lines {
     after = @without(line).arrivals()
     if after == before { continue }
     minutes_late = after.keys().sum(person => after[person] - before[person])
-    losses.push(Loss { line, reached: after.size, minutes_late })
+    losses.push(Loss { line: line.tidied(), reached: after.size, minutes_late })
   }
 
-  losses.min_by(
-    loss => (loss.reached, -loss.minutes_late, loss.line.minute, loss.line.one, loss.line.other)
-  )
+  // Names are all the same length, so joining them compares them one by one.
+  losses.min_by(loss => {
+    Line { start, end, people } = loss.line
+    (loss.reached, -loss.minutes_late, start, end, people.map(person => name(person)).join(""))
+  })
 }
 
-// The case as a file, whose lines and pairs are in an order that depends on the seed.
+// The case as a file, whose lines and names are in an order that depends on the seed.
 pub fn Case.file(self, order_seed: u32) -> Text {
   var rng = random.new(order_seed)
   var lines = List.filled_by(@people_count, person => "people: {name(person)}")
   for line in @lines {
-    var pair: List<Text> = [name(line.one), name(line.other)]
-    rng.shuffle(edit pair)
-    lines.push("0:{line.minute.zero_pad(2)} {pair.join(", ")}")
+    var names = line.people.map(person => name(person))
+    rng.shuffle(edit names)
+    lines.push("0:{line.start.zero_pad(2)} {names.join(", ")}")
   }
 
   rng.shuffle(edit lines)

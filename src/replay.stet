@@ -12,7 +12,8 @@ pub data Replay {
 }
 
 // Returns the replay that reaches the fewest people. A tie goes to the one that makes the others
-// wait longest, and then to the earlier meeting. Returns none if no single loss changes anything.
+// wait longest, and then to the meeting that comes first. Returns none if no single loss
+// changes anything.
 pub fn worst(actual: Spread) -> Replay? {
   claim is_verdict(actual, result)
   claim every meeting in actual.day.meetings {
@@ -39,8 +40,7 @@ pub fn worst(actual: Spread) -> Replay? {
     }
 
     // Losing a meeting that's on no earliest chain changes nothing, so it needs no replay.
-    (forward, backward) = spread.tellings_at(meeting)
-    if not steps.has(forward) and not steps.has(backward) {
+    if not steps.any(step => step.is_during(meeting)) {
       proof unused_meeting_costs_nothing(actual, steps, meeting)
       continue
     }

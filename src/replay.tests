@@ -21,10 +21,10 @@ test "a reminder can matter most, though it tells nobody new" {
 test "no meeting matters if none carries the news" { expect worst(from_a("0:10 B, C")) is none }
 
 test "matches a model that tries losing every meeting" (seed: u32) {
-  case = model.random_case(seed)
+  case = model.any_case(seed)
   found = worst(spread_of(case)).map(replay => {
-    Meeting { minute, first, second } = replay.canceled
-    line = Line { minute, one: first, other: second }
+    Meeting { start, end, people } = replay.canceled
+    line = Line { start, end, people: people.map(person => Int(person)) }
     Loss { line, reached: replay.spread.reached_count(), minutes_late: replay.minutes_late }
   })
 

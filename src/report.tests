@@ -1,6 +1,6 @@
 import ./fixtures { from_a, spread_of }
 import ./input
-import ./model { Case }
+import ./model { Case, Line }
 import ./spread { Rules }
 
 fn report_of(actual: Spread) -> Text { text(actual, replay.worst(actual), :rumor) }
@@ -47,7 +47,7 @@ fn expect_table(case: Case, table: Str) {
 }
 
 test "the tables, the counts and the verdict are the model's" (seed: u32) {
-  case = model.random_case(seed)
+  case = model.any_case(seed)
   report = report_of(spread_of(case))
   paragraphs = report.trim_end().split_text("\n\n").list()
   reached = case.arrivals().size
@@ -59,8 +59,11 @@ test "the tables, the counts and the verdict are the model's" (seed: u32) {
     return
   }
 
-  meeting =
-    "{model.name(loss.line.one)} and {model.name(loss.line.other)} at {time(loss.line.minute)}"
+  Line { start, end, people } = loss.line
+  (others, some(last)) = people.map(person => model.name(person)).join(", ").cut_last(',')
+    else panic("a meeting has two people or more")
+  when = if end == start + 1 { "at {time(start)}" } else { "from {time(start)} to {time(end)}" }
+  meeting = "{others} and{last} {when}"
   cost = match (reached - loss.reached, loss.minutes_late) {
     (0, 1) => "nobody misses out, but they wait 1 minute longer in all"
     (0, minutes) => "nobody misses out, but they wait {minutes} minutes longer in all"

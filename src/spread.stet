@@ -1,5 +1,5 @@
 // Follows the news through a day.
-import ./clock { Minute, Minutes }
+import ./clock { Minute, Minutes, minutes_per_day }
 import ./day { Day, Meeting, Person }
 
 part spread_spec
@@ -11,20 +11,20 @@ pub data Rules {
   memory: Minutes? = none,  // minutes from hearing it until it's forgotten, if it ever is
 }
 
-// One handshake that carried the news.
+// The news passing from one person to another.
 pub data Telling { minute: Minute, teller: Person, listener: Person } where teller != listener
 
 pub data Arrival { person: Person, minute: Minute }
 
 pub fn Telling.meeting(self) -> Meeting { Meeting.between(@teller, @listener, @minute) }
 
-// The two ways that news could pass at a meeting.
-pub fn tellings_at(meeting: Meeting) -> (Telling, Telling) {
-  Meeting { minute, first, second } = meeting
-  (
-    Telling { minute, teller: first, listener: second },
-    Telling { minute, teller: second, listener: first },
-  )
+// Meetings may overlap, so this can be true of more than one.
+pub fn Telling.is_during(self, meeting: Meeting) -> Bool {
+  claim result == happens_at(self, meeting)
+
+  meeting.start <= @minute < meeting.end
+    and meeting.involves(@teller)
+    and meeting.involves(@listener)
 }
 
 pub fn Rules.remembers(self, heard_at: Minute, now: Minute) -> Bool {
@@ -39,8 +39,9 @@ pub fn Rules.knows_firsthand(self, person: Person, now: Minute) -> Bool {
   person == @source and now >= @start and @remembers(@start, now)
 }
 
-// `heard` has all that each person was told, in order of time. Their first hearing isn't enough,
-// since a later one can keep the news alive after the first is forgotten.
+// `heard` has a telling for each minute in which a person was told, in order of time, from the
+// first by name of those who told them. Their first hearing isn't enough, since a later one can
+// keep the news alive after the first is forgotten.
 pub type Spread {
   pub readonly day: Day,
   pub readonly rules: Rules,
@@ -57,32 +58,43 @@ pub fn follow(take day: Day, rules: Rules) -> Spread {
   claim result.day == old day and result.rules == rules
 
   var heard = List.filled(day.names.size, List<Telling>())
-  for index, meeting in day.meetings {
-    invariant every hearings in heard { is_in_order(hearings) }
-    invariant every hearings in heard {
-      every step in hearings { index > 0 and step.minute <= day.meetings[index - 1].minute }
+  var under_way = List<Size>(), started = 0
+  for now in 0..minutes_per_day {
+    under_way.retain(index => now < day.meetings[index].end)
+    while started < day.meetings.size and day.meetings[started].start == now {
+      under_way.push(started)
+      started += 1
     }
 
-    // Hearings are only added, so whoever could tell at an earlier meeting still could have.
-    invariant is_sound(heard, day.meetings, rules)
-
-    // One pass is enough, since what's heard now can't be told at a meeting that's already done.
-    invariant is_complete(heard, day.meetings[..index], rules)
-
-    (forward, backward) = tellings_at(meeting)
-    offer(edit heard, rules, forward)
-    offer(edit heard, rules, backward)
+    // The order doesn't matter, since what's heard now can't be told until a later minute.
+    for index in under_way { talk(edit heard, rules, day.meetings[index], now) }
   }
 
   Spread { day, rules, heard }
 }
 
-// Records a telling, if its teller has the news to tell.
-fn offer(edit heard: List<List<Telling>>, rules: Rules, telling: Telling) {
-  proved require telling.teller < heard.size and is_in_order(heard[telling.teller])
+// One minute of a meeting. There's no need to try every pair: the first member who can tell is the
+// first to tell each of the others, and is told by the second.
+fn talk(edit heard: List<List<Telling>>, rules: Rules, meeting: Meeting, now: Minute) {
+  first = meeting.people.first_where(person => can_tell(heard, rules, person, now)) else return
+  for listener in meeting.people {
+    if listener != first {
+      record(edit heard, Telling { minute: now, teller: first, listener })
+    }
+  }
 
-  if can_tell(heard, rules, telling.teller, telling.minute) {
-    heard[telling.listener].push(telling)
+  second = meeting.people.first_where(
+    person => person > first and can_tell(heard, rules, person, now)
+  ) else return
+  record(edit heard, Telling { minute: now, teller: second, listener: first })
+}
+
+fn record(edit heard: List<List<Telling>>, telling: Telling) {
+  edit hearings = heard[telling.listener]
+  if edit hearings.last() is some(latest) and latest.minute == telling.minute {
+    if telling.teller < latest.teller { latest = telling }
+  } else {
+    hearings.push(telling)
   }
 }
 
@@ -115,12 +127,17 @@ pub fn Spread.can_tell(self, person: Person, now: Minute) -> Bool {
   can_tell(@heard, @rules, person, now)
 }
 
+// The members of a meeting who can tell the news.
+pub fn Spread.tellers(self, meeting: Meeting, now: Minute) -> List<Person> {
+  meeting.people.filter(person => @can_tell(person, now))
+}
+
 // The first and last minutes in which anything happens.
 pub fn Spread.time_span(self) -> (Minute, Minute) {
   start = @rules.start
   first = @day.meetings.first() else return (start, start)
-  last = @day.meetings[@day.meetings.size - 1]
-  (min(start, first.minute), max(start, last.minute))
+  end = @day.meetings.map(meeting => meeting.end).max() else panic("there is a meeting")
+  (min(start, first.start), max(start, end - 1))
 }
 
 // The earliest moment that a person has the news.

@@ -30,7 +30,7 @@ test "hearing it again doesn't restart a delay that has ended" {
 }
 
 test "arrivals match the model" (seed: u32) {
-  case = model.random_case(seed)
+  case = model.any_case(seed)
   spread = spread_of(case)
   expected = case.arrivals()
   for person in 0..case.people_count { expect spread.arrival(person) == expected.get(person) }
@@ -39,7 +39,7 @@ test "arrivals match the model" (seed: u32) {
 }
 
 test "each chain keeps the rules, and ends with its person's arrival" (seed: u32) {
-  case = model.random_case(seed)
+  case = model.any_case(seed)
   spread = spread_of(case)
   for person, arrival in case.arrivals() {
     var holder = case.source, since = case.start
@@ -51,5 +51,15 @@ test "each chain keeps the rules, and ends with its person's arrival" (seed: u32
     }
 
     expect (holder, since) == (person, arrival)
+  }
+}
+
+test "arrivals and chains are those of a handshake for every pair in every minute" (seed: u32) {
+  case = model.random_timetable(seed)
+  spread = spread_of(case)
+  written_out = spread_of(case.written_out())
+  for person in 0..case.people_count {
+    expect spread.arrival(person) == written_out.arrival(person)
+    expect spread.chain_to(person) == written_out.chain_to(person)
   }
 }

@@ -2,9 +2,9 @@
 part of spread
 
 pub spec fn happens_at(step: Telling, meeting: Meeting) -> Bool {
-  step.minute == meeting.minute
-    and ((step.teller == meeting.first and step.listener == meeting.second)
-      or (step.teller == meeting.second and step.listener == meeting.first))
+  meeting.start <= step.minute < meeting.end
+    and meeting.people.has(step.teller)
+    and meeting.people.has(step.listener)
 }
 
 pub spec fn is_listed(meetings: [Meeting], step: Telling) -> Bool {
@@ -44,7 +44,7 @@ pub spec fn knows(heard: [List<Telling>], rules: Rules, person: Int, now: Int) -
 
 pub spec fn is_in_order(hearings: [Telling]) -> Bool {
   every later in 0..hearings.size {
-    every earlier in 0..later { hearings[earlier].minute <= hearings[later].minute }
+    every earlier in 0..later { hearings[earlier].minute < hearings[later].minute }
   }
 }
 
@@ -59,23 +59,19 @@ pub spec fn is_sound(heard: [List<Telling>], meetings: [Meeting], rules: Rules) 
   }
 }
 
-pub spec fn is_told_if_known(
-  heard: [List<Telling>],
-  rules: Rules,
-  teller: Int,
-  listener: Int,
-  now: Int,
-) -> Bool {
-  not knows(heard, rules, teller, now)
-    or (0 <= listener < heard.size
-      and any step in heard[listener] { step.teller == teller and step.minute == now })
+// The listener is told in that minute, by that teller or by one who comes first by name.
+pub spec fn is_heard(heard: [List<Telling>], telling: Telling) -> Bool {
+  telling.listener < heard.size and any step in heard[telling.listener] {
+    step.minute == telling.minute and step.teller <= telling.teller
+  }
 }
 
-// No chance to pass the news on is missed.
+// No chance to pass the news on is missed, by any pair in any minute of any meeting.
 pub spec fn is_complete(heard: [List<Telling>], meetings: [Meeting], rules: Rules) -> Bool {
-  every meeting in meetings {
-    is_told_if_known(heard, rules, meeting.first, meeting.second, meeting.minute)
-      and is_told_if_known(heard, rules, meeting.second, meeting.first, meeting.minute)
+  every telling: Telling {
+    if is_listed(meetings, telling) and knows(heard, rules, telling.teller, telling.minute) {
+      is_heard(heard, telling)
+    }
   }
 }
 
@@ -150,7 +146,7 @@ pub proof fn more_meetings_never_hurt(fewer: Spread, more: Spread) {
 // whatever order and however often they list them.
 pub proof fn order_is_ignored(names: List<Text>, one: [Meeting], other: [Meeting], rules: Rules) {
   require rules.source < names.size
-  require every meeting in one { meeting.second < names.size and other.has(meeting) }
+  require every meeting in one { day.is_among(meeting, names.size) and other.has(meeting) }
   require every meeting in other { one.has(meeting) }
 
   claim follow(Day(names, one), rules) == follow(Day(names, other), rules)

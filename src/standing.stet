@@ -21,7 +21,7 @@ pub fn at(spread: Spread, person: Person, now: Minute) -> Standing {
 pub fn going_into(spread: Spread, person: Person, meeting: Meeting) -> Standing {
   hearings = spread.heard[person]
   count = hearings.partition_point(hearing => hearing.meeting().rank() < meeting.rank())
-  given(spread, person, meeting.minute, hearings[..count])
+  given(spread, person, meeting.start, hearings[..count])
 }
 
 fn given(spread: Spread, person: Person, now: Minute, heard_so_far: [Telling]) -> Standing {

@@ -33,7 +33,18 @@ pub fn tally(day: Day, reached: Int) -> Text {
 }
 
 pub fn meeting(day: Day, meeting: Meeting) -> Text {
-  "{day.names[meeting.first]} and {day.names[meeting.second]} at {clock.text(meeting.minute)}"
+  "{listed(meeting.people.map(person => day.names[person]))} {when(meeting)}"
+}
+
+// Such as "Ana, Ben and Cai".
+fn listed(names: [Text]) -> Text {
+  last = names.size - 1
+  if last == 0 { names[0] } else { "{names[..last].join(", ")} and {names[last]}" }
+}
+
+fn when(meeting: Meeting) -> Text {
+  start = clock.text(meeting.start)
+  if meeting.lasts() { "from {start} to {clock.text(meeting.end)}" } else { "at {start}" }
 }
 
 const nothing_mattered: Str = "No single meeting's loss would change who is reached, or when."

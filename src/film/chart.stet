@@ -74,8 +74,8 @@ pub fn Chart.grid(self, meetings: [Meeting]) -> Html {
 
   var strokes = List<Html>()
   for meeting in meetings {
-    from = @point(meeting.first, meeting.minute)
-    to = @point(meeting.second, meeting.minute)
+    from = @point(meeting.people[0], meeting.start)
+    to = @point(meeting.people[1], meeting.start)
     strokes.push("<path class='meeting' d='M{pair(from)}Q{pair(@bend(meeting))} {pair(to)}'/>\n")
   }
 
@@ -98,8 +98,8 @@ pub fn Chart.bar(self, person: Person, from: Int, to: Int, class: Str) -> Html {
 
 // Longer strokes bow out further, so that meetings in the same minute don't hide each other.
 fn Chart.bend(self, meeting: Meeting) -> Point {
-  top = @point(meeting.first, meeting.minute)
-  bottom = @point(meeting.second, meeting.minute)
+  top = @point(meeting.people[0], meeting.start)
+  bottom = @point(meeting.people[1], meeting.start)
   top.mix(bottom, 0.5) + vec2(40.0 * (bottom.y - top.y) / @size.y, 0.0)
 }
 
@@ -109,8 +109,8 @@ pub fn Chart.arrow(self, step: Telling, emphasis: Emphasis) -> Html {
 }
 
 pub fn Chart.struck_out(self, meeting: Meeting) -> Html {
-  top = @point(meeting.first, meeting.minute)
-  drawing.struck_out(top, @bend(meeting), @point(meeting.second, meeting.minute))
+  top = @point(meeting.people[0], meeting.start)
+  drawing.struck_out(top, @bend(meeting), @point(meeting.people[1], meeting.start))
 }
 
 // Bars for the times when each person has the news.

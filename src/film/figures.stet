@@ -57,8 +57,8 @@ pub fn at_rest(plaza: Plaza, spread: Spread) -> List<Html> {
 pub fn in_motion(plaza: Plaza, spread: Spread, schedule: Schedule, news: News) -> Html {
   var diaries = List.filled(plaza.names.size, List<Meeting>())
   for meeting in spread.day.meetings {
-    diaries[meeting.first].push(meeting)
-    diaries[meeting.second].push(meeting)
+    diaries[meeting.people[0]].push(meeting)
+    diaries[meeting.people[1]].push(meeting)
   }
 
   var figures = List<Html>()

@@ -16,12 +16,12 @@ test "everyone is within reach for each of their handshakes, and ends at home" (
 
   for meeting in day.meetings {
     for time in [schedule.beat(meeting).greet, schedule.beat(meeting).end] {
-      for person in [meeting.first, meeting.second] {
+      for person in [meeting.people[0], meeting.people[1]] {
         expect routes[person].has(Waypoint { time, point: plaza.spot(person, meeting) })
       }
     }
 
-    gap = plaza.spot(meeting.first, meeting) - plaza.spot(meeting.second, meeting)
+    gap = plaza.spot(meeting.people[0], meeting) - plaza.spot(meeting.people[1], meeting)
     expect gap.length().round() == 58.0
   }
 }

@@ -6,7 +6,7 @@ import ../standing
 import ../wording { News }
 
 pub fn of_meeting(spread: Spread, meeting: Meeting, news: News) -> Text {
-  Meeting { minute, first, second } = meeting
+  (minute, first, second) = (meeting.start, meeting.people[0], meeting.people[1])
   first_leads = interest(standing.going_into(spread, first, meeting))
     >= interest(standing.going_into(spread, second, meeting))
   story = if first_leads {
@@ -19,7 +19,7 @@ pub fn of_meeting(spread: Spread, meeting: Meeting, news: News) -> Text {
 }
 
 pub fn of_canceled(day: Day, meeting: Meeting) -> Text {
-  Meeting { minute, first, second } = meeting
+  (minute, first, second) = (meeting.start, meeting.people[0], meeting.people[1])
   "{clock.text(minute)} · This time, {day.names[first]} and {day.names[second]} don't meet"
 }
 
@@ -37,7 +37,7 @@ fn story_of(spread: Spread, meeting: Meeting, lead: Person, other: Person, news:
   is_new = other != spread.rules.source and spread.heard[other].first()?.meeting() == meeting
   match standing.going_into(spread, lead, meeting) {
     :ready if is_new => "{name} passes it to {other_name}"
-    :ready if spread.can_tell(other, meeting.minute) =>
+    :ready if spread.can_tell(other, meeting.start) =>
       "{name} and {other_name} both have it, and pass it to each other"
     :ready => "{name} passes it to {other_name}, who has had it before"
     :waiting => "{name} meets {other_name}, too soon to pass it on"

@@ -77,9 +77,7 @@ fn play(spread: Spread, stage: Stage, schedule: Schedule, canceled: Meeting? = n
   }
 
   on_plaza.push(figures.in_motion(plaza, spread, schedule, news))
-  for hearings in spread.heard {
-    for step in hearings { on_plaza.push(hop(step, plaza, schedule, news)) }
-  }
+  for step in hops(spread) { on_plaza.push(hop(step, plaza, schedule, news)) }
 
   Html.join([
     plaza.frame(on_plaza),
@@ -87,6 +85,19 @@ fn play(spread: Spread, stage: Stage, schedule: Schedule, canceled: Meeting? = n
     running_tally(spread, schedule),
     captions(spread, schedule, news),
   ])
+}
+
+fn hops(spread: Spread) -> List<Telling> {
+  var steps = List<Telling>()
+  for meeting in spread.day.meetings {
+    tellers = spread.tellers(meeting, meeting.start)
+    for listener in meeting.people {
+      teller = tellers.first_where(person => person != listener) else continue
+      steps.push(Telling { minute: meeting.start, teller, listener })
+    }
+  }
+
+  steps.sorted_by(step => step.listener)
 }
 
 // The news, hopping from the teller's head to the listener's.

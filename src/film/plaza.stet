@@ -61,7 +61,7 @@ pub fn Plaza.arrow(self, step: Telling, emphasis: Emphasis) -> Html {
 }
 
 pub fn Plaza.struck_out(self, meeting: Meeting) -> Html {
-  (from, bend, to) = @curve(meeting.first, meeting.second)
+  (from, bend, to) = @curve(meeting.people[0], meeting.people[1])
   drawing.struck_out(from, bend, to)
 }
 
@@ -83,10 +83,10 @@ fn step_toward(from: Point, target: Point) -> Point {
 
 // Two people meet between their homes, and toward the middle, where they're clear of the others.
 pub fn Plaza.spot(self, person: Person, meeting: Meeting) -> Point {
-  middle = @home(meeting.first).mix(@home(meeting.second), 0.5).scale(0.4)
+  middle = @home(meeting.people[0]).mix(@home(meeting.people[1]), 0.5).scale(0.4)
   middle + vec2(if @stands_left(person, meeting) { -arm_reach } else { arm_reach }, 20.0)
 }
 
 pub fn Plaza.stands_left(self, person: Person, meeting: Meeting) -> Bool {
-  (person == meeting.first) == (@home(meeting.first).x <= @home(meeting.second).x)
+  (person == meeting.people[0]) == (@home(meeting.people[0]).x <= @home(meeting.people[1]).x)
 }

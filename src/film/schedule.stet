@@ -49,7 +49,7 @@ pub fn Schedule.time_of(self, minute: Int) -> Millis {
   if minute <= @first_minute { return @begin }
   if minute > @last_minute { return @end() }
 
-  next = @meetings.partition_point(meeting => meeting.minute < minute)
+  next = @meetings.partition_point(meeting => meeting.start < minute)
   (from, to) = @minutes_walked(next)
   @beat_at(next).begin + @walk_length() * (minute - from) / (to - from)
 }
@@ -69,8 +69,8 @@ pub fn Schedule.clock_readings(self) -> List<(Millis, Int)> {
 
 // What the clock shows before and after a beat's walk. The walk home at the end counts as one.
 fn Schedule.minutes_walked(self, position: Int) -> (Int, Int) {
-  from: Int = @meetings.get(position - 1)?.minute else @first_minute
-  to: Int = @meetings.get(position)?.minute else @last_minute
+  from: Int = @meetings.get(position - 1)?.start else @first_minute
+  to: Int = @meetings.get(position)?.start else @last_minute
   (from, to)
 }
 

@@ -2,7 +2,7 @@ import ../fixtures { spread_of }
 import ../model
 
 test "what's highlighted in each turn is one unbroken chain, forward in time" (seed: u32) {
-  case = model.random_case(seed)
+  case = model.any_case(seed)
   actual = spread_of(case)
   expect listeners(actual).size == case.arrivals().size - 1
   for turn, person in listeners(actual) {

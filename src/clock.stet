@@ -22,6 +22,11 @@ pub fn parse(text: Str) -> Minute? {
   Int(hour) * 60 + Int(minute)
 }
 
+// Reads the time that a span ends at, which may be "24:00".
+pub fn parse_end(text: Str) -> Int? {
+  if text == "24:00" { minutes_per_day } else { parse(text) }
+}
+
 pub fn text(minute: Int) -> Text { "{(minute / 60).zero_pad(2)}:{(minute % 60).zero_pad(2)}" }
 
 expect parse("9:05") == 545

@@ -36,6 +36,8 @@ pub fn Meeting.between(one: Person, other: Person, minute: Minute) -> Meeting {
   Meeting([one, other], minute, minute + 1)
 }
 
+pub fn Meeting.is_handshake(self) -> Bool { @people.size == 2 and not @lasts() }
+
 pub fn Meeting.involves(self, person: Person) -> Bool { @people.has(person) }
 
 // Whether it takes more than one minute.

@@ -2,8 +2,9 @@
 //
 //   people: Ana, Ben, Cai   # a comment
 //   09:00 Ana, Ben
+//   09:10-10:00 Ana, Ben, Cai
 import unicode
-import ./clock { Minute }
+import ./clock { End, Minute }
 import ./day { Day, Meeting, Person }
 
 part input_spec
@@ -14,7 +15,9 @@ pub type Problem =
   | unknown_line
   | odd_line_break
   | bad_time(Text)
-  | not_a_pair
+  | bad_span(Text)
+  | empty_span(Text)
+  | too_few_names
   | empty_name
   | unprintable_name
   | named_twice(Text)
@@ -26,19 +29,21 @@ pub fn Problem.message(self) -> Text {
     :unknown_line => `expected a line like "people: Ana, Ben" or "09:00 Ana, Ben"`
     :odd_line_break => "this runs into the next line: end each line with LF or CR LF"
     :bad_time(word) => "\"{word}\" isn't a time from 00:00 to 23:59"
-    :not_a_pair => "a meeting needs two names, with a comma between them"
+    :bad_span(word) => "\"{word}\" isn't a span like 09:00-09:50, from 00:00 up to 24:00"
+    :empty_span(word) => "{word} doesn't end after it starts"
+    :too_few_names => "a meeting needs two names or more, with commas between them"
     :empty_name => "a name is missing"
     :unprintable_name => "a name has a character that can't be printed"
     :named_twice(name) => "{name} is already one of the people"
     :stranger(name) => "{name} isn't on any \"people:\" line"
-    :meets_self(name) => "{name} is on both sides of a meeting"
+    :meets_self(name) => "{name} is named twice in this meeting"
   }
 }
 
 // Two names are the same person's if they have the same key.
 data Name { key: Text, spelling: Text }
 
-data NamedMeeting { minute: Minute, one: Name, other: Name }
+data NamedMeeting { start: Minute, end: End, names: List<Name> } where start < end, names.size >= 2
 
 // What one line says, whatever the others do.
 type Line = blank | people(List<Name>) | meeting(NamedMeeting)
@@ -102,7 +107,7 @@ fn Draft.add(edit self, line: Str, line_number: Int) {
 }
 
 fn Draft.day(self) -> Day {
-  claim succeeds == every named in @listed() { is_pair_from(named, @names()) }
+  claim succeeds == every named in @listed() { is_group_from(named, @names()) }
   claim if succeeds { is_day_from(result, @names(), @listed()) }
 
   // People are numbered in the order of their names, so that the order of the lines can't matter.
@@ -139,12 +144,26 @@ fn parse_line(line: Str) -> Line {
     :people(parse_names(list))
   } else if content[0].is_digit() {
     (time, list) = content.cut(' ')
-    minute = clock.parse(time) else fail Problem.bad_time(time)
-    [one, other] = parse_names(list else fail Problem.not_a_pair) else fail Problem.not_a_pair
-    :meeting(NamedMeeting { minute, one, other })
+    (start, end) = parse_minutes(time)
+    names = parse_names(list else fail Problem.too_few_names)
+    if names.size < 2 { fail Problem.too_few_names }
+    :meeting(NamedMeeting { start, end, names })
   } else {
     fail Problem.unknown_line
   }
+}
+
+// Reads a span such as "9:00-9:50", or a time, which stands for a span of one minute.
+fn parse_minutes(word: Str) -> (Minute, End) {
+  (from, some(to)) = word.cut('-') else {
+    minute = clock.parse(word) else fail Problem.bad_time(word)
+    return (minute, minute + 1)
+  }
+
+  start = clock.parse(from) else fail Problem.bad_span(word)
+  end = clock.parse_end(to) else fail Problem.bad_span(word)
+  if end <= start { fail Problem.empty_span(word) }
+  (start, end)
 }
 
 // Some editors start a new line at these and some don't, so there's no telling what was meant.
@@ -165,10 +184,13 @@ fn parse_names(list: Str) -> List<Name> {
 }
 
 fn NamedMeeting.resolve(self, people: Map<Text, Person>) -> Meeting {
-  one = people.get(@one.key) else fail Problem.stranger(@one.spelling)
-  other = people.get(@other.key) else fail Problem.stranger(@other.spelling)
-  if one == other { fail Problem.meets_self(@one.spelling) }
-  Meeting.between(one, other, @minute)
+  var members = Set<Person>()
+  for name in @names {
+    person = people.get(name.key) else fail Problem.stranger(name.spelling)
+    if not members.add(person) { fail Problem.meets_self(name.spelling) }
+  }
+
+  Meeting(members.keys(), @start, @end)
 }
 
 fn single_spaced(text: Str) -> Text { unicode.words(text).join(" ") }

@@ -35,16 +35,30 @@ fn problem_with(line: Str) -> Problem? {
 test "each mistake is reported with its line" {
   expect problem_with("Ana met Ben") == :unknown_line
   expect problem_with("24:00 Ana, Ben") == :bad_time("24:00")
-  expect problem_with(each("9:00", "9:00 Ana Ben", "9:00 Ana, Ben, Ana")) == :not_a_pair
+  expect problem_with(each("9:00", "9:00 Ana Ben", "9:00-9:30 Ana")) == :too_few_names
   expect problem_with(each("9:00 Ana,", "people:", "people: Cai,, Dev")) == :empty_name
   expect problem_with("people: C\u{1b}ai") == :unprintable_name
   expect problem_with("people: ANA") == :named_twice("ANA")
   expect problem_with("9:00 Ana, Bem") == :stranger("Bem")
-  expect problem_with("9:00 Ana, ana") == :meets_self("Ana")
+  expect problem_with("9:00 Ana, ana") == :meets_self("ana")
+  expect problem_with("9:00 Ana, Ben, Ana") == :meets_self("Ana")
+}
+
+test "a span has two times, and ends after it starts" {
+  bad = each("9:00-", "9:00-10", "9:00-24:01", "24:00-24:00", "9:00-9:10-9:20", "9-9:30")
+  expect problem_with("{bad} Ana, Ben") == :bad_span(bad)
+  empty = each("9:00-9:00", "9:00-8:59", "23:00-0:00", "0:00-0:00")
+  expect problem_with("{empty} Ana, Ben") == :empty_span(empty)
+}
+
+test "lines are one meeting just if they have the same people and minutes" {
+  day = parse("people: A, B, C\n9:00 C, A, B\n9:00-9:01 b, c, a\n9:00-24:00 A, B, C\n9:00 A, B")
+  expect day.meetings
+    == [Meeting([0, 1], 540, 541), Meeting([0, 1, 2], 540, 541), Meeting([0, 1, 2], 540, 1440)]
 }
 
 test "damaged input is read or refused, without a panic" (position: u8, noise: Text) {
-  var text = "people: Ana, Ben, Cai # all\n09:00 Ana, Ben\n9:30 Cai, Ben\n"
+  var text = "people: Ana, Ben, Cai # all\n09:00 Ana, Ben\n9:30-9:45 Cai, Ben, Ana\n"
   text.insert(Int(position) % text.size, noise)
   _ = parse(text) catch mistake { expect 1 <= mistake.line_number <= text.lines().size }
 }
@@ -54,6 +68,8 @@ test "each mistake has its own message" {
     "Ana met Ben",
     "people: Cai\rpeople: Dev",
     "24:00 Ana, Ben",
+    "9:00-25:00 Ana, Ben",
+    "9:00-8:00 Ana, Ben",
     "9:00 Ana",
     "people:",
     "people: \u{1b}",
@@ -64,11 +80,13 @@ test "each mistake has its own message" {
     `expected a line like "people: Ana, Ben" or "09:00 Ana, Ben"`,
     "this runs into the next line: end each line with LF or CR LF",
     `"24:00" isn't a time from 00:00 to 23:59`,
-    "a meeting needs two names, with a comma between them",
+    `"9:00-25:00" isn't a span like 09:00-09:50, from 00:00 up to 24:00`,
+    "9:00-8:00 doesn't end after it starts",
+    "a meeting needs two names or more, with commas between them",
     "a name is missing",
     "a name has a character that can't be printed",
     "ANA is already one of the people",
-    "Ana is on both sides of a meeting",
+    "ana is named twice in this meeting",
   ]
 }
 
@@ -79,7 +97,7 @@ test "a meeting after a lone carriage return isn't dropped" {
 test "however a line ends, the list is read as it looks or is refused" (seed: u32, at: u8) {
   ending = each("\r\n", "\r", "\u{b}", "\u{c}", "\u{85}", "\u{2028}", "\u{2029}")
   comment = each("", " # a comment")
-  plain = model.random_case(seed).file(seed)
+  plain = model.any_case(seed).file(seed)
   lines = plain.lines()
   odd_line = Int(at) % lines.size
   var text = ""

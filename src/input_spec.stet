@@ -17,17 +17,17 @@ spec fn are_readable(lines: [Str]) -> Bool {
   every line in lines { parse_line(line) succeeds }
 }
 
-spec fn is_pair_from(named: NamedMeeting, names: [Name]) -> Bool {
-  named.one.key != named.other.key
-    and (any name in names { name.key == named.one.key })
-    and any name in names { name.key == named.other.key }
+spec fn is_group_from(named: NamedMeeting, names: [Name]) -> Bool {
+  named.names.all_distinct(member => member.key) and every member in named.names {
+    any name in names { name.key == member.key }
+  }
 }
 
-// Every line can be read, nobody is named twice, and every meeting is between two of the people.
+// Every line can be read, nobody is named twice, and every meeting is among different people.
 pub spec fn is_valid(lines: [Str]) -> Bool {
   are_readable(lines)
     and names_in(lines).all_distinct(name => name.key)
-    and every named in meetings_in(lines) { is_pair_from(named, names_in(lines)) }
+    and every named in meetings_in(lines) { is_group_from(named, names_in(lines)) }
 }
 
 // `cast` has just these names, once each and in order.
@@ -36,12 +36,14 @@ spec fn is_cast(cast: [Name], names: [Name]) -> Bool {
 }
 
 spec fn stands_for(meeting: Meeting, named: NamedMeeting, cast: [Name]) -> Bool {
-  meeting.start == named.minute
-    and meeting.people[1] < cast.size
-    and ((cast[meeting.people[0]].key == named.one.key
-        and cast[meeting.people[1]].key == named.other.key)
-      or (cast[meeting.people[0]].key == named.other.key
-        and cast[meeting.people[1]].key == named.one.key))
+  meeting.start == named.start
+    and meeting.end == named.end
+    and (every person in meeting.people {
+      person < cast.size and any member in named.names { member.key == cast[person].key }
+    })
+    and every member in named.names {
+      any person in meeting.people { person < cast.size and member.key == cast[person].key }
+    }
 }
 
 // `meetings` has every meeting that's listed, and no other.

@@ -80,7 +80,7 @@ test "each refusal has its message and exit code" with scenarios {
 }
 
 test "the report has the model's count, in any order of lines" (seed: u32) with scenarios {
-  case = model.random_case(seed)
+  case = model.any_case(seed)
   with_tool(() => {
     result = run_command("- {case.options()}", input: case.file(1))
     expect result == run_command("- {case.options()}", input: case.file(2))
@@ -114,5 +114,241 @@ test "the film shows the kind of news that was asked for, and never the other" w
     film = run_command("in --from Ana --news {news} -o -").stdout
     expect film.contains("href='#{news}'") and film.contains("{news} starts with Ana")
     expect not film.contains("href='#{other}'") and not film.contains("{other} starts")
+  })
+}
+
+// Checks the whole report for a list.
+fn expect_report(options: Str, input: Str, stdout: Str) {
+  with_tool(() => {
+    expect run_command("- {options}", input: input) == CommandResult { stdout }
+  })
+}
+
+test "a group is one meeting, however it's written" with scenarios {
+  input = """
+    people: Ana, Ben, Cai, Dev
+    9:00 Cai, Ana, Ben
+    9:00-9:01 ben, cai, ana
+    9:30 Cai, Dev
+    """
+  stdout = """
+    A rumor starts with Ana at 09:00.
+    People can retell it after 1 minute, and never forget it.
+
+    09:00  Ana  Ana
+    09:00  Ben  Ana → Ben 09:00
+    09:00  Cai  Ana → Cai 09:00
+    09:30  Dev  Ana → Cai 09:00 → Dev 09:30
+
+    Reached 4 of 4 people.
+
+    The meeting that mattered most: Ana, Ben and Cai at 09:00. Without it, 3 people miss out.
+
+    09:00  Ana  Ana
+    never  Ben
+    never  Cai
+    never  Dev
+
+    Reached 1 of 4 people in the replay.
+
+    """
+  expect_report("--from Ana", input, stdout)
+}
+
+test "someone whose delay runs out during a meeting tells it then" with scenarios {
+  input = """
+    people: Ana, Ben, Cai, Dev, Esi
+    9:00 Ana, Ben
+    9:05-9:30 Ben, Cai
+    9:10-9:40 Cai, Dev
+    9:10-9:41 Cai, Esi
+    """
+  stdout = """
+    A rumor starts with Ana at 09:00.
+    People can retell it after 20 minutes, and never forget it.
+
+    09:00  Ana  Ana
+    09:00  Ben  Ana → Ben 09:00
+    09:20  Cai  Ana → Ben 09:00 → Cai 09:20
+    09:40  Esi  Ana → Ben 09:00 → Cai 09:20 → Esi 09:40
+    never  Dev
+
+    Reached 4 of 5 people.
+
+    The meeting that mattered most: Ana and Ben at 09:00. Without it, 3 people miss out.
+
+    09:00  Ana  Ana
+    never  Ben
+    never  Cai
+    never  Dev
+    never  Esi
+
+    Reached 1 of 5 people in the replay.
+
+    """
+  expect_report("--from Ana --delay 20", input, stdout)
+}
+
+test "two people who stay together keep reminding each other" with scenarios {
+  input = """
+    people: Ana, Ben, Cai, Dev
+    9:00-10:00 Ana, Ben
+    10:28 Ben, Cai
+    10:29 Ben, Dev
+    """
+  stdout = """
+    A rumor starts with Ana at 09:00.
+    People can retell it after 10 minutes, and forget it after 30 minutes.
+
+    09:00  Ana  Ana
+    09:00  Ben  Ana → Ben 09:00
+    10:28  Cai  Ana → Ben 09:01 (again) → Ana 09:30 (again) → Ben 09:59 (again) → Cai 10:28
+    never  Dev
+
+    Reached 3 of 4 people.
+
+    The meeting that mattered most: Ana and Ben from 09:00 to 10:00. Without it, 2 people miss out.
+
+    09:00  Ana  Ana
+    never  Ben
+    never  Cai
+    never  Dev
+
+    Reached 1 of 4 people in the replay.
+
+    """
+  expect_report("--from Ana --delay 10 --forget 30", input, stdout)
+}
+
+test "the news may start inside a meeting, which may end at midnight" with scenarios {
+  input = """
+    people: Ana, Ben, Cai, Dev
+    23:00-24:00 Ana, Ben, Cai
+    23:30-24:00 Cai, Dev
+    23:59 Ana, Ben
+    """
+  stdout = """
+    A rumor starts with Ana at 23:58.
+    People can retell it after 1 minute, and never forget it.
+
+    23:58  Ana  Ana
+    23:58  Ben  Ana → Ben 23:58
+    23:58  Cai  Ana → Cai 23:58
+    23:59  Dev  Ana → Cai 23:58 → Dev 23:59
+
+    Reached 4 of 4 people.
+
+    The meeting that mattered most: Ana, Ben and Cai from 23:00 to 24:00. Without it, 2 people miss out.
+
+    23:58  Ana  Ana
+    23:59  Ben  Ana → Ben 23:59
+    never  Cai
+    never  Dev
+
+    Reached 2 of 4 people in the replay.
+
+    """
+  expect_report("--from Ana --at 23:58", input, stdout)
+}
+
+test "a loss leaves the meetings that overlap it" with scenarios {
+  input = """
+    people: Ana, Ben, Cai, Dev
+    8:00 Ana, Dev
+    8:00-8:05 Dev, Ana
+    9:00-9:30 Ana, Ben
+    9:00-9:20 Cai, Dev
+    10:00-10:30 Ben, Dev
+    10:00 Ana, Cai
+    10:10 Ana, Ben
+    """
+  stdout = """
+    A rumor starts with Ana at 08:00.
+    People can retell it after 1 minute, and never forget it.
+
+    08:00  Ana  Ana
+    08:00  Dev  Ana → Dev 08:00
+    09:00  Ben  Ana → Ben 09:00
+    09:00  Cai  Ana → Dev 08:00 → Cai 09:00
+
+    Reached 4 of 4 people.
+
+    The meeting that mattered most: Cai and Dev from 09:00 to 09:20. Without it, nobody misses out, but they wait 60 minutes longer in all.
+
+    08:00  Ana  Ana
+    08:00  Dev  Ana → Dev 08:00
+    09:00  Ben  Ana → Ben 09:00
+    10:00  Cai  Ana → Cai 10:00
+
+    Reached 4 of 4 people in the replay.
+
+    """
+  expect_report("--from Ana", input, stdout)
+}
+
+test "a timetable's seminar matters more than its chat" with scenarios {
+  input = """
+    people: Ana, Ben, Cleo, Dev, Esi, Finn
+    people: Gus, Hana, Ivo, Juno, Kai, Lena
+    08:45 Ana, Ben
+    08:50 Ana, Cleo
+    09:00-09:50 Ana, Ben, Cleo, Dev, Esi, Finn   # seminar
+    09:00-10:30 Gus, Hana, Ivo, Juno, Kai        # lab
+    09:20 Dev, Esi
+    10:40-11:00 Dev, Finn
+    11:15-12:00 Esi, Finn, Gus, Hana             # lunch
+    12:30-13:20 Gus, Hana, Ivo, Juno, Kai        # lecture
+    13:40 Kai, Lena
+    """
+  stdout = """
+    A rumor starts with Ana at 08:45.
+    People can retell it after 15 minutes, and forget it after 120 minutes.
+
+    08:45  Ana   Ana
+    08:45  Ben   Ana → Ben 08:45
+    08:50  Cleo  Ana → Cleo 08:50
+    09:00  Dev   Ana → Dev 09:00
+    09:00  Esi   Ana → Esi 09:00
+    09:00  Finn  Ana → Finn 09:00
+    11:15  Gus   Ana → Esi 09:16 (again) → Gus 11:15
+    11:15  Hana  Ana → Esi 09:16 (again) → Hana 11:15
+    12:30  Ivo   Ana → Esi 09:16 (again) → Gus 11:15 → Ivo 12:30
+    12:30  Juno  Ana → Esi 09:16 (again) → Gus 11:15 → Juno 12:30
+    12:30  Kai   Ana → Esi 09:16 (again) → Gus 11:15 → Kai 12:30
+    13:40  Lena  Ana → Esi 09:16 (again) → Gus 11:15 → Kai 12:30 → Lena 13:40
+
+    Reached 12 of 12 people.
+
+    The meeting that mattered most: Ana, Ben, Cleo, Dev, Esi and Finn from 09:00 to 09:50. Without it, 9 people miss out.
+
+    08:45  Ana   Ana
+    08:45  Ben   Ana → Ben 08:45
+    08:50  Cleo  Ana → Cleo 08:50
+    never  Dev
+    never  Esi
+    never  Finn
+    never  Gus
+    never  Hana
+    never  Ivo
+    never  Juno
+    never  Kai
+    never  Lena
+
+    Reached 3 of 12 people in the replay.
+
+    """
+  expect_report("--from Ana --delay 15 --forget 120", input, stdout)
+}
+
+test "an empty span, or a name twice in a meeting, is a mistake on its line" with scenarios {
+  with_tool(() => {
+    expect run_command(
+      "- --from Ana",
+      input: "people: Ana, Ben\n9:00 Ana, Ben\n10:00-10:00 Ana, Ben\n",
+    ) == refusal(1, "line 3: 10:00-10:00 doesn't end after it starts")
+    expect run_command(
+      "- --from Ana",
+      input: "people: Ana, Ben, Cai\n9:00-9:30 Ana, Ben, Cai\n10:00-10:30 Ana, Ben, ana\n",
+    ) == refusal(1, "line 3: ana is named twice in this meeting")
   })
 }

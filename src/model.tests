@@ -143,7 +143,13 @@ pub fn Case.file(self, order_seed: u32) -> Text {
   for line in @lines {
     var names = line.people.map(person => name(person))
     rng.shuffle(edit names)
-    lines.push("0:{line.start.zero_pad(2)} {names.join(", ")}")
+    end = if line.end == line.start + 1 and rng.below(2) == 0 {
+      ""
+    } else {
+      "-0:{line.end.zero_pad(2)}"
+    }
+
+    lines.push("0:{line.start.zero_pad(2)}{end} {names.join(", ")}")
   }
 
   rng.shuffle(edit lines)

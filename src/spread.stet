@@ -132,6 +132,15 @@ pub fn Spread.tellers(self, meeting: Meeting, now: Minute) -> List<Person> {
   meeting.people.filter(person => @can_tell(person, now))
 }
 
+// The telling that brings a person the news. The source has none.
+pub fn Spread.first_hearing(self, person: Person) -> Telling? {
+  if person == @rules.source { none } else { @heard[person].first() }
+}
+
+pub fn Spread.hearing_at(self, person: Person, now: Int) -> Telling? {
+  @heard[person].first_where(hearing => hearing.minute == now)
+}
+
 // The first and last minutes in which anything happens.
 pub fn Spread.time_span(self) -> (Minute, Minute) {
   start = @rules.start

@@ -1,7 +1,7 @@
 // Where each person stands with the news at each minute, so that the film can show why it passed or
 // didn't.
 import ./clock { Minute, minutes_per_day }
-import ./day { Meeting, Person }
+import ./day { Person }
 import ./spread { Spread, Telling }
 
 pub type Standing = unaware | waiting | ready | forgotten
@@ -16,12 +16,11 @@ pub fn at(spread: Spread, person: Person, now: Minute) -> Standing {
   given(spread, person, now, hearings[..count])
 }
 
-// Where a person stands as a meeting begins. Meetings in one minute take turns on film, so what
-// they're told in a later turn doesn't count yet.
-pub fn going_into(spread: Spread, person: Person, meeting: Meeting) -> Standing {
+// Where a person stands as a minute begins, before what they're told in it.
+pub fn going_into(spread: Spread, person: Person, now: Minute) -> Standing {
   hearings = spread.heard[person]
-  count = hearings.partition_point(hearing => hearing.meeting().rank() < meeting.rank())
-  given(spread, person, meeting.start, hearings[..count])
+  count = hearings.partition_point(hearing => hearing.minute < now)
+  given(spread, person, now, hearings[..count])
 }
 
 fn given(spread: Spread, person: Person, now: Minute, heard_so_far: [Telling]) -> Standing {

@@ -1,4 +1,5 @@
 // Phrases that the report and the film share.
+import unicode
 import ./clock
 import ./day { Day, Meeting, Person }
 import ./replay { Replay, is_verdict, no_loss_matters }
@@ -32,11 +33,24 @@ pub fn tally(day: Day, reached: Int) -> Text {
   "Reached {reached.with_commas()} of {day.names.size.with_noun("person", "people")}"
 }
 
-pub fn meeting(day: Day, meeting: Meeting) -> Text {
-  "{listed(meeting.people.map(person => day.names[person]))} {when(meeting)}"
+pub fn meeting(day: Day, meeting: Meeting, room: Int? = none) -> Text {
+  "{names(day, meeting.people, room)} {when(meeting)}"
 }
 
-// Such as "Ana, Ben and Cai".
+// Such as "Ana, Ben and Cai". The film has only so much `room`, in columns, so there the end of a
+// long list becomes "and 26 others".
+pub fn names(day: Day, people: [Person], room: Int? = none) -> Text {
+  all = people.map(person => day.names[person])
+  var text = listed(all)
+  columns = room else return text
+  for kept in reverse 1..min(all.size - 1, columns) {
+    if unicode.display_width(text) <= columns { break }
+    text = "{all[..kept].join(", ")} and {(all.size - kept).with_commas()} others"
+  }
+
+  text
+}
+
 fn listed(names: [Text]) -> Text {
   last = names.size - 1
   if last == 0 { names[0] } else { "{names[..last].join(", ")} and {names[last]}" }
@@ -49,13 +63,13 @@ fn when(meeting: Meeting) -> Text {
 
 const nothing_mattered: Str = "No single meeting's loss would change who is reached, or when."
 
-pub fn verdict(actual: Spread, worst: Replay?) -> Text {
+pub fn verdict(actual: Spread, worst: Replay?, room: Int? = none) -> Text {
   proved require is_verdict(actual, worst)
 
   claim (result == nothing_mattered) == no_loss_matters(actual)
 
   replay = worst else return nothing_mattered
-  "The meeting that mattered most: {meeting(actual.day, replay.canceled)}. {cost(actual, replay)}."
+  "The meeting that mattered most: {meeting(actual.day, replay.canceled, room)}. {cost(actual, replay)}."
 }
 
 // What is lost along with the meeting that mattered most.

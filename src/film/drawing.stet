@@ -8,6 +8,10 @@ pub type Point = Vec2<F64>
 // How an arrow is drawn. Each is a class in style.svg.
 pub type Emphasis = faint | carried | key
 
+// The columns that a list of names may take in a short sentence, and in a long one or a heading.
+pub const room_for_names = 60
+pub const tight_room_for_names = 34
+
 pub fn number(value: F64) -> Text { value.to_fixed(1).trim_suffix(".0") }
 
 pub fn pair(point: Point) -> Text { "{number(point.x)} {number(point.y)}" }

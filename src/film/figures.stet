@@ -2,14 +2,15 @@
 import markup
 import unicode
 import vectors { vec2 }
-import ../day { Meeting, Person }
+import ../day { Person }
 import ../spread { Spread, count_reached, is_reached }
 import ../standing { Standing }
 import ../wording { News }
 import ./drawing { label, pair }
+import ./floor { Floor, Stay }
 import ./motion { Millis, Waypoint }
 import ./plaza { Plaza }
-import ./schedule { Schedule }
+import ./schedule { Beat, Schedule }
 
 const lit_color: Literal = "#ffc94d"
 const unlit_color: Literal = "#7180b0"
@@ -54,15 +55,15 @@ pub fn at_rest(plaza: Plaza, spread: Spread) -> List<Html> {
 }
 
 // Everyone going to their meetings, and lighting up when the news reaches them.
-pub fn in_motion(plaza: Plaza, spread: Spread, schedule: Schedule, news: News) -> Html {
-  var diaries = List.filled(plaza.names.size, List<Meeting>())
-  for meeting in spread.day.meetings {
-    diaries[meeting.people[0]].push(meeting)
-    diaries[meeting.people[1]].push(meeting)
-  }
-
+pub fn in_motion(
+  plaza: Plaza,
+  floor: Floor,
+  spread: Spread,
+  schedule: Schedule,
+  news: News,
+) -> Html {
   var figures = List<Html>()
-  for person, diary in diaries {
+  for person, diary in floor.diaries {
     var acting = act_out(plaza, schedule, person, diary)
     acting.whole.add(badges(spread, schedule, person, news))
     if schedule.lit_at(spread, person) is some(time) {
@@ -82,10 +83,9 @@ fn badges(spread: Spread, schedule: Schedule, person: Person, news: News) -> Htm
     var from = schedule.time_of(stretch.first)
 
     // A hearing shows only once the news has landed, which is later than the start of its minute.
-    if stretch.standing is :waiting
-        and spread.heard[person].first_where(step => step.minute == stretch.first) is some(cause) {
-      landing = schedule.beat(cause.meeting()).pass
-      signs.push(badge(standing.going_into(spread, person, cause.meeting()), news, from, landing))
+    if stretch.standing is :waiting and spread.hearing_at(person, stretch.first) is some(cause) {
+      landing = schedule.landing(cause)
+      signs.push(badge(standing.going_into(spread, person, cause.minute), news, from, landing))
       from = landing
     }
 
@@ -134,7 +134,7 @@ fn painted(parts: Html, is_lit: Bool, position: Str) -> Html {
     """
 }
 
-fn act_out(plaza: Plaza, schedule: Schedule, person: Person, diary: [Meeting]) -> Acting {
+fn act_out(plaza: Plaza, schedule: Schedule, person: Person, diary: [Stay]) -> Acting {
   stops = route(plaza, schedule, person, diary)
   var departures = List<Millis>()
   for index in 1..stops.size {
@@ -142,9 +142,10 @@ fn act_out(plaza: Plaza, schedule: Schedule, person: Person, diary: [Meeting]) -
   }
 
   var from_left = List<Millis>(), from_right = List<Millis>()
-  for meeting in diary {
-    edit greetings = if plaza.stands_left(person, meeting) { from_left } else { from_right }
-    greetings.push(schedule.beat(meeting).greet)
+  for stay in diary {
+    side = stay.shakes else continue
+    edit greetings = if side == :right { from_left } else { from_right }
+    greetings.push(schedule.beat(stay.first).greet)
   }
 
   Acting {
@@ -158,19 +159,19 @@ fn act_out(plaza: Plaza, schedule: Schedule, person: Person, diary: [Meeting]) -
 }
 
 // A person goes home after each meeting, unless they're in the very next one.
-fn route(plaza: Plaza, schedule: Schedule, person: Person, diary: [Meeting]) -> List<Waypoint> {
+fn route(plaza: Plaza, schedule: Schedule, person: Person, diary: [Stay]) -> List<Waypoint> {
   home = plaza.home(person)
   var stops = List<Waypoint>()
-  for index, meeting in diary {
-    beat = schedule.beat(meeting)
-    spot = plaza.spot(person, meeting)
-    if stops.last()?.time != beat.begin { stops.push(Waypoint { time: beat.begin, point: home }) }
-    stops.push(Waypoint { time: beat.greet, point: spot })
-    stops.push(Waypoint { time: beat.end, point: spot })
+  for index, Stay { spot, first, last, .. } in diary {
+    Beat { begin, greet, .. } = schedule.beat(first)
+    end = schedule.beat(last).end
+    if stops.last()?.time != begin { stops.push(Waypoint { time: begin, point: home }) }
+    stops.push(Waypoint { time: greet, point: spot })
+    stops.push(Waypoint { time: end, point: spot })
 
-    goes_straight_on = diary.get(index + 1) is some(next) and schedule.beat(next).begin == beat.end
+    goes_straight_on = diary.get(index + 1)?.first == last + 1
     if not goes_straight_on {
-      stops.push(Waypoint { time: beat.end + schedule.walk_length(), point: home })
+      stops.push(Waypoint { time: end + schedule.walk_length(), point: home })
     }
   }
 

@@ -1,12 +1,16 @@
 import ../fixtures { spread_of }
 import ../model
+import ./agenda
 
 test "everyone is within reach for each of their handshakes, and ends at home" (seed: u32) {
-  day = spread_of(model.random_case(seed)).day
+  spread = spread_of(model.random_case(seed))
+  day = spread.day
+  slots = agenda.plan(day, spread, none)
   plaza = Plaza(day.names)
-  schedule = Schedule(day.meetings, first_minute: 0, last_minute: 20, begin: 0, pace: 100)
+  schedule = Schedule { slots, first_minute: 0, last_minute: 20, begin: 0, pace: 100 }
+  floor = Floor(plaza, slots)
   routes = List.filled_by(day.names.size, person => {
-    route(plaza, schedule, person, day.meetings.filter(meeting => meeting.involves(person)))
+    route(plaza, schedule, person, floor.diaries[person])
   })
 
   for person, stops in routes {
@@ -14,8 +18,8 @@ test "everyone is within reach for each of their handshakes, and ends at home" (
     if stops.last() is some(last) { expect last.point == plaza.home(person) }
   }
 
-  for meeting in day.meetings {
-    for time in [schedule.beat(meeting).greet, schedule.beat(meeting).end] {
+  for position, meeting in day.meetings {
+    for time in [schedule.beat(position).greet, schedule.beat(position).end] {
       for person in [meeting.people[0], meeting.people[1]] {
         expect routes[person].has(Waypoint { time, point: plaza.spot(person, meeting) })
       }

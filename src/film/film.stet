@@ -19,7 +19,7 @@ const legend: Html = embed "legend.svg"
 pub fn svg(actual: Spread, worst: Replay?, news: News, pace: Millis) -> Text {
   proved require is_verdict(actual, worst)
 
-  picture(actual, worst, Stage(actual, news), pace).xml()
+  picture(actual, worst, Stage(actual, worst, news), pace).xml()
 }
 
 fn picture(actual: Spread, worst: Replay?, stage: Stage, pace: Millis) -> Html {
@@ -47,7 +47,14 @@ fn scenes(actual: Spread, worst: Replay?, stage: Stage, pace: Millis) -> List<Ht
     and scene.text().ends_with(last_frame(actual, worst, stage).text() + "</g>\n")
 
   var scenes = List<Html>()
-  var schedule = Schedule(actual.day.meetings, actual.time_span().0, stage.chart.last, 0, pace)
+  schedule = Schedule {
+    slots: stage.agenda,
+    first_minute: actual.time_span().0,
+    last_minute: stage.chart.last,
+    begin: 0,
+    pace,
+  }
+
   var now = schedule.end()
   scenes.push(motion.shown(playing.real_day(actual, stage, schedule), 0, now))
 
@@ -56,11 +63,9 @@ fn scenes(actual: Spread, worst: Replay?, stage: Stage, pace: Millis) -> List<Ht
   now = tour_end
 
   if worst is some(replay) {
-    schedule.begin = now
-    scenes.push(
-      motion.shown(playing.replayed_day(actual, replay, stage, schedule), now, schedule.end())
-    )
-    now = schedule.end()
+    again = Schedule { ..schedule, slots: stage.replay_agenda, begin: now }
+    scenes.push(motion.shown(playing.replayed_day(actual, replay, stage, again), now, again.end()))
+    now = again.end()
   }
 
   scenes.push(motion.shown_last(last_frame(actual, worst, stage), now))
@@ -94,11 +99,12 @@ fn last_frame(actual: Spread, worst: Replay?, stage: Stage) -> Html {
   }
 
   on_plaza.push(Html.join(figures.at_rest(plaza, actual)))
+  verdict = wording.verdict(actual, worst, drawing.tight_room_for_names)
   """
     <g id="last-frame">
     {plaza.frame(on_plaza)}{chart.frame(chart.knowledge(actual), on_chart)}
     {drawing.heading("The day as listed")}
-    {drawing.tally(wording.tally(actual.day, actual.reached_count()))}{drawing.caption(wording.verdict(actual, worst))}</g>
+    {drawing.tally(wording.tally(actual.day, actual.reached_count()))}{drawing.caption(verdict)}</g>
 
     """
 }

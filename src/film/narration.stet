@@ -1,29 +1,33 @@
-// The caption for each meeting, which says why the news passed there or didn't.
+// The caption for each beat, which says why the news passed there or didn't.
 import ../clock
-import ../day { Day, Meeting, Person }
+import ../day { Meeting, Person }
 import ../spread { Spread }
 import ../standing
 import ../wording { News }
+import ./drawing { room_for_names }
+import ./schedule { Schedule }
 
-pub fn of_meeting(spread: Spread, meeting: Meeting, news: News) -> Text {
-  (minute, first, second) = (meeting.start, meeting.people[0], meeting.people[1])
-  first_leads = interest(standing.going_into(spread, first, meeting))
-    >= interest(standing.going_into(spread, second, meeting))
-  story = if first_leads {
-    story_of(spread, meeting, first, second, news)
-  } else {
-    story_of(spread, meeting, second, first, news)
+pub fn of_beat(spread: Spread, schedule: Schedule, position: Int, news: News) -> Text {
+  (from, to) = schedule.minutes_run(position)
+  match schedule.slots[position].action {
+    :meet(meeting) => "{clock.text(to)} · {story_of(spread, schedule, position, meeting, news)}"
+    :skip(meeting) => "{clock.text(to)} · This time, {names(spread, meeting.people)} don't meet"
+    :wait => "{clock.text(from)} to {clock.text(to)} · {who_stays(spread, from)}"
   }
-
-  "{clock.text(minute)} · {story}"
 }
 
-pub fn of_canceled(day: Day, meeting: Meeting) -> Text {
-  (minute, first, second) = (meeting.start, meeting.people[0], meeting.people[1])
-  "{clock.text(minute)} · This time, {day.names[first]} and {day.names[second]} don't meet"
+fn names(spread: Spread, people: [Person]) -> Text {
+  wording.names(spread.day, people, room_for_names)
 }
 
-// The caption is about whichever of the two comes closer to passing the news on.
+fn who_stays(spread: Spread, now: Int) -> Text {
+  under_way =
+    spread.day.meetings.filter(meeting => meeting.lasts() and meeting.start <= now < meeting.end)
+  [only] = under_way else return "{under_way.size.with_commas()} meetings go on"
+  "{names(spread, only.people)} stay together"
+}
+
+// The caption is about whoever comes closest to passing the news on.
 table interest(state: standing.Standing) -> Int {
   :ready     => 3
   :waiting   => 2
@@ -31,17 +35,36 @@ table interest(state: standing.Standing) -> Int {
   :unaware   => 0
 }
 
-fn story_of(spread: Spread, meeting: Meeting, lead: Person, other: Person, news: News) -> Text {
-  name = spread.day.names[lead]
-  other_name = spread.day.names[other]
-  is_new = other != spread.rules.source and spread.heard[other].first()?.meeting() == meeting
-  match standing.going_into(spread, lead, meeting) {
-    :ready if is_new => "{name} passes it to {other_name}"
-    :ready if spread.can_tell(other, meeting.start) =>
-      "{name} and {other_name} both have it, and pass it to each other"
-    :ready => "{name} passes it to {other_name}, who has had it before"
-    :waiting => "{name} meets {other_name}, too soon to pass it on"
-    :forgotten => "{name} meets {other_name}, but has {news.lost} it"
-    :unaware => "{name} and {other_name} meet, but neither has it"
+fn story_of(
+  spread: Spread,
+  schedule: Schedule,
+  position: Int,
+  meeting: Meeting,
+  news: News,
+) -> Text {
+  states = meeting.people.map(person => schedule.standing_at(spread, person, position))
+  lead = states.find_min_by(state => -interest(state)) else panic("a meeting has people")
+  name = spread.day.names[meeting.people[lead]]
+  others = meeting.people.filter(person => person != meeting.people[lead])
+  newcomers = others.filter(person => {
+    spread.first_hearing(person) is some(step) and schedule.beat_of(step) == schedule.beat(position)
+  })
+
+  (all, has, nobody) = if others.size == 1 {
+    ("both", "has", "neither")
+  } else {
+    ("all", "have", "none of them")
+  }
+
+  match states[lead] {
+    :ready if newcomers == others => "{name} passes it to {names(spread, others)}"
+    :ready if not newcomers.is_empty() =>
+      "{name} passes it to {names(spread, newcomers)}, and reminds the rest"
+    :ready if states.all(state => state == :ready) =>
+      "{names(spread, meeting.people)} {all} have it, and pass it to each other"
+    :ready => "{name} passes it to {names(spread, others)}, who {has} had it before"
+    :waiting => "{name} meets {names(spread, others)}, too soon to pass it on"
+    :forgotten => "{name} meets {names(spread, others)}, but has {news.lost} it"
+    :unaware => "{names(spread, meeting.people)} meet, but {nobody} has it"
   }
 }

@@ -1,9 +1,16 @@
 import ../fixtures { from_a }
+import ./agenda
+
+fn captions(spread: Spread) -> List<Text> {
+  slots = agenda.plan(spread.day, spread, none)
+  schedule = Schedule { slots, first_minute: 0, last_minute: 60, begin: 0, pace: 1000 }
+  List.filled_by(slots.size, position => of_beat(spread, schedule, position, :rumor))
+}
 
 test "each kind of meeting has its own caption" {
   day = "0:00 A, C; 0:01 B, C; 0:02 D, E; 0:03 A, C; 0:06 A, C; 0:30 B, C"
   spread = from_a(day, delay: 5, memory: 20)
-  expect spread.day.meetings.map(meeting => of_meeting(spread, meeting, :rumor)) == [
+  expect captions(spread) == [
     "00:00 · A passes it to C",
     "00:01 · C meets B, too soon to pass it on",
     "00:02 · D and E meet, but neither has it",
@@ -15,6 +22,30 @@ test "each kind of meeting has its own caption" {
 
 test "a caption doesn't know of a later handshake in the same minute" {
   spread = from_a("0:00 A, E; 0:05 B, C; 0:05 C, E")
-  expect of_meeting(spread, Meeting.between(1, 2, 5), :rumor)
-    == "00:05 · B and C meet, but neither has it"
+  expect captions(spread)[1] == "00:05 · B and C meet, but neither has it"
+}
+
+test "each kind of turn that a group has, and each wait, has its own caption" {
+  day = "0:00 A, B, C; 0:00 B, D, E; 0:01 C, D, E; 0:02 A, B, C; 0:03-0:09 B, C, D; 0:07-0:09 A, B, C; 0:50 C, D, E"
+  expect captions(from_a(day, delay: 5, memory: 20)) == [
+    "00:00 · A passes it to B and C",
+    "00:00 · B meets D and E, too soon to pass it on",
+    "00:01 · C meets D and E, too soon to pass it on",
+    "00:02 · A passes it to B and C, who have had it before",
+    "00:03 · B meets C and D, too soon to pass it on",
+    "00:03 to 00:05 · B, C and D stay together",
+    "00:05 · B passes it to D, and reminds the rest",
+    "00:05 to 00:07 · B, C and D stay together",
+    "00:07 · A, B and C all have it, and pass it to each other",
+    "00:07 to 00:09 · 2 meetings go on",
+    "00:50 · C meets D and E, but has forgotten it",
+  ]
+  expect captions(from_a("0:00 B, C, D")) == ["00:00 · B, C and D meet, but none of them has it"]
+}
+
+test "a list of names is shortened to fit, but a pair never is" {
+  day = from_a("").day
+  expect [17, 16, 15, 3].map(room => wording.names(day, [0, 1, 2, 3, 4], room))
+    == ["A, B, C, D and E", "A, B, C, D and E", "A and 4 others", "A and 4 others"]
+  expect wording.names(day, [0, 1], 3) == "A and B"
 }

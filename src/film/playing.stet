@@ -5,12 +5,13 @@ import ../day { Meeting }
 import ../replay { Replay, is_verdict }
 import ../spread { Spread, Telling }
 import ../wording { News }
+import ./agenda { Slot }
 import ./chart { Chart }
-import ./drawing { number }
+import ./drawing { number, tight_room_for_names }
 import ./figures
+import ./floor { Floor }
 import ./motion { Waypoint, shown }
 import ./narration
-import ./plaza { Plaza }
 import ./schedule { Schedule }
 import ./stage { Stage }
 
@@ -30,19 +31,16 @@ pub fn real_day(actual: Spread, stage: Stage, schedule: Schedule) -> Html {
 pub fn replayed_day(actual: Spread, replay: Replay, stage: Stage, schedule: Schedule) -> Html {
   proved require is_verdict(actual, replay)
 
-  meeting = wording.meeting(actual.day, replay.canceled)
-  beat = schedule.beat(replay.canceled)
+  meeting = wording.meeting(actual.day, replay.canceled, tight_room_for_names)
+  position =
+    schedule.slots.find_where(slot => slot.action is :skip(_)) else panic("it keeps its beat")
   Html.join([
     play(replay.spread, stage, schedule, canceled: replay.canceled),
     drawing.heading("Replay, without {meeting}"),
-    shown(
-      drawing.caption(narration.of_canceled(actual.day, replay.canceled)),
-      beat.begin,
-      beat.end,
-    ),
+    caption(replay.spread, schedule, position, stage.news),
     bookends(
       "Now the same day, without the meeting of {meeting}.",
-      wording.verdict(actual, replay),
+      wording.verdict(actual, replay, tight_room_for_names),
       schedule,
     ),
   ])
@@ -57,7 +55,8 @@ fn bookends(opening: Str, closing: Str, schedule: Schedule) -> Html {
 }
 
 fn play(spread: Spread, stage: Stage, schedule: Schedule, canceled: Meeting? = none) -> Html {
-  Stage { plaza, chart, news } = stage
+  Stage { plaza, chart, news, .. } = stage
+  floor = Floor(plaza, schedule.slots)
   end = schedule.end()
   var on_plaza = List<Html>(), on_chart = List<Html>()
   if canceled is some(meeting) {
@@ -66,9 +65,10 @@ fn play(spread: Spread, stage: Stage, schedule: Schedule, canceled: Meeting? = n
   }
 
   for step in spread.chain_steps() {
-    passed = schedule.beat(step.meeting()).pass
+    // Two people may stand apart at a reminder that has no beat, so the plaza shows it afterward.
+    passed = schedule.beat_of(step)?.pass else end - schedule.pause_length()
     on_plaza.push(shown(plaza.arrow(step, :faint), passed, end))
-    on_chart.push(shown(chart.arrow(step, :carried), passed, end))
+    on_chart.push(shown(chart.arrow(step, :carried), schedule.landing(step), end))
   }
 
   for arrival in spread.arrivals() {
@@ -76,8 +76,10 @@ fn play(spread: Spread, stage: Stage, schedule: Schedule, canceled: Meeting? = n
     on_plaza.push(shown(plaza.arrival_label(arrival.person, arrival.minute), lit_at, end))
   }
 
-  on_plaza.push(figures.in_motion(plaza, spread, schedule, news))
-  for step in hops(spread) { on_plaza.push(hop(step, plaza, schedule, news)) }
+  on_plaza.push(figures.in_motion(plaza, floor, spread, schedule, news))
+  for (step, position) in hops(spread, schedule) {
+    on_plaza.push(hop(step, position, floor, schedule, news))
+  }
 
   Html.join([
     plaza.frame(on_plaza),
@@ -87,24 +89,29 @@ fn play(spread: Spread, stage: Stage, schedule: Schedule, canceled: Meeting? = n
   ])
 }
 
-fn hops(spread: Spread) -> List<Telling> {
-  var steps = List<Telling>()
-  for meeting in spread.day.meetings {
-    tellers = spread.tellers(meeting, meeting.start)
+// The tellings that are shown, each with the position of its turn. The first member who can tell
+// does, and the others only reply if there's nobody else to tell.
+fn hops(spread: Spread, schedule: Schedule) -> List<(Telling, Int)> {
+  var hops = List<(Telling, Int)>()
+  for position, Slot { minute, action } in schedule.slots {
+    :meet(meeting) = action else continue
+    tellers = spread.tellers(meeting, minute)
     for listener in meeting.people {
       teller = tellers.first_where(person => person != listener) else continue
-      steps.push(Telling { minute: meeting.start, teller, listener })
+      if teller == tellers[0] or tellers == meeting.people {
+        hops.push((Telling { minute, teller, listener }, position))
+      }
     }
   }
 
-  steps.sorted_by(step => step.listener)
+  hops.sorted_by(((step, _)) => step.listener)
 }
 
 // The news, hopping from the teller's head to the listener's.
-fn hop(step: Telling, plaza: Plaza, schedule: Schedule, news: News) -> Html {
-  beat = schedule.beat(step.meeting())
-  from = plaza.spot(step.teller, step.meeting()) + figures.overhead
-  to = plaza.spot(step.listener, step.meeting()) + figures.overhead
+fn hop(step: Telling, position: Int, floor: Floor, schedule: Schedule, news: News) -> Html {
+  beat = schedule.beat(position)
+  from = floor.spot(step.teller, position) + figures.overhead
+  to = floor.spot(step.listener, position) + figures.overhead
   flight = motion.travel([
     Waypoint { time: beat.greet, point: from },
     Waypoint { time: (beat.greet + beat.pass) / 2, point: from.mix(to, 0.5) - vec2(0.0, 18.0) },
@@ -143,8 +150,15 @@ fn running_tally(spread: Spread, schedule: Schedule) -> Html {
 }
 
 fn captions(spread: Spread, schedule: Schedule, news: News) -> Html {
-  Html.join(spread.day.meetings.map(meeting => {
-    beat = schedule.beat(meeting)
-    shown(drawing.caption(narration.of_meeting(spread, meeting, news)), beat.begin, beat.end)
-  }))
+  var captions = List<Html>()
+  for position, slot in schedule.slots {
+    if slot.action is not :skip(_) { captions.push(caption(spread, schedule, position, news)) }
+  }
+
+  Html.join(captions)
+}
+
+fn caption(spread: Spread, schedule: Schedule, position: Int, news: News) -> Html {
+  beat = schedule.beat(position)
+  shown(drawing.caption(narration.of_beat(spread, schedule, position, news)), beat.begin, beat.end)
 }

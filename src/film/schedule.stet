@@ -1,34 +1,24 @@
-// When things happen on film. Each meeting gets a beat to itself, so that nobody has to be in two
-// places at once. The day's clock runs while people walk, and stands still while they shake hands.
-import ../day { Meeting, Person }
-import ../spread { Spread }
+// When things happen on film. Each slot of the agenda gets a beat to itself, so that nobody has to
+// be in two places at once. The day's clock stands still while people talk.
+import ../clock { Minute }
+import ../day { Person }
+import ../spread { Spread, Telling }
+import ../standing { Standing }
+import ./agenda { Slot }
 import ./motion { Millis }
 
-// Two people set off at `begin`, and shake hands from `greet` to `end`. News lands at `pass`.
+// People set off at `begin`, and stand together from `greet` to `end`. News lands at `pass`.
 pub data Beat { begin: Millis, greet: Millis, pass: Millis, end: Millis }
 
-pub type Schedule {
-  pub readonly meetings: [Meeting],
-  pub readonly first_minute: Int,
-  pub readonly last_minute: Int,
-  pub begin: Millis,
-  pace: Millis,
-  positions: Map<Meeting, Int>,
-}
-
-pub fn Schedule.new(
-  meetings: [Meeting],
+pub data Schedule {
+  slots: [Slot],
   first_minute: Int,
   last_minute: Int,
   begin: Millis,
   pace: Millis,
-) -> Schedule {
-  var positions = Map<Meeting, Int>()
-  for position, meeting in meetings { positions[meeting] = position }
-  Schedule { meetings, first_minute, last_minute, begin, pace, positions }
 }
 
-pub fn Schedule.end(self) -> Millis { @begin + @meetings.size * @pace + 2 * @pause_length() }
+pub fn Schedule.end(self) -> Millis { @begin + @slots.size * @pace + 2 * @pause_length() }
 
 // The pause before the first meeting, and after the last.
 pub fn Schedule.pause_length(self) -> Millis { 2 * @pace }
@@ -37,9 +27,7 @@ pub fn Schedule.walk_length(self) -> Millis { @pace * 45 / 100 }
 
 pub fn Schedule.handshake_length(self) -> Millis { @pace - @walk_length() }
 
-pub fn Schedule.beat(self, meeting: Meeting) -> Beat { @beat_at(@positions[meeting]) }
-
-fn Schedule.beat_at(self, position: Int) -> Beat {
+pub fn Schedule.beat(self, position: Int) -> Beat {
   begin = @begin + @pause_length() + position * @pace
   Beat { begin, greet: begin + @walk_length(), pass: begin + @pace * 70 / 100, end: begin + @pace }
 }
@@ -49,44 +37,73 @@ pub fn Schedule.time_of(self, minute: Int) -> Millis {
   if minute <= @first_minute { return @begin }
   if minute > @last_minute { return @end() }
 
-  next = @meetings.partition_point(meeting => meeting.start < minute)
-  (from, to) = @minutes_walked(next)
-  @beat_at(next).begin + @walk_length() * (minute - from) / (to - from)
+  next = @slots.partition_point(slot => slot.minute < minute)
+  (from, to) = @minutes_run(next)
+  (starts, stops) = @clock_run(next)
+  starts + (stops - starts) * (minute - from) / (to - from)
 }
 
 // The times at which the day's clock starts or stops running, each with the minute that it shows.
 pub fn Schedule.clock_readings(self) -> List<(Millis, Int)> {
   var readings = List<(Millis, Int)>()
-  for position in 0..=@meetings.size {
-    (from, to) = @minutes_walked(position)
+  for position in 0..=@slots.size {
+    (from, to) = @minutes_run(position)
     if from == to { continue }
-    readings.push((@beat_at(position).begin, from))
-    readings.push((@beat_at(position).greet, to))
+    (starts, stops) = @clock_run(position)
+    readings.push((starts, from))
+    readings.push((stops, to))
   }
 
+  readings.dedup()
   readings
 }
 
-// What the clock shows before and after a beat's walk. The walk home at the end counts as one.
-fn Schedule.minutes_walked(self, position: Int) -> (Int, Int) {
-  from: Int = @meetings.get(position - 1)?.start else @first_minute
-  to: Int = @meetings.get(position)?.start else @last_minute
+// What the clock shows before and after a beat. The walk home at the end counts as one.
+pub fn Schedule.minutes_run(self, position: Int) -> (Int, Int) {
+  from: Int = @slots.get(position - 1)?.minute else @first_minute
+  to: Int = @slots.get(position)?.minute else @last_minute
   (from, to)
+}
+
+// The clock runs while people walk, except in a wait, where it runs once they're in their places.
+fn Schedule.clock_run(self, position: Int) -> (Millis, Millis) {
+  beat = @beat(position)
+  if @slots.get(position)?.action == :wait {
+    (beat.greet, beat.end)
+  } else {
+    (beat.begin, beat.greet)
+  }
+}
+
+// The beat that shows a telling. A reminder in the middle of a meeting may have none.
+pub fn Schedule.beat_of(self, step: Telling) -> Beat? {
+  first = @slots.partition_point(slot => slot.minute < step.minute)
+  for position in first..@slots.size {
+    slot = @slots[position]
+    if slot.minute > step.minute { break }
+    if slot.action is :meet(meeting) and step.is_during(meeting) { return @beat(position) }
+  }
+
+  none
+}
+
+// When a telling takes effect.
+pub fn Schedule.landing(self, step: Telling) -> Millis {
+  @beat_of(step)?.pass else @time_of(step.minute)
 }
 
 // When a person lights up, if they're reached.
 pub fn Schedule.lit_at(self, spread: Spread, person: Person) -> Millis? {
   if person == spread.rules.source { return @time_of(spread.rules.start) }
-  first_hearing = try spread.heard[person].first()
-  @beat(first_hearing.meeting()).pass
+  @landing(try spread.first_hearing(person))
 }
 
-test "the clock runs during walks, and meetings in one minute take turns" {
-  meetings = [Meeting.between(0, 1, 10), Meeting.between(0, 2, 10), Meeting.between(1, 2, 20)]
-  schedule = Schedule(meetings, first_minute: 0, last_minute: 30, begin: 0, pace: 1000)
-  expect meetings.map(meeting => schedule.beat(meeting).greet) == [2450, 3450, 4450]
-  expect [0, 5, 10, 15, 20, 30, 31].map(minute => schedule.time_of(minute))
-    == [0, 2225, 2450, 4225, 4450, 5450, 7000]
-  expect schedule.clock_readings()
-    == [(2000, 0), (2450, 10), (4000, 10), (4450, 20), (5000, 20), (5450, 30)]
+// Where a person stands as a turn begins. What they're told in a later turn doesn't count yet.
+pub fn Schedule.standing_at(self, spread: Spread, person: Person, position: Int) -> Standing {
+  now = Minute(@slots[position].minute)
+  if spread.hearing_at(person, now) is some(step) and @landing(step) <= @beat(position).greet {
+    standing.at(spread, person, now)
+  } else {
+    standing.going_into(spread, person, now)
+  }
 }

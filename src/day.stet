@@ -63,6 +63,9 @@ pub fn Day.without(self, canceled: Meeting) -> Day {
   Day { names: @names, meetings: @meetings.filter(meeting => meeting != canceled) }
 }
 
+// A gathering is any meeting that's larger or longer than a handshake.
+pub fn Day.has_gatherings(self) -> Bool { @meetings.any(meeting => not meeting.is_handshake()) }
+
 pub fn Day.first_meeting_of(self, person: Person) -> Meeting? {
   @meetings.first_where(meeting => meeting.involves(person))
 }

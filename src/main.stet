@@ -88,9 +88,6 @@ fn run(options: Options) {
   refuse_to_replace_list(options)
   day = read_day(options.file)
   rules = options.rules(day)
-  if options.out is not none and not day.meetings.all(meeting => meeting.is_handshake()) {
-    fail Failure { exit_code: bad_command, message: "--out can only film handshakes so far" }
-  }
 
   actual = spread.follow(day, rules)
   write_findings(options, actual, replay.worst(actual)) catch e {

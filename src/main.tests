@@ -90,7 +90,7 @@ test "the report has the model's count, in any order of lines" (seed: u32) with 
 }
 
 test "the film is the same in any order of lines" (seed: u32) with scenarios {
-  case = model.random_case(seed)
+  case = model.any_case(seed)
   with_tool(() => {
     result = run_command("- {case.options()} -o -", input: case.file(1))
     expect result == run_command("- {case.options()} -o -", input: case.file(2))

@@ -16,10 +16,15 @@ pub fn number(value: F64) -> Text { value.to_fixed(1).trim_suffix(".0") }
 
 pub fn pair(point: Point) -> Text { "{number(point.x)} {number(point.y)}" }
 
+// About how wide a line of text is.
+pub fn width(text: Str, size: F64) -> F64 {
+  letter_width = 0.55  // as a share of the font's size, on average
+  size * letter_width * F64(max(unicode.display_width(text), 1))
+}
+
 // A line of text, which is set smaller if it would be wider than `room`.
 pub fn label(text: Str, class: Literal, at: Point, size: F64, room: F64) -> Html {
-  letter_width = 0.55  // as a share of the font's size, on average
-  fitted = min(size, room / (letter_width * F64(max(unicode.display_width(text), 1))))
+  fitted = min(size, room / width(text, 1.0))
   """
     <text class="{class}" x="{number(at.x)}" y="{number(at.y)}" font-size="{number(fitted)}">{text}</text>
 
@@ -29,6 +34,13 @@ pub fn label(text: Str, class: Literal, at: Point, size: F64, room: F64) -> Html
 // An arrow along a curve that bends toward `bend`.
 pub fn arrow(from: Point, bend: Point, to: Point, emphasis: Emphasis) -> Html {
   "<path class='link {emphasis.name}' d='M{pair(from)}Q{pair(bend)} {pair(to)}'/>\n"
+}
+
+pub fn box(corner: Point, size: Point, rounding: F64, class: Str) -> Html {
+  """
+    <rect class="{class}" x="{number(corner.x)}" y="{number(corner.y)}" width="{number(size.x)}" height="{number(size.y)}" rx="{number(rounding)}"/>
+
+    """
 }
 
 // The line along the bottom of the picture.

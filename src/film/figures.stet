@@ -149,13 +149,20 @@ fn act_out(plaza: Plaza, schedule: Schedule, person: Person, diary: [Stay]) -> A
   }
 
   Acting {
-    whole: motion.travel(stops),
+    whole: Html.join([motion.travel(stops), name_tag(plaza, schedule, person, diary)]),
     legs: motion.gesture(stride, departures, schedule.walk_length()),
     arms: Html.join([
       motion.gesture(shake_to_right, from_left, schedule.handshake_length()),
       motion.gesture(shake_to_left, from_right, schedule.handshake_length()),
     ]),
   }
+}
+
+// People wear their names at a gathering, where there may be too many for a caption.
+fn name_tag(plaza: Plaza, schedule: Schedule, person: Person, diary: [Stay]) -> Html {
+  Html.join(diary.filter(stay => stay.shakes is none).map(stay => {
+    motion.shown(plaza.tag(person), schedule.beat(stay.first).begin, schedule.beat(stay.last).end)
+  }))
 }
 
 // A person goes home after each meeting, unless they're in the very next one.

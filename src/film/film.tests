@@ -6,7 +6,7 @@ import ../spread { Rules }
 fn film_of(actual: Spread) -> Text { svg(actual, replay.worst(actual), :rumor, pace: 1000) }
 
 test "the last frame lights just the people that the model reaches" (seed: u32) {
-  case = model.random_case(seed)
+  case = model.any_case(seed)
   frame = film_of(spread_of(case)).cut_text(`id="last-frame"`).1 else panic("it has a last frame")
   figures = frame.lines().filter(line => line.contains(`class="person"`))
   reached = case.arrivals()

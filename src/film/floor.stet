@@ -1,6 +1,7 @@
 // Who stands where in each beat of a scene.
-import ../day { Person }
+import ../day { Meeting, Person }
 import ./agenda { Slot }
+import ./circle { Circle }
 import ./drawing { Point }
 import ./plaza { Plaza }
 
@@ -10,25 +11,95 @@ pub data Stay { spot: Point, first: Int, last: Int, shakes: Side? }
 // The side that someone offers their hand to.
 pub type Side = left | right
 
-// Each person's stays, in order. They're at home the rest of the time.
-pub type Floor { pub readonly diaries: List<List<Stay>> }
+// The ground that a meeting takes up, from the beat `first` to the beat `last`.
+pub data Carpet { circle: Circle, first: Int, last: Int }
+
+pub type Floor {
+  pub readonly slots: List<Slot>,
+  pub readonly diaries: List<List<Stay>>,  // each person's stays, between which they're at home
+  pub readonly carpets: List<Carpet>,
+}
 
 pub fn Floor.new(plaza: Plaza, slots: [Slot]) -> Floor {
-  var diaries = List.filled(plaza.names.size, List<Stay>())
-  for position, slot in slots {
+  var floor = Floor { slots, diaries: List.filled(plaza.names.size, List<Stay>()), carpets: [] }
+  if plaza.has_gatherings { floor.gather(plaza) } else { floor.shake_hands(plaza) }
+  floor
+}
+
+// With nothing but handshakes, each has the whole floor to itself.
+fn Floor.shake_hands(edit self, plaza: Plaza) {
+  for position, slot in @slots {
     :meet(meeting) = slot.action else continue
     for person in meeting.people {
-      shakes: Side = if plaza.stands_left(person, meeting) { :right } else { :left }
-      diaries[person].push(Stay {
-        spot: plaza.spot(person, meeting),
-        first: position,
-        last: position,
-        shakes,
-      })
+      stand(
+        edit @diaries[person],
+        plaza.spot(person, meeting),
+        position,
+        side(plaza, person, meeting),
+      )
+    }
+  }
+}
+
+fn Floor.gather(edit self, plaza: Plaza) {
+  var under_way = List<Meeting>(), laid = List<Carpet>()
+  for position, slot in @slots {
+    now = if slot.action is :wait { @slots[position - 1].minute } else { slot.minute }
+    under_way.retain(meeting => meeting.lasts() and now < meeting.end)
+    if slot.action is :meet(meeting) {
+      under_way.retain(other => other != meeting)
+      under_way.insert(0, meeting)
+    }
+
+    parties = attendance(under_way)
+    circles = circle.arrange(plaza, parties, laid.map(carpet => carpet.circle))
+    @carpets.append(laid.filter(carpet => not circles.has(carpet.circle)))
+    laid = circles.map(circle => {
+      first = laid.first_where(carpet => carpet.circle == circle)?.first else position
+      Carpet { circle, first, last: position }
+    })
+
+    for Circle { meeting, spots, .. } in circles {
+      for person in parties[meeting] {
+        stand(edit @diaries[person], spots[person], position, side(plaza, person, meeting))
+      }
     }
   }
 
-  Floor { diaries }
+  @carpets.append(laid)
+}
+
+// Who is at each meeting, given the one with the latest turn first. Someone who is in two at once
+// is at the one whose turn came last, so a meeting has all of its people whenever it has a turn.
+fn attendance(under_way: [Meeting]) -> Map<Meeting, List<Person>> {
+  var parties = Map<Meeting, List<Person>>(), busy = Set<Person>()
+  for meeting in under_way {
+    present = meeting.people.filter(person => not busy.has(person))
+    busy.extend(present)
+    if not present.is_empty() { parties[meeting] = present }
+  }
+
+  parties
+}
+
+fn side(plaza: Plaza, person: Person, meeting: Meeting) -> Side? {
+  if not meeting.is_handshake() { return none }
+  if plaza.stands_left(person, meeting) { :right } else { :left }
+}
+
+fn stand(edit diary: List<Stay>, spot: Point, position: Int, shakes: Side?) {
+  if edit diary.last() is some(stay)
+      and shakes is none
+      and stay == Stay { ..stay, spot, last: position - 1, shakes } {
+    stay.last = position
+  } else {
+    diary.push(Stay { spot, first: position, last: position, shakes })
+  }
+}
+
+// How far from the middle of the plaza the meetings spread.
+pub fn Floor.reach(self) -> F64 {
+  @carpets.map(carpet => carpet.circle.area.reach()).max() else 0.0
 }
 
 // Where someone stands in a beat in which they're at a meeting.

@@ -7,6 +7,7 @@ import ../spread { Spread, Telling }
 import ../wording { News }
 import ./agenda { Slot }
 import ./chart { Chart }
+import ./circle { Area }
 import ./drawing { number, tight_room_for_names }
 import ./figures
 import ./floor { Floor }
@@ -56,9 +57,9 @@ fn bookends(opening: Str, closing: Str, schedule: Schedule) -> Html {
 
 fn play(spread: Spread, stage: Stage, schedule: Schedule, canceled: Meeting? = none) -> Html {
   Stage { plaza, chart, news, .. } = stage
-  floor = Floor(plaza, schedule.slots)
+  floor = if canceled is none { stage.floor } else { stage.replay_floor }
   end = schedule.end()
-  var on_plaza = List<Html>(), on_chart = List<Html>()
+  var on_plaza = carpets(floor, stage, schedule), on_chart = List<Html>()
   if canceled is some(meeting) {
     on_plaza.push(plaza.struck_out(meeting))
     on_chart.push(chart.struck_out(meeting))
@@ -87,6 +88,16 @@ fn play(spread: Spread, stage: Stage, schedule: Schedule, canceled: Meeting? = n
     running_tally(spread, schedule),
     captions(spread, schedule, news),
   ])
+}
+
+// The ground under each gathering, for as long as people stand there.
+fn carpets(floor: Floor, stage: Stage, schedule: Schedule) -> List<Html> {
+  floor.carpets.filter_map(carpet => {
+    tint = try stage.tints.get(carpet.circle.meeting)
+    Area { center, size } = carpet.circle.area
+    ground = drawing.box(center - size.scale(0.5), size, 28.0, "carpet {tint}")
+    shown(ground, schedule.beat(carpet.first).greet, schedule.beat(carpet.last).end)
+  })
 }
 
 // The tellings that are shown, each with the position of its turn. The first member who can tell

@@ -9,14 +9,53 @@ import ../spread { Telling }
 import ./drawing { Emphasis, Point, label, number, pair }
 
 const home_spacing = 140.0
-const name_width = 120.0
-const arm_reach = 29.0
+const rim_width = 105.0  // what the homes take up, inside the rim
+const margin = 85.0      // and outside it
+pub const arm_reach = 29.0
 const frame_radius = 288.0
 
-pub type Plaza { pub readonly names: [Text], radius: F64 }
+pub type Plaza {
+  pub readonly names: [Text],
+  pub readonly has_gatherings: Bool,
+  pub readonly tag_size: F64,  // of the names that people wear at a gathering
+  radius: F64,
+}
 
-pub fn Plaza.new(names: [Text]) -> Plaza {
-  Plaza { names, radius: max(235.0, F64(names.size) * home_spacing / tau) }
+pub fn Plaza.new(names: [Text], has_gatherings: Bool = false) -> Plaza {
+  spacing = if has_gatherings { home_spacing + 15.0 } else { home_spacing }
+  radius = max(235.0, F64(names.size) * spacing / tau)
+  Plaza { names, has_gatherings, tag_size: readable_size(radius), radius }
+}
+
+// Moves the homes out of the way of meetings that spread this far from the middle.
+pub fn Plaza.make_room(edit self, reach: F64) { @radius = max(@radius, reach + rim_width) }
+
+// Whether name tags would still be easy to read, after making that much room.
+pub fn Plaza.is_readable_with(self, reach: F64) -> Bool {
+  @tag_size * frame_radius / (reach + rim_width + margin) >= 10.5
+}
+
+// Letters grow with the plaza, to stay readable once it's scaled down, until they'd dwarf a figure.
+fn readable_size(radius: F64) -> F64 { (12.0 * (radius + margin) / frame_radius).clamp(20.0, 36.0) }
+
+// The size and the greatest width of the name at each home.
+fn Plaza.lettering(self) -> (F64, F64) {
+  if not @has_gatherings { return (18.0, 120.0) }
+  (readable_size(@radius), min(tau * @radius / F64(@names.size), 170.0))
+}
+
+fn Plaza.tag_width(self, person: Person) -> F64 {
+  min(drawing.width(@names[person], @tag_size), 7.0 * @tag_size)
+}
+
+// The width that a person takes up at a gathering.
+pub fn Plaza.shoulder_room(self, person: Person) -> F64 {
+  max(2.0 * arm_reach, @tag_width(person) + 0.6 * @tag_size)
+}
+
+// A person's name, for below their feet.
+pub fn Plaza.tag(self, person: Person) -> Html {
+  label(@names[person], "tag", vec2(0.0, @tag_size), @tag_size, @tag_width(person))
 }
 
 // Where a person's feet are when they're at home.
@@ -28,11 +67,12 @@ pub fn Plaza.home(self, person: Person) -> Point {
 pub fn Plaza.frame(self, content: [Html]) -> Html {
   claim if content.last() is some(top) { result.text().contains(top.text()) }
 
-  reach = @radius + 85.0
+  reach = @radius + margin
+  (size, width) = @lettering()
   var homes = List<Html>()
   for person, name in @names {
     homes.push(@mat(person, "home"))
-    homes.push(label(name, "centered", @home(person) + vec2(0.0, 28.0), 18.0, name_width))
+    homes.push(label(name, "centered", @home(person) + vec2(0.0, 10.0 + size), size, width))
   }
 
   """
@@ -52,7 +92,15 @@ fn Plaza.mat(self, person: Person, class: Literal) -> Html {
 pub fn Plaza.dependent_ring(self, person: Person) -> Html { @mat(person, "dependent") }
 
 pub fn Plaza.arrival_label(self, person: Person, minute: Minute) -> Html {
-  label(clock.text(minute), "arrival", @home(person) + vec2(0.0, 46.0), 15.0, name_width)
+  (name_size, width) = @lettering()
+  size = 6.0 + name_size / 2.0
+  label(
+    clock.text(minute),
+    "arrival",
+    @home(person) + vec2(0.0, 13.0 + name_size + size),
+    size,
+    width,
+  )
 }
 
 pub fn Plaza.arrow(self, step: Telling, emphasis: Emphasis) -> Html {

@@ -1,27 +1,39 @@
 // What every scene of one film has in common.
+import ../day { Meeting }
 import ../replay { Replay }
 import ../spread { Spread }
 import ../wording { News }
-import ./agenda { Slot }
+import ./agenda
 import ./chart { Chart }
+import ./floor { Floor }
 import ./plaza { Plaza }
+
+// The number of tints in gatherings.svg.
+const tint_count = 5
 
 pub data Stage {
   plaza: Plaza,
   chart: Chart,
   news: News,
-  agenda: List<Slot>,
-  replay_agenda: List<Slot>,
+  floor: Floor,
+  replay_floor: Floor,
+  tints: Map<Meeting, Text>,  // a class for each gathering, to tell it from those around it
 }
 
 pub fn Stage.new(actual: Spread, worst: Replay?, news: News) -> Stage {
-  real = agenda.plan(actual.day, actual, none)
-  replayed = worst.map(replay => agenda.plan(actual.day, replay.spread, replay.canceled)) else []
-  Stage {
-    plaza: Plaza(actual.day.names),
-    chart: Chart(actual),
-    news,
-    agenda: real,
-    replay_agenda: replayed,
+  claim result.plaza.names == actual.day.names
+
+  day = actual.day
+  var plaza = Plaza(day.names, day.has_gatherings())
+  floor = Floor(plaza, agenda.plan(day, actual, none))
+  replayed = worst.map(replay => agenda.plan(day, replay.spread, replay.canceled)) else []
+  replay_floor = Floor(plaza, replayed)
+  plaza.make_room(max(floor.reach(), replay_floor.reach()))
+
+  var tints = Map<Meeting, Text>()
+  for meeting in day.meetings {
+    if not meeting.is_handshake() { tints[meeting] = "tint-{tints.size % tint_count}" }
   }
+
+  Stage { plaza, chart: Chart(actual), news, floor, replay_floor, tints }
 }

@@ -1,0 +1,124 @@
+// Where the people at one meeting stand, in the middle of the plaza and clear of other meetings.
+import vectors { vec2 }
+import ../day { Meeting, Person }
+import ./drawing { Point }
+import ./plaza { Plaza, arm_reach }
+
+const gap = 36.0
+const padding = 10.0
+const head_room = 92.0  // for a figure and the sign over it
+const middle = vec2(0.0, -10.0)
+
+pub data Area { center: Point, size: Point }
+
+// How far its corners are from the middle of the plaza.
+pub fn Area.reach(self) -> F64 { (apart(@center, middle) + @size.scale(0.5)).length() }
+
+fn Area.is_clear_of(self, other: Area) -> Bool {
+  between = apart(@center, other.center) - (@size + other.size).scale(0.5)
+  max(between.x, between.y).round() >= gap
+}
+
+fn apart(one: Point, other: Point) -> Point {
+  vec2((one.x - other.x).abs(), (one.y - other.y).abs())
+}
+
+pub data Circle { meeting: Meeting, area: Area, spots: Map<Person, Point> }
+
+// Gives each party a circle. They keep the ones that they had, unless a new one would then be too
+// far out, in which case everyone closes ranks.
+pub fn arrange(plaza: Plaza, parties: Map<Meeting, List<Person>>, had: [Circle]) -> List<Circle> {
+  kept =
+    had.filter(circle => parties.get(circle.meeting) is some(present) and circle.suits(present))
+  circles = completed(plaza, parties, kept)
+  is_too_wide = circles[kept.size..].any(circle => not plaza.is_readable_with(circle.area.reach()))
+  if is_too_wide { completed(plaza, parties, []) } else { circles }
+}
+
+// Adds a circle for each party that lacks one, with the largest first.
+fn completed(
+  plaza: Plaza,
+  parties: Map<Meeting, List<Person>>,
+  take circles: List<Circle>,
+) -> List<Circle> {
+  for meeting in parties.keys().sorted_by(meeting => -parties[meeting].size) {
+    if circles.any(circle => circle.meeting == meeting) { continue }
+    circles.push(Circle(plaza, meeting, parties[meeting], circles.map(circle => circle.area)))
+  }
+
+  circles
+}
+
+// Finds room beside the other circles for those of a meeting's people who are present.
+fn Circle.new(plaza: Plaza, meeting: Meeting, present: [Person], others: [Area]) -> Circle {
+  var spots = if meeting.is_handshake() {
+    face_to_face(plaza, meeting)
+  } else {
+    in_rows(plaza, present)
+  }
+
+  var size = vec2(0.0, 0.0)
+  for person, spot in spots {
+    size.x = max(size.x, 2.0 * spot.x.abs() + width_of(plaza, meeting, person))
+    size.y = max(size.y, spot.y - head_room + row_height(plaza))
+  }
+
+  area = nearest_room(size + vec2(2.0 * padding, 2.0 * padding), others)
+  top = area.center - vec2(0.0, size.y / 2.0)
+  Circle { meeting, area, spots: Map.of(spots.keys(), person => (person, top + spots[person])) }
+}
+
+// People keep their spots while others come and go, until most of the circle is empty.
+fn Circle.suits(self, present: [Person]) -> Bool {
+  present.all(person => @spots.has(person)) and @spots.size <= 3 * present.size
+}
+
+fn row_height(plaza: Plaza) -> F64 { head_room + plaza.tag_size + padding }
+
+fn width_of(plaza: Plaza, meeting: Meeting, person: Person) -> F64 {
+  if meeting.is_handshake() { 2.0 * arm_reach } else { plaza.shoulder_room(person) }
+}
+
+// These two give spots that are measured from the middle of the circle's top.
+fn face_to_face(plaza: Plaza, meeting: Meeting) -> Map<Person, Point> {
+  Map.of(meeting.people, person => {
+    (
+      person,
+      vec2(if plaza.stands_left(person, meeting) { -arm_reach } else { arm_reach }, head_room),
+    )
+  })
+}
+
+fn in_rows(plaza: Plaza, people: [Person]) -> Map<Person, Point> {
+  // The whole is about twice as wide as it's high, which leaves room above it and below.
+  length = people.sum(person => plaza.shoulder_room(person))
+  row_count = (length / (2.0 * row_height(plaza))).sqrt().round().to_int_clamped(1, people.size)
+  var spots = Map<Person, Point>(), y = head_room
+  for row in people.chunks(people.size.ceil_div(row_count)) {
+    var x = -row.sum(person => plaza.shoulder_room(person)) / 2.0
+    for person in row {
+      spots[person] = vec2(x + plaza.shoulder_room(person) / 2.0, y)
+      x += plaza.shoulder_room(person)
+    }
+
+    y += row_height(plaza)
+  }
+
+  spots
+}
+
+// Tries the middle, and each side of each area that's taken.
+fn nearest_room(size: Point, taken: [Area]) -> Area {
+  var centers: List<Point> = [middle]
+  for Area { center, size: other_size } in taken {
+    step = (size + other_size).scale(0.5) + vec2(gap, gap)
+    for sign in [1.0, -1.0] {
+      for y in [middle.y, center.y] { centers.push(vec2(center.x + sign * step.x, y)) }
+      for x in [middle.x, center.x] { centers.push(vec2(x, center.y + sign * step.y)) }
+    }
+  }
+
+  areas = centers.map(center => Area { center, size }).sorted_by(area => area.reach())
+  areas.first_where(area => taken.all(other => area.is_clear_of(other)))
+    else panic("there is room beyond the outermost")
+}

@@ -40,6 +40,11 @@ pub fn Meeting.is_handshake(self) -> Bool { @people.size == 2 and not @lasts() }
 
 pub fn Meeting.involves(self, person: Person) -> Bool { @people.has(person) }
 
+// Each of its people with the next, which is enough to join them all in a picture.
+pub fn Meeting.neighbors(self) -> List<(Person, Person)> {
+  List.filled_by(@people.size - 1, at => (@people[at], @people[at + 1]))
+}
+
 // Whether it takes more than one minute.
 pub fn Meeting.lasts(self) -> Bool { @end - @start > 1 }
 

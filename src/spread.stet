@@ -16,8 +16,6 @@ pub data Telling { minute: Minute, teller: Person, listener: Person } where tell
 
 pub data Arrival { person: Person, minute: Minute }
 
-pub fn Telling.meeting(self) -> Meeting { Meeting.between(@teller, @listener, @minute) }
-
 // Meetings may overlap, so this can be true of more than one.
 pub fn Telling.is_during(self, meeting: Meeting) -> Bool {
   claim result == happens_at(self, meeting)

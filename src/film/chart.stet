@@ -1,5 +1,6 @@
-// The right of the picture: a row for each person, with time running to the right, and a stroke
-// between two rows for each meeting. Like the plaza, it grows with the crowd and is scaled to fit.
+// The right of the picture: a row for each person, with time running to the right, and strokes
+// that join the rows of each meeting's people. Like the plaza, it grows with the crowd and is
+// scaled to fit.
 import markup
 import vectors { vec2 }
 import ../clock { Minute }
@@ -13,6 +14,7 @@ const names_width = 100.0
 const axis_height = 40.0
 const margin = 24.0
 const least_row_height = 22.0
+const band_height = 18.0  // more than a bar's, so that a band shows around it
 
 // The axis runs from the minute `first` to the minute `last`, with a mark every `step`.
 pub type Chart {
@@ -21,6 +23,7 @@ pub type Chart {
   first: Int,
   pub readonly last: Int,
   step: Int,
+  bow: F64,
 }
 
 pub fn Chart.new(actual: Spread) -> Chart {
@@ -34,6 +37,9 @@ pub fn Chart.new(actual: Spread) -> Chart {
     first: earliest / step * step,
     last: (latest + 1).round_up(step),
     step,
+    // A gathering can have a sheaf of arrows in one minute, so they bow away from the bars that
+    // start there.
+    bow: if actual.day.has_gatherings() { -40.0 } else { 40.0 },
   }
 }
 
@@ -57,7 +63,7 @@ pub fn Chart.frame(self, bars: Html, content: [Html]) -> Html {
 }
 
 // The axis, the rows and the meetings, which are drawn once and shown by every frame.
-pub fn Chart.grid(self, meetings: [Meeting]) -> Html {
+pub fn Chart.grid(self, meetings: [Meeting], tints: Map<Meeting, Text>) -> Html {
   var parts = List<Html>()
   for mark in @first..=@last by @step {
     parts.push(@upright(mark, "rule"))
@@ -74,9 +80,12 @@ pub fn Chart.grid(self, meetings: [Meeting]) -> Html {
 
   var strokes = List<Html>()
   for meeting in meetings {
-    from = @point(meeting.people[0], meeting.start)
-    to = @point(meeting.people[1], meeting.start)
-    strokes.push("<path class='meeting' d='M{pair(from)}Q{pair(@bend(meeting))} {pair(to)}'/>\n")
+    if tints.get(meeting) is some(tint) {
+      parts.push(@bands(meeting, "band {tint}"))
+      strokes.push(@strokes(meeting, "meeting gathering {tint}"))
+    } else {
+      strokes.push(@strokes(meeting, "meeting"))
+    }
   }
 
   """
@@ -96,21 +105,49 @@ pub fn Chart.bar(self, person: Person, from: Int, to: Int, class: Str) -> Html {
   "<path class='{class}' d='M{pair(@point(person, from))}H{number(@x(to))}'/>\n"
 }
 
+// A gathering's whole span, on the row of each of its people.
+fn Chart.bands(self, meeting: Meeting, class: Str) -> Html {
+  size = vec2(@x(meeting.end) - @x(meeting.start), band_height)
+  Html.join(meeting.people.map(person => {
+    drawing.box(@point(person, meeting.start) - vec2(0.0, band_height / 2.0), size, 3.0, class)
+  }))
+}
+
+// Strokes from each of a meeting's people to the next, at its start.
+fn Chart.strokes(self, meeting: Meeting, class: Str) -> Html {
+  Html.join(meeting.neighbors().map(((one, other)) => {
+    (from, bend, to) = @curve(one, other, meeting.start)
+    stroke: Html = "<path class='{class}' d='M{pair(from)}Q{pair(bend)} {pair(to)}'/>\n"
+    stroke
+  }))
+}
+
 // Longer strokes bow out further, so that meetings in the same minute don't hide each other.
-fn Chart.bend(self, meeting: Meeting) -> Point {
-  top = @point(meeting.people[0], meeting.start)
-  bottom = @point(meeting.people[1], meeting.start)
-  top.mix(bottom, 0.5) + vec2(40.0 * (bottom.y - top.y) / @size.y, 0.0)
+fn Chart.curve(self, one: Person, other: Person, minute: Minute) -> (Point, Point, Point) {
+  top = @point(min(one, other), minute)
+  bottom = @point(max(one, other), minute)
+  bend = top.mix(bottom, 0.5) + vec2(@bow * (bottom.y - top.y) / @size.y, 0.0)
+  (@point(one, minute), bend, @point(other, minute))
 }
 
 pub fn Chart.arrow(self, step: Telling, emphasis: Emphasis) -> Html {
-  from = @point(step.teller, step.minute)
-  drawing.arrow(from, @bend(step.meeting()), @point(step.listener, step.minute), emphasis)
+  (from, bend, to) = @curve(step.teller, step.listener, step.minute)
+  drawing.arrow(from, bend, to, emphasis)
 }
 
 pub fn Chart.struck_out(self, meeting: Meeting) -> Html {
-  top = @point(meeting.people[0], meeting.start)
-  drawing.struck_out(top, @bend(meeting), @point(meeting.people[1], meeting.start))
+  var parts = meeting.neighbors().map(((one, other)) => {
+    (from, bend, to) = @curve(one, other, meeting.start)
+    drawing.struck_out(from, bend, to)
+  })
+
+  if not meeting.is_handshake() { parts.push(@bands(meeting, "lost absent")) }
+  Html.join(parts)
+}
+
+// Marks the gathering that mattered most.
+pub fn Chart.picked_out(self, meeting: Meeting) -> Html {
+  Html.join([@bands(meeting, "lost"), @strokes(meeting, "lost")])
 }
 
 // Bars for the times when each person has the news.

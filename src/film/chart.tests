@@ -18,3 +18,14 @@ test "bars show the wait and then the time to tell, up to the end of the axis" {
   ]
   expect chart.knowledge(spread).text() == Html.join(bars).text()
 }
+
+test "a gathering has a band for each of its people, which is drawn behind the bars" {
+  spread = from_a("0:05-0:25 A, C, E; 0:10 B, D")
+  chart = Chart(spread)
+  gathering = spread.day.meetings[0]
+  grid = chart.grid(spread.day.meetings, Map.of_pairs([(gathering, "tint-0")])).text()
+  (behind, some(in_front)) = grid.cut_text(`id="meetings"`) else panic("it has two layers")
+  expect behind.contains(chart.bands(gathering, "band tint-0").text())
+  expect behind.count(`"band `) == 3 and not in_front.contains("band")
+  expect in_front.count("'meeting gathering ") == 2 and in_front.count("'meeting'") == 1
+}

@@ -36,7 +36,7 @@ fn picture(actual: Spread, worst: Replay?, stage: Stage, pace: Millis) -> Html {
     {style}{badges}<rect class="backdrop" width="1280" height="720"/>
     {label(title, "title", vec2(32.0, 44.0), 26.0, 820.0)}
     {label(wording.rules(actual, stage.news), "note", vec2(32.0, 70.0), 16.0, 640.0)}
-    {extras}{legend}{stage.chart.grid(actual.day.meetings)}
+    {extras}{legend}{stage.chart.grid(actual.day.meetings, stage.tints)}
     {scenes(actual, worst, stage, pace)}</svg>
 
     """
@@ -87,8 +87,14 @@ fn last_frame(actual: Spread, worst: Replay?, stage: Stage) -> Html {
 
   Stage { plaza, chart, .. } = stage
   var on_plaza = List<Html>(), on_chart = List<Html>()
+  if worst?.canceled is some(lost) and not lost.is_handshake() {
+    on_plaza.push(plaza.picked_out(lost))
+    on_chart.push(chart.picked_out(lost))
+  }
+
   for step in actual.chain_steps() {
-    emphasis: Emphasis = if worst?.canceled == step.meeting() { :key } else { :carried }
+    is_key = worst is some(replay) and step.is_during(replay.canceled)
+    emphasis: Emphasis = if is_key { :key } else { :carried }
     on_plaza.push(plaza.arrow(step, emphasis))
     on_chart.push(chart.arrow(step, emphasis))
   }

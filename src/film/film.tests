@@ -1,4 +1,4 @@
-import ../fixtures { spread_of }
+import ../fixtures { from_a, spread_of }
 import ../input
 import ../model
 import ../spread { Rules }
@@ -19,4 +19,12 @@ test "a name can't become markup" {
   day = input.parse("people: <script>, Q&A\n9:00 <script>, Q&A")
   film = film_of(spread.follow(day, Rules { source: 0, start: 0 }))
   expect not film.contains("<script") and film.contains("Q&amp;A")
+}
+
+test "the replay and the last frame mark each person of a lost gathering, on both sides" {
+  (before, some(frame)) = film_of(from_a("0:00-0:30 A, B, C; 0:40 C, D"))
+      .cut_text(`id="last-frame"`)
+    else panic("it has a last frame")
+  expect before.count(`class="lost absent"`) == 3
+  expect frame.count(`class="lost"`) == 3 and frame.count(`class="carpet lost"`) == 3
 }

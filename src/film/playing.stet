@@ -59,12 +59,13 @@ fn play(spread: Spread, stage: Stage, schedule: Schedule, canceled: Meeting? = n
   Stage { plaza, chart, news, .. } = stage
   floor = if canceled is none { stage.floor } else { stage.replay_floor }
   end = schedule.end()
-  var on_plaza = carpets(floor, stage, schedule), on_chart = List<Html>()
+  var on_plaza = List<Html>(), on_chart = List<Html>()
   if canceled is some(meeting) {
     on_plaza.push(plaza.struck_out(meeting))
     on_chart.push(chart.struck_out(meeting))
   }
 
+  on_plaza.append(carpets(floor, stage, schedule))
   for step in spread.chain_steps() {
     // Two people may stand apart at a reminder that has no beat, so the plaza shows it afterward.
     passed = schedule.beat_of(step)?.pass else end - schedule.pause_length()

@@ -109,8 +109,17 @@ pub fn Plaza.arrow(self, step: Telling, emphasis: Emphasis) -> Html {
 }
 
 pub fn Plaza.struck_out(self, meeting: Meeting) -> Html {
-  (from, bend, to) = @curve(meeting.people[0], meeting.people[1])
-  drawing.struck_out(from, bend, to)
+  Html.join(meeting.neighbors().map(((one, other)) => {
+    (from, bend, to) = @curve(one, other)
+    drawing.struck_out(from, bend, to)
+  }))
+}
+
+// Puts a carpet behind each person in the gathering that mattered most.
+pub fn Plaza.picked_out(self, meeting: Meeting) -> Html {
+  Html.join(meeting.people.map(person => {
+    drawing.box(@home(person) - vec2(36.0, 72.0), vec2(72.0, 86.0), 16.0, "carpet lost")
+  }))
 }
 
 // A curve from home to home. It bends inward, and to one side, so that a reply doesn't cover it.

@@ -59,21 +59,22 @@ def ask(svg, expression):
     return json.loads(urllib.parse.unquote(re.search(r' answer="([^"]*)"', dump.stdout)[1]))
 
 
-def run(names, meetings, *options):
+def run(names, meetings, *options, length=1):
     """Returns the report and the film of a day whose news starts with the first name."""
     lines = [f"people: {name}" for name in names]
-    lines += [f"9:{minute:02} {one}, {other}" for minute, one, other in meetings]
+    for minute, *people in meetings:
+        lines.append(f"9:{minute:02}-9:{minute + length:02} {', '.join(people)}")
     report = subprocess.check_output(
         [os.environ["PROGRAM"], "-", "--from", names[0], "-o", "film.svg", *options],
         input="\n".join(lines), encoding="utf-8")
     return report, pathlib.Path("film.svg").read_text(encoding="utf-8")
 
 
-def check_player(rng):
+def check_player(rng, size=2, length=1):
     """Checks that the browser shows what player.py does, since watch.py relies on that."""
     names = "ABCDEF"
-    meetings = [(rng.randrange(20), *rng.sample(names, 2)) for _ in range(20)]
-    _, svg = run(names, meetings, "--delay", "2", "--forget", "8")
+    meetings = [(rng.randrange(20), *rng.sample(names, size)) for _ in range(20)]
+    _, svg = run(names, meetings, "--delay", "2", "--forget", "8", length=length)
     film = Film("film.svg")
     [(_, end)] = spans(film.scenes[-1].find(SVG + "set"))
 
@@ -135,6 +136,9 @@ if not CHROMIUM:
 for seed in range(3):
     print("seed", seed)
     check_player(random.Random(seed))
+
+print("groups that overlap")
+check_player(random.Random(0), size=3, length=7)
 
 for seed in range(10):
     print("names from seed", seed)

@@ -1,6 +1,6 @@
 #!/bin/sh
-# Runs $PROGRAM on the longest chain that a day can hold, and on a day that's far busier than a
-# lecture needs.
+# Runs $PROGRAM on the longest chain that a day can hold, on a day that's far busier than a
+# lecture needs, and on a timetable whose meetings all have everyone for six hours or more.
 set -eu
 
 awk 'BEGIN {
@@ -26,3 +26,16 @@ awk 'BEGIN {
 "$PROGRAM" crowd --from P0 --delay 10 -o crowd.svg > report
 grep -qF 'Reached 200 of 200 people.' report
 sort crowd | "$PROGRAM" - --from P0 --delay 10 -o - | cmp - crowd.svg
+
+# Every meeting is on a chain, so each is replayed. It takes under a second, and the limit leaves
+# room for a busy machine.
+awk 'BEGIN {
+  everyone = "P0"
+  for (i = 1; i < 30; i++) everyone = everyone ", P" i
+  print "people: " everyone
+  for (end = 900; end < 1000; end++) printf "9:00-%d:%02d %s\n", end / 60, end % 60, everyone
+}' > timetable
+for memory in "" "--forget 2" "--delay 100 --forget 200"; do
+  timeout 10 "$PROGRAM" timetable --from P0 $memory -o timetable.svg > report
+  grep -qF 'Reached 30 of 30 people.' report
+done

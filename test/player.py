@@ -98,6 +98,12 @@ def curves(elements, name):
     return [numbers(path.get("d")) for path in of_class(elements, name) if "Q" in path.get("d")]
 
 
+def boxes(elements, name):
+    corners = [(point(box), point(box, "width", "height"))
+               for box in of_class(elements, name) if box.tag == SVG + "rect"]
+    return [(x, y, x + width, y + height) for (x, y), (width, height) in corners]
+
+
 def cuts(scene):
     """Returns the first and last millisecond of each stretch in which nothing appears or goes."""
     [(begin, end)] = spans(scene.find(SVG + "set"))
@@ -118,7 +124,7 @@ class Film:
         self.root = ElementTree.parse(path).getroot()
         self.scenes = self.root.findall(f"{SVG}g[@display='none']")
 
-        grid = self.root.find(f".//{SVG}g[@id='grid']")
+        self.grid = grid = self.root.find(f".//{SVG}g[@id='grid']")
         self.rows = {label.text: point(label)[1] for label in of_class(grid, "row")}
         self.marks = [numbers(rule.get("d"))[0] for rule in of_class(grid, "rule")
                       if "V" in rule.get("d")]
@@ -230,6 +236,18 @@ class Frame:
         """Returns who each curve of a class runs from and to."""
         return sorted((self.owner((x, y + WAIST)), self.owner((end_x, end_y + WAIST)))
                       for x, y, _, _, end_x, end_y in curves(self.plaza, name))
+
+    def carpets(self):
+        """Returns who is standing on each carpet."""
+        places = {name: self.place(name) for name in self.people}
+        return [{name for name, (x, y) in places.items() if left < x < right and top < y < bottom}
+                for left, top, right, bottom in boxes(self.plaza, "carpet")]
+
+    def chart_bands(self, name):
+        """Returns whose row each band is on, and the minutes that it runs from and to."""
+        film = self.film
+        return sorted((film.row_at((top + bottom) / 2), film.minute_at(left), film.minute_at(right))
+                      for left, top, right, bottom in boxes(self.chart + list(film.grid), name))
 
     def chart_curves(self, name):
         """Returns each curve's minute, and who it runs from and to."""

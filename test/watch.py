@@ -286,15 +286,16 @@ def watch_random_day(rng):
           pace=rng.choice(list(PACES)))
 
 
-for seed in range(150):
-    print("seed", seed)
-    watch_random_day(random.Random(seed))
+if __name__ == "__main__":
+    for seed in range(150):
+        print("seed", seed)
+        watch_random_day(random.Random(seed))
 
-print("a chain that passes through B twice, and back along the way it came")
-watch(random.Random(0), "ABCD", [(0, "A", "B"), (8, "B", "C"), (16, "C", "B"), (24, "B", "D")],
-      source="A", forget=10)
+    print("a chain that passes through B twice, and back along the way it came")
+    watch(random.Random(0), "ABCD", [(0, "A", "B"), (8, "B", "C"), (16, "C", "B"), (24, "B", "D")],
+          source="A", forget=10)
 
-print("a chain that fills the day, in a crowd that the picture has to be scaled for")
-crowd = "ZYXWVUTSRQPONMLKJIHGFEDCBA"
-relay = [(at * 59, crowd[at], crowd[at + 1]) for at in range(25)]
-watch(random.Random(0), crowd, relay, source="Z")
+    print("a chain that fills the day, in a crowd that the picture has to be scaled for")
+    crowd = "ZYXWVUTSRQPONMLKJIHGFEDCBA"
+    relay = [(at * 59, crowd[at], crowd[at + 1]) for at in range(25)]
+    watch(random.Random(0), crowd, relay, source="Z")

@@ -10,10 +10,23 @@ Open tmp/campus.svg in a browser, and reload it to watch again. People walk to t
 light up as the news reaches them, beside a chart of the day. Then the film highlights each chain,
 replays the day without the meeting that mattered most, and stops on the end of the real day.
 
+For seminars and lunches, try examples/timetable.txt with the same options. Members stand together
+while their meeting lasts, and the chart has a band for its span on each of their rows.
+
 ## The list
 
-Name the people, and give each meeting a time and two names. Lines may come in any order, and `#`
-starts a comment. Here Dev misses out, because Cai meets Dev before Cai has heard:
+Name the people, and give each meeting a time or a span, and two names or more. Lines may come in any
+order, and `#` starts a comment.
+
+    people: Ana, Ben, Cai
+    8:45 Ana, Ben              # a handshake, which takes one minute
+    9:00-9:50 Ana, Ben, Cai    # from 9:00 through 9:49
+
+A span may end at 24:00, and meetings may overlap, even for one person. In every minute of a meeting,
+each member who can tell the news tells all the others. A chain marks a stop with `(again)` if that
+person had already been reached.
+
+Here Dev misses out, because Cai meets Dev before Cai has heard:
 
     $ printf 'people: Ana, Ben, Cai, Dev\n9:00 Ana, Ben\n9:10 Cai, Dev\n9:30 Ben, Cai\n' | tmp/main - --from Ana
     A rumor starts with Ana at 09:00.
@@ -38,12 +51,12 @@ starts a comment. Here Dev misses out, because Cai meets Dev before Cai has hear
 | Option | Meaning | Default |
 |-|-|-|
 | `--from NAME` | who starts with the news | required |
-| `--at TIME` | when they get it | their first meeting |
+| `--at TIME` | when they get it | when their first meeting starts |
 | `--delay MINUTES` | from hearing it until it can be retold | any later minute |
 | `--forget MINUTES` | from hearing it until it's forgotten | never |
 | `--news rumor` or `token` | the words and the picture | `rumor` |
 | `-o FILE` | where to save the film, or `-` to print it in place of the report | no film |
-| `--pace 1.5s` | how long each meeting takes on film, from 100ms to 1h | `2s` |
+| `--pace 1.5s` | how long each meeting or wait takes on film, from 100ms to 1h | `2s` |
 
 It exits with 1 for a mistake in the list, 2 for a wrong option or a file that can't be read, and 3
 for output that can't be written. A closed pipe ends it quietly, with 141.

@@ -13,15 +13,16 @@ import ./wording { News }
 
 // Follows news through a day of meetings, and finds the meeting that mattered most.
 data Options {
-  // lines like "people: Ana, Ben" and "09:00 Ana, Ben", or - for standard input
+  // lines like "people: Ana, Ben, Cai", "09:00 Ana, Ben" and "09:00-09:50 Ana, Ben, Cai", or - for
+  // standard input
   file: cli.FileOrDash,
   from: Text,            // who starts with the news
-  at: Text?,             // when they get it (default: at their first meeting)
+  at: Text?,             // when they get it (default: when their first meeting starts)
   delay: Minutes = 0,    // how long after hearing it a person can retell it
   forget: Minutes?,      // how long after hearing it a person forgets it (default: never)
   news: News = :rumor,   // what is spreading
   out: cli.FileOrDash?,  // where to save the film as SVG
-  pace: Pace = 2s,       // how long each meeting takes on film
+  pace: Pace = 2s,       // how long each meeting or wait takes on film
 } where forget != 0, "--forget has to be at least 1"
 
 type Pace = Duration where 100ms <= it <= 1h, "has to be from 100ms to 1h"

@@ -27,6 +27,7 @@ expect_text err 'no such file or folder'
 
 expect_exit 0 "$PROGRAM" --help
 expect_text out usage
+expect_text out '09:00-09:50'
 
 cp in list
 expect_exit 2 "$PROGRAM" - --from Ana -o list < list

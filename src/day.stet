@@ -60,7 +60,13 @@ pub fn Day.new(take names: List<Text>, listed: [Meeting]) -> Day {
   claim every meeting in result.meetings { listed.has(meeting) }
 
   var meetings = Set.of(listed).keys()
-  meetings.sort_by(meeting => meeting.rank())
+  prove is_strict_weak_order(meetings, (one, other) => one.rank() < other.rank())
+  meetings.sort_with((one, other) => one.rank() < other.rank())
+  prove meetings.all_distinct(meeting => meeting)
+  prove every later in 0..meetings.size {
+    every earlier in 0..later { not comes_before(meetings[later], meetings[earlier]) }
+  }
+
   Day { names, meetings }
 }
 

@@ -126,6 +126,8 @@ fn Draft.day(self) -> Day {
   })
 
   prove every index, meeting in meetings { stands_for(meeting, @listed()[index], cast) }
+  prove every index in 0..meetings.size { @listed()[index].names.all_distinct(name => name.key) }
+  prove every index in 0..meetings.size { is_group_from(@listed()[index], @names()) }
   day = Day(cast.map(name => name.spelling), meetings)
   prove are_meetings(meetings, @listed(), cast)
   prove is_day_with(day, cast, @names(), @listed())
@@ -184,8 +186,38 @@ fn parse_names(list: Str) -> List<Name> {
 }
 
 fn NamedMeeting.resolve(self, people: Map<Text, Person>) -> Meeting {
+  proved require every key, one in people {
+    every other_key, other in people {
+      if one == other { key == other_key }
+    }
+  }
+
+  claim succeeds
+    == (@names.all_distinct(name => name.key) and every name in @names { people.has(name.key) })
+  claim if succeeds { result.start == @start and result.end == @end }
+  claim if succeeds {
+    every person in result.people {
+      any name in @names { people.get(name.key) == person }
+    }
+  }
+
+  claim if succeeds {
+    every name in @names {
+      people.get(name.key) is some(person) and result.people.has(person)
+    }
+  }
+
   var members = Set<Person>()
-  for name in @names {
+  for index, name in @names {
+    invariant @names[..index].all_distinct(done => done.key)
+    invariant every person in members {
+      any done in @names[..index] { people.get(done.key) == person }
+    }
+
+    invariant every done in @names[..index] {
+      people.get(done.key) is some(person) and members.has(person)
+    }
+
     person = people.get(name.key) else fail Problem.stranger(name.spelling)
     if not members.add(person) { fail Problem.meets_self(name.spelling) }
   }

@@ -139,6 +139,28 @@ proof fn meetings_are_kept(
   require are_meetings(one, listed, cast), are_meetings(other, shuffled, cast)
 
   claim every meeting in one { other.has(meeting) }
+
+  prove every meeting in one {
+    every twin in other {
+      every named in listed {
+        if stands_for(meeting, named, cast) and stands_for(twin, named, cast) { meeting == twin }
+      }
+    }
+  } by {
+    one_meeting_a_line(meeting, twin, named, cast)
+  }
+}
+
+proof fn one_meeting_a_line(meeting: Meeting, twin: Meeting, named: NamedMeeting, cast: [Name]) {
+  require cast.strictly_sorted((a, b) => a.key < b.key)
+
+  claim if stands_for(meeting, named, cast) and stands_for(twin, named, cast) { meeting == twin }
+
+  if stands_for(meeting, named, cast) and stands_for(twin, named, cast) {
+    prove every person in meeting.people { twin.people.has(person) }
+    prove every person in twin.people { meeting.people.has(person) }
+    same_members_sorted(meeting.people, twin.people, (a, b) => a < b)
+  }
 }
 
 spec fn Draft.names(self) -> [Name] { @names_by_key.entry_list().map(entry => entry.value) }

@@ -58,36 +58,125 @@ pub fn follow(take day: Day, rules: Rules) -> Spread {
   var heard = List.filled(day.names.size, List<Telling>())
   var under_way = List<Size>(), started = 0
   for now in 0..minutes_per_day {
-    under_way.retain(index => now < day.meetings[index].end)
+    invariant is_up_to(heard, now - 1)
+    invariant is_sound(heard, day.meetings, rules)
+    invariant is_complete_before(heard, day.meetings, rules, now)
+    invariant started <= day.meetings.size
+    invariant every at, meeting in day.meetings { (at < started) == (meeting.start < now) }
+    invariant every at in under_way { at < started }
+    invariant every at in 0..started {
+      if now < day.meetings[at].end { under_way.has(at) }
+    }
+
+    under_way.retain(at => now < day.meetings[at].end)
     while started < day.meetings.size and day.meetings[started].start == now {
+      invariant every at, meeting in day.meetings {
+        if at < started { meeting.start <= now } else { now <= meeting.start }
+      }
+
+      invariant every at in under_way { at < started and now < day.meetings[at].end }
+      invariant every at in 0..started {
+        if now < day.meetings[at].end { under_way.has(at) }
+      }
+
       under_way.push(started)
       started += 1
     }
 
-    // The order doesn't matter, since what's heard now can't be told until a later minute.
-    for index in under_way { talk(edit heard, rules, day.meetings[index], now) }
+    hold_meetings(edit heard, day, rules, under_way, now)
   }
 
   Spread { day, rules, heard }
 }
 
+// One minute of the day. The order of its meetings doesn't matter, since what's heard now can't be
+// told until a later minute.
+fn hold_meetings(
+  edit heard: List<List<Telling>>,
+  day: Day,
+  rules: Rules,
+  under_way: [Size],
+  now: Minute,
+) {
+  proved require heard.size == day.names.size and is_up_to(heard, now - 1)
+  proved require is_sound(heard, day.meetings, rules)
+  proved require is_complete_before(heard, day.meetings, rules, now)
+  proved require every at in under_way {
+    at < day.meetings.size and day.meetings[at].start <= now < day.meetings[at].end
+  }
+
+  proved require every at, meeting in day.meetings {
+    if meeting.start <= now < meeting.end { under_way.has(at) }
+  }
+
+  claim heard.size == day.names.size and is_up_to(heard, now)
+  claim is_sound(heard, day.meetings, rules)
+  claim is_complete_before(heard, day.meetings, rules, now + 1)
+
+  for index, at in under_way {
+    invariant is_up_to(heard, now) and grows(old heard, heard, now)
+    invariant is_sound(heard, day.meetings, rules)
+    invariant every done in under_way[..index] { has_talked(heard, rules, day.meetings[done], now) }
+
+    spec before = heard
+    talk(edit heard, rules, day.meetings[at], now)
+    proof growing_keeps_the_past(before, heard, rules, now)
+  }
+
+  proof growing_keeps_the_past(old heard, heard, rules, now)
+}
+
 // One minute of a meeting. There's no need to try every pair: the first member who can tell is the
 // first to tell each of the others, and is told by the second.
 fn talk(edit heard: List<List<Telling>>, rules: Rules, meeting: Meeting, now: Minute) {
+  proved require day.is_among(meeting, heard.size) and meeting.start <= now < meeting.end
+  proved require is_up_to(heard, now)
+
+  claim is_up_to(heard, now) and grows(old heard, heard, now)
+  claim adds_only_from(old heard, heard, rules, meeting)
+  claim has_talked(heard, rules, meeting, now)
+
   first = meeting.people.first_where(person => can_tell(heard, rules, person, now)) else return
-  for listener in meeting.people {
-    if listener != first {
-      record(edit heard, Telling { minute: now, teller: first, listener })
+  second =
+    meeting.people.first_where(person => person > first and can_tell(heard, rules, person, now))
+  prove every person in meeting.people {
+    if knows(heard, rules, person, now) {
+      person == first or (second is some(next) and first < next <= person)
     }
   }
 
-  second = meeting.people.first_where(
-    person => person > first and can_tell(heard, rules, person, now)
-  ) else return
-  record(edit heard, Telling { minute: now, teller: second, listener: first })
+  for index, listener in meeting.people {
+    invariant is_up_to(heard, now) and grows(old heard, heard, now)
+    invariant adds_only_from(old heard, heard, rules, meeting)
+    invariant every told in meeting.people[..index] {
+      if told != first {
+        is_told(heard, first, told, now)
+      } else if second is some(next) {
+        is_told(heard, next, told, now)
+      } else {
+        true
+      }
+    }
+
+    teller = if listener != first { first } else { second else continue }
+    record(edit heard, Telling { minute: now, teller, listener })
+  }
+
+  proof growing_keeps_the_past(old heard, heard, rules, now)
 }
 
+// Keeps one hearing a minute, from the first teller by name.
 fn record(edit heard: List<List<Telling>>, telling: Telling) {
+  proved require telling.listener < heard.size and is_up_to(heard, telling.minute)
+
+  claim is_up_to(heard, telling.minute) and grows(old heard, heard, telling.minute)
+  claim is_told(heard, telling.teller, telling.listener, telling.minute)
+  claim every person, hearings in heard {
+    every step in hearings {
+      (old heard)[person].has(step) or (step == telling and person == telling.listener)
+    }
+  }
+
   edit hearings = heard[telling.listener]
   if edit hearings.last() is some(latest) and latest.minute == telling.minute {
     if telling.teller < latest.teller { latest = telling }

@@ -60,18 +60,88 @@ pub spec fn is_sound(heard: [List<Telling>], meetings: [Meeting], rules: Rules) 
 }
 
 // The listener is told in that minute, by that teller or by one who comes first by name.
-pub spec fn is_heard(heard: [List<Telling>], telling: Telling) -> Bool {
-  telling.listener < heard.size and any step in heard[telling.listener] {
-    step.minute == telling.minute and step.teller <= telling.teller
+pub spec fn is_told(heard: [List<Telling>], teller: Int, listener: Int, now: Int) -> Bool {
+  0 <= listener < heard.size
+    and any step in heard[listener] { step.minute == now and step.teller <= teller }
+}
+
+// Each member who knows the news has told all the others.
+pub spec fn has_talked(heard: [List<Telling>], rules: Rules, meeting: Meeting, now: Int) -> Bool {
+  every teller in meeting.people {
+    every listener in meeting.people {
+      if teller != listener and knows(heard, rules, teller, now) {
+        is_told(heard, teller, listener, now)
+      }
+    }
   }
 }
 
 // No chance to pass the news on is missed, by any pair in any minute of any meeting.
 pub spec fn is_complete(heard: [List<Telling>], meetings: [Meeting], rules: Rules) -> Bool {
-  every telling: Telling {
-    if is_listed(meetings, telling) and knows(heard, rules, telling.teller, telling.minute) {
-      is_heard(heard, telling)
+  is_complete_before(heard, meetings, rules, minutes_per_day)
+}
+
+pub spec fn is_complete_before(
+  heard: [List<Telling>],
+  meetings: [Meeting],
+  rules: Rules,
+  until: Int,
+) -> Bool {
+  every meeting in meetings {
+    every now in meeting.start..meeting.end {
+      if now < until { has_talked(heard, rules, meeting, now) }
     }
+  }
+}
+
+// Everyone's hearings are in order, and none is later than `now`.
+spec fn is_up_to(heard: [List<Telling>], now: Int) -> Bool {
+  every hearings in heard {
+    is_in_order(hearings) and every step in hearings { step.minute <= now }
+  }
+}
+
+// No hearing is lost, unless to an earlier name in its minute, and any new one is at `now`.
+spec fn grows(before: [List<Telling>], after: [List<Telling>], now: Int) -> Bool {
+  before.size == after.size and every person in 0..before.size {
+    (every step in before[person] { is_told(after, step.teller, person, step.minute) })
+      and every step in after[person] { step.minute == now or before[person].has(step) }
+  }
+}
+
+spec fn adds_only_from(
+  before: [List<Telling>],
+  after: [List<Telling>],
+  rules: Rules,
+  meeting: Meeting,
+) -> Bool {
+  before.size == after.size and every person in 0..before.size {
+    every step in after[person] {
+      before[person].has(step)
+        or (step.listener == person
+          and happens_at(step, meeting)
+          and knows(before, rules, step.teller, step.minute))
+    }
+  }
+}
+
+// What's heard in one minute changes nothing about who could tell until then.
+proof fn growing_keeps_the_past(
+  before: [List<Telling>],
+  after: [List<Telling>],
+  rules: Rules,
+  now: Int,
+) {
+  require grows(before, after, now)
+
+  claim every person: Int, minute: Int {
+    if minute <= now {
+      knows(after, rules, person, minute) == knows(before, rules, person, minute)
+    }
+  }
+
+  claim every teller: Int, listener: Int, minute: Int {
+    if is_told(before, teller, listener, minute) { is_told(after, teller, listener, minute) }
   }
 }
 
@@ -121,6 +191,15 @@ proof fn chain_is_heard(spread: Spread, chain: [Telling], index: Int) {
   decreases index
 
   if index > 0 { chain_is_heard(spread, chain, index - 1) }
+  prove knows(spread.heard, spread.rules, chain[index].teller, chain[index].minute)
+  listed_step_is_told(spread, chain[index])
+}
+
+proof fn listed_step_is_told(spread: Spread, step: Telling) {
+  require is_listed(spread.day.meetings, step)
+  require knows(spread.heard, spread.rules, step.teller, step.minute)
+
+  claim is_told(spread.heard, step.teller, step.listener, step.minute)
 }
 
 pub spec fn has_all_meetings_of(more: Spread, fewer: Spread) -> Bool {
@@ -149,23 +228,61 @@ pub proof fn order_is_ignored(names: List<Text>, one: [Meeting], other: [Meeting
   require every meeting in one { day.is_among(meeting, names.size) and other.has(meeting) }
   require every meeting in other { one.has(meeting) }
 
-  claim follow(Day(names, one), rules) == follow(Day(names, other), rules)
+  claim if Day(names, one) returns first and Day(names, other) returns second {
+    follow(first, rules) == follow(second, rules)
+  }
 
-  day.same_meetings_same_day(Day(names, one), Day(names, other))
+  if Day(names, one) returns first and Day(names, other) returns second {
+    day.same_meetings_same_day(first, second)
+  }
+}
+
+// Any two people who are together in some minute of `fewer` are together then in `more`.
+pub spec fn has_all_contacts_of(more: Spread, fewer: Spread) -> Bool {
+  more.rules == fewer.rules and more.heard.size == fewer.heard.size and every step: Telling {
+    if is_listed(fewer.day.meetings, step) { is_listed(more.day.meetings, step) }
+  }
+}
+
+// All that counts is who is with whom in each minute. So a day has the same arrivals and chains as
+// it does when it's written out as a handshake for every pair in every minute.
+pub proof fn grouping_is_ignored(one: Spread, other: Spread, person: Person) {
+  require has_all_contacts_of(one, other), has_all_contacts_of(other, one), person < one.heard.size
+
+  claim one.arrival(person) == other.arrival(person)
+  claim one.chain_to(person) == other.chain_to(person)
+
+  hearings_are_kept(one, other, minutes_per_day)
+  hearings_are_kept(other, one, minutes_per_day)
+  prove every listener in 0..one.heard.size { one.heard[listener] == other.heard[listener] } by {
+    prove every step in one.heard[listener] { other.heard[listener].has(step) }
+    prove every step in other.heard[listener] { one.heard[listener].has(step) }
+    same_members_sorted(one.heard[listener], other.heard[listener], (a, b) => a.minute < b.minute)
+  }
+
+  prove one.heard == other.heard
 }
 
 proof fn hearings_are_kept(fewer: Spread, more: Spread, until: Int) {
-  require has_all_meetings_of(more, fewer), until >= 0
+  require has_all_contacts_of(more, fewer), until >= 0
 
   claim every person in 0..fewer.heard.size {
     every step in fewer.heard[person] {
-      if step.minute < until {
-        any kept in more.heard[person] { kept.minute == step.minute }
-      }
+      if step.minute < until { is_told(more.heard, step.teller, person, step.minute) }
     }
   }
 
   decreases until
 
-  if until > 0 { hearings_are_kept(fewer, more, until - 1) }
+  if until > 0 {
+    hearings_are_kept(fewer, more, until - 1)
+    prove every person in 0..fewer.heard.size {
+      every step in fewer.heard[person] {
+        if step.minute < until { is_told(more.heard, step.teller, person, step.minute) }
+      }
+    } by {
+      prove knows(more.heard, more.rules, step.teller, step.minute)
+      listed_step_is_told(more, step)
+    }
+  }
 }

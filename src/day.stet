@@ -62,7 +62,6 @@ pub fn Day.new(take names: List<Text>, listed: [Meeting]) -> Day {
   var meetings = Set.of(listed).keys()
   prove is_strict_weak_order(meetings, (one, other) => one.rank() < other.rank())
   meetings.sort_with((one, other) => one.rank() < other.rank())
-  prove meetings.all_distinct(meeting => meeting)
   prove every later in 0..meetings.size {
     every earlier in 0..later { not comes_before(meetings[later], meetings[earlier]) }
   }

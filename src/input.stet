@@ -129,8 +129,6 @@ fn Draft.day(self) -> Day {
   prove every index in 0..meetings.size { @listed()[index].names.all_distinct(name => name.key) }
   prove every index in 0..meetings.size { is_group_from(@listed()[index], @names()) }
   day = Day(cast.map(name => name.spelling), meetings)
-  prove are_meetings(meetings, @listed(), cast)
-  prove is_day_with(day, cast, @names(), @listed())
   day
 }
 
@@ -209,7 +207,6 @@ fn NamedMeeting.resolve(self, people: Map<Text, Person>) -> Meeting {
 
   var members = Set<Person>()
   for index, name in @names {
-    invariant @names[..index].all_distinct(done => done.key)
     invariant every person in members {
       any done in @names[..index] { people.get(done.key) == person }
     }

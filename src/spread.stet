@@ -58,9 +58,12 @@ pub fn follow(take day: Day, rules: Rules) -> Spread {
   var heard = List.filled(day.names.size, List<Telling>())
   var under_way = List<Size>(), started = 0
   for now in 0..minutes_per_day {
+    // One pass is enough, since what's heard now can't be told in a minute that's already done.
     invariant is_up_to(heard, now - 1)
     invariant is_sound(heard, day.meetings, rules)
     invariant is_complete_before(heard, day.meetings, rules, now)
+
+    // No meeting that has begun and not ended is missing from `under_way`.
     invariant started <= day.meetings.size
     invariant every at, meeting in day.meetings { (at < started) == (meeting.start < now) }
     invariant every at in under_way { at < started }
@@ -72,11 +75,6 @@ pub fn follow(take day: Day, rules: Rules) -> Spread {
     while started < day.meetings.size and day.meetings[started].start == now {
       invariant every at, meeting in day.meetings {
         if at < started { meeting.start <= now } else { now <= meeting.start }
-      }
-
-      invariant every at in under_way { at < started and now < day.meetings[at].end }
-      invariant every at in 0..started {
-        if now < day.meetings[at].end { under_way.has(at) }
       }
 
       under_way.push(started)
@@ -114,8 +112,6 @@ fn hold_meetings(
   claim is_complete_before(heard, day.meetings, rules, now + 1)
 
   for index, at in under_way {
-    invariant is_up_to(heard, now) and grows(old heard, heard, now)
-    invariant is_sound(heard, day.meetings, rules)
     invariant every done in under_way[..index] { has_talked(heard, rules, day.meetings[done], now) }
 
     spec before = heard

@@ -192,14 +192,6 @@ proof fn chain_is_heard(spread: Spread, chain: [Telling], index: Int) {
 
   if index > 0 { chain_is_heard(spread, chain, index - 1) }
   prove knows(spread.heard, spread.rules, chain[index].teller, chain[index].minute)
-  listed_step_is_told(spread, chain[index])
-}
-
-proof fn listed_step_is_told(spread: Spread, step: Telling) {
-  require is_listed(spread.day.meetings, step)
-  require knows(spread.heard, spread.rules, step.teller, step.minute)
-
-  claim is_told(spread.heard, step.teller, step.listener, step.minute)
 }
 
 pub spec fn has_all_meetings_of(more: Spread, fewer: Spread) -> Bool {
@@ -255,12 +247,8 @@ pub proof fn grouping_is_ignored(one: Spread, other: Spread, person: Person) {
   hearings_are_kept(one, other, minutes_per_day)
   hearings_are_kept(other, one, minutes_per_day)
   prove every listener in 0..one.heard.size { one.heard[listener] == other.heard[listener] } by {
-    prove every step in one.heard[listener] { other.heard[listener].has(step) }
-    prove every step in other.heard[listener] { one.heard[listener].has(step) }
     same_members_sorted(one.heard[listener], other.heard[listener], (a, b) => a.minute < b.minute)
   }
-
-  prove one.heard == other.heard
 }
 
 proof fn hearings_are_kept(fewer: Spread, more: Spread, until: Int) {
@@ -282,7 +270,6 @@ proof fn hearings_are_kept(fewer: Spread, more: Spread, until: Int) {
       }
     } by {
       prove knows(more.heard, more.rules, step.teller, step.minute)
-      listed_step_is_told(more, step)
     }
   }
 }

@@ -4,13 +4,14 @@
 import markup
 import vectors { vec2 }
 import ../clock { Minute }
-import ../day { Meeting, Person }
+import ../day { Day, Meeting, Person }
 import ../spread { Spread, Telling }
 import ../standing
 import ./drawing { Emphasis, Point, label, number, pair }
 
 const frame_size = vec2(620.0, 510.0)
-const names_width = 100.0
+const least_names_width = 100.0
+const name_size = 16.0
 const axis_height = 40.0
 const margin = 24.0
 const least_row_height = 22.0
@@ -23,6 +24,7 @@ pub type Chart {
   first: Int,
   pub readonly last: Int,
   step: Int,
+  names_width: F64,
   bow: F64,
 }
 
@@ -37,15 +39,23 @@ pub fn Chart.new(actual: Spread) -> Chart {
     first: earliest / step * step,
     last: (latest + 1).round_up(step),
     step,
+    names_width: names_width(actual.day),
     // A gathering can have a sheaf of arrows in one minute, so they bow away from the bars that
     // start there.
     bow: if actual.day.has_gatherings() { -40.0 } else { 40.0 },
   }
 }
 
+// Captions may leave out some of a gathering's names, so there the rows make room for long ones.
+fn names_width(day: Day) -> F64 {
+  if not day.has_gatherings() { return least_names_width }
+  widest = day.names.map(name => drawing.width(name, name_size)).max() else panic("someone meets")
+  (widest + margin).clamp(least_names_width, 2.0 * least_names_width)
+}
+
 pub fn Chart.x(self, minute: Int) -> F64 {
   share = F64(minute - @first) / F64(@last - @first)
-  names_width + share * (@size.x - names_width - margin)
+  @names_width + share * (@size.x - @names_width - margin)
 }
 
 fn Chart.y(self, person: Person) -> F64 {
@@ -74,7 +84,13 @@ pub fn Chart.grid(self, meetings: [Meeting], tints: Map<Meeting, Text>) -> Html 
   for person, name in @names {
     parts.push(@bar(person, @first, @last, "rule"))
     parts.push(
-      label(name, "row", vec2(names_width - 18.0, @y(person) + 5.0), 16.0, names_width - 24.0)
+      label(
+        name,
+        "row",
+        vec2(@names_width - 18.0, @y(person) + 5.0),
+        name_size,
+        @names_width - margin,
+      )
     )
   }
 

@@ -1,9 +1,11 @@
 import ../fixtures { from_a }
+import ../input
+import ../spread { Rules }
 
 test "the axis covers the start and every meeting, with room for its labels" (minute: Minute) {
   spread = from_a("{clock.text(minute)} A, B")
   chart = Chart(spread)
-  expect chart.x(0) == names_width
+  expect chart.x(0) == least_names_width
   expect chart.x(minute) < chart.x(chart.last) and chart.x(chart.last) < frame_size.x
   expect chart.x(chart.step) - chart.x(0) >= 60.0
 }
@@ -28,4 +30,10 @@ test "a gathering has a band for each of its people, which is drawn behind the b
   expect behind.contains(chart.bands(gathering, "band tint-0").text())
   expect behind.count(`"band `) == 3 and not in_front.contains("band")
   expect in_front.count("'meeting gathering ") == 2 and in_front.count("'meeting'") == 1
+}
+
+test "on a day with a gathering, a full name keeps its size" {
+  day = input.parse("people: Ana, Bartholomew Okonkwo\n9:00-9:30 Ana, Bartholomew Okonkwo")
+  chart = Chart(spread.follow(day, Rules { source: 0, start: 540 }))
+  expect chart.grid([], Map()).text().contains(`font-size="16">Bartholomew Okonkwo<`)
 }

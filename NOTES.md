@@ -1,7 +1,9 @@
 # Notes
 
 ## Open questions
-None. The owner's answers to the earlier ones are among the rules below.
+- **Should the film act out reminders in the middle of a meeting?** They come every minute, so here
+  they get no turn of their own. They show in the signs and the bars, and those that are on a chain
+  get an arrow: on the chart at their minute, and on the plaza once the day is over.
 
 ## Rules that must always hold
 1. News passes only during a listed meeting, from someone who knows it at that time: they have
@@ -45,10 +47,14 @@ None. The owner's answers to the earlier ones are among the rules below.
 - Meetings in the same minute take turns on film, and a caption or a sign knows nothing of a later
   turn.
 - Members stand together while their meeting lasts, apart from other meetings. Someone who is in two
-  at once is with the teller or the listener whenever news is shown passing.
+  at once is at the one whose turn came last, and so is with the teller or the listener whenever news
+  is shown passing.
+- A meeting has a turn at its start, and in each minute when someone first hears the news there.
+  Everyone who first hears it in one turn lights up together.
 - The clock never runs backward within a scene. Each first hearing is shown at its own minute, with a
   caption that says who tells whom. Only the film may shorten a list of names to "and 26 others".
 - The film's length grows with the meetings and the first hearings, and not with minutes or pairs.
+- A list of nothing but handshakes keeps the smaller lettering, and has no carpets or name tags.
 - After the replay, the film comes back to the real day and stops there.
 - A day of 30 people and 100 meetings, with everyone together for six hours, takes a few seconds at
   most, film included. Huge days may be slow.

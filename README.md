@@ -61,9 +61,11 @@ Here Dev misses out, because Cai meets Dev before Cai has heard:
 It exits with 1 for a mistake in the list, 2 for a wrong option or a file that can't be read, and 3
 for output that can't be written. A closed pipe ends it quietly, with 141.
 
-The film reads well up to about 30 people. There's no limit, but the day is replayed once for each
-meeting that's on an earliest chain. So 1,000 people with 50,000 random meetings take a few seconds,
-and nearly two minutes if a short memory puts almost every meeting on a chain.
+The film reads well up to about 30 people, though a name of more than eight letters or so is then set
+small at its home. 30 people and 100 meetings take a second or so, even if every meeting has everyone
+all day. There's no limit, but the day is replayed once for each meeting that's on an earliest chain.
+So 1,000 people with 50,000 random handshakes take a few seconds, and some minutes if a short memory
+puts almost every one on a chain.
 
 ## What's proved
 
@@ -74,23 +76,28 @@ These hold for any people, meetings, delay and memory, whenever the program give
 - The chain found for each person starts at the source, runs forward in time through listed
   meetings, keeps to the delay and the memory, and ends with that person's arrival.
 - No chain reaches anyone sooner, or reaches someone who is counted as not reached.
+- Two days in which the same people are together in each minute have the same arrivals and chains.
+  So writing a day out as a handshake for every pair in every minute changes neither.
 - The number reached counts the source and everyone who is told, once each.
 - Losing a meeting never brings the news to someone new, or to anyone sooner.
 
 **The meeting that mattered most** (src/replay_spec.stet)
-- The replay lacks just one listed meeting, and that loss changes who is reached, or when.
+- The replay lacks just one listed meeting, for all its people and minutes, and that loss changes who
+  is reached, or when.
 - No other loss would leave fewer people reached, or as many with more minutes of waiting in all.
-  Of the losses that tie on both, it's the earliest, and then the first by name.
+  Of the losses that tie on both, it's the first by start, then by end, and then by names.
 - The verdict that no single meeting's loss would change who is reached, or when, is chosen just
   when that's true. The words of each verdict, and that it's printed and shown, are only tested.
 
 **The order of the lines** (src/input_spec.stet, src/order.stet)
-- A list is accepted just when every line can be read, nobody is named twice, and every meeting is
-  between two of the people. The day then has the people and meetings of those lines, and no others.
-  What a single line means is only tested, and that includes whether it's skipped as a comment.
+- A list is accepted just when every line can be read, nobody is named twice, and each meeting's
+  names are those of different people. The day then has the people and meetings of those lines, and
+  no others. What a single line means is only tested, and that includes its span and whether it's
+  skipped as a comment.
 - Shuffling the lines doesn't change whether the list is accepted. For the same source, start, delay
   and memory, it changes no arrival and no chain, nor the meeting that's named, nor a byte of the
-  report or the film. Working those four settings out from the options is only tested.
+  report or the film. Working those four settings out from the options is only tested, and so is
+  shuffling the names within a line.
 - Repeating a meeting changes no arrival and no chain.
 
 **The film** (src/film/film.stet, figures.stet and tour.stet)
@@ -105,18 +112,26 @@ These hold for any people, meetings, delay and memory, whenever the program give
 
 - Reading a line and the options, and that the program finishes without a panic.
 - Saving the film, and that it never replaces the list or runs into the report (test/files.sh).
+- The time that a full timetable takes (test/large.sh).
 - The report's text. Its tables, chains, counts and verdict are read back, and compared with a slow
   model that tries every chain and every loss.
 - What the film shows as it plays. test/watch.py plays saved films of about 150 days, with a small
   player of its own, and checks that:
   - each turn of the tour has just that person's arrows, from teller to listener, on both the plaza
     and the chart;
-  - each listed meeting has one handshake, and the replay has none for the lost meeting;
+  - on a day of handshakes, each is played once, and the replay has none for the lost one;
   - news hops, and people light up, only in the handshakes where the rules say so;
   - the captions and the signs over people's heads follow from the handshakes shown so far;
   - the chart has every meeting, and bars for just the minutes when each person has the news;
   - each scene ends with the people lit and the arrival times that the report gives, and the last
     frame picks out the meeting that's named and the people who depend on it.
-- That a browser shows the same as that player, at moments throughout three films, and that a chain
+- The same for groups and spans. test/timetables.py plays about 100 such days, and checks that:
+  - members stand together while their meeting lasts, and apart from everyone else;
+  - news hops only between people who stand together, and each first hearing is shown at its own
+    minute, with a caption that says who tells whom;
+  - the clock never runs backward, and a longer meeting makes no longer a film;
+  - the chart has each meeting's people and span, and all of the lost meeting is picked out;
+  - captions and names keep a readable size for a group of 30.
+- That a browser shows the same as that player, at moments throughout four films, and that a chain
   reads forward in any script. test/browser.py uses Chromium, and is skipped if that isn't
   installed. No other browser has been tried.

@@ -1,9 +1,9 @@
 # Notes
 
 ## Open questions
-- **Should the film act out reminders in the middle of a meeting?** They come every minute, so here
-  they get no turn of their own. They show in the signs and the bars, and those that are on a chain
-  get an arrow: on the chart at their minute, and on the plaza once the day is over.
+- **What if one meeting is listed twice, with different titles?** It stays one meeting, since a title
+  mustn't change which is named. Here the list is accepted, and the title that's first by character
+  code is shown, so that the order of the lines can't matter. It could be a mistake instead.
 
 ## Rules that must always hold
 1. News passes only during a listed meeting, from someone who knows it at that time: they have
@@ -16,6 +16,8 @@
 6. The order of the input lines, or of a meeting's names, changes nothing in the report or the film.
 7. Arrivals and chains are exactly those of the same day written out as a handshake for every pair
    in every minute.
+8. Giving a meeting a title changes no arrival, no chain, and not which meeting is named, even in a
+   tie.
 
 ## Other rules
 - A meeting has two or more people, and a minute or a span. A span leaves out its end, which may be
@@ -35,6 +37,11 @@
   a list that runs out comes first. If no meeting is named, there's no replay.
 - Lines with the same people and minutes are one meeting. Any others are separate, and may overlap.
   A meeting is lost whole, and every other one stays.
+- A meeting has a title if any of its lines does. Meetings that share a title stay separate.
+- A title runs from a `[` that begins its line to the first `]`. Its spacing is tidied and its case is
+  kept. It's a mistake if it's empty, unclosed or unprintable, or if no meeting follows it. Brackets
+  anywhere else are part of a name.
+- The report gives a title only for the meeting that mattered most, and always in full.
 - Names match whatever their case and spacing, and can't hold a comma or `#`, which always starts a
   comment. It's a mistake to name someone twice among the people or in one meeting, or to have a
   meeting with a stranger.
@@ -51,6 +58,14 @@
   is shown passing.
 - A meeting has a turn at its start, and in each minute when someone first hears the news there.
   Everyone who first hears it in one turn lights up together.
+- A reminder in the middle of a meeting has no turn. It shows in the signs and the bars, and if it's
+  on a chain it gets an arrow: on the chart at its minute, and on the plaza once the day is over.
+- A title is in the caption of each of its meeting's turns, and stays beside the members while they
+  stand together, even for a handshake. It covers nobody. The replay's heading and the last frame give
+  the lost meeting's title.
+- The film ends a title with "…" if it's over 40 columns, and sooner on the plaza if room is short.
+- No cross on the replay's chart is on the row of someone who wasn't in the lost meeting. Members on
+  neighboring rows share a cross between them, and any other member has one on their own row.
 - The clock never runs backward within a scene. Each first hearing is shown at its own minute, with a
   caption that says who tells whom. Only the film may shorten a list of names to "and 26 others".
 - The film's length grows with the meetings and the first hearings, and not with minutes or pairs.

@@ -258,6 +258,16 @@ class Frame:
         return sorted((self.film.minute_at(x), self.film.row_at(top), self.film.row_at(bottom))
                       for x, top, _, _, _, bottom in paths)
 
+    def crossed_rows(self):
+        """Returns whose rows the chart's crosses reach into."""
+        rules = [numbers(rule.get("d"))[1] for rule in of_class(self.film.grid, "rule")
+                 if "H" in rule.get("d")]
+        rows = dict(zip(self.film.rows, rules, strict=True))
+        centers = [numbers(re.match("M(.*?)m", path.get("d"))[1])[1]
+                   for path in of_class(self.chart, "canceled") if "Q" not in path.get("d")]
+        return {min(rows, key=lambda name: abs(rows[name] - y - reach))
+                for y in centers for reach in (-10.5, 0, 10.5)}
+
     def chart_bars(self, name):
         """Returns whose row each bar is on, and the minutes that it runs from and to."""
         paths = [numbers(path.get("d")) for path in of_class(self.chart, name)]

@@ -171,6 +171,7 @@ def watch(names, meetings, rules):
         frame = Frame(film, cuts(film.scenes[2])[0])
         assert frame.chart_bands("absent") == bands(lost)
         assert frame.chart_curves("canceled") == strokes(lost)
+        assert frame.crossed_rows() == {name for *_, people in lost for name in people}
         assert frame.plaza_curves("canceled") == [stroke[1:] for stroke in strokes(lost)]
     check_last_frame(Frame(film, THE_END), meetings, tables, lost)
     return film
@@ -216,6 +217,10 @@ timetable = {(525, 526, "AB"), (530, 531, "AC"), (540, 590, "ABCDEF"), (540, 630
              (820, 821, "KL")}
 timetable = {(start, end, tuple(people)) for start, end, people in timetable}
 assert length(watch("ABCDEFGHIJKL", timetable, ("A", 525, 15, 120))) < 180_000
+
+print("a lost meeting has outsiders between its members, on the narrowest rows")
+letters = "ABCDEFGHIJKLMNOPQRSTUVWXYZ"
+watch(letters, {(540, 543, tuple("ACEFIZ"))}, ("A", 540, 0, None))
 
 print("a group of 30 stays readable, and takes no longer on film if it lasts all day")
 crowd = tuple(f"Guest{number:02}" for number in range(30))

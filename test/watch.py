@@ -183,6 +183,7 @@ def check_lost_meeting(film, scene, lost):
         assert frame.text("heading") == f"Replay, without {one} and {other} at {clock(minute)}"
         assert frame.plaza_curves("canceled") == [(one, other)]
         assert frame.chart_curves("canceled") == [lost]
+        assert frame.crossed_rows() == {one, other}
 
     caption = f"{clock(minute)} · This time, {one} and {other} don't meet"
     turn = [frame for frame in frames if frame.caption() == caption]

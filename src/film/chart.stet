@@ -151,13 +151,24 @@ pub fn Chart.arrow(self, step: Telling, emphasis: Emphasis) -> Html {
   drawing.arrow(from, bend, to, emphasis)
 }
 
+// No cross may be on an outsider's row. So members on neighboring rows share one between them, and
+// any other member has one on their own row.
 pub fn Chart.struck_out(self, meeting: Meeting) -> Html {
   var parts = meeting.neighbors().map(((one, other)) => {
     (from, bend, to) = @curve(one, other, meeting.start)
-    drawing.struck_out(from, bend, to)
+    if other == one + 1 {
+      drawing.struck_out(from, bend, to)
+    } else {
+      drawing.dashed(from, bend, to)
+    }
   })
 
   if not meeting.is_handshake() { parts.push(@bands(meeting, "lost absent")) }
+  for person in meeting.people {
+    has_neighbor = meeting.people.any(other => (other - person).abs() == 1)
+    if not has_neighbor { parts.push(drawing.cross(@point(person, meeting.start))) }
+  }
+
   Html.join(parts)
 }
 

@@ -54,11 +54,20 @@ pub fn heading(text: Str) -> Html { label(text, "heading", vec2(1248.0, 72.0), 1
 
 // A dashed curve with a cross at its middle, for a meeting that doesn't happen.
 pub fn struck_out(from: Point, bend: Point, to: Point) -> Html {
-  middle = from.mix(to, 0.5).mix(bend, 0.5)
+  Html.join([dashed(from, bend, to), cross(from.mix(to, 0.5).mix(bend, 0.5))])
+}
+
+pub fn dashed(from: Point, bend: Point, to: Point) -> Html {
   """
     <path class="erased" d="M{pair(from)}Q{pair(bend)} {pair(to)}"/>
     <path class="canceled" stroke-dasharray="2 7" d="M{pair(from)}Q{pair(bend)} {pair(to)}"/>
-    <path class="canceled" d="M{pair(middle)}m-9-9 18 18m0-18-18 18"/>
+
+    """
+}
+
+pub fn cross(center: Point) -> Html {
+  """
+    <path class="canceled" d="M{pair(center)}m-9-9 18 18m0-18-18 18"/>
 
     """
 }

@@ -11,7 +11,14 @@ pub data Meeting { start: Minute, end: End, people: Members } where start < end
 pub type Members = List<Person>
   where it.size >= 2 and every at in 1..it.size { it[at - 1] < it[at] }
 
-pub type Day { pub readonly names: List<Text>, pub readonly meetings: List<Meeting> }
+// A title is no part of its meeting, so that it can't tell two lines apart or break a tie.
+pub data Title { meeting: Meeting, text: Text }
+
+pub type Day {
+  pub readonly names: List<Text>,
+  pub readonly meetings: List<Meeting>,
+  pub readonly titles: List<Title>,
+}
   claim every meeting in @meetings { is_among(meeting, @names.size) }
   claim every later in 0..@meetings.size {
     every earlier in 0..later { comes_before(@meetings[earlier], @meetings[later]) }
@@ -51,8 +58,10 @@ pub fn Meeting.lasts(self) -> Bool { @end - @start > 1 }
 // What a day's meetings are sorted by.
 pub fn Meeting.rank(self) -> (Minute, End, [Person]) { (@start, @end, @people[..]) }
 
-// Puts the meetings in one fixed order, whatever order they came in, and drops repeats.
-pub fn Day.new(take names: List<Text>, listed: [Meeting]) -> Day {
+fn Title.rank(self) -> ((Minute, End, [Person]), Str) { (@meeting.rank(), @text[..]) }
+
+// Puts the meetings and titles in one fixed order, whatever order they came in, and drops repeats.
+pub fn Day.new(take names: List<Text>, listed: [Meeting], given: [Title] = []) -> Day {
   require every meeting in listed { meeting.people.all(person => person < names.size) }
 
   claim result.names == old names
@@ -66,11 +75,20 @@ pub fn Day.new(take names: List<Text>, listed: [Meeting]) -> Day {
     every earlier in 0..later { not comes_before(meetings[later], meetings[earlier]) }
   }
 
-  Day { names, meetings }
+  var titles = Set.of(given).keys()
+  titles.sort_with((one, other) => one.rank() < other.rank())
+  Day { names, meetings, titles }
 }
 
+// The canceled meeting keeps its title, for the replay to call it by.
 pub fn Day.without(self, canceled: Meeting) -> Day {
-  Day { names: @names, meetings: @meetings.filter(meeting => meeting != canceled) }
+  Day { names: @names, meetings: @meetings.filter(meeting => meeting != canceled), titles: @titles }
+}
+
+// If a meeting's lines give it several titles, this is the first by character code.
+pub fn Day.title_of(self, meeting: Meeting) -> Str? {
+  title = try @titles.get(@titles.partition_point(title => title.meeting.rank() < meeting.rank()))
+  if title.meeting == meeting { title.text } else { none }
 }
 
 // A gathering is any meeting that's larger or longer than a handshake.

@@ -2,10 +2,10 @@
 //
 //   people: Ana, Ben, Cai   # a comment
 //   09:00 Ana, Ben
-//   09:10-10:00 Ana, Ben, Cai
+//   [Seminar] 09:10-10:00 Ana, Ben, Cai
 import unicode
 import ./clock { End, Minute }
-import ./day { Day, Meeting, Person }
+import ./day { Day, Meeting, Person, Title }
 
 part input_spec
 
@@ -23,6 +23,10 @@ pub type Problem =
   | named_twice(Text)
   | stranger(Text)
   | meets_self(Text)
+  | unclosed_title
+  | empty_title
+  | unprintable_title
+  | stray_title
 
 pub fn Problem.message(self) -> Text {
   match self {
@@ -37,13 +41,18 @@ pub fn Problem.message(self) -> Text {
     :named_twice(name) => "{name} is already one of the people"
     :stranger(name) => "{name} isn't on any \"people:\" line"
     :meets_self(name) => "{name} is named twice in this meeting"
+    :unclosed_title => `a title needs a "]" to end it, before any "#"`
+    :empty_title => "a title is empty"
+    :unprintable_title => "a title has a character that can't be printed"
+    :stray_title => `a title goes before a meeting's time, as in "[Seminar] 09:00 Ana, Ben"`
   }
 }
 
 // Two names are the same person's if they have the same key.
 data Name { key: Text, spelling: Text }
 
-data NamedMeeting { start: Minute, end: End, names: List<Name> } where start < end, names.size >= 2
+data NamedMeeting { start: Minute, end: End, names: List<Name>, title: Text? }
+  where start < end, names.size >= 2
 
 // What one line says, whatever the others do.
 type Line = blank | people(List<Name>) | meeting(NamedMeeting)
@@ -128,8 +137,18 @@ fn Draft.day(self) -> Day {
   prove every index, meeting in meetings { stands_for(meeting, @listed()[index], cast) }
   prove every index in 0..meetings.size { @listed()[index].names.all_distinct(name => name.key) }
   prove every index in 0..meetings.size { is_group_from(@listed()[index], @names()) }
-  day = Day(cast.map(name => name.spelling), meetings)
+  day = Day(cast.map(name => name.spelling), meetings, @titles(meetings))
   day
+}
+
+// `meetings` has one for each of the draft's, in the same order.
+fn Draft.titles(self, meetings: [Meeting]) -> List<Title> {
+  var titles = List<Title>()
+  for index, meeting in meetings {
+    if @meetings[index].1.title is some(text) { titles.push(Title { meeting, text }) }
+  }
+
+  titles
 }
 
 fn parse_line(line: Str) -> Line {
@@ -143,14 +162,32 @@ fn parse_line(line: Str) -> Line {
   if content.cut(':') is (label, some(list)) and label.equals_no_case_ascii("people") {
     :people(parse_names(list))
   } else if content[0].is_digit() {
-    (time, list) = content.cut(' ')
-    (start, end) = parse_minutes(time)
-    names = parse_names(list else fail Problem.too_few_names)
-    if names.size < 2 { fail Problem.too_few_names }
-    :meeting(NamedMeeting { start, end, names })
+    :meeting(parse_meeting(content, none))
+  } else if content.strip_prefix("[") is some(opened) {
+    :meeting(parse_titled_meeting(opened))
   } else {
     fail Problem.unknown_line
   }
+}
+
+// Reads what follows the "[" that begins a line.
+fn parse_titled_meeting(opened: Str) -> NamedMeeting {
+  (inside, some(after)) = opened.cut(']') else fail Problem.unclosed_title
+  title = inside.trim()
+  if title.is_empty() { fail Problem.empty_title }
+  if title.chars.any(char => char.is_unsafe_to_print()) { fail Problem.unprintable_title }
+
+  rest = after.trim()
+  if rest.is_empty() or not rest[0].is_digit() { fail Problem.stray_title }
+  parse_meeting(rest, title)
+}
+
+fn parse_meeting(content: Str, take title: Text?) -> NamedMeeting {
+  (time, list) = content.cut(' ')
+  (start, end) = parse_minutes(time)
+  names = parse_names(list else fail Problem.too_few_names)
+  if names.size < 2 { fail Problem.too_few_names }
+  NamedMeeting { start, end, names, title }
 }
 
 // Reads a span such as "9:00-9:50", or a time, which stands for a span of one minute.

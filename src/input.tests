@@ -57,8 +57,37 @@ test "lines are one meeting just if they have the same people and minutes" {
     == [Meeting([0, 1], 540, 541), Meeting([0, 1, 2], 540, 541), Meeting([0, 1, 2], 540, 1440)]
 }
 
+fn title_from(lines: Str) -> Text? {
+  day = parse("people: Ana, Ben\n{lines}")
+  expect day.meetings == [Meeting.between(0, 1, 540)]
+  day.title_of(day.meetings[0])
+}
+
+test "a title runs to the first closing bracket, with its spacing tidied and its case kept" {
+  expect title_from("\u{feff} [ LAB\t2,\u{a0} [east ]9:00 Ana, Ben # [no]") == "LAB 2, [east"
+  expect title_from("[people: Cai] 9:00 Ana, Ben") == "people: Cai"
+  expect title_from("9:00 Ana, Ben # [no]") is none
+}
+
+test "a meeting that's listed again stays one, and has the first of its titles in any order" {
+  expect title_from(
+    each("[Lab] 9:00 Ana, Ben\n9:00 Ben, Ana", "9:00 Ana, Ben\n[Lab] 9:00 Ben, Ana")
+  ) == "Lab"
+  (one, other) = each(("Art", "Zoo"), ("Zoo", "Art"), ("Art", "Art"), ("art", "Art"))
+  expect title_from("[{one}] 9:00 Ana, Ben\n[{other}] 9:00-9:01 Ben, Ana") == "Art"
+}
+
+test "a title has to be closed, have something printable in it, and come before a meeting" {
+  expect problem_with(each("[", "[Lab 9:00 Ana, Ben", "[Lab #2] 9:00 Ana, Ben")) == :unclosed_title
+  expect problem_with(each("[] 9:00 Ana, Ben", "[ \t\u{a0}] 9:00 Ana, Ben")) == :empty_title
+  expect problem_with("[L{each("\u{1b}", "\u{202e}")}ab] 9:00 Ana, Ben") == :unprintable_title
+  expect problem_with(each("[Lab]", "[Lab] people: Cai", "[A] [B] 9:00 Ana, Ben")) == :stray_title
+  expect problem_with("[Lab] 9:00 Ana") == :too_few_names
+}
+
 test "damaged input is read or refused, without a panic" (position: u8, noise: Text) {
-  var text = "people: Ana, Ben, Cai # all\n09:00 Ana, Ben\n9:30-9:45 Cai, Ben, Ana\n"
+  var text =
+    "people: Ana, Ben, Cai # all\n09:00 Ana, Ben\n9:30-9:45 Cai, Ben, Ana\n[Tea] 9:50 Ana, Cai\n"
   text.insert(Int(position) % text.size, noise)
   _ = parse(text) catch mistake { expect 1 <= mistake.line_number <= text.lines().size }
 }
@@ -75,6 +104,10 @@ test "each mistake has its own message" {
     "people: \u{1b}",
     "people: ANA",
     "9:00 Ana, ana",
+    "[Lab 9:00 Ana, Ben",
+    "[] 9:00 Ana, Ben",
+    "[\u{1b}] 9:00 Ana, Ben",
+    "[Lab] people: Cai",
   ]
   expect lines.map(line => problem_with(line)?.message() else "accepted") == [
     `expected a line like "people: Ana, Ben" or "09:00 Ana, Ben"`,
@@ -87,6 +120,10 @@ test "each mistake has its own message" {
     "a name has a character that can't be printed",
     "ANA is already one of the people",
     "ana is named twice in this meeting",
+    `a title needs a "]" to end it, before any "#"`,
+    "a title is empty",
+    "a title has a character that can't be printed",
+    `a title goes before a meeting's time, as in "[Seminar] 09:00 Ana, Ben"`,
   ]
 }
 

@@ -10,6 +10,7 @@ pub data Case {
   start: Int,
   delay: Int,
   memory: Int?,
+  titles: Map<Int, Text> = Map(),  // by position in `lines`
 }
 
 // The times are crowded together, so that ties, repeats and near misses are common.
@@ -53,6 +54,23 @@ pub fn random_timetable(seed: u32) -> Case {
 // A day of handshakes or a timetable.
 pub fn any_case(seed: u32) -> Case {
   if seed % 3 == 0 { random_case(seed) } else { random_timetable(seed) }
+}
+
+// The same day with titles on most of its lines. There are few, so that they're often shared.
+pub fn Case.titled(self, seed: u32) -> Case {
+  choices = [
+    "Lunch",
+    "lunch",
+    "Art",
+    "9:00 club, room 2",
+    "A title that is too long for the film to show in full",
+  ]
+  var rng = random.new(seed +% 2), titles = Map<Int, Text>()
+  for at in 0..@lines.size {
+    if rng.below(3) > 0 { titles[at] = choices[rng.below(choices.size)] }
+  }
+
+  Case { ..self, titles }
 }
 
 pub fn name(person: Int) -> Text { "P{person}" }
@@ -111,6 +129,11 @@ pub fn Case.arrivals(self) -> Map<Int, Int> {
 
 fn Line.tidied(self) -> Line { Line { ..self, people: @people.sorted() } }
 
+// The first by character code of the titles on a meeting's lines.
+pub fn Case.title_of(self, line: Line) -> Text? {
+  @titles.keys().filter(at => @lines[at].tidied() == line.tidied()).map(at => @titles[at]).min()
+}
+
 // The case without one meeting, however often and in whatever order of names it's listed.
 pub fn Case.without(self, lost: Line) -> Case {
   Case { ..self, lines: @lines.filter(kept => kept.tidied() != lost.tidied()) }
@@ -140,7 +163,7 @@ pub fn Case.worst_loss(self) -> Loss? {
 pub fn Case.file(self, order_seed: u32) -> Text {
   var rng = random.new(order_seed)
   var lines = List.filled_by(@people_count, person => "people: {name(person)}")
-  for line in @lines {
+  for at, line in @lines {
     var names = line.people.map(person => name(person))
     rng.shuffle(edit names)
     end = if line.end == line.start + 1 and rng.below(2) == 0 {
@@ -149,7 +172,8 @@ pub fn Case.file(self, order_seed: u32) -> Text {
       "-0:{line.end.zero_pad(2)}"
     }
 
-    lines.push("0:{line.start.zero_pad(2)}{end} {names.join(", ")}")
+    title = if @titles.get(at) is some(text) { "[{text}] " } else { "" }
+    lines.push("{title}0:{line.start.zero_pad(2)}{end} {names.join(", ")}")
   }
 
   rng.shuffle(edit lines)

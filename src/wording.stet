@@ -34,7 +34,8 @@ pub fn tally(day: Day, reached: Int) -> Text {
 }
 
 pub fn meeting(day: Day, meeting: Meeting, room: Int? = none) -> Text {
-  "{names(day, meeting.people, room)} {when(meeting)}"
+  words = "{names(day, meeting.people, room)} {when(meeting)}"
+  if day.title_of(meeting) is some(title) { "{title} ({words})" } else { words }
 }
 
 // Such as "Ana, Ben and Cai". The film has only so much `room`, in columns, so there the end of a

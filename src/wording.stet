@@ -33,10 +33,23 @@ pub fn tally(day: Day, reached: Int) -> Text {
   "Reached {reached.with_commas()} of {day.names.size.with_noun("person", "people")}"
 }
 
+// On film, a title takes up to half of the `room` that the names would have had.
 pub fn meeting(day: Day, meeting: Meeting, room: Int? = none) -> Text {
-  words = "{names(day, meeting.people, room)} {when(meeting)}"
-  if day.title_of(meeting) is some(title) { "{title} ({words})" } else { words }
+  title = day.title_of(meeting) else return who_and_when(day, meeting, room)
+  columns = room else return "{title} ({who_and_when(day, meeting, none)})"
+  left = max(columns - unicode.display_width(title), columns / 2)
+  "{short_title(title)} ({who_and_when(day, meeting, left)})"
 }
+
+fn who_and_when(day: Day, meeting: Meeting, room: Int?) -> Text {
+  "{names(day, meeting.people, room)} {when(meeting)}"
+}
+
+// The most columns that a title takes on film.
+pub const room_for_title = 40
+
+// A title for a caption or a heading.
+pub fn short_title(title: Str) -> Text { anchored(unicode.truncate(title, room_for_title)) }
 
 // Such as "Ana, Ben and Cai". The film has only so much `room`, in columns, so there the end of a
 // long list becomes "and 26 others".
@@ -57,7 +70,7 @@ fn listed(names: [Text]) -> Text {
   if last == 0 { names[0] } else { "{names[..last].join(", ")} and {names[last]}" }
 }
 
-fn when(meeting: Meeting) -> Text {
+pub fn when(meeting: Meeting) -> Text {
   start = clock.text(meeting.start)
   if meeting.lasts() { "from {start} to {clock.text(meeting.end)}" } else { "at {start}" }
 }
@@ -95,11 +108,13 @@ pub fn stops(spread: Spread, person: Person) -> List<Text> {
   stops
 }
 
-// A name for a line of names, times and arrows. One that's written from right to left would take
-// its neighbors with it and turn a chain around, so it gets a left-to-right mark on each side.
-pub fn anchored_name(day: Day, person: Person) -> Text {
-  name = day.names[person]
-  if name.chars.any(char => is_right_to_left(char)) { "\u{200e}{name}\u{200e}" } else { name }
+// A name for a line of names, times and arrows.
+pub fn anchored_name(day: Day, person: Person) -> Text { anchored(day.names[person]) }
+
+// Text that's written from right to left would take its neighbors with it and turn a chain around,
+// so it gets a left-to-right mark on each side.
+fn anchored(text: Str) -> Text {
+  if text.chars.any(char => is_right_to_left(char)) { "\u{200e}{text}\u{200e}" } else { text }
 }
 
 // The blocks that Unicode keeps for Hebrew, Arabic and other such scripts.

@@ -28,3 +28,15 @@ test "the replay and the last frame mark each person of a lost gathering, on bot
   expect before.count(`class="lost absent"`) == 3
   expect frame.count(`class="lost"`) == 3 and frame.count(`class="carpet lost"`) == 3
 }
+
+test "the replay and the last frame give the lost meeting's title" {
+  (before, some(frame)) = film_of(from_a("[Q&A <b>] 0:00-0:30 A, B, C; [Tea] 0:40 C, D"))
+      .cut_text(`id="last-frame"`)
+    else panic("it has a last frame")
+  title = "Q&amp;A &lt;b&gt;"
+  expect before.contains(">Replay, without {title} from 00:00 to 00:30<")
+  expect before.contains(">Now the same day, without {title} (A, B and C from 00:00 to 00:30).<")
+  expect before.contains(">00:00 · {title} · This time, A, B and C don")
+  expect frame.contains("mattered most: {title} (A, B and C from 00:00 to 00:30). Without it")
+  expect not before.contains("<b>") and not frame.contains("Tea")
+}

@@ -10,8 +10,9 @@ import ./schedule { Schedule }
 pub fn of_beat(spread: Spread, schedule: Schedule, position: Int, news: News) -> Text {
   (from, to) = schedule.minutes_run(position)
   match schedule.slots[position].action {
-    :meet(meeting) => "{clock.text(to)} · {story_of(spread, schedule, position, meeting, news)}"
-    :skip(meeting) => "{clock.text(to)} · This time, {names(spread, meeting.people)} don't meet"
+    :meet(meeting) => "{clock.text(to)} · {titled(spread, meeting, story_of(spread, schedule, position, meeting, news))}"
+    :skip(meeting) =>
+      "{clock.text(to)} · {titled(spread, meeting, who_stays_away(spread, meeting))}"
     :wait => "{clock.text(from)} to {clock.text(to)} · {who_stays(spread, from)}"
   }
 }
@@ -20,11 +21,20 @@ fn names(spread: Spread, people: [Person]) -> Text {
   wording.names(spread.day, people, room_for_names)
 }
 
+fn titled(spread: Spread, meeting: Meeting, story: Str) -> Text {
+  title = spread.day.title_of(meeting) else return story
+  "{wording.short_title(title)} · {story}"
+}
+
+fn who_stays_away(spread: Spread, meeting: Meeting) -> Text {
+  "This time, {names(spread, meeting.people)} don't meet"
+}
+
 fn who_stays(spread: Spread, now: Int) -> Text {
   under_way =
     spread.day.meetings.filter(meeting => meeting.lasts() and meeting.start <= now < meeting.end)
   [only] = under_way else return "{under_way.size.with_commas()} meetings go on"
-  "{names(spread, only.people)} stay together"
+  titled(spread, only, "{names(spread, only.people)} stay together")
 }
 
 // The caption is about whoever comes closest to passing the news on.

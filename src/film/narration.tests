@@ -49,3 +49,23 @@ test "a list of names is shortened to fit, but a pair never is" {
     == ["A, B, C, D and E", "A, B, C, D and E", "A and 4 others", "A and 4 others"]
   expect wording.names(day, [0, 1], 3) == "A and B"
 }
+
+test "a title is in the captions of its own meeting, and of no other" {
+  expect captions(from_a("0:00 A, B; [Lab] 0:02-0:09 B, C; [Hi] 0:20 C, D", delay: 5)) == [
+    "00:00 · A passes it to B",
+    "00:02 · Lab · B meets C, too soon to pass it on",
+    "00:02 to 00:05 · Lab · B and C stay together",
+    "00:05 · Lab · B passes it to C",
+    "00:05 to 00:09 · Lab · B and C stay together",
+    "00:20 · Hi · C passes it to D",
+  ]
+}
+
+test "a caption shortens a long title, and keeps a right-to-left one in its place" {
+  (title, shown) = each(
+    ("x".repeat(40), "x".repeat(40)),
+    ("x".repeat(41), "x".repeat(39) + "…"),
+    ("חוג", "\u{200e}חוג\u{200e}"),
+  )
+  expect captions(from_a("[{title}] 0:00 A, B")) == ["00:00 · {shown} · A passes it to B"]
+}

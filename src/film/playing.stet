@@ -33,14 +33,22 @@ pub fn replayed_day(actual: Spread, replay: Replay, stage: Stage, schedule: Sche
   proved require is_verdict(actual, replay)
 
   meeting = wording.meeting(actual.day, replay.canceled, tight_room_for_names)
+
+  // The heading has no room for both a title and names.
+  (in_heading, in_caption) = if actual.day.title_of(replay.canceled) is some(title) {
+    ("{wording.short_title(title)} {wording.when(replay.canceled)}", meeting)
+  } else {
+    (meeting, "the meeting of {meeting}")
+  }
+
   position =
     schedule.slots.find_where(slot => slot.action is :skip(_)) else panic("it keeps its beat")
   Html.join([
     play(replay.spread, stage, schedule, canceled: replay.canceled),
-    drawing.heading("Replay, without {meeting}"),
+    drawing.heading("Replay, without {in_heading}"),
     caption(replay.spread, schedule, position, stage.news),
     bookends(
-      "Now the same day, without the meeting of {meeting}.",
+      "Now the same day, without {in_caption}.",
       wording.verdict(actual, replay, tight_room_for_names),
       schedule,
     ),

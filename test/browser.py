@@ -1,5 +1,6 @@
 #!/usr/bin/env python3
 """Opens the films that $PROGRAM saves in Chromium, to see what an audience would."""
+import itertools
 import json
 import math
 import os
@@ -59,11 +60,12 @@ def ask(svg, expression):
     return json.loads(urllib.parse.unquote(re.search(r' answer="([^"]*)"', dump.stdout)[1]))
 
 
-def run(names, meetings, *options, length=1):
+def run(names, meetings, *options, length=1, titles=()):
     """Returns the report and the film of a day whose news starts with the first name."""
     lines = [f"people: {name}" for name in names]
-    for minute, *people in meetings:
-        lines.append(f"9:{minute:02}-9:{minute + length:02} {', '.join(people)}")
+    for at, (minute, *people) in enumerate(meetings):
+        title = f"[{titles[at % len(titles)]}] " if titles else ""
+        lines.append(f"{title}9:{minute:02}-9:{minute + length:02} {', '.join(people)}")
     report = subprocess.check_output(
         [os.environ["PROGRAM"], "-", "--from", names[0], "-o", "film.svg", *options],
         input="\n".join(lines), encoding="utf-8")
@@ -98,6 +100,27 @@ def check_player(rng, size=2, length=1):
         for name, (is_lit, *place) in zip(frame.people, view["people"], strict=True):
             assert is_lit == (name in frame.lit()), time
             assert math.dist(place, frame.place(name)) < 1, time
+
+
+def check_titles(rng, size, length):
+    """Checks that in the browser's own font, a title touches no figure, name or other title."""
+    names = ["Ana", "Bartholomew", "Cai", "Dev", "Esi", "Finn", "Gus", "Hana", "Ivo"]
+    meetings = [(rng.randrange(20), *rng.sample(names, size)) for _ in range(12)]
+    titles = ["Seminar", "W" * 60, "m" * 60, "FIELD TRIP TO THE MUSEUM OF MODERN ART", "研究会" * 9,
+              "Шумный семинар по общей химии"]
+    _, svg = run(names, meetings, length=length, titles=titles)
+    [(_, end)] = spans(Film("film.svg").scenes[0].find(SVG + "set"))
+    views = ask(svg, f"""{list(range(5950, int(end) - 4000, 2000))}.map(time => (seek(time),
+        shown("text, .person > *").filter(part => part.getBBox).map(part => {{
+          const box = part.getBoundingClientRect();
+          return [part.matches(".banner"), box.left, box.top, box.right, box.bottom];
+        }})))""")
+    for view in views:
+        assert any(is_title for is_title, *_ in view)
+        for one, other in itertools.permutations(view, 2):
+            across = min(one[3], other[3]) - max(one[1], other[1])
+            down = min(one[4], other[4]) - max(one[2], other[2])
+            assert not one[0] or across <= 0 or down <= 0, (one, other)
 
 
 def check_reading_order(names):
@@ -139,6 +162,10 @@ for seed in range(3):
 
 print("groups that overlap")
 check_player(random.Random(0), size=3, length=7)
+
+for size, length in [(2, 1), (2, 7), (4, 7)]:
+    print("titles of", size, "people for", length, "minutes")
+    check_titles(random.Random(0), size, length)
 
 for seed in range(10):
     print("names from seed", seed)

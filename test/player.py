@@ -243,6 +243,15 @@ class Frame:
         return [{name for name, (x, y) in places.items() if left < x < right and top < y < bottom}
                 for left, top, right, bottom in boxes(self.plaza, "carpet")]
 
+    def banners(self):
+        """Returns each title on the plaza, with about the box that its letters fill."""
+        found = []
+        for label in of_class(self.plaza, "banner"):
+            (x, y), size = point(label), float(label.get("font-size"))
+            reach = 0.25 * size * len(label.text)
+            found.append((label.text, (x - reach, y - 0.8 * size, x + reach, y + 0.2 * size)))
+        return found
+
     def chart_bands(self, name):
         """Returns whose row each band is on, and the minutes that it runs from and to."""
         film = self.film

@@ -1,12 +1,12 @@
 // Where the people at one meeting stand, in the middle of the plaza and clear of other meetings.
 import vectors { vec2 }
-import ../day { Meeting, Person }
+import ../day { Day, Meeting, Person }
+import ./banner { Banner }
 import ./drawing { Point }
-import ./plaza { Plaza, arm_reach }
+import ./plaza { Plaza, arm_reach, head_room }
 
 const gap = 36.0
 const padding = 10.0
-const head_room = 92.0  // for a figure and the sign over it
 const middle = vec2(0.0, -10.0)
 
 pub data Area { center: Point, size: Point }
@@ -23,34 +23,58 @@ fn apart(one: Point, other: Point) -> Point {
   vec2((one.x - other.x).abs(), (one.y - other.y).abs())
 }
 
-pub data Circle { meeting: Meeting, area: Area, spots: Map<Person, Point> }
+pub data Circle { meeting: Meeting, area: Area, spots: Map<Person, Point>, banner: Banner? }
 
 // Gives each party a circle. They keep the ones that they had, unless a new one would then be too
 // far out, in which case everyone closes ranks.
-pub fn arrange(plaza: Plaza, parties: Map<Meeting, List<Person>>, had: [Circle]) -> List<Circle> {
+pub fn arrange(
+  plaza: Plaza,
+  day: Day,
+  parties: Map<Meeting, List<Person>>,
+  had: [Circle],
+) -> List<Circle> {
   kept =
     had.filter(circle => parties.get(circle.meeting) is some(present) and circle.suits(present))
-  circles = completed(plaza, parties, kept)
+  circles = completed(plaza, day, parties, kept)
   is_too_wide = circles[kept.size..].any(circle => not plaza.is_readable_with(circle.area.reach()))
-  if is_too_wide { completed(plaza, parties, []) } else { circles }
+  if is_too_wide { completed(plaza, day, parties, []) } else { circles }
 }
 
 // Adds a circle for each party that lacks one, with the largest first.
 fn completed(
   plaza: Plaza,
+  day: Day,
   parties: Map<Meeting, List<Person>>,
   take circles: List<Circle>,
 ) -> List<Circle> {
   for meeting in parties.keys().sorted_by(meeting => -parties[meeting].size) {
     if circles.any(circle => circle.meeting == meeting) { continue }
-    circles.push(Circle(plaza, meeting, parties[meeting], circles.map(circle => circle.area)))
+    others = circles.map(circle => circle.area)
+    circles.push(
+      Circle(
+        plaza,
+        meeting,
+        parties[meeting],
+        others,
+        day.title_of(meeting),
+        plaza.banner_room(parties.size),
+      )
+    )
   }
 
   circles
 }
 
-// Finds room beside the other circles for those of a meeting's people who are present.
-fn Circle.new(plaza: Plaza, meeting: Meeting, present: [Person], others: [Area]) -> Circle {
+// Finds room beside the other circles for those of a meeting's people who are present, with any
+// title over their heads. That may be as wide as they are, or as `banner_room` if that's more.
+fn Circle.new(
+  plaza: Plaza,
+  meeting: Meeting,
+  present: [Person],
+  others: [Area],
+  title: Str?,
+  banner_room: F64,
+) -> Circle {
   var spots = if meeting.is_handshake() {
     face_to_face(plaza, meeting)
   } else {
@@ -63,9 +87,18 @@ fn Circle.new(plaza: Plaza, meeting: Meeting, present: [Person], others: [Area])
     size.y = max(size.y, spot.y - head_room + row_height(plaza))
   }
 
+  banner = title.map(text => Banner(text, plaza.tag_size, max(size.x, banner_room)))
+  overhead = banner?.size() else vec2(0.0, 0.0)
+  size = vec2(max(size.x, overhead.x), size.y + overhead.y)
+
   area = nearest_room(size + vec2(2.0 * padding, 2.0 * padding), others)
   top = area.center - vec2(0.0, size.y / 2.0)
-  Circle { meeting, area, spots: Map.of(spots.keys(), person => (person, top + spots[person])) }
+  Circle {
+    meeting,
+    area,
+    spots: Map.of(spots.keys(), person => (person, top + vec2(0.0, overhead.y) + spots[person])),
+    banner: banner.map(unplaced => Banner { ..unplaced, top }),
+  }
 }
 
 // People keep their spots while others come and go, until most of the circle is empty.

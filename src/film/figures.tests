@@ -8,7 +8,7 @@ test "everyone is within reach for each of their handshakes, and ends at home" (
   slots = agenda.plan(day, spread, none)
   plaza = Plaza(day.names)
   schedule = Schedule { slots, first_minute: 0, last_minute: 20, begin: 0, pace: 100 }
-  floor = Floor(plaza, slots)
+  floor = Floor(plaza, day, slots)
   routes = List.filled_by(day.names.size, person => {
     route(plaza, schedule, person, floor.diaries[person])
   })

@@ -1,6 +1,7 @@
 // Who stands where in each beat of a scene.
-import ../day { Meeting, Person }
+import ../day { Day, Meeting, Person }
 import ./agenda { Slot }
+import ./banner { Banner }
 import ./circle { Circle }
 import ./drawing { Point }
 import ./plaza { Plaza }
@@ -14,22 +15,39 @@ pub type Side = left | right
 // The ground that a meeting takes up, from the beat `first` to the beat `last`.
 pub data Carpet { circle: Circle, first: Int, last: Int }
 
+pub data Showing { banner: Banner, first: Int, last: Int }
+
 pub type Floor {
   pub readonly slots: List<Slot>,
   pub readonly diaries: List<List<Stay>>,  // each person's stays, between which they're at home
   pub readonly carpets: List<Carpet>,
+  pub readonly banners: List<Showing>,
 }
 
-pub fn Floor.new(plaza: Plaza, slots: [Slot]) -> Floor {
-  var floor = Floor { slots, diaries: List.filled(plaza.names.size, List<Stay>()), carpets: [] }
-  if plaza.has_gatherings { floor.gather(plaza) } else { floor.shake_hands(plaza) }
+pub fn Floor.new(plaza: Plaza, day: Day, slots: [Slot]) -> Floor {
+  var floor = Floor {
+    slots,
+    diaries: List.filled(plaza.names.size, List<Stay>()),
+    carpets: [],
+    banners: [],
+  }
+
+  if plaza.has_gatherings { floor.gather(plaza, day) } else { floor.shake_hands(plaza, day) }
   floor
 }
 
 // With nothing but handshakes, each has the whole floor to itself.
-fn Floor.shake_hands(edit self, plaza: Plaza) {
+fn Floor.shake_hands(edit self, plaza: Plaza, day: Day) {
   for position, slot in @slots {
     :meet(meeting) = slot.action else continue
+    if day.title_of(meeting) is some(title) {
+      @banners.push(Showing {
+        banner: plaza.banner_beside(meeting, title),
+        first: position,
+        last: position,
+      })
+    }
+
     for person in meeting.people {
       stand(
         edit @diaries[person],
@@ -41,7 +59,7 @@ fn Floor.shake_hands(edit self, plaza: Plaza) {
   }
 }
 
-fn Floor.gather(edit self, plaza: Plaza) {
+fn Floor.gather(edit self, plaza: Plaza, day: Day) {
   var under_way = List<Meeting>(), laid = List<Carpet>()
   for position, slot in @slots {
     now = if slot.action is :wait { @slots[position - 1].minute } else { slot.minute }
@@ -52,7 +70,7 @@ fn Floor.gather(edit self, plaza: Plaza) {
     }
 
     parties = attendance(under_way)
-    circles = circle.arrange(plaza, parties, laid.map(carpet => carpet.circle))
+    circles = circle.arrange(plaza, day, parties, laid.map(carpet => carpet.circle))
     @carpets.append(laid.filter(carpet => not circles.has(carpet.circle)))
     laid = circles.map(circle => {
       first = laid.first_where(carpet => carpet.circle == circle)?.first else position
@@ -67,6 +85,9 @@ fn Floor.gather(edit self, plaza: Plaza) {
   }
 
   @carpets.append(laid)
+  @banners = @carpets.filter_map(carpet => {
+    Showing { banner: try carpet.circle.banner, first: carpet.first, last: carpet.last }
+  })
 }
 
 // Who is at each meeting, given the one with the latest turn first. Someone who is in two at once

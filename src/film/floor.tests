@@ -3,7 +3,11 @@ import ../model
 import ../spread { Spread }
 
 fn floor_of(spread: Spread) -> Floor {
-  Floor(Plaza(spread.day.names, has_gatherings: true), agenda.plan(spread.day, spread, none))
+  Floor(
+    Plaza(spread.day.names, has_gatherings: true),
+    spread.day,
+    agenda.plan(spread.day, spread, none),
+  )
 }
 
 // The meeting whose carpet a person is on, unless they're at home.

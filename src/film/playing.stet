@@ -10,7 +10,7 @@ import ./chart { Chart }
 import ./circle { Area }
 import ./drawing { number, tight_room_for_names }
 import ./figures
-import ./floor { Floor }
+import ./floor { Floor, Showing }
 import ./motion { Waypoint, shown }
 import ./narration
 import ./schedule { Schedule }
@@ -84,6 +84,11 @@ fn play(spread: Spread, stage: Stage, schedule: Schedule, canceled: Meeting? = n
   for arrival in spread.arrivals() {
     lit_at = schedule.lit_at(spread, arrival.person) else panic("whoever is reached lights up")
     on_plaza.push(shown(plaza.arrival_label(arrival.person, arrival.minute), lit_at, end))
+  }
+
+  // Titles are drawn before the people, so that anyone who walks past goes in front.
+  for Showing { banner, first, last } in floor.banners {
+    on_plaza.push(shown(banner.drawn(), schedule.beat(first).greet, schedule.beat(last).end))
   }
 
   on_plaza.push(figures.in_motion(plaza, floor, spread, schedule, news))

@@ -6,12 +6,14 @@ import vectors { vec2 }
 import ../clock { Minute }
 import ../day { Meeting, Person }
 import ../spread { Telling }
+import ./banner { Banner }
 import ./drawing { Emphasis, Point, label, number, pair }
 
 const home_spacing = 140.0
 const rim_width = 105.0  // what the homes take up, inside the rim
 const margin = 85.0      // and outside it
 pub const arm_reach = 29.0
+pub const head_room = 92.0  // for a figure and the sign over it
 const frame_radius = 288.0
 
 pub type Plaza {
@@ -51,6 +53,11 @@ fn Plaza.tag_width(self, person: Person) -> F64 {
 // The width that a person takes up at a gathering.
 pub fn Plaza.shoulder_room(self, person: Person) -> F64 {
   max(2.0 * arm_reach, @tag_width(person) + 0.6 * @tag_size)
+}
+
+// The width that a title may take. It's less when several meetings share the plaza.
+pub fn Plaza.banner_room(self, meeting_count: Int) -> F64 {
+  @tag_size * max(20.0 / F64(meeting_count).sqrt(), 8.0)
 }
 
 // A person's name, for below their feet.
@@ -142,6 +149,17 @@ fn step_toward(from: Point, target: Point) -> Point {
 pub fn Plaza.spot(self, person: Person, meeting: Meeting) -> Point {
   middle = @home(meeting.people[0]).mix(@home(meeting.people[1]), 0.5).scale(0.4)
   middle + vec2(if @stands_left(person, meeting) { -arm_reach } else { arm_reach }, 20.0)
+}
+
+// The title of two people at their spots. It's on the side of them that's toward the middle, and
+// within the rim, so that it's clear of the homes.
+pub fn Plaza.banner_beside(self, meeting: Meeting, title: Str) -> Banner {
+  reach = @radius - rim_width
+  banner = Banner(title, @tag_size, min(@banner_room(1), 2.0 * reach))
+  feet = @spot(meeting.people[0], meeting).mix(@spot(meeting.people[1], meeting), 0.5)
+  leeway = reach - banner.size().x / 2.0
+  y = if feet.y > head_room / 2.0 { feet.y - head_room - banner.size().y } else { feet.y + 6.0 }
+  Banner { ..banner, top: vec2(feet.x.clamp(-leeway, leeway), y) }
 }
 
 pub fn Plaza.stands_left(self, person: Person, meeting: Meeting) -> Bool {

@@ -11,7 +11,8 @@ light up as the news reaches them, beside a chart of the day. Then the film high
 replays the day without the meeting that mattered most, and stops on the end of the real day.
 
 For seminars and lunches, try examples/timetable.txt with the same options. Members stand together
-while their meeting lasts, and the chart has a band for its span on each of their rows.
+under their meeting's title while it lasts, and the chart has a band for its span on each of their
+rows.
 
 ## The list
 
@@ -19,8 +20,12 @@ Name the people, and give each meeting a time or a span, and two names or more. 
 order, and `#` starts a comment.
 
     people: Ana, Ben, Cai
-    8:45 Ana, Ben              # a handshake, which takes one minute
-    9:00-9:50 Ana, Ben, Cai    # from 9:00 through 9:49
+    8:45 Ana, Ben                        # a handshake, which takes one minute
+    [Seminar] 9:00-9:50 Ana, Ben, Cai    # from 9:00 through 9:49
+
+A meeting's line may begin with a title in square brackets, which can hold any printable text but `]`
+and `#`. The film shows it, and the report gives it if that meeting mattered most, as in
+`Seminar (Ana, Ben and Cai from 09:00 to 09:50)`. Meetings may share a title, and stay separate.
 
 A span may end at 24:00, and meetings may overlap, even for one person. In every minute of a meeting,
 each member who can tell the news tells all the others. A chain marks a stop with `(again)` if that

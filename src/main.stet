@@ -13,8 +13,8 @@ import ./wording { News }
 
 // Follows news through a day of meetings, and finds the meeting that mattered most.
 data Options {
-  // lines like "people: Ana, Ben, Cai", "09:00 Ana, Ben" and "09:00-09:50 Ana, Ben, Cai", or - for
-  // standard input
+  // lines like "people: Ana, Ben, Cai", "09:00 Ana, Ben" and, with an optional title,
+  // "[Seminar] 09:00-09:50 Ana, Ben, Cai", or - for standard input
   file: cli.FileOrDash,
   from: Text,            // who starts with the news
   at: Text?,             // when they get it (default: when their first meeting starts)

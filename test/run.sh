@@ -28,6 +28,7 @@ expect_text err 'no such file or folder'
 expect_exit 0 "$PROGRAM" --help
 expect_text out usage
 expect_text out '09:00-09:50'
+expect_text out '[Seminar]'
 
 cp in list
 expect_exit 2 "$PROGRAM" - --from Ana -o list < list

@@ -93,12 +93,16 @@ These hold for any people, meetings, delay and memory, whenever the program give
   Of the losses that tie on both, it's the first by start, then by end, and then by names.
 - The verdict that no single meeting's loss would change who is reached, or when, is chosen just
   when that's true. The words of each verdict, and that it's printed and shown, are only tested.
+- Two days that differ only in their titles have the same arrivals and chains, and name the same
+  meeting, even in a tie. That a title leaves the rest of its line's meaning alone is only tested.
 
 **The order of the lines** (src/input_spec.stet, src/order.stet)
 - A list is accepted just when every line can be read, nobody is named twice, and each meeting's
-  names are those of different people. The day then has the people and meetings of those lines, and
-  no others. What a single line means is only tested, and that includes its span and whether it's
-  skipped as a comment.
+  names are those of different people. The day then has the people, meetings and titles of those
+  lines, and no others. What a single line means is only tested, and that includes its span, its
+  title and whether it's skipped as a comment.
+- The title that's looked up for a meeting is the first by character code of those on its lines, and
+  there's none just if they have none. Printing and showing it are only tested.
 - Shuffling the lines doesn't change whether the list is accepted. For the same source, start, delay
   and memory, it changes no arrival and no chain, nor the meeting that's named, nor a byte of the
   report or the film. Working those four settings out from the options is only tested, and so is
@@ -137,6 +141,10 @@ These hold for any people, meetings, delay and memory, whenever the program give
   - the clock never runs backward, and a longer meeting makes no longer a film;
   - the chart has each meeting's people and span, and all of the lost meeting is picked out;
   - captions and names keep a readable size for a group of 30.
-- That a browser shows the same as that player, at moments throughout four films, and that a chain
-  reads forward in any script. test/browser.py uses Chromium, and is skipped if that isn't
-  installed. No other browser has been tried.
+- Titles on film, on about 50 more days. Each is in the caption when its meeting starts, and beside
+  the members while they stand together, without covering anyone. The replay's heading and the last
+  frame give the lost meeting's.
+- That the crosses on the replay's chart touch the rows of the lost meeting's people, and no others.
+- That a browser shows the same as that player, at moments throughout four films, that titles in wide
+  letters touch no figure or name, and that a chain reads forward in any script. test/browser.py uses
+  Chromium, and is skipped if that isn't installed. No other browser has been tried.

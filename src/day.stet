@@ -23,6 +23,9 @@ pub type Day {
   claim every later in 0..@meetings.size {
     every earlier in 0..later { comes_before(@meetings[earlier], @meetings[later]) }
   }
+  claim every later in 0..@titles.size {
+    every earlier in 0..later { title_comes_before(@titles[earlier], @titles[later]) }
+  }
 
 pub spec fn is_among(meeting: Meeting, people_count: Int) -> Bool {
   every person in meeting.people { person < people_count }
@@ -33,6 +36,11 @@ pub spec fn comes_before(one: Meeting, other: Meeting) -> Bool {
   one.start < other.start
     or (one.start == other.start
       and (one.end < other.end or (one.end == other.end and one.people < other.people)))
+}
+
+pub spec fn title_comes_before(one: Title, other: Title) -> Bool {
+  comes_before(one.meeting, other.meeting)
+    or (one.meeting == other.meeting and one.text < other.text)
 }
 
 pub fn Meeting.new(people: [Person], start: Minute, end: End) -> Meeting {
@@ -58,7 +66,15 @@ pub fn Meeting.lasts(self) -> Bool { @end - @start > 1 }
 // What a day's meetings are sorted by.
 pub fn Meeting.rank(self) -> (Minute, End, [Person]) { (@start, @end, @people[..]) }
 
-fn Title.rank(self) -> ((Minute, End, [Person]), Str) { (@meeting.rank(), @text[..]) }
+fn Title.precedes(self, other: Title) -> Bool {
+  claim result == title_comes_before(self, other)
+
+  if @meeting == other.meeting {
+    @text < other.text
+  } else {
+    @meeting.rank() < other.meeting.rank()
+  }
+}
 
 // Puts the meetings and titles in one fixed order, whatever order they came in, and drops repeats.
 pub fn Day.new(take names: List<Text>, listed: [Meeting], given: [Title] = []) -> Day {
@@ -67,6 +83,8 @@ pub fn Day.new(take names: List<Text>, listed: [Meeting], given: [Title] = []) -
   claim result.names == old names
   claim every meeting in listed { result.meetings.has(meeting) }
   claim every meeting in result.meetings { listed.has(meeting) }
+  claim every title in given { result.titles.has(title) }
+  claim every title in result.titles { given.has(title) }
 
   var meetings = Set.of(listed).keys()
   prove is_strict_weak_order(meetings, (one, other) => one.rank() < other.rank())
@@ -75,9 +93,36 @@ pub fn Day.new(take names: List<Text>, listed: [Meeting], given: [Title] = []) -
     every earlier in 0..later { not comes_before(meetings[later], meetings[earlier]) }
   }
 
+  Day { names, meetings, titles: in_order(given) }
+}
+
+fn in_order(given: [Title]) -> List<Title> {
+  claim every title in given { result.has(title) }
+  claim every title in result { given.has(title) }
+  claim every later in 0..result.size {
+    every earlier in 0..later { title_comes_before(result[earlier], result[later]) }
+  }
+
   var titles = Set.of(given).keys()
-  titles.sort_with((one, other) => one.rank() < other.rank())
-  Day { names, meetings, titles }
+  prove every a in titles {
+    every b in titles {
+      every c in titles { not a.precedes(c) or a.precedes(b) or b.precedes(c) }
+    }
+  } by {
+    titles_are_ordered(a, b, c)
+  }
+
+  prove is_strict_weak_order(titles, (one, other) => one.precedes(other))
+  titles.sort_with((one, other) => one.precedes(other))
+  prove every later in 0..titles.size {
+    every earlier in 0..later { not title_comes_before(titles[later], titles[earlier]) }
+  }
+
+  titles
+}
+
+proof fn titles_are_ordered(a: Title, b: Title, c: Title) {
+  claim not title_comes_before(a, c) or title_comes_before(a, b) or title_comes_before(b, c)
 }
 
 // The canceled meeting keeps its title, for the replay to call it by.
@@ -87,6 +132,14 @@ pub fn Day.without(self, canceled: Meeting) -> Day {
 
 // If a meeting's lines give it several titles, this is the first by character code.
 pub fn Day.title_of(self, meeting: Meeting) -> Str? {
+  claim if result is some(text) {
+    any given in @titles { given.meeting == meeting and given.text == text }
+  }
+
+  claim every given in @titles {
+    if given.meeting == meeting { result is some(text) and text <= given.text }
+  }
+
   title = try @titles.get(@titles.partition_point(title => title.meeting.rank() < meeting.rank()))
   if title.meeting == meeting { title.text } else { none }
 }
@@ -103,8 +156,13 @@ pub proof fn same_meetings_same_day(one: Day, other: Day) {
   require one.names == other.names
   require every meeting in one.meetings { other.meetings.has(meeting) }
   require every meeting in other.meetings { one.meetings.has(meeting) }
+  require every title in one.titles { other.titles.has(title) }
+  require every title in other.titles { one.titles.has(title) }
 
   claim one == other
+
+  same_members_sorted(one.meetings, other.meetings, (a, b) => comes_before(a, b))
+  same_members_sorted(one.titles, other.titles, (a, b) => title_comes_before(a, b))
 }
 
 test "meetings are sorted by time and then by who met, and a repeat counts once" {

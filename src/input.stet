@@ -138,13 +138,37 @@ fn Draft.day(self) -> Day {
   prove every index in 0..meetings.size { @listed()[index].names.all_distinct(name => name.key) }
   prove every index in 0..meetings.size { is_group_from(@listed()[index], @names()) }
   day = Day(cast.map(name => name.spelling), meetings, @titles(meetings))
+  prove are_meetings(day.meetings, @listed(), cast)
+  prove are_titles(day.titles, @listed(), cast)
   day
 }
 
 // `meetings` has one for each of the draft's, in the same order.
 fn Draft.titles(self, meetings: [Meeting]) -> List<Title> {
+  proved require meetings.size == @meetings.size
+
+  claim every title in result {
+    any at in 0..meetings.size {
+      meetings[at] == title.meeting and @listed()[at].title == title.text
+    }
+  }
+
+  claim every at in 0..meetings.size {
+    if @listed()[at].title is some(text) { result.has(Title { meeting: meetings[at], text }) }
+  }
+
   var titles = List<Title>()
   for index, meeting in meetings {
+    invariant every title in titles {
+      any at in 0..index {
+        meetings[at] == title.meeting and @listed()[at].title == title.text
+      }
+    }
+
+    invariant every at in 0..index {
+      if @listed()[at].title is some(text) { titles.has(Title { meeting: meetings[at], text }) }
+    }
+
     if @meetings[index].1.title is some(text) { titles.push(Title { meeting, text }) }
   }
 

@@ -56,10 +56,25 @@ spec fn are_meetings(meetings: [Meeting], listed: [NamedMeeting], cast: [Name]) 
     }
 }
 
+spec fn is_title_of(title: Title, named: NamedMeeting, cast: [Name]) -> Bool {
+  named.title == title.text and stands_for(title.meeting, named, cast)
+}
+
+// `titles` has every title that's listed, for the meeting on its line, and no other.
+spec fn are_titles(titles: [Title], listed: [NamedMeeting], cast: [Name]) -> Bool {
+  (every title in titles {
+    any named in listed { is_title_of(title, named, cast) }
+  })
+    and every named in listed {
+      named.title is none or any title in titles { is_title_of(title, named, cast) }
+    }
+}
+
 spec fn is_day_with(day: Day, cast: [Name], names: [Name], listed: [NamedMeeting]) -> Bool {
   is_cast(cast, names)
     and day.names == cast.map(name => name.spelling)
     and are_meetings(day.meetings, listed, cast)
+    and are_titles(day.titles, listed, cast)
 }
 
 spec fn is_day_from(day: Day, names: [Name], listed: [NamedMeeting]) -> Bool {
@@ -86,6 +101,8 @@ pub proof fn same_lines_same_day(one: Day, lines: [Str], other: Day, shuffled: [
     same_members_sorted(cast, recast, (a, b) => a.key < b.key)
     meetings_are_kept(one.meetings, meetings_in(lines), other.meetings, meetings_in(shuffled), cast)
     meetings_are_kept(other.meetings, meetings_in(shuffled), one.meetings, meetings_in(lines), cast)
+    titles_are_kept(one.titles, meetings_in(lines), other.titles, meetings_in(shuffled), cast)
+    titles_are_kept(other.titles, meetings_in(shuffled), one.titles, meetings_in(lines), cast)
     day.same_meetings_same_day(one, other)
   }
 }
@@ -148,6 +165,29 @@ proof fn meetings_are_kept(
     }
   } by {
     one_meeting_a_line(meeting, twin, named, cast)
+  }
+}
+
+proof fn titles_are_kept(
+  one: [Title],
+  listed: [NamedMeeting],
+  other: [Title],
+  shuffled: [NamedMeeting],
+  cast: [Name],
+) {
+  require cast.strictly_sorted((a, b) => a.key < b.key), is_permutation(listed, shuffled)
+  require are_titles(one, listed, cast), are_titles(other, shuffled, cast)
+
+  claim every title in one { other.has(title) }
+
+  prove every title in one {
+    every twin in other {
+      every named in listed {
+        if is_title_of(title, named, cast) and is_title_of(twin, named, cast) { title == twin }
+      }
+    }
+  } by {
+    one_meeting_a_line(title.meeting, twin.meeting, named, cast)
   }
 }
 

@@ -1,5 +1,5 @@
 // Finds the meeting whose loss reduces the spread most.
-import ./day { Meeting, comes_before }
+import ./day { Meeting, Person, comes_before }
 import ./spread { Spread, Telling, count_reached, is_reached, reached_at }
 
 part replay_spec

@@ -93,6 +93,38 @@ pub spec fn is_verdict(actual: Spread, worst: Replay?) -> Bool {
   if worst is some(replay) { is_worst(actual, replay) } else { no_loss_matters(actual) }
 }
 
+// Two days that differ only in their titles have the same arrivals and chains, and name the same
+// meeting, even in a tie.
+pub proof fn titles_are_ignored(
+  one: Spread,
+  first: Replay?,
+  other: Spread,
+  second: Replay?,
+  person: Person,
+) {
+  require one.day.names == other.day.names, one.day.meetings == other.day.meetings
+  require one.rules == other.rules, person < one.heard.size
+  require is_verdict(one, first), is_verdict(other, second)
+
+  claim one.arrival(person) == other.arrival(person)
+  claim one.chain_to(person) == other.chain_to(person)
+  claim first?.canceled == second?.canceled
+
+  spread.grouping_is_ignored(one, other, person)
+  spread.more_meetings_never_hurt(one, other)
+  spread.more_meetings_never_hurt(other, one)
+  prove has_same_arrivals(one, other)
+  if first is some(replay) {
+    prove is_without(replay.spread, other, replay.canceled)
+    prove lateness(one, replay.spread) == lateness(other, replay.spread)
+  }
+
+  if second is some(replay) {
+    prove is_without(replay.spread, one, replay.canceled)
+    prove lateness(one, replay.spread) == lateness(other, replay.spread)
+  }
+}
+
 // A loss is free just when it changes no arrival.
 proof fn cost_shows_a_change(actual: Spread, other: Spread, canceled: Meeting) {
   require is_without(other, actual, canceled)

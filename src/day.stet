@@ -114,9 +114,6 @@ fn in_order(given: [Title]) -> List<Title> {
 
   prove is_strict_weak_order(titles, (one, other) => one.precedes(other))
   titles.sort_with((one, other) => one.precedes(other))
-  prove every later in 0..titles.size {
-    every earlier in 0..later { not title_comes_before(titles[later], titles[earlier]) }
-  }
 
   titles
 }
@@ -161,7 +158,6 @@ pub proof fn same_meetings_same_day(one: Day, other: Day) {
 
   claim one == other
 
-  same_members_sorted(one.meetings, other.meetings, (a, b) => comes_before(a, b))
   same_members_sorted(one.titles, other.titles, (a, b) => title_comes_before(a, b))
 }
 

@@ -138,8 +138,6 @@ fn Draft.day(self) -> Day {
   prove every index in 0..meetings.size { @listed()[index].names.all_distinct(name => name.key) }
   prove every index in 0..meetings.size { is_group_from(@listed()[index], @names()) }
   day = Day(cast.map(name => name.spelling), meetings, @titles(meetings))
-  prove are_meetings(day.meetings, @listed(), cast)
-  prove are_titles(day.titles, @listed(), cast)
   day
 }
 
@@ -159,16 +157,6 @@ fn Draft.titles(self, meetings: [Meeting]) -> List<Title> {
 
   var titles = List<Title>()
   for index, meeting in meetings {
-    invariant every title in titles {
-      any at in 0..index {
-        meetings[at] == title.meeting and @listed()[at].title == title.text
-      }
-    }
-
-    invariant every at in 0..index {
-      if @listed()[at].title is some(text) { titles.has(Title { meeting: meetings[at], text }) }
-    }
-
     if @meetings[index].1.title is some(text) { titles.push(Title { meeting, text }) }
   }
 

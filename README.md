@@ -74,53 +74,56 @@ puts almost every one on a chain.
 
 ## What's proved
 
-These hold for any people, meetings, delay and memory, whenever the program gives an answer.
+These hold for any people, meetings and options, whenever the program gives an answer. The source is
+the person who starts with the news, and someone's arrival is the first minute that they have it.
+
+The proofs are about what the program works out. Reading each line and option, and putting the
+answers into words and pictures, are only tested, except where a rule below says more.
+
+A rule that compares two days takes the same source, start, delay and forgetting for both. The replay
+keeps them. But if you delete the source's first meeting from the list yourself, give `--at`, or the
+start may move and other people may be reached.
 
 **The spread** (src/spread_spec.stet)
 - News passes only during a listed meeting, from someone who knows it at that time.
-- The chain found for each person starts at the source, runs forward in time through listed
-  meetings, keeps to the delay and the memory, and ends with that person's arrival.
-- No chain reaches anyone sooner, or reaches someone who is counted as not reached.
-- Two days in which the same people are together in each minute have the same arrivals and chains.
-  So writing a day out as a handshake for every pair in every minute changes neither.
+- Each person's chain starts at the source, runs forward in time through listed meetings, allows for
+  the delay and for forgetting, and ends with that person's arrival.
+- No chain could reach anyone sooner, or reach someone who is counted as not reached.
+- Arrivals and chains depend only on who is with whom in each minute. So repeating a meeting doesn't
+  change them, nor does writing it out as a handshake for every pair in every minute.
 - The number reached counts the source and everyone who is told, once each.
 - Losing a meeting never brings the news to someone new, or to anyone sooner.
 
 **The meeting that mattered most** (src/replay_spec.stet)
 - The replay lacks just one listed meeting, for all its people and minutes, and that loss changes who
   is reached, or when.
-- No other loss would leave fewer people reached, or as many with more minutes of waiting in all.
-  Of the losses that tie on both, it's the first by start, then by end, and then by names.
-- The verdict that no single meeting's loss would change who is reached, or when, is chosen just
-  when that's true. The words of each verdict, and that it's printed and shown, are only tested.
-- Two days that differ only in their titles have the same arrivals and chains, and name the same
-  meeting, even in a tie. That a title leaves the rest of its line's meaning alone is only tested.
+- No other meeting's loss would leave fewer people reached, or as many with more minutes of waiting
+  in all. Any tie after that is settled by the earliest start, the earliest end, and then the names.
+- No meeting is named if, and only if, no single meeting's loss would change who is reached, or when.
+- Titles change no arrival, no chain, and not which meeting is named, even in a tie.
 
-**The order of the lines** (src/input_spec.stet, src/order.stet)
-- A list is accepted just when every line can be read, nobody is named twice, and each meeting's
-  names are those of different people. The day then has the people, meetings and titles of those
-  lines, and no others. What a single line means is only tested, and that includes its span, its
-  title and whether it's skipped as a comment.
-- The title that's looked up for a meeting is the first by character code of those on its lines, and
-  there's none just if they have none. Printing and showing it are only tested.
-- Shuffling the lines doesn't change whether the list is accepted. For the same source, start, delay
-  and memory, it changes no arrival and no chain, nor the meeting that's named, nor a byte of the
-  report or the film. Working those four settings out from the options is only tested, and so is
-  shuffling the names within a line.
-- Repeating a meeting changes no arrival and no chain.
+**The list** (src/input_spec.stet, src/order.stet, src/day.stet)
+- A list is accepted if, and only if, every line can be read, nobody is listed twice among the people,
+  and each meeting names only listed people, once each.
+- The day has all the people, meetings and titles that were read from the lines, and no others.
+- A meeting has a title if any of its lines does. If they give several, it has the first by
+  character code.
+- Shuffling the lines doesn't change whether the list is accepted, or a byte of the report or the
+  film. Shuffling the names within a line is only tested.
 
 **The film** (src/film/film.stet, figures.stet and tour.stet)
-- The SVG ends with the last frame. That has a figure for each person, which is given the lit color
-  just if they're reached. The report has a "Reached" line with the number of lit figures, and the
-  frame's own tally is made from that number. The replay's count, drawing the tally, the conversion
-  to XML, and that the frame shows on time with nothing over it are only tested.
-- Everyone who is reached, apart from the source, has a turn in the tour. The steps that are picked
-  for a turn are all those of that person's chain, and no others. Drawing them is only tested.
+- The last frame has one figure for each person. Those who are reached are given the lit color, and
+  nobody else is.
+- The number of lit figures is the number in the report's "Reached" line for the real day, and the
+  number that the last frame is given to show. The replay's "Reached" line is only tested.
+- Everyone who is reached, apart from the source, has a turn in the tour, which is the scene that
+  highlights the chains one by one. The steps picked for their turn are exactly those of their chain.
 
 ## What's only tested
 
 - Reading a line and the options, and that the program finishes without a panic.
-- Saving the film, and that it never replaces the list or runs into the report (test/files.sh).
+- Saving the film, and that it never replaces the list or runs into the report (test/files.sh). A
+  list that comes through a pipe can't be recognized, so `-o` can replace that one.
 - The time that a full timetable takes (test/large.sh).
 - The report's text. Its tables, chains, counts and verdict are read back, and compared with a slow
   model that tries every chain and every loss.

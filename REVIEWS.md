@@ -65,3 +65,80 @@ three overlap by 2 to 3 pixels, and the tags read `EmmaMohammedMuhammadOmar Wand
 5. **Should the plaza keep the end of a title that tells it from the others?** Of six meetings of
    four at 09:00, `Discussion group 1` to `6`, the first three are shown whole. The rest lose their
    numbers, and two of them both read `Discussion gr…`.
+
+## 2027-01-08, a second look, at 2977e6e
+
+Three small bugs, all in what the film draws. None changes an arrival, a count or the named meeting.
+The code is the same as in the review above, so its bugs and questions still stand.
+
+### What was tried
+- The replay and the last frame in Chromium, where two meetings share people, a start or a title.
+- The ticket's promise about old lists. On 1,500 random days without titles, some with brackets in
+  names, the report and the film were the same as at ddff5e2, apart from the crosses.
+- The signs, the count and who lights up, at 13,256 turns of 2,000 days with overlapping gatherings
+  and short memories, replays included. They agreed with a separate model and with the captions.
+- Both examples played live in Chromium, where the tests only pause and seek. Of about 390 moments,
+  all matched the paused film, except that the first walk starts up to 0.1 s late.
+- Every Unicode character in a name. Each was refused or gave well-formed XML.
+- Appending the film to a file through each name for standard output, and saving over a private
+  file. Nothing was lost, and the file stayed private.
+- Films of a lecture of 2,000, a school of 600, and 1,000 people with 50,000 handshakes. The slowest
+  took 5 s.
+
+### Bugs
+
+**1. The replay crosses out meetings that still take place, and the news runs through a cross.**
+
+    people: Ana, Ben, Cai, Dev, Esi
+    [Seminar] 9:00-9:50 Ana, Ben, Cai, Dev
+    9:00 Ana, Ben
+    9:00 Cai, Dev
+    10:00 Ben, Esi
+
+Run it with `--from Ana -o film.svg`, and look at the chart at 41 s, the end of the replay.
+- Right: only the Seminar is shown as lost, and both handshakes at 09:00 are shown as held. NOTES.md
+  says that "every other one stays", and the replay's captions play them both.
+- Seen: Cai and Dev's handshake is gone, and a dashed line with a cross is in its place. Ana's arrow
+  to Ben at 09:00 goes through the middle of another cross, as it does on the plaza. So the news
+  seems to pass in a meeting that didn't happen.
+
+**2. In the last frame, the plaza can lack its mark for the meeting that mattered most.**
+
+    people: Ana, Ben, Cai, Dev, Esi, Finn
+    9:00 Ana, Ben
+    9:05 Ben, Cai
+    9:06 Ben, Dev
+    9:08 Ana, Esi
+    9:12 Ana, Esi
+    9:20 Ana, Ben
+    9:25 Ben, Finn
+
+Run it with `--from Ana --forget 10 -o film.svg`, and look at the last frame.
+- Right: a pink arrow from Ana to Ben, since their meeting at 09:00 is the one that's named. The
+  legend has pink for "mattered most", and README.md says that the last frame picks it out.
+- Seen: every arrow on the plaza is yellow, including Ana's to Ben. The chart and the caption are
+  right.
+
+**3. A long Hebrew title gets its "…" before its first word.**
+
+    people: Ana, Ben, Cai, Dev
+    [סמינר מחקר בכימיה כללית לתלמידי שנה ראשונה ושנייה] 9:00-9:50 Ana, Ben, Cai
+
+Run it with `--from Ana -o film.svg`, and look at 5.9 s.
+- Right: the "…" on the left, where the title was cut. NOTES.md says that the film ends it with "…".
+- Seen: it's on the right, both on the plaza and in the caption. So the title seems to have lost its
+  beginning, and it stops in the middle of a word with no mark.
+
+### For the owner to decide
+1. **Should `1:00` for one in the afternoon get a warning?** With `11:00 Ana, Ben` and
+   `1:00 Ben, Cai`, the report says `never  Cai`, and nowhere shows that it took that meeting to be at
+   night. Neither README.md nor the help says outright that the clock has 24 hours.
+2. **Should the replay's heading say which Lunch is lost?** Take `[Lunch] 12:00-13:00 Ana, Ben, Cai`
+   and `[Lunch] 12:00-13:00 Dev, Esi`, from Ana. The heading reads "Replay, without Lunch from 12:00
+   to 13:00", while a Lunch for just that hour goes on in the middle of the plaza.
+3. **Is the plaza's smallest lettering large enough for a class?** NOTES.md and README.md name both
+   of these gaps. With 30 people and only handshakes, names are 7 pixels high in a picture of 720,
+   and arrival times are 6. One gathering makes them 12 and 8, but even then `Alexandra Papadopoulos`
+   is 4.5 at her home.
+4. **Should Turkish capitals match?** NOTES.md says that names match whatever their case, but with
+   `people: Ana, Işık`, the line `9:00 Ana, IŞIK` is refused for naming a stranger.

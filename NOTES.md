@@ -1,9 +1,7 @@
 # Notes
 
 ## Open questions
-- **What if one meeting is listed twice, with different titles?** It stays one meeting, since a title
-  mustn't change which is named. Here the list is accepted, and the title that's first by character
-  code is shown, so that the order of the lines can't matter. It could be a mistake instead.
+None.
 
 ## Rules that must always hold
 1. News passes only during a listed meeting, from someone who knows it at that time: they have
@@ -37,7 +35,8 @@
   a list that runs out comes first. If no meeting is named, there's no replay.
 - Lines with the same people and minutes are one meeting. Any others are separate, and may overlap.
   A meeting is lost whole, and every other one stays.
-- A meeting has a title if any of its lines does. Meetings that share a title stay separate.
+- A meeting has a title if any of its lines does. If they give several, it stays one meeting, and the
+  first by character code is shown. Meetings that share a title stay separate.
 - A title runs from a `[` that begins its line to the first `]`. Its spacing is tidied and its case is
   kept. It's a mistake if it's empty, unclosed or unprintable, or if no meeting follows it. Brackets
   anywhere else are part of a name.

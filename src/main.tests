@@ -529,3 +529,47 @@ test "titles add the named meeting's own to the report, and nothing else" (seed:
       == CommandResult { stdout: expected }
   })
 }
+
+test "a numbered name is a mistake on its line, and drops nobody" with scenarios {
+  (input, line_number) = each(
+    ("people: Ana, Ben, Guest #1\n9:00 Ana, Guest #1, Ben\n", 1),
+    ("people: Ana, Ben, Guest\n8:30 Ana, Guest\n9:00 Ana, Guest#2, Ben\n", 3),
+  )
+  message = `names and titles can't hold "#": for a comment, put a space after it`
+  with_tool(() => {
+    expect run_command("- --from Ana", input: input) == refusal(1, "line {line_number}: {message}")
+  })
+}
+
+test "other comments may hold numbers, and a title may hold an emoji's joiner" with scenarios {
+  input = """
+    people: Ana, Ben, Cai, Dev # 4 in all
+    #9:00 Ana, Cai
+      #9:05 Ana, Dev
+    [👩\u{200d}🔬 Lab] 9:00 Ana, Ben #first
+    9:10 Ben, Cai # room #2
+
+    """
+  stdout = """
+    A rumor starts with Ana at 09:00.
+    People can retell it after 1 minute, and never forget it.
+
+    09:00  Ana  Ana
+    09:00  Ben  Ana → Ben 09:00
+    09:10  Cai  Ana → Ben 09:00 → Cai 09:10
+    never  Dev
+
+    Reached 3 of 4 people.
+
+    The meeting that mattered most: 👩\u{200d}🔬 Lab (Ana and Ben at 09:00). Without it, 2 people miss out.
+
+    09:00  Ana  Ana
+    never  Ben
+    never  Cai
+    never  Dev
+
+    Reached 1 of 4 people in the replay.
+
+    """
+  expect_report("--from Ana", input, stdout)
+}

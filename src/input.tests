@@ -149,3 +149,22 @@ test "however a line ends, the list is read as it looks or is refused" (seed: u3
 
   expect day == parse(plain)
 }
+
+test "a number sign and a digit, anywhere in a line's text, never cut it short" (seed: u32) {
+  var rng = random.new(seed)
+  var lines = model.any_case(seed).titled(seed).file(seed).lines().map(line => Text(line))
+  row = rng.below(lines.size)
+  lines[row].insert(1 + rng.below(lines[row].size), "{each("", " ", "\u{a0}")}#{rng.below(10)}")
+  var refusal = "accepted"
+  _ = parse(lines.join("\n")) catch e { refusal = "{e.line_number}: {e.problem.message()}" }
+  expect refusal.starts_with("{row + 1}: names and titles can't hold \"#\"")
+}
+
+test "every other comment changes nothing" (seed: u32, noise: Text) {
+  plain = model.any_case(seed).titled(seed).file(seed)
+  remark = single_spaced(noise)
+  alone = each("#9:00 P0, P1", " \t\u{a0}#1", "\u{feff}#2")
+  after = each("# 1", " #first #2", "##3", "#\u{663}")
+  lines = plain.lines().map(line => "{alone}{remark}\n{line}{after}{remark}")
+  expect parse(lines.join("\n")) == parse(plain)
+}

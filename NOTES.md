@@ -41,9 +41,8 @@ None.
   kept. It's a mistake if it's empty, unclosed or unprintable, or if no meeting follows it. Brackets
   anywhere else are part of a name.
 - The report gives a title only for the meeting that mattered most, and always in full.
-- Names match whatever their case and spacing, and can't hold a comma or `#`, which always starts a
-  comment. It's a mistake to name someone twice among the people or in one meeting, or to have a
-  meeting with a stranger.
+- Names match whatever their case and spacing, and can't hold a comma or `#`. It's a mistake to name
+  someone twice among the people or in one meeting, or to have a meeting with a stranger.
 - A chain reads from left to right in any script. For that, a name in a script such as Hebrew or
   Arabic has an invisible mark (U+200E) on each side, in chains and in the report's tables.
 - Lines end with LF or CR LF. Any other line break inside a line, even in a comment, is a mistake.

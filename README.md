@@ -23,6 +23,11 @@ order, and `#` starts a comment.
     8:45 Ana, Ben                        # a handshake, which takes one minute
     [Seminar] 9:00-9:50 Ana, Ben, Cai    # from 9:00 through 9:49
 
+Names and titles can't hold `#`. A line is a mistake if its first `#` follows other text and has a
+digit, 0 to 9, straight after it, as in `Guest #1`. Any other `#` starts a comment, as in `#first`,
+`# room #2` or a line that begins `#9:00`. So `C# Dev` is still cut to `C`, with no warning, and the
+rest of its line is lost.
+
 A meeting's line may begin with a title in square brackets, which can hold any printable text but `]`
 and `#`. The film shows it, and the report gives it if that meeting mattered most, as in
 `Seminar (Ana, Ben and Cai from 09:00 to 09:50)`. Meetings may share a title, and stay separate.

@@ -14,6 +14,7 @@ pub data Mistake { line_number: Int, problem: Problem }
 pub type Problem =
   | unknown_line
   | odd_line_break
+  | numbered_name
   | bad_time(Text)
   | bad_span(Text)
   | empty_span(Text)
@@ -32,6 +33,7 @@ pub fn Problem.message(self) -> Text {
   match self {
     :unknown_line => `expected a line like "people: Ana, Ben" or "09:00 Ana, Ben"`
     :odd_line_break => "this runs into the next line: end each line with LF or CR LF"
+    :numbered_name => `names and titles can't hold "#": for a comment, put a space after it`
     :bad_time(word) => "\"{word}\" isn't a time from 00:00 to 23:59"
     :bad_span(word) => "\"{word}\" isn't a span like 09:00-09:50, from 00:00 up to 24:00"
     :empty_span(word) => "{word} doesn't end after it starts"
@@ -168,7 +170,7 @@ fn parse_line(line: Str) -> Line {
   whole = unicode.trim(line.trim_prefix("\u{feff}"))
   if whole.chars.any(char => breaks_line(char)) { fail Problem.odd_line_break }
 
-  content = single_spaced(whole.cut('#').0)
+  content = single_spaced(without_comment(whole))
   if content.is_empty() { return :blank }
 
   if content.cut(':') is (label, some(list)) and label.equals_no_case_ascii("people") {
@@ -180,6 +182,13 @@ fn parse_line(line: Str) -> Line {
   } else {
     fail Problem.unknown_line
   }
+}
+
+// Takes a line that's been trimmed. The "#" in "Guest #1" was hardly meant to start a comment.
+fn without_comment(line: Str) -> Str {
+  (text, some(comment)) = line.cut('#') else return line
+  if not text.is_empty() and comment.get(0) is some('0'..='9') { fail Problem.numbered_name }
+  text
 }
 
 // Reads what follows the "[" that begins a line.

@@ -78,7 +78,7 @@ test "a meeting that's listed again stays one, and has the first of its titles i
 }
 
 test "a title has to be closed, have something printable in it, and come before a meeting" {
-  expect problem_with(each("[", "[Lab 9:00 Ana, Ben", "[Lab #2] 9:00 Ana, Ben")) == :unclosed_title
+  expect problem_with(each("[", "[Lab 9:00 Ana, Ben", "[Lab #B] 9:00 Ana, Ben")) == :unclosed_title
   expect problem_with(each("[] 9:00 Ana, Ben", "[ \t\u{a0}] 9:00 Ana, Ben")) == :empty_title
   expect problem_with("[L{each("\u{1b}", "\u{202e}")}ab] 9:00 Ana, Ben") == :unprintable_title
   expect problem_with(each("[Lab]", "[Lab] people: Cai", "[A] [B] 9:00 Ana, Ben")) == :stray_title
@@ -96,6 +96,7 @@ test "each mistake has its own message" {
   lines = [
     "Ana met Ben",
     "people: Cai\rpeople: Dev",
+    "[Lab #2] 9:00 Ana, Ben",
     "24:00 Ana, Ben",
     "9:00-25:00 Ana, Ben",
     "9:00-8:00 Ana, Ben",
@@ -112,6 +113,7 @@ test "each mistake has its own message" {
   expect lines.map(line => problem_with(line)?.message() else "accepted") == [
     `expected a line like "people: Ana, Ben" or "09:00 Ana, Ben"`,
     "this runs into the next line: end each line with LF or CR LF",
+    `names and titles can't hold "#": for a comment, put a space after it`,
     `"24:00" isn't a time from 00:00 to 23:59`,
     `"9:00-25:00" isn't a span like 09:00-09:50, from 00:00 up to 24:00`,
     "9:00-8:00 doesn't end after it starts",

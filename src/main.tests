@@ -503,7 +503,11 @@ test "brackets after the start of a line are part of a name" with scenarios {
 test "an empty, unclosed or stray title is a mistake on its line" with scenarios {
   (line, message) = each(
     ("[  ] 10:00 Ana, Ben", "a title is empty"),
-    ("[Lab #2] 10:00-11:00 Ana, Ben", `a title needs a "]" to end it, before any "#"`),
+    ("[Lab #B] 10:00-11:00 Ana, Ben", `a title needs a "]" to end it, before any "#"`),
+    (
+      "[Lab #2] 10:00-11:00 Ana, Ben",
+      `names and titles can't hold "#": for a comment, put a space after it`,
+    ),
     (
       "[Visitors] people: Cai",
       `a title goes before a meeting's time, as in "[Seminar] 09:00 Ana, Ben"`,

@@ -577,3 +577,18 @@ test "other comments may hold numbers, and a title may hold an emoji's joiner" w
     """
   expect_report("--from Ana", input, stdout)
 }
+
+test "a title or a name with nothing visible in it is a mistake on its line" with scenarios {
+  (input, message) = each(
+    ("people: Ana, Ben\n[\u{200b}] 9:00 Ana, Ben\n", "line 2: a title has nothing visible in it"),
+    ("people: Ana, Ben\n[\u{ffff}] 9:00 Ana, Ben\n", "line 2: a title has nothing visible in it"),
+    ("people: Ana, \u{200b}\n", "line 1: a name has nothing visible in it"),
+    (
+      "people: Ana, Ben\n9:00 Ana, Ben\npeople: Cai, \u{200b} \u{2060}\n",
+      "line 3: a name has nothing visible in it",
+    ),
+  )
+  with_tool(() => {
+    expect run_command("- --from Ana", input: input) == refusal(1, message)
+  })
+}

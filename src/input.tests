@@ -170,3 +170,52 @@ test "every other comment changes nothing" (seed: u32, noise: Text) {
   lines = plain.lines().map(line => "{alone}{remark}\n{line}{after}{remark}")
   expect parse(lines.join("\n")) == parse(plain)
 }
+
+// Spaces, joiners, fillers, selectors and tags, symbols that are blank, and codes for no character.
+const blanks: List<(Int, Int)> = [
+  (0x20, 0x20),
+  (0xa0, 0xa0),
+  (0xad, 0xad),
+  (0x34f, 0x34f),
+  (0x378, 0x379),
+  (0x115f, 0x1160),
+  (0x17b4, 0x17b5),
+  (0x180b, 0x180f),
+  (0x2000, 0x200d),
+  (0x2060, 0x2065),
+  (0x206a, 0x206f),
+  (0x2800, 0x2800),
+  (0x3000, 0x3000),
+  (0x3164, 0x3164),
+  (0xfdd0, 0xfdef),
+  (0xfe00, 0xfe0f),
+  (0xfeff, 0xfeff),
+  (0xffa0, 0xffa0),
+  (0xfff0, 0xfffc),
+  (0xfffe, 0xffff),
+  (0x13430, 0x13442),
+  (0x16fe4, 0x16fe4),
+  (0x1bca0, 0x1bca3),
+  (0x1d159, 0x1d159),
+  (0x1d173, 0x1d17a),
+  (0x1fffe, 0x1ffff),
+  (0xe0000, 0xe01ef),
+  (0x10fffe, 0x10ffff),
+]
+
+test "any run of blanks is refused as a name or a title, and kept beside what's visible" {
+  sign = each("A", "7", "?", "李", "ד", "🔬", "\u{2801}", "\u{301}", "\u{600}", "\u{f8ff}")
+  for (first, last) in blanks {
+    for code in first..=last {
+      char = Char.of(u32(code)) else panic("it's no surrogate")
+      for blank in ["{char}", "{char} \u{200b}{char}"] {
+        expect problem_with("people: Cai, {blank}") is not none
+        expect problem_with("[{blank}] 9:00 Ana, Ben") is not none
+
+        text = "{blank}{sign}{blank}"
+        expect parse("people: {text}").names == [single_spaced(text)]
+        expect title_from("[{text}] 9:00 Ana, Ben") == single_spaced(text)
+      }
+    }
+  }
+}

@@ -40,6 +40,9 @@ None.
 - A title runs from a `[` that begins its line to the first `]`. Its spacing is tidied and its case is
   kept. It's a mistake if it's empty, unclosed or unprintable, or if no meeting follows it. Brackets
   anywhere else are part of a name.
+- A name or a title needs something visible in it. Spaces, joiners, fillers, blank signs such as
+  Braille's, and codes that Unicode 17 gives no character don't count, but may stand beside what does.
+  A lone accent or a private-use character counts.
 - The report gives a title only for the meeting that mattered most, and always in full.
 - Names match whatever their case and spacing, and can't hold a comma or `#`. It's a mistake to name
   someone twice among the people or in one meeting, or to have a meeting with a stranger.

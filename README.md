@@ -26,7 +26,7 @@ order, and `#` starts a comment.
 Names and titles can't hold `#`. A line is a mistake if its first `#` follows other text and has a
 digit, 0 to 9, straight after it, as in `Guest #1`. Any other `#` starts a comment, as in `#first`,
 `# room #2` or a line that begins `#9:00`. So `C# Dev` is still cut to `C`, with no warning, and the
-rest of its line is lost.
+rest of its line is lost. A name or a title with nothing visible in it is a mistake too.
 
 A meeting's line may begin with a title in square brackets, which can hold any printable text but `]`
 and `#`. The film shows it, and the report gives it if that meeting mattered most, as in

@@ -21,12 +21,14 @@ pub type Problem =
   | too_few_names
   | empty_name
   | unprintable_name
+  | blank_name
   | named_twice(Text)
   | stranger(Text)
   | meets_self(Text)
   | unclosed_title
   | empty_title
   | unprintable_title
+  | blank_title
   | stray_title
 
 pub fn Problem.message(self) -> Text {
@@ -40,12 +42,14 @@ pub fn Problem.message(self) -> Text {
     :too_few_names => "a meeting needs two names or more, with commas between them"
     :empty_name => "a name is missing"
     :unprintable_name => "a name has a character that can't be printed"
+    :blank_name => "a name has nothing visible in it"
     :named_twice(name) => "{name} is already one of the people"
     :stranger(name) => "{name} isn't on any \"people:\" line"
     :meets_self(name) => "{name} is named twice in this meeting"
     :unclosed_title => `a title needs a "]" to end it, before any "#"`
     :empty_title => "a title is empty"
     :unprintable_title => "a title has a character that can't be printed"
+    :blank_title => "a title has nothing visible in it"
     :stray_title => `a title goes before a meeting's time, as in "[Seminar] 09:00 Ana, Ben"`
   }
 }
@@ -197,6 +201,7 @@ fn parse_titled_meeting(opened: Str) -> NamedMeeting {
   title = inside.trim()
   if title.is_empty() { fail Problem.empty_title }
   if title.chars.any(char => char.is_unsafe_to_print()) { fail Problem.unprintable_title }
+  if title.chars.all(char => is_invisible(char)) { fail Problem.blank_title }
 
   rest = after.trim()
   if rest.is_empty() or not rest[0].is_digit() { fail Problem.stray_title }
@@ -229,12 +234,23 @@ fn breaks_line(char: Char) -> Bool {
   char is '\r' | '\u{b}' | '\u{c}' | '\u{85}' | '\u{2028}' | '\u{2029}'
 }
 
+fn is_invisible(char: Char) -> Bool {
+  // Unicode doesn't count these as ignorable: the blanks of Braille, hieroglyphs, Khitan and music,
+  // and the placeholders for annotations and objects.
+  is_blank_sign = Int(char) is 0x2800 | 0x13430..=0x13442 | 0x16fe4 | 0x1d159 | 0xfff9..=0xfffc
+  is_blank_sign
+    or char.is_space()
+    or unicode.is_default_ignorable(char)
+    or unicode.category(char) == :unassigned
+}
+
 fn parse_names(list: Str) -> List<Name> {
   var names = List<Name>()
   for part in list.split(',') {
     name = part.trim()
     if name.is_empty() { fail Problem.empty_name }
     if name.chars.any(char => char.is_unsafe_to_print()) { fail Problem.unprintable_name }
+    if name.chars.all(char => is_invisible(char)) { fail Problem.blank_name }
     names.push(Name { key: unicode.name_key(name), spelling: name })
   }
 

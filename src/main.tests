@@ -592,3 +592,43 @@ test "a title or a name with nothing visible in it is a mistake on its line" wit
     expect run_command("- --from Ana", input: input) == refusal(1, message)
   })
 }
+
+test "a meeting matters most though its teller reminds its listener later" with scenarios {
+  input = """
+    people: Ana, Ben, Cai, Dev, Esi, Finn
+    9:00 Ana, Ben
+    9:05 Ben, Cai
+    9:06 Ben, Dev
+    9:08 Ana, Esi
+    9:12 Ana, Esi
+    9:20 Ana, Ben
+    9:25 Ben, Finn
+
+    """
+  stdout = """
+    A rumor starts with Ana at 09:00.
+    People can retell it after 1 minute, and forget it after 10 minutes.
+
+    09:00  Ana   Ana
+    09:00  Ben   Ana → Ben 09:00
+    09:05  Cai   Ana → Ben 09:00 → Cai 09:05
+    09:06  Dev   Ana → Ben 09:00 → Dev 09:06
+    09:08  Esi   Ana → Esi 09:08
+    09:25  Finn  Ana → Esi 09:08 → Ana 09:12 (again) → Ben 09:20 (again) → Finn 09:25
+
+    Reached 6 of 6 people.
+
+    The meeting that mattered most: Ana and Ben at 09:00. Without it, 2 people miss out.
+
+    09:00  Ana   Ana
+    09:08  Esi   Ana → Esi 09:08
+    09:20  Ben   Ana → Esi 09:08 → Ana 09:12 (again) → Ben 09:20
+    09:25  Finn  Ana → Esi 09:08 → Ana 09:12 (again) → Ben 09:20 → Finn 09:25
+    never  Cai
+    never  Dev
+
+    Reached 4 of 6 people in the replay.
+
+    """
+  expect_report("--from Ana --forget 10 -o film.svg", input, stdout)
+}

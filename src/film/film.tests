@@ -40,3 +40,13 @@ test "the replay and the last frame give the lost meeting's title" {
   expect frame.contains("mattered most: {title} (A, B and C from 00:00 to 00:30). Without it")
   expect not before.contains("<b>") and not frame.contains("Tea")
 }
+
+test "a later reminder doesn't hide the pink arrow on the plaza" {
+  meetings =
+    "0:00 A, B; 0:05 B, C; 0:06 B, D; 0:08 A, E; 0:12 A, E; 0:20 A, B; 0:25 B, F; people: F"
+  frame = film_of(from_a(meetings, memory: 10)).cut_text(`id="last-frame"`).1
+    else panic("it has a last frame")
+  rest = frame.cut_text("'link key'").1 else panic("a meeting mattered")
+  path = rest.cut('\n').0
+  expect frame.lines().filter(line => line.ends_with(path)).last() == "<path class='link key'{path}"
+}

@@ -1,6 +1,7 @@
 """Plays a saved film. It learns who and when from the picture's own labels, as a viewer does."""
 import bisect
 import functools
+import itertools
 import math
 import re
 import xml.etree.ElementTree as ElementTree
@@ -96,6 +97,20 @@ def of_class(elements, name):
 
 def curves(elements, name):
     return [numbers(path.get("d")) for path in of_class(elements, name) if "Q" in path.get("d")]
+
+
+@functools.cache
+def trace(path):
+    """Returns points all along a curve, about two units apart."""
+    x, y, bend_x, bend_y, end_x, end_y = numbers(path.get("d"))
+    steps = 2 + int(math.dist((x, y), (end_x, end_y)) / 2)
+    return [((1 - t) ** 2 * x + 2 * t * (1 - t) * bend_x + t * t * end_x,
+             (1 - t) ** 2 * y + 2 * t * (1 - t) * bend_y + t * t * end_y)
+            for t in (step / steps for step in range(steps + 1))]
+
+
+def distance(place, points):
+    return min(math.dist(place, other) for other in points)
 
 
 def boxes(elements, name):
@@ -236,6 +251,13 @@ class Frame:
         """Returns who each curve of a class runs from and to."""
         return sorted((self.owner((x, y + WAIST)), self.owner((end_x, end_y + WAIST)))
                       for x, y, _, _, end_x, end_y in curves(self.plaza, name))
+
+    def painted_over(self, name):
+        """Returns the arrows of a class that are touched by another kind that's drawn later."""
+        return [arrow.get("d") for side in (self.plaza, self.chart)
+                for arrow, later in itertools.combinations(of_class(side, "link"), 2)
+                if name in classes(arrow) and name not in classes(later)
+                and any(distance(place, trace(later)) < 3 for place in trace(arrow))]
 
     def carpets(self):
         """Returns who is standing on each carpet."""

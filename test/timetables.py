@@ -185,6 +185,7 @@ def check_last_frame(frame, meetings, tables, lost):
     inside = written_out(lost)
     check_arrows(frame, "key", [(now, *pair) for now, *pair in tables[0].steps
                                 if (now, *sorted(pair)) in inside])
+    assert not frame.painted_over("key")
     assert frame.chart_bands("lost") == bands(lost)
     assert frame.carpets() == [{name} for name, *_ in bands(lost)]
 

@@ -226,6 +226,7 @@ def check_last_frame(frame, tables, lost):
     check_outcome(frame, real)
     check_arrows(frame, "link", real.steps)
     check_arrows(frame, "key", [step for step in real.steps if meeting_of(step) == lost])
+    assert not frame.painted_over("key")
     assert frame.ringed() == real.reached - replay.reached
 
 

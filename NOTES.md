@@ -16,6 +16,8 @@ None.
    in every minute.
 8. Giving a meeting a title changes no arrival, no chain, and not which meeting is named, even in a
    tie.
+9. In the last frame, each arrow for news passed in the meeting that mattered most is seen in pink,
+   on both the chart and the plaza.
 
 ## Other rules
 - A meeting has two or more people, and a minute or a span. A span leaves out its end, which may be
@@ -71,7 +73,8 @@ None.
   caption that says who tells whom. Only the film may shorten a list of names to "and 26 others".
 - The film's length grows with the meetings and the first hearings, and not with minutes or pairs.
 - A list of nothing but handshakes keeps the smaller lettering, and has no carpets or name tags.
-- After the replay, the film comes back to the real day and stops there.
+- After the replay, the film comes back to the real day and stops there. Where the same teller tells
+  the same listener twice, the plaza has room for one arrow, and pink wins.
 - A day of 30 people and 100 meetings, with everyone together for six hours, takes a few seconds at
   most, film included. Huge days may be slow.
 - The film is never saved over the list, whether that's named or redirected with `<`. A list that

@@ -141,7 +141,8 @@ start may move and other people may be reached.
   - the captions and the signs over people's heads follow from the handshakes shown so far;
   - the chart has every meeting, and bars for just the minutes when each person has the news;
   - each scene ends with the people lit and the arrival times that the report gives, and the last
-    frame picks out the meeting that's named and the people who depend on it.
+    frame picks out the meeting that's named and the people who depend on it, with no yellow arrow
+    over a pink one.
 - The same for groups and spans. test/timetables.py plays about 100 such days, and checks that:
   - members stand together while their meeting lasts, and apart from everyone else;
   - news hops only between people who stand together, and each first hearing is shown at its own

@@ -2,7 +2,7 @@
 import markup
 import vectors { vec2 }
 import ../replay { Replay, is_verdict }
-import ../spread { Spread }
+import ../spread { Spread, Telling }
 import ../wording { News }
 import ./drawing { Emphasis, label }
 import ./figures
@@ -92,9 +92,9 @@ fn last_frame(actual: Spread, worst: Replay?, stage: Stage) -> Html {
     on_chart.push(chart.picked_out(lost))
   }
 
-  for step in actual.chain_steps() {
-    is_key = worst is some(replay) and step.is_during(replay.canceled)
-    emphasis: Emphasis = if is_key { :key } else { :carried }
+  // Arrows can overlap, so those of the meeting that mattered most go on top.
+  for step in actual.chain_steps().keys().sorted_by(step => is_key(step, worst)) {
+    emphasis: Emphasis = if is_key(step, worst) { :key } else { :carried }
     on_plaza.push(plaza.arrow(step, emphasis))
     on_chart.push(chart.arrow(step, emphasis))
   }
@@ -115,4 +115,8 @@ fn last_frame(actual: Spread, worst: Replay?, stage: Stage) -> Html {
     {drawing.tally(wording.tally(actual.day, actual.reached_count()))}{drawing.caption(verdict)}</g>
 
     """
+}
+
+fn is_key(step: Telling, worst: Replay?) -> Bool {
+  worst is some(replay) and step.is_during(replay.canceled)
 }

@@ -632,3 +632,38 @@ test "a meeting matters most though its teller reminds its listener later" with 
     """
   expect_report("--from Ana --forget 10 -o film.svg", input, stdout)
 }
+
+test "a lost seminar leaves the handshakes that start with it" with scenarios {
+  input = """
+    people: Ana, Ben, Cai, Dev, Esi
+    [Seminar] 9:00-9:50 Ana, Ben, Cai, Dev
+    9:00 Ana, Ben
+    9:00 Cai, Dev
+    10:00 Ben, Esi
+
+    """
+  stdout = """
+    A rumor starts with Ana at 09:00.
+    People can retell it after 1 minute, and never forget it.
+
+    09:00  Ana  Ana
+    09:00  Ben  Ana → Ben 09:00
+    09:00  Cai  Ana → Cai 09:00
+    09:00  Dev  Ana → Dev 09:00
+    10:00  Esi  Ana → Ben 09:00 → Esi 10:00
+
+    Reached 5 of 5 people.
+
+    The meeting that mattered most: Seminar (Ana, Ben, Cai and Dev from 09:00 to 09:50). Without it, 2 people miss out.
+
+    09:00  Ana  Ana
+    09:00  Ben  Ana → Ben 09:00
+    10:00  Esi  Ana → Ben 09:00 → Esi 10:00
+    never  Cai
+    never  Dev
+
+    Reached 3 of 5 people in the replay.
+
+    """
+  expect_report("--from Ana -o film.svg", input, stdout)
+}

@@ -50,3 +50,23 @@ test "a later reminder doesn't hide the pink arrow on the plaza" {
   path = rest.cut('\n').0
   expect frame.lines().filter(line => line.ends_with(path)).last() == "<path class='link key'{path}"
 }
+
+// The shapes of a scene's paths that have a class.
+fn shapes(scene: Str, class: Str) -> List<Text> {
+  scene.replace(`"`, "'")
+    .lines()
+    .filter(line => line.contains("class='{class}"))
+    .filter_map(line => { Text((try line.cut_text(" d='").1).cut('\'').0) })
+}
+
+test "in the replay, no arrow runs along a crossed-out line, and no stroke is rubbed out" {
+  actual = from_a(
+    each("0:00-0:50 A, B, C, D; 0:00 A, B; 0:00 C, D; 1:00 B, E", "0:00 A, B; 0:10 B, C; 0:30 A, B")
+  )
+  worst = replay.worst(actual)
+  scene = scenes(actual, worst, Stage(actual, worst, :rumor), 1000)[2].text()
+  crossed_out = shapes(scene, "canceled")
+  expect not crossed_out.is_empty() and not shapes(scene, "link").is_empty()
+  expect shapes(scene, "link").filter(arrow => crossed_out.has(arrow)).is_empty()
+  expect shapes(scene, "erased").is_empty()
+}

@@ -109,8 +109,35 @@ def trace(path):
             for t in (step / steps for step in range(steps + 1))]
 
 
+def between(one, other):
+    """Returns points all along a straight line."""
+    steps = 2 + int(math.dist(one, other) / 2)
+    return [tuple(old + (new - old) * step / steps for old, new in zip(one, other))
+            for step in range(steps + 1)]
+
+
+def crosses(elements):
+    """Returns the middle of each cross."""
+    return [numbers(found[1]) for path in of_class(elements, "canceled")
+            if (found := re.match("M(.*?)m", path.get("d")))]
+
+
+def arms(x, y):
+    """Returns points all along a cross."""
+    return between((x - 9, y - 9), (x + 9, y + 9)) + between((x - 9, y + 9), (x + 9, y - 9))
+
+
+def dashed_lines(elements):
+    return [path for path in of_class(elements, "canceled") if "m" not in path.get("d")]
+
+
 def distance(place, points):
     return min(math.dist(place, other) for other in points)
+
+
+def is_on(place, box):
+    left, top, right, bottom = box
+    return left - 2 < place[0] < right + 2 and top - 2 < place[1] < bottom + 2
 
 
 def boxes(elements, name):
@@ -139,7 +166,9 @@ class Film:
         self.root = ElementTree.parse(path).getroot()
         self.scenes = self.root.findall(f"{SVG}g[@display='none']")
 
-        self.grid = grid = self.root.find(f".//{SVG}g[@id='grid']")
+        self.definitions = {f"#{part.get('id')}": part
+                            for parts in self.root.findall(SVG + "defs") for part in parts}
+        self.grid = grid = self.definitions["#grid"]
         self.rows = {label.text: point(label)[1] for label in of_class(grid, "row")}
         self.marks = [numbers(rule.get("d"))[0] for rule in of_class(grid, "rule")
                       if "V" in rule.get("d")]
@@ -171,6 +200,8 @@ class Frame:
         [plaza] = [group for group in groups if group.find(SVG + "circle") is not None]
         [chart] = [group for group in groups if group.find(f"{SVG}use[@href='#grid']") is not None]
         self.plaza, self.chart = visible(plaza, time), visible(chart, time)
+        self.chart += [part for use in self.chart if use.tag == SVG + "use"
+                       for part in film.definitions[use.get("href")]]
 
         self.homes = homes(plaza)
         figures = of_class(self.plaza, "person")
@@ -278,13 +309,11 @@ class Frame:
         """Returns whose row each band is on, and the minutes that it runs from and to."""
         film = self.film
         return sorted((film.row_at((top + bottom) / 2), film.minute_at(left), film.minute_at(right))
-                      for left, top, right, bottom in boxes(self.chart + list(film.grid), name))
+                      for left, top, right, bottom in boxes(self.chart, name))
 
     def chart_curves(self, name):
         """Returns each curve's minute, and who it runs from and to."""
-        used = [self.film.root.find(f".//*[@id='{use.get('href')[1:]}']")
-                for use in self.chart if use.tag == SVG + "use"]
-        paths = curves(self.chart + [part for group in used for part in group], name)
+        paths = curves(self.chart, name)
         assert all(path[0] == path[4] for path in paths)
         return sorted((self.film.minute_at(x), self.film.row_at(top), self.film.row_at(bottom))
                       for x, top, _, _, _, bottom in paths)
@@ -294,10 +323,8 @@ class Frame:
         rules = [numbers(rule.get("d"))[1] for rule in of_class(self.film.grid, "rule")
                  if "H" in rule.get("d")]
         rows = dict(zip(self.film.rows, rules, strict=True))
-        centers = [numbers(re.match("M(.*?)m", path.get("d"))[1])[1]
-                   for path in of_class(self.chart, "canceled") if "Q" not in path.get("d")]
         return {min(rows, key=lambda name: abs(rows[name] - y - reach))
-                for y in centers for reach in (-10.5, 0, 10.5)}
+                for _, y in crosses(self.chart) for reach in (-10.5, 0, 10.5)}
 
     def chart_bars(self, name):
         """Returns whose row each bar is on, and the minutes that it runs from and to."""

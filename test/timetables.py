@@ -8,8 +8,8 @@ import re
 import subprocess
 
 from player import SVG, THE_END, Film, Frame, boxes, cuts, minute_of, numbers, of_class, spans
-from watch import (check_arrows, check_chart, check_outcome, check_tour, clock, lit_people,
-                   read_report, signs_after, tellings)
+from watch import (check_arrows, check_chart, check_held, check_outcome, check_tour, clock,
+                   lit_people, read_report, signs_after, tellings)
 
 PACE = 2000
 LONG_TITLE = "Field trip to the Natural History Museum and the river"
@@ -204,7 +204,9 @@ def watch(names, meetings, rules, titles={}):
         check_tour(film, film.scenes[1], tables[0])
     if lost:
         check_playing(film, film.scenes[2], meetings - lost, titles, tables[1], rules)
+        check_held(film, film.scenes[2], strokes(meetings - lost))
         frame = Frame(film, cuts(film.scenes[2])[0])
+        assert frame.chart_bands("band") == bands(meetings - lost)
         assert frame.chart_bands("absent") == bands(lost)
         assert frame.chart_curves("canceled") == strokes(lost)
         assert frame.crossed_rows() == {name for *_, people in lost for name in people}
@@ -273,6 +275,13 @@ assert length(watch("ABCDEFGHIJKL", timetable, ("A", 525, 15, 120))) < 180_000
 print("a lost meeting has outsiders between its members, on the narrowest rows")
 letters = "ABCDEFGHIJKLMNOPQRSTUVWXYZ"
 watch(letters, {(540, 543, tuple("ACEFIZ"))}, ("A", 540, 0, None))
+
+print("held meetings share a lost one's start, its span or all of its people")
+for held in [{(540, 541, "AB"), (540, 541, "CD")}, {(540, 590, "AB")}, {(540, 541, "AC")},
+             {(530, 600, "BD"), (589, 590, "ABC")}]:
+    for lost in [(540, 590, "ABCD"), (540, 590, "ABCDF")]:
+        day = {(start, end, tuple(people)) for start, end, people in held | {lost, (600, 601, "BE")}}
+        watch("ABCDEF", day, ("A", 540, 0, None))
 
 print("a group of 30 stays readable, and takes no longer on film if it lasts all day")
 crowd = tuple(f"Guest{number:02}" for number in range(30))

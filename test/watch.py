@@ -7,7 +7,8 @@ import random
 import re
 import subprocess
 
-from player import SVG, THE_END, Film, Frame, arm_gestures, cuts, minute_of, spans
+from player import (SVG, THE_END, Film, Frame, arm_gestures, arms, between, boxes, crosses, cuts,
+                    dashed_lines, distance, is_on, minute_of, numbers, of_class, spans, trace)
 
 PACES = {"100ms": 100, "333ms": 333, "2s": 2000, "1h": 3_600_000}
 
@@ -175,6 +176,33 @@ def check_handshakes(film, scene, meetings, rules):
     assert len(scene.findall(f".//{SVG}use/{SVG}animateTransform")) == len(steps)
 
 
+def check_held(film, scene, strokes):
+    """Checks that the replay shows just the held meetings, with nothing of theirs crossed out."""
+    frame = Frame(film, cuts(scene)[-1])
+    for side in (frame.plaza, frame.chart):
+        marks = [place for cross in crosses(side) for place in arms(*cross)]
+        for path in of_class(side, "link") + of_class(side, "meeting"):
+            assert all(distance(place, trace(path)) > 3 for place in marks), "through a cross"
+            for line in dashed_lines(side):
+                shorter, longer = sorted([trace(line), trace(path)], key=len)
+                shared = [place for place in shorter if distance(place, longer) < 3]
+                assert len(shared) < max(4, len(shorter) / 10), "along a crossed-out line"
+
+    assert frame.chart_curves("meeting") == sorted(strokes)
+    for band in boxes(frame.chart, "band"):
+        assert not any(is_on(place, band) for at in crosses(frame.chart) for place in arms(*at))
+        assert all(abs(lost[1] - band[1]) > 1.5 for lost in boxes(frame.chart, "absent"))
+
+    # On the plaza, people also gather on carpets, and the news hops from head to head.
+    marks = [place for cross in crosses(frame.plaza) for place in arms(*cross)]
+    marks += [place for line in dashed_lines(frame.plaza) for place in trace(line)]
+    for carpet in boxes(list(scene.iter()), "carpet"):
+        assert not any(is_on(place, carpet) for place in marks), "on a carpet"
+    for hop in {hop.get("values") for hop in scene.findall(f".//{SVG}use/{SVG}animateTransform")}:
+        for leg in itertools.pairwise(map(numbers, hop.split(";"))):
+            assert all(distance(place, marks) > 15 for place in between(*leg)[::4]), "in a hop"
+
+
 def check_lost_meeting(film, scene, lost):
     """Checks that the lost meeting is struck out, and that in its turn nobody meets."""
     minute, one, other = lost
@@ -260,6 +288,7 @@ def watch(rng, names, meetings, source, delay=0, forget=None, start=None, pace="
         check_tour(film, scenes.pop(0), tables[0])
     if lost:
         check_lost_meeting(film, scenes[0], lost)
+        check_held(film, scenes[0], meetings - {lost})
         check_playing(scenes.pop(0), meetings - {lost}, tables[1])
     assert not scenes
 
@@ -301,3 +330,11 @@ if __name__ == "__main__":
     crowd = "ZYXWVUTSRQPONMLKJIHGFEDCBA"
     relay = [(at * 59, crowd[at], crowd[at + 1]) for at in range(25)]
     watch(random.Random(0), crowd, relay, source="Z")
+
+    print("two people who meet again, on an axis so long that a minute has no width")
+    watch(random.Random(0), "ABCD", [(0, "A", "B"), (1, "A", "B"), (1, "B", "C"), (1439, "A", "D"),
+                                     (1438, "A", "D")], source="A")
+
+    print("a chart with no room for a cross, anywhere between its first minute and its last")
+    busy = [(at, "A", "Z") for at in range(0, 120, 3)] + [(119, "A", "Z")]
+    watch(random.Random(0), "AMZ", busy + [(0, "A", "M")], source="A")

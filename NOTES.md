@@ -18,6 +18,8 @@ None.
    tie.
 9. In the last frame, each arrow for news passed in the meeting that mattered most is seen in pink,
    on both the chart and the plaza.
+10. The replay shows just one meeting as lost, and every other as held. News is never drawn along
+    the lost meeting's line or through its crosses.
 
 ## Other rules
 - A meeting has two or more people, and a minute or a span. A span leaves out its end, which may be
@@ -69,6 +71,10 @@ None.
 - The film ends a title with "…" if it's over 40 columns, and sooner on the plaza if room is short.
 - No cross on the replay's chart is on the row of someone who wasn't in the lost meeting. Members on
   neighboring rows share a cross between them, and any other member has one on their own row.
+- On the chart, the lost meeting's line and crosses move sideways as little as will clear every held
+  meeting and arrow, which on a full chart is past the end of the axis. Dotted lines then lead back
+  to its time, where a gathering has dashed bands and a handshake has rings.
+- On the plaza, the lost meeting's line runs around the edge, with a cross by each member's home.
 - The clock never runs backward within a scene. Each first hearing is shown at its own minute, with a
   caption that says who tells whom. Only the film may shorten a list of names to "and 26 others".
 - The film's length grows with the meetings and the first hearings, and not with minutes or pairs.

@@ -153,7 +153,9 @@ start may move and other people may be reached.
 - Titles on film, on about 50 more days. Each is in the caption when its meeting starts, and beside
   the members while they stand together, without covering anyone. The replay's heading and the last
   frame give the lost meeting's.
-- That the crosses on the replay's chart touch the rows of the lost meeting's people, and no others.
+- That the replay shows just the lost meeting as lost, on those days and on 20 crowded ones. Its
+  crosses are on its people's rows and by their homes, and no others'. No cross touches an arrow or a
+  held meeting, and no dashed line runs along one.
 - That a browser shows the same as that player, at moments throughout four films, that titles in wide
   letters touch no figure or name, and that a chain reads forward in any script. test/browser.py uses
   Chromium, and is skipped if that isn't installed. No other browser has been tried.

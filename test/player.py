@@ -10,6 +10,7 @@ SVG = "{http://www.w3.org/2000/svg}"
 LIT = "#ffc94d"
 THE_END = 10**12
 WAIST = 10  # Arrows run between people's waists, which are this far above their homes.
+MIDDLE = -15  # The plaza's edge is a circle around this height.
 OVERHEAD = 79  # News is carried this far above their feet.
 
 
@@ -101,7 +102,17 @@ def curves(elements, name):
 
 @functools.cache
 def trace(path):
-    """Returns points all along a curve, about two units apart."""
+    """Returns points all along a curve or a clockwise arc, about two units apart."""
+    if "A" in path.get("d"):
+        x, y, radius, _, _, is_long_way, is_clockwise, end_x, end_y = numbers(path.get("d"))
+        start = math.atan2(y - MIDDLE, x)
+        turn = (math.atan2(end_y - MIDDLE, end_x) - start) % math.tau
+        assert is_clockwise and (is_long_way == (turn > math.pi) or abs(turn - math.pi) < 0.01)
+        assert abs(math.hypot(x, y - MIDDLE) - radius) < 0.2
+        return [(radius * math.cos(start + along / radius),
+                 radius * math.sin(start + along / radius) + MIDDLE)
+                for along in range(0, int(turn * radius), 2)]
+
     x, y, bend_x, bend_y, end_x, end_y = numbers(path.get("d"))
     steps = 2 + int(math.dist((x, y), (end_x, end_y)) / 2)
     return [((1 - t) ** 2 * x + 2 * t * (1 - t) * bend_x + t * t * end_x,
@@ -199,9 +210,10 @@ class Frame:
         groups = [element for element in self.everything if element.tag == SVG + "g"]
         [plaza] = [group for group in groups if group.find(SVG + "circle") is not None]
         [chart] = [group for group in groups if group.find(f"{SVG}use[@href='#grid']") is not None]
-        self.plaza, self.chart = visible(plaza, time), visible(chart, time)
-        self.chart += [part for use in self.chart if use.tag == SVG + "use"
-                       for part in film.definitions[use.get("href")]]
+        self.plaza = visible(plaza, time)
+        self.chart_scale = numbers(chart.get("transform"))[2]
+        self.chart = [part for shown in visible(chart, time)
+                      for part in film.definitions.get(shown.get("href"), [shown])]
 
         self.homes = homes(plaza)
         figures = of_class(self.plaza, "person")
@@ -316,6 +328,34 @@ class Frame:
         paths = curves(self.chart, name)
         assert all(path[0] == path[4] for path in paths)
         return sorted((self.film.minute_at(x), self.film.row_at(top), self.film.row_at(bottom))
+                      for x, top, _, _, _, bottom in paths)
+
+    def crossed_homes(self):
+        """Returns whose homes the plaza's crosses are by, and checks that one line joins them."""
+        [line] = map(trace, dashed_lines(self.plaza))
+        centers = crosses(self.plaza)
+        assert all(distance(center, line) < 4 for center in centers)
+        assert all(distance(end, centers) < 4 for end in (line[0], line[-1]))
+        return sorted(self.owner((x, y - MIDDLE)) for x, y in centers)
+
+    def lost_strokes(self):
+        """Returns the minute and the people of each dashed line on the chart. One that has moved is
+        followed back, along any leader and then any dashed band."""
+        film = self.film
+
+        def minute(x, y):
+            for leader in of_class(self.chart, "leader"):
+                anchor, row, end = numbers(leader.get("d"))
+                if (end, row) == (x, y):
+                    x = anchor
+            for left, top, right, bottom in boxes(self.chart, "absent"):
+                if top < y < bottom and left <= x <= right + 0.2:
+                    x = left
+            return film.minute_at(x)
+
+        paths = curves(self.chart, "canceled")
+        assert all(minute(*path[:2]) == minute(*path[4:]) for path in paths)
+        return sorted((minute(x, top), film.row_at(top), film.row_at(bottom))
                       for x, top, _, _, _, bottom in paths)
 
     def crossed_rows(self):

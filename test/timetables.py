@@ -190,6 +190,18 @@ def check_last_frame(frame, meetings, tables, lost):
     assert frame.carpets() == [{name} for name, *_ in bands(lost)]
 
 
+def check_loss(film, meetings, lost):
+    """Checks that the replay shows one meeting as lost, and every other as held."""
+    check_held(film, film.scenes[2], strokes(meetings - lost))
+    frame = Frame(film, cuts(film.scenes[2])[0])
+    members = [name for *_, people in lost for name in people]
+    assert frame.chart_bands("band") == bands(meetings - lost)
+    assert frame.chart_bands("absent") == bands(lost)
+    assert frame.lost_strokes() == strokes(lost)
+    assert frame.crossed_rows() == set(members) and frame.crossed_homes() == members
+    return frame
+
+
 def watch(names, meetings, rules, titles={}):
     """Checks a day's report and film, and returns the film."""
     report = run(names, meetings, rules, "-o", "film.svg", titles=titles)
@@ -204,13 +216,7 @@ def watch(names, meetings, rules, titles={}):
         check_tour(film, film.scenes[1], tables[0])
     if lost:
         check_playing(film, film.scenes[2], meetings - lost, titles, tables[1], rules)
-        check_held(film, film.scenes[2], strokes(meetings - lost))
-        frame = Frame(film, cuts(film.scenes[2])[0])
-        assert frame.chart_bands("band") == bands(meetings - lost)
-        assert frame.chart_bands("absent") == bands(lost)
-        assert frame.chart_curves("canceled") == strokes(lost)
-        assert frame.crossed_rows() == {name for *_, people in lost for name in people}
-        assert frame.plaza_curves("canceled") == [stroke[1:] for stroke in strokes(lost)]
+        frame = check_loss(film, meetings, lost)
         for title in [titles[meeting] for meeting in lost if meeting in titles]:
             heading = re.fullmatch(r"Replay, without (.*?) (at|from) \d.*", frame.text("heading"))
             verdict = re.search(r"most: (.*) \(", Frame(film, THE_END).caption())
@@ -252,6 +258,20 @@ def watch_random_day(rng, titles=()):
     watch(names, meetings, rules, {meeting: rng.choice(titles) for meeting in titled})
 
 
+def watch_busy_replay(rng):
+    """Checks just the replay's marks, on a day that's too long and crowded to play in full."""
+    names = [f"P{number:02}" for number in range(rng.randint(3, 30))]
+    meetings = set()
+    for _ in range(rng.randint(20, 80)):
+        start = rng.choice([540, rng.randrange(540, 1020)])
+        length, size = rng.choice([(1, 2), (1, 2), (rng.randint(1, 90), rng.randint(2, 8))])
+        people = rng.sample(names, min(size, len(names)))
+        meetings.add((start, start + length, tuple(sorted(people))))
+    rules = names[0], 540, rng.randrange(20), rng.choice([None, rng.randint(20, 200)])
+    if lost := named_meeting(run(names, meetings, rules, "-o", "film.svg")):
+        check_loss(Film("film.svg"), meetings, {lost})
+
+
 for seed in range(100):
     print("seed", seed)
     watch_random_day(random.Random(seed))
@@ -259,6 +279,10 @@ for seed in range(100):
 for seed in range(100, 150):
     print("with titles, seed", seed)
     watch_random_day(random.Random(seed), ["Lunch", "Seminar", "Q&A <2>", "Lab, room 4", LONG_TITLE])
+
+for seed in range(20):
+    print("a busy replay, seed", seed)
+    watch_busy_replay(random.Random(seed))
 
 print("titles on a day of nothing but handshakes")
 chats = {(540 + at, 541 + at, pair) for at, pair in enumerate(itertools.combinations("ABCDEF", 2))}
@@ -280,7 +304,7 @@ print("held meetings share a lost one's start, its span or all of its people")
 for held in [{(540, 541, "AB"), (540, 541, "CD")}, {(540, 590, "AB")}, {(540, 541, "AC")},
              {(530, 600, "BD"), (589, 590, "ABC")}]:
     for lost in [(540, 590, "ABCD"), (540, 590, "ABCDF")]:
-        day = {(start, end, tuple(people)) for start, end, people in held | {lost, (600, 601, "BE")}}
+        day = {(*span, tuple(people)) for *span, people in held | {lost, (600, 601, "BE")}}
         watch("ABCDEF", day, ("A", 540, 0, None))
 
 print("a group of 30 stays readable, and takes no longer on film if it lasts all day")

@@ -7,8 +7,8 @@ import random
 import re
 import subprocess
 
-from player import (SVG, THE_END, Film, Frame, arm_gestures, arms, between, boxes, crosses, cuts,
-                    dashed_lines, distance, is_on, minute_of, numbers, of_class, spans, trace)
+from player import (SVG, THE_END, Film, Frame, arm_gestures, arms, between, boxes, classes, crosses,
+                    cuts, dashed_lines, distance, is_on, minute_of, numbers, of_class, spans, trace)
 
 PACES = {"100ms": 100, "333ms": 333, "2s": 2000, "1h": 3_600_000}
 
@@ -189,6 +189,11 @@ def check_held(film, scene, strokes):
                 assert len(shared) < max(4, len(shorter) / 10), "along a crossed-out line"
 
     assert frame.chart_curves("meeting") == sorted(strokes)
+    for stroke, later in itertools.combinations(frame.chart, 2):
+        if "meeting" in classes(stroke):
+            assert not {"absent", "leader", "ring"}.intersection(classes(later)), "over a stroke"
+    for x, _ in crosses(frame.chart):
+        assert 628 + frame.chart_scale * (x + 10.5) < 1280, "out of the picture"
     for band in boxes(frame.chart, "band"):
         assert not any(is_on(place, band) for at in crosses(frame.chart) for place in arms(*at))
         assert all(abs(lost[1] - band[1]) > 1.5 for lost in boxes(frame.chart, "absent"))
@@ -209,8 +214,8 @@ def check_lost_meeting(film, scene, lost):
     frames = [Frame(film, time) for time in cuts(scene)]
     for frame in frames:
         assert frame.text("heading") == f"Replay, without {one} and {other} at {clock(minute)}"
-        assert frame.plaza_curves("canceled") == [(one, other)]
-        assert frame.chart_curves("canceled") == [lost]
+        assert frame.crossed_homes() == [one, other]
+        assert frame.lost_strokes() == [lost]
         assert frame.crossed_rows() == {one, other}
 
     caption = f"{clock(minute)} · This time, {one} and {other} don't meet"

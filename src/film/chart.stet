@@ -7,7 +7,8 @@ import ../clock { Minute }
 import ../day { Day, Meeting, Person }
 import ../spread { Spread, Telling }
 import ../standing
-import ./drawing { Emphasis, Point, label, number, pair }
+import ./drawing { Curve, Emphasis, Point, label, number, pair }
+import ./sidestep { Clash, cross_room }
 
 const frame_size = vec2(620.0, 510.0)
 const least_names_width = 100.0
@@ -64,16 +65,24 @@ fn Chart.y(self, person: Person) -> F64 {
 
 fn Chart.point(self, person: Person, minute: Int) -> Point { vec2(@x(minute), @y(person)) }
 
-pub fn Chart.frame(self, bars: Html, content: [Html]) -> Html {
+pub fn Chart.frame(self, behind_strokes: Html, content: [Html], is_replay: Bool = false) -> Html {
+  key_bands: Html = if is_replay { "" } else { "<use href='#key-spans'/>" }
+  key_strokes: Html = if is_replay { "" } else { "<use href='#key-strokes'/>" }
   """
     <g transform="translate(628 92) scale({frame_size.y / @size.y})">
-    <use href="#grid"/>{bars}<use href="#meetings"/>{content}</g>
+    <use href="#grid"/>{key_bands}{behind_strokes}<use href="#meetings"/>{key_strokes}{content}</g>
 
     """
 }
 
-// The axis, the rows and the meetings, which are drawn once and shown by every frame.
-pub fn Chart.grid(self, meetings: [Meeting], tints: Map<Meeting, Text>) -> Html {
+// The axis, the rows and the meetings, which are drawn once and shown by every frame. The `key`
+// meeting is kept apart, for the replay to leave out.
+pub fn Chart.grid(
+  self,
+  meetings: [Meeting],
+  tints: Map<Meeting, Text>,
+  key: Meeting? = none,
+) -> Html {
   var parts = List<Html>()
   for mark in @first..=@last by @step {
     parts.push(@upright(mark, "rule"))
@@ -94,21 +103,29 @@ pub fn Chart.grid(self, meetings: [Meeting], tints: Map<Meeting, Text>) -> Html 
     )
   }
 
-  var strokes = List<Html>()
+  (bands, strokes) = @layers(meetings.filter(meeting => meeting != key), tints)
+  (key_bands, key_strokes) = @layers(meetings.filter(meeting => meeting == key), tints)
+  """
+    <defs><g id="grid"><rect class="panel" width="{number(@size.x)}" height="{number(@size.y)}" rx="14"/>
+    {parts}{bands}</g><g id="meetings">{strokes}</g>
+    <g id="key-spans">{key_bands}</g><g id="key-strokes">{key_strokes}</g></defs>
+
+    """
+}
+
+// What's drawn of some meetings behind the bars, and in front of them.
+fn Chart.layers(self, meetings: [Meeting], tints: Map<Meeting, Text>) -> (List<Html>, List<Html>) {
+  var bands = List<Html>(), strokes = List<Html>()
   for meeting in meetings {
     if tints.get(meeting) is some(tint) {
-      parts.push(@bands(meeting, "band {tint}"))
+      bands.push(@bands(meeting, "band {tint}"))
       strokes.push(@strokes(meeting, "meeting gathering {tint}"))
     } else {
       strokes.push(@strokes(meeting, "meeting"))
     }
   }
 
-  """
-    <defs><g id="grid"><rect class="panel" width="{number(@size.x)}" height="{number(@size.y)}" rx="14"/>
-    {parts}</g><g id="meetings">{strokes}</g></defs>
-
-    """
+  (bands, strokes)
 }
 
 // A line across all the rows.
@@ -122,24 +139,27 @@ pub fn Chart.bar(self, person: Person, from: Int, to: Int, class: Str) -> Html {
 }
 
 // A gathering's whole span, on the row of each of its people.
-fn Chart.bands(self, meeting: Meeting, class: Str) -> Html {
-  size = vec2(@x(meeting.end) - @x(meeting.start), band_height)
+fn Chart.bands(self, meeting: Meeting, class: Str, height: F64 = band_height) -> Html {
+  size = vec2(@x(meeting.end) - @x(meeting.start), height)
   Html.join(meeting.people.map(person => {
-    drawing.box(@point(person, meeting.start) - vec2(0.0, band_height / 2.0), size, 3.0, class)
+    drawing.box(@point(person, meeting.start) - vec2(0.0, height / 2.0), size, 3.0, class)
   }))
 }
 
 // Strokes from each of a meeting's people to the next, at its start.
 fn Chart.strokes(self, meeting: Meeting, class: Str) -> Html {
-  Html.join(meeting.neighbors().map(((one, other)) => {
-    (from, bend, to) = @curve(one, other, meeting.start)
+  Html.join(@curves(meeting).map(((from, bend, to)) => {
     stroke: Html = "<path class='{class}' d='M{pair(from)}Q{pair(bend)} {pair(to)}'/>\n"
     stroke
   }))
 }
 
+fn Chart.curves(self, meeting: Meeting) -> List<Curve> {
+  meeting.neighbors().map(((one, other)) => @curve(one, other, meeting.start))
+}
+
 // Longer strokes bow out further, so that meetings in the same minute don't hide each other.
-fn Chart.curve(self, one: Person, other: Person, minute: Minute) -> (Point, Point, Point) {
+fn Chart.curve(self, one: Person, other: Person, minute: Minute) -> Curve {
   top = @point(min(one, other), minute)
   bottom = @point(max(one, other), minute)
   bend = top.mix(bottom, 0.5) + vec2(@bow * (bottom.y - top.y) / @size.y, 0.0)
@@ -151,22 +171,77 @@ pub fn Chart.arrow(self, step: Telling, emphasis: Emphasis) -> Html {
   drawing.arrow(from, bend, to, emphasis)
 }
 
-// No cross may be on an outsider's row. So members on neighboring rows share one between them, and
-// any other member has one on their own row.
-pub fn Chart.struck_out(self, meeting: Meeting) -> Html {
-  var parts = meeting.neighbors().map(((one, other)) => {
-    (from, bend, to) = @curve(one, other, meeting.start)
-    if other == one + 1 {
-      drawing.struck_out(from, bend, to)
-    } else {
-      drawing.dashed(from, bend, to)
-    }
+// Marks the meeting that a replay lacks. Its line and crosses keep clear of all that's held.
+pub fn Chart.struck_out(self, lost: Meeting, replay: Spread) -> Html {
+  lines = @curves(lost)
+  crosses = @crosses(lost)
+  shift = vec2(sidestep.least(@clashes(lines, crosses, replay), @x(@first) - @x(lost.start)), 0.0)
+  var parts = lines.map(((from, bend, to)) => {
+    drawing.dashed("M{pair(from + shift)}Q{pair(bend + shift)} {pair(to + shift)}")
   })
 
-  if not meeting.is_handshake() { parts.push(@bands(meeting, "lost absent")) }
-  for person in meeting.people {
-    has_neighbor = meeting.people.any(other => (other - person).abs() == 1)
-    if not has_neighbor { parts.push(drawing.cross(@point(person, meeting.start))) }
+  for center in crosses { parts.push(drawing.cross(center + shift)) }
+  parts.push(@leaders(lost, @x(lost.start) + shift.x))
+
+  // These are taller than a held gathering's bands, so that both show if they share a span.
+  if not lost.is_handshake() { parts.push(@bands(lost, "lost absent", least_row_height)) }
+  Html.join(parts)
+}
+
+// No cross may be on an outsider's row. So members on neighboring rows share one between them, and
+// any other member has one on their own row.
+fn Chart.crosses(self, lost: Meeting) -> List<Point> {
+  var centers = List<Point>()
+  for (one, other) in lost.neighbors() {
+    (from, bend, to) = @curve(one, other, lost.start)
+    if other == one + 1 { centers.push(from.mix(to, 0.5).mix(bend, 0.5)) }
+  }
+
+  for person in lost.people {
+    has_neighbor = lost.people.any(other => (other - person).abs() == 1)
+    if not has_neighbor { centers.push(@point(person, lost.start)) }
+  }
+
+  centers
+}
+
+// The shifts that would put a lost meeting's marks on a meeting that's held, or on an arrow.
+fn Chart.clashes(self, lines: [Curve], crosses: [Point], replay: Spread) -> List<Clash> {
+  marks = sidestep.marks(lines, crosses, @y(1) - @y(0))
+  var curves = replay.day.meetings.flat_map(held => @curves(held))
+  for step in replay.chain_steps() { curves.push(@curve(step.teller, step.listener, step.minute)) }
+  var clashes = curves.filter_map(curve => sidestep.clash(marks, curve))
+
+  // A line may pass over a band, but a cross there would seem to be that gathering's.
+  for held in replay.day.meetings {
+    if held.is_handshake() { continue }
+    for person in held.people {
+      for center in crosses {
+        if (center.y - @y(person)).abs() >= cross_room + band_height / 2.0 { continue }
+        clashes.push(Clash {
+          from: @x(held.start) - center.x - cross_room,
+          to: @x(held.end) - center.x + cross_room,
+        })
+      }
+    }
+  }
+
+  clashes
+}
+
+// Where a lost meeting's line has moved away from its time, dotted lines lead back along its
+// people's rows, to a gathering's bands or to rings at a handshake's minute.
+fn Chart.leaders(self, lost: Meeting, moved_to: F64) -> Html {
+  anchor =
+    moved_to.clamp(@x(lost.start), @x(if lost.is_handshake() { lost.start } else { lost.end }))
+  if anchor == moved_to { return "" }
+  var parts = List<Html>()
+  for person in lost.people {
+    at = vec2(anchor, @y(person))
+    parts.push("<path class='leader' d='M{pair(at)}H{number(moved_to)}'/>\n")
+    if lost.is_handshake() {
+      parts.push(drawing.box(at - vec2(6.0, 6.0), vec2(12.0, 12.0), 6.0, "ring"))
+    }
   }
 
   Html.join(parts)

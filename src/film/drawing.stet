@@ -5,6 +5,9 @@ import vectors { Vec2, vec2 }
 
 pub type Point = Vec2<F64>
 
+// Where a curve starts, the point that it bends toward, and where it ends.
+pub type Curve = (Point, Point, Point)
+
 // How an arrow is drawn. Each is a class in style.svg.
 pub type Emphasis = faint | carried | key
 
@@ -52,15 +55,10 @@ pub fn tally(text: Str) -> Html { label(text, "tally", vec2(1248.0, 44.0), 26.0,
 // The scene's name, below the count.
 pub fn heading(text: Str) -> Html { label(text, "heading", vec2(1248.0, 72.0), 18.0, 560.0) }
 
-// A dashed curve with a cross at its middle, for a meeting that doesn't happen.
-pub fn struck_out(from: Point, bend: Point, to: Point) -> Html {
-  Html.join([dashed(from, bend, to), cross(from.mix(to, 0.5).mix(bend, 0.5))])
-}
-
-pub fn dashed(from: Point, bend: Point, to: Point) -> Html {
+// A dashed line along an SVG path, for a meeting that doesn't happen.
+pub fn dashed(path: Str) -> Html {
   """
-    <path class="erased" d="M{pair(from)}Q{pair(bend)} {pair(to)}"/>
-    <path class="canceled" stroke-dasharray="2 7" d="M{pair(from)}Q{pair(bend)} {pair(to)}"/>
+    <path class="canceled" stroke-dasharray="2 7" d="{path}"/>
 
     """
 }

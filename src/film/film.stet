@@ -36,7 +36,7 @@ fn picture(actual: Spread, worst: Replay?, stage: Stage, pace: Millis) -> Html {
     {style}{badges}<rect class="backdrop" width="1280" height="720"/>
     {label(title, "title", vec2(32.0, 44.0), 26.0, 820.0)}
     {label(wording.rules(actual, stage.news), "note", vec2(32.0, 70.0), 16.0, 640.0)}
-    {extras}{legend}{stage.chart.grid(actual.day.meetings, stage.tints)}
+    {extras}{legend}{stage.chart.grid(actual.day.meetings, stage.tints, worst?.canceled)}
     {scenes(actual, worst, stage, pace)}</svg>
 
     """

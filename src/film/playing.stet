@@ -68,9 +68,10 @@ fn play(spread: Spread, stage: Stage, schedule: Schedule, canceled: Meeting? = n
   floor = if canceled is none { stage.floor } else { stage.replay_floor }
   end = schedule.end()
   var on_plaza = List<Html>(), on_chart = List<Html>()
+  var behind_strokes = sweep(spread, chart, schedule)
   if canceled is some(meeting) {
     on_plaza.push(plaza.struck_out(meeting))
-    on_chart.push(chart.struck_out(meeting))
+    behind_strokes.add(chart.struck_out(meeting, spread))
   }
 
   on_plaza.append(carpets(floor, stage, schedule))
@@ -98,7 +99,7 @@ fn play(spread: Spread, stage: Stage, schedule: Schedule, canceled: Meeting? = n
 
   Html.join([
     plaza.frame(on_plaza),
-    chart.frame(sweep(spread, chart, schedule), on_chart),
+    chart.frame(behind_strokes, on_chart, is_replay: canceled is not none),
     running_tally(spread, schedule),
     captions(spread, schedule, news),
   ])

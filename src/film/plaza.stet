@@ -7,7 +7,7 @@ import ../clock { Minute }
 import ../day { Meeting, Person }
 import ../spread { Telling }
 import ./banner { Banner }
-import ./drawing { Emphasis, Point, label, number, pair }
+import ./drawing { Curve, Emphasis, Point, label, number, pair }
 
 const home_spacing = 140.0
 const rim_width = 105.0  // what the homes take up, inside the rim
@@ -115,11 +115,21 @@ pub fn Plaza.arrow(self, step: Telling, emphasis: Emphasis) -> Html {
   drawing.arrow(from, bend, to, emphasis)
 }
 
+// Arrows and meetings may be anywhere among the homes, so a lost meeting is marked on the plaza's
+// edge. Each member has a cross there, and a dashed line joins them by the shortest way around.
 pub fn Plaza.struck_out(self, meeting: Meeting) -> Html {
-  Html.join(meeting.neighbors().map(((one, other)) => {
-    (from, bend, to) = @curve(one, other)
-    drawing.struck_out(from, bend, to)
-  }))
+  reach = (@radius + margin) * (frame_radius + 4.0) / frame_radius
+  crosses = meeting.people.map(person => @home(person).scale(reach / @radius) - vec2(0.0, 15.0))
+  count = meeting.people.size
+  gaps = List.filled_by(
+    count,
+    at => (meeting.people[(at + 1) % count] - meeting.people[at]).floor_mod(@names.size),
+  )
+  last = gaps.find_max_by(gap => gap) else panic("a meeting has people")
+  is_long_way = if 2 * gaps[last] < @names.size { 1 } else { 0 }
+  arc = "A{pair(vec2(reach, reach))} 0 {is_long_way} 1"
+  line = drawing.dashed("M{pair(crosses[(last + 1) % count])}{arc} {pair(crosses[last])}")
+  Html.join([line, Html.join(crosses.map(center => drawing.cross(center)))])
 }
 
 // Puts a carpet behind each person in the gathering that mattered most.
@@ -130,7 +140,7 @@ pub fn Plaza.picked_out(self, meeting: Meeting) -> Html {
 }
 
 // A curve from home to home. It bends inward, and to one side, so that a reply doesn't cover it.
-fn Plaza.curve(self, one: Person, other: Person) -> (Point, Point, Point) {
+fn Plaza.curve(self, one: Person, other: Person) -> Curve {
   waist = vec2(0.0, -10.0)
   from = @home(one) + waist
   to = @home(other) + waist

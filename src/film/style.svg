@@ -16,8 +16,9 @@ text { font-family: "Helvetica Neue", Arial, "Liberation Sans", sans-serif; fill
 .held { stroke: #ffc94d }
 .key { stroke: #ff6b81; marker-end: url(#key-tip) }
 .dependent { fill: none; stroke: #ff6b81; stroke-width: 3 }
-.erased { fill: none; stroke: #1c2442; stroke-width: 3 }
 .canceled { fill: none; stroke: #ff6b81; stroke-width: 3; stroke-linecap: round }
+.leader { stroke: #ff6b81; stroke-width: 1.5; stroke-dasharray: 1.5 3 }
+.ring { fill: none; stroke: #ff6b81; stroke-width: 2 }
 .row, .heading { text-anchor: end }
 .rule { stroke: #303b66 }
 .now { stroke: #eef1fa; stroke-width: 1.5 }

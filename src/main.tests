@@ -667,3 +667,47 @@ test "a lost seminar leaves the handshakes that start with it" with scenarios {
     """
   expect_report("--from Ana -o film.svg", input, stdout)
 }
+
+test "names in capitals are reported as they are spelled" with scenarios {
+  input = """
+    people: AMANDA, MOHAMMED, HANNAH, OWEN, MEGAN, GORDON, NORMAN, WANDA
+    9:00 AMANDA, MOHAMMED
+    9:10 MOHAMMED, HANNAH
+    9:20 HANNAH, OWEN
+    9:30 OWEN, MEGAN
+    9:40 MEGAN, GORDON
+    9:50 GORDON, NORMAN
+    10:00 NORMAN, WANDA
+
+    """
+  stdout = """
+    A rumor starts with AMANDA at 09:00.
+    People can retell it after 1 minute, and never forget it.
+
+    09:00  AMANDA    AMANDA
+    09:00  MOHAMMED  AMANDA → MOHAMMED 09:00
+    09:10  HANNAH    AMANDA → MOHAMMED 09:00 → HANNAH 09:10
+    09:20  OWEN      AMANDA → MOHAMMED 09:00 → HANNAH 09:10 → OWEN 09:20
+    09:30  MEGAN     AMANDA → MOHAMMED 09:00 → HANNAH 09:10 → OWEN 09:20 → MEGAN 09:30
+    09:40  GORDON    AMANDA → MOHAMMED 09:00 → HANNAH 09:10 → OWEN 09:20 → MEGAN 09:30 → GORDON 09:40
+    09:50  NORMAN    AMANDA → MOHAMMED 09:00 → HANNAH 09:10 → OWEN 09:20 → MEGAN 09:30 → GORDON 09:40 → NORMAN 09:50
+    10:00  WANDA     AMANDA → MOHAMMED 09:00 → HANNAH 09:10 → OWEN 09:20 → MEGAN 09:30 → GORDON 09:40 → NORMAN 09:50 → WANDA 10:00
+
+    Reached 8 of 8 people.
+
+    The meeting that mattered most: AMANDA and MOHAMMED at 09:00. Without it, 7 people miss out.
+
+    09:00  AMANDA    AMANDA
+    never  GORDON
+    never  HANNAH
+    never  MEGAN
+    never  MOHAMMED
+    never  NORMAN
+    never  OWEN
+    never  WANDA
+
+    Reached 1 of 8 people in the replay.
+
+    """
+  expect_report("--from Amanda -o film.svg", input, stdout)
+}

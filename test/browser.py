@@ -123,6 +123,35 @@ def check_titles(rng, size, length):
             assert not one[0] or across <= 0 or down <= 0, (one, other)
 
 
+def check_fit(names, meetings, length=1, titles=(), times=None):
+    """Checks that in the browser's own font, all lettering has its own place in the picture."""
+    _, svg = run(names, meetings, length=length, titles=titles)
+    [(_, end)] = spans(Film("film.svg").root[-1].find(SVG + "set"))
+    times = times or list(range(1950, int(end) + 2000, 2000))
+    rows, views = ask(svg, f"""[
+        [...film.querySelectorAll(".row")].map(label => [label.textContent, label.getBBox().x]),
+        {times}.map(time => (seek(time), shown("text:not(.arrival, .initial)").map(label => {{
+          const {{x, width}} = label.getBBox(), baseline = +label.getAttribute("y");
+          const place = film.getScreenCTM().inverse().multiply(label.getScreenCTM());
+          const start = new DOMPoint(x, baseline).matrixTransform(place);
+          const size = parseFloat(getComputedStyle(label).fontSize);
+          return [label.textContent, start.x, start.x + width * place.a, start.y, size * place.a];
+        }})))]""")
+    for name, left in rows:
+        assert left > 0, f"{name} sticks out of the chart"
+    for view in views:
+        for text, left, right, _, _ in view:
+            assert 10 < left and right < 1270, f"{text} runs off the picture"
+        for one, other in itertools.combinations(view, 2):
+            gap = max(one[1], other[1]) - min(one[2], other[2])
+            size = min(one[4], other[4])
+            assert gap > 0.3 * size or abs(one[3] - other[3]) > size, (one, other)
+
+
+def relay(names):
+    return [(at, *pair) for at, pair in enumerate(itertools.pairwise(names))]
+
+
 def check_reading_order(names):
     """Checks that a chain through these people is set from left to right, as its arrows point."""
     meetings = [(at + 1, names[at], names[at + 1]) for at in range(len(names) - 1)]
@@ -166,6 +195,12 @@ check_player(random.Random(0), size=3, length=7)
 for size, length in [(2, 1), (2, 7), (4, 7)]:
     print("titles of", size, "people for", length, "minutes")
     check_titles(random.Random(0), size, length)
+
+print("names in wide letters")
+capitals = ["AMANDA", "MOHAMMED", "HANNAH", "OWEN", "MEGAN", "GORDON", "NORMAN", "WANDA"]
+check_fit(capitals, relay(capitals))
+check_fit(capitals, [(0, *capitals[:4])], length=30)
+check_fit(["Emma", "Mohammed", "Muhammad"], [(0, "Emma", "Mohammed", "Muhammad")], length=30)
 
 for seed in range(10):
     print("names from seed", seed)

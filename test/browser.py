@@ -8,6 +8,7 @@ import pathlib
 import random
 import re
 import shutil
+import string
 import subprocess
 import sys
 import unicodedata
@@ -23,6 +24,12 @@ ALPHABETS = ["abc", "李明", "٣٤٥"] + [
      if unicodedata.category(char) == "Lo" and unicodedata.bidirectional(char) in ("R", "AL")]
     for start, end in [(0, 0x600), (0x600, 0x1000), (0x1000, 0xfe00), (0xfe00, 0x10000),
                        (0x10000, 0x18000), (0x18000, 0x110000)]]
+
+# The letters of European languages and Vietnamese, and a sample of others.
+LETTERS = string.ascii_letters + "ƠơƯưȘșȚțҐґӘәҚқҢңӨөҮү" + "".join(
+    char for start, end in [(0xc0, 0x180), (0x386, 0x3cf), (0x400, 0x460), (0x1ea0, 0x1efa)]
+    for char in map(chr, range(start, end)) if char.isalpha())
+OTHERS = "08@%&—…→ԽխლשםمسضبЖ李🔬❤"
 
 HELPERS = """
 const film = document.documentElement;
@@ -152,6 +159,22 @@ def relay(names):
     return [(at, *pair) for at, pair in enumerate(itertools.pairwise(names))]
 
 
+def check_random_names(rng, count, group_size):
+    """Checks a day whose names are each made of a few letters, so that widths don't average out."""
+    names = {}
+    while len(names) < count:
+        letters = rng.sample(rng.choice([string.ascii_letters, "MWmwOGil", LETTERS, OTHERS]), 2)
+        name = "".join(rng.choices(letters, k=rng.choice([rng.randint(3, 10), rng.randint(3, 30)])))
+        name = rng.choice([name, name.upper(), name.title()])
+        names[unicodedata.normalize("NFD", name).casefold()] = name
+    names = list(names.values())
+    if group_size == 2:
+        check_fit(names, relay(names), titles=names)
+    else:
+        groups = [(at, *names[at:at + group_size]) for at in range(0, count - 1, group_size - 1)]
+        check_fit(names, groups, length=40, titles=rng.choice([names, ()]))
+
+
 def check_reading_order(names):
     """Checks that a chain through these people is set from left to right, as its arrows point."""
     meetings = [(at + 1, names[at], names[at + 1]) for at in range(len(names) - 1)]
@@ -201,6 +224,16 @@ capitals = ["AMANDA", "MOHAMMED", "HANNAH", "OWEN", "MEGAN", "GORDON", "NORMAN",
 check_fit(capitals, relay(capitals))
 check_fit(capitals, [(0, *capitals[:4])], length=30)
 check_fit(["Emma", "Mohammed", "Muhammad"], [(0, "Emma", "Mohammed", "Muhammad")], length=30)
+
+for count, group_size in itertools.product([4, 12, 30], [2, 3, 30]):
+    print(count, "random names, who meet in groups of", group_size)
+    check_random_names(random.Random(count + group_size), count, group_size)
+
+for is_capital in (True, False):
+    print("a tag for every letter, in", "capitals" if is_capital else "lower case")
+    letters = {char.casefold(): char for char in LETTERS if char.isupper() == is_capital}
+    tags = [char * 6 for char in letters.values()]
+    check_fit(tags, [(0, *tags)], length=30, times=[5950])
 
 for seed in range(10):
     print("names from seed", seed)

@@ -156,6 +156,9 @@ start may move and other people may be reached.
 - That the replay shows just the lost meeting as lost, on those days and on 20 crowded ones. Its
   crosses are on its people's rows and by their homes, and no others'. No cross touches an arrow or a
   held meeting, and no dashed line runs along one.
+- That in Chromium, for up to 30 people, captions and headings fit the picture, the chart's names fit
+  its panel, and names on the plaza have gaps between them. The names are in any case, and take in
+  every letter of everyday Latin, Greek and Cyrillic.
 - That a browser shows the same as that player, at moments throughout four films, that titles in wide
   letters touch no figure or name, and that a chain reads forward in any script. test/browser.py uses
   Chromium, and is skipped if that isn't installed. No other browser has been tried.

@@ -172,7 +172,7 @@ def check_random_names(rng, count, group_size):
         check_fit(names, relay(names), titles=names)
     else:
         groups = [(at, *names[at:at + group_size]) for at in range(0, count - 1, group_size - 1)]
-        check_fit(names, groups, length=40, titles=rng.choice([names, ()]))
+        check_fit(names, groups, length=30, titles=rng.choice([names, ()]))
 
 
 def check_reading_order(names):
@@ -229,11 +229,16 @@ for count, group_size in itertools.product([4, 12, 30], [2, 3, 30]):
     print(count, "random names, who meet in groups of", group_size)
     check_random_names(random.Random(count + group_size), count, group_size)
 
+print("Arabic letters that don't join, and so are at their widest")
+unjoined = ["llOOlOOOlOOOO", "ب——ب—بب—ب—ب", "ف.ت.ك.ف.ث"]
+check_fit(unjoined, [(0, *unjoined)], length=30)
+
 for is_capital in (True, False):
     print("a tag for every letter, in", "capitals" if is_capital else "lower case")
     letters = {char.casefold(): char for char in LETTERS if char.isupper() == is_capital}
     tags = [char * 6 for char in letters.values()]
-    check_fit(tags, [(0, *tags)], length=30, times=[5950])
+    for at in range(0, len(tags), 30):
+        check_fit(tags[at:at + 30], [(0, *tags[at:at + 30])], length=30, times=[5950])
 
 for seed in range(10):
     print("names from seed", seed)

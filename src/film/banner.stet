@@ -4,6 +4,7 @@ import unicode
 import vectors { vec2 }
 import ../wording
 import ./drawing { Point, number }
+import ./letters
 
 const clearance = 16.0  // below the letters, for the news to hop through
 
@@ -14,7 +15,7 @@ pub data Banner { text: Text, font_size: F64, top: Point = vec2(0.0, 0.0) }
 pub fn Banner.new(title: Str, font_size: F64, room: F64) -> Banner {
   var columns = wording.room_for_title
   var text = unicode.truncate(title, columns)
-  while font_size * width_of(text) > room and columns > 1 {
+  while font_size * letters.width(text, :bold) > room and columns > 1 {
     columns -= 1
     text = unicode.truncate(title, columns)
   }
@@ -22,16 +23,8 @@ pub fn Banner.new(title: Str, font_size: F64, room: F64) -> Banner {
   Banner { text, font_size }
 }
 
-pub fn Banner.size(self) -> Point { vec2(@font_size * width_of(@text), @font_size + clearance) }
-
-// As a multiple of the font's size. An average won't do here, since others stand close by.
-fn width_of(text: Str) -> F64 {
-  text.char_list().sum(char => match char {
-    ' ' | '.' | ',' | 'f' | 'i' | 'j' | 'l' | 'r' | 't' | 'I' => 0.4
-    'm' | 'w' | 'M' | 'W' | '@' | '%' | '—' | '…' => 1.0
-    _ if unicode.is_upper(char) => 0.8
-    _ => 0.65 * F64(unicode.char_width(char))
-  })
+pub fn Banner.size(self) -> Point {
+  vec2(@font_size * letters.width(@text, :bold), @font_size + clearance)
 }
 
 pub fn Banner.drawn(self) -> Html {

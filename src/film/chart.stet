@@ -8,6 +8,7 @@ import ../day { Day, Meeting, Person }
 import ../spread { Spread, Telling }
 import ../standing
 import ./drawing { Curve, Emphasis, Point, label, number, pair }
+import ./letters
 import ./sidestep { Clash, cross_room }
 
 const frame_size = vec2(620.0, 510.0)
@@ -50,7 +51,7 @@ pub fn Chart.new(actual: Spread) -> Chart {
 // Captions may leave out some of a gathering's names, so there the rows make room for long ones.
 fn names_width(day: Day) -> F64 {
   if not day.has_gatherings() { return least_names_width }
-  widest = day.names.map(name => drawing.width(name, name_size)).max() else panic("someone meets")
+  widest = day.names.map(name => name_size * letters.width(name)).max() else panic("someone meets")
   (widest + margin).clamp(least_names_width, 2.0 * least_names_width)
 }
 

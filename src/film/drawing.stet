@@ -1,7 +1,7 @@
 // Small pieces that every part of the picture uses.
 import markup
-import unicode
 import vectors { Vec2, vec2 }
+import ./letters
 
 pub type Point = Vec2<F64>
 
@@ -19,15 +19,10 @@ pub fn number(value: F64) -> Text { value.to_fixed(1).trim_suffix(".0") }
 
 pub fn pair(point: Point) -> Text { "{number(point.x)} {number(point.y)}" }
 
-// About how wide a line of text is.
-pub fn width(text: Str, size: F64) -> F64 {
-  letter_width = 0.55  // as a share of the font's size, on average
-  size * letter_width * F64(max(unicode.display_width(text), 1))
-}
-
-// A line of text, which is set smaller if it would be wider than `room`.
+// A line of text, which is set smaller if it would be wider than `room`. Its class sets its weight.
 pub fn label(text: Str, class: Literal, at: Point, size: F64, room: F64) -> Html {
-  fitted = min(size, room / width(text, 1.0))
+  width = letters.width(text, if class is "title" | "tally" | "initial" { :bold } else { :regular })
+  fitted = if size * width <= room { size } else { (10.0 * room / width).floor() / 10.0 }
   """
     <text class="{class}" x="{number(at.x)}" y="{number(at.y)}" font-size="{number(fitted)}">{text}</text>
 

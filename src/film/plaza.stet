@@ -8,6 +8,7 @@ import ../day { Meeting, Person }
 import ../spread { Telling }
 import ./banner { Banner }
 import ./drawing { Curve, Emphasis, Point, label, number, pair }
+import ./letters
 
 const home_spacing = 140.0
 const rim_width = 105.0  // what the homes take up, inside the rim
@@ -40,14 +41,15 @@ pub fn Plaza.is_readable_with(self, reach: F64) -> Bool {
 // Letters grow with the plaza, to stay readable once it's scaled down, until they'd dwarf a figure.
 fn readable_size(radius: F64) -> F64 { (12.0 * (radius + margin) / frame_radius).clamp(20.0, 36.0) }
 
-// The size and the greatest width of the name at each home.
+// The size and the greatest width of the name at each home, which leaves a gap to the next.
 fn Plaza.lettering(self) -> (F64, F64) {
   if not @has_gatherings { return (18.0, 120.0) }
-  (readable_size(@radius), min(tau * @radius / F64(@names.size), 170.0))
+  size = readable_size(@radius)
+  (size, min(tau * @radius / F64(@names.size) - 0.4 * size, 170.0))
 }
 
 fn Plaza.tag_width(self, person: Person) -> F64 {
-  min(drawing.width(@names[person], @tag_size), 7.0 * @tag_size)
+  @tag_size * min(letters.width(@names[person]), 7.0)
 }
 
 // The width that a person takes up at a gathering.

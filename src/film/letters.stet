@@ -39,10 +39,16 @@ fn widths_by_kind(char: Char) -> (F64, F64) {
   // An accent can widen its letter, and a selector can turn a narrow sign into an emoji.
   if char == '\u{fe0f}' { return (0.7, 0.7) }
   if unicode.category(char) == :nonspacing_mark { return (0.12, 0.12) }
+  if unicode.category(char) == :spacing_mark { return (0.5, 0.5) }
   if unicode.char_width(char) == 0 { return (0.0, 0.0) }
   if not unicode.is_letter(char) { return (1.3, 1.3) }
 
-  // These blocks have everyday Latin, Greek and Cyrillic, and Hebrew and Arabic.
-  if Int(char) is not 0..=0x17f | 0x370..=0x45f | 0x590..=0x6ff { return (1.1, 1.3) }
+  // These blocks have everyday Latin, Greek and Cyrillic, Hebrew, Arabic, North Indian and Thai.
+  is_modest = Int(char) is 0..=0x17f | 0x370..=0x45f | 0x590..=0x6ff | 0x900..=0xaff | 0xe00..=0xe7f
+  if not is_modest { return (1.1, 1.3) }
   if unicode.is_upper(char) { (0.84, 0.86) } else { (0.68, 0.72) }
+}
+
+test "a short name in Hindi or Thai isn't taken for a wide one" {
+  expect width(each("प्रिया", "สมชาย")) < width("AMANDA")
 }

@@ -78,9 +78,8 @@ None.
 - The clock never runs backward within a scene. Each first hearing is shown at its own minute, with a
   caption that says who tells whom. Only the film may shorten a list of names to "and 26 others".
 - The film's length grows with the meetings and the first hearings, and not with minutes or pairs.
-- A name, caption or heading that's too wide for its place is set smaller, and never cut. Widths are
-  Arial's, with room to spare for other scripts. A much wider font, or a row of rare signs such as ﷽,
-  may still not fit.
+- A name, caption or heading that's too wide for its place is set smaller. Widths are Arial's, and
+  estimates for other scripts. A much wider font, or a row of rare signs such as Ǆ, may not fit.
 - A list of nothing but handshakes keeps the smaller lettering, and has no carpets or name tags.
 - After the replay, the film comes back to the real day and stops there. Where the same teller tells
   the same listener twice, the plaza has room for one arrow, and pink wins.

@@ -10,6 +10,9 @@ Open tmp/campus.svg in a browser, and reload it to watch again. People walk to t
 light up as the news reaches them, beside a chart of the day. Then the film highlights each chain,
 replays the day without the meeting that mattered most, and stops on the end of the real day.
 
+In the replay, the lost meeting is a dashed pink line with crosses, around the plaza's edge and on
+the chart. If a held meeting is in its way there, it moves aside, and dots lead back to its time.
+
 For seminars and lunches, try examples/timetable.txt with the same options. Members stand together
 under their meeting's title while it lasts, and the chart has a band for its span on each of their
 rows.
@@ -71,11 +74,11 @@ Here Dev misses out, because Cai meets Dev before Cai has heard:
 It exits with 1 for a mistake in the list, 2 for a wrong option or a file that can't be read, and 3
 for output that can't be written. A closed pipe ends it quietly, with 141.
 
-The film reads well up to about 30 people, though a name of more than eight letters or so is then set
-small at its home. 30 people and 100 meetings take a second or so, even if every meeting has everyone
-all day. There's no limit, but the day is replayed once for each meeting that's on an earliest chain.
-So 1,000 people with 50,000 random handshakes take a few seconds, and some minutes if a short memory
-puts almost every one on a chain.
+The film reads well up to about 30 people, though a name of more than eight letters or so, or six
+capitals, is then set small at its home. 30 people and 100 meetings take a second or so, even if
+every meeting has everyone all day. There's no limit, but the day is replayed once for each meeting
+that's on an earliest chain. So 1,000 people with 50,000 random handshakes take a few seconds, and
+some minutes if a short memory puts almost every one on a chain.
 
 ## What's proved
 

@@ -146,6 +146,13 @@ def distance(place, points):
     return min(math.dist(place, other) for other in points)
 
 
+def near(places, points, reach):
+    """Returns the places that are within reach of any of the points."""
+    xs, ys = zip(*points)
+    around = min(xs) - reach, min(ys) - reach, max(xs) + reach, max(ys) + reach
+    return [place for place in places if is_on(place, around) and distance(place, points) <= reach]
+
+
 def is_on(place, box):
     left, top, right, bottom = box
     return left - 2 < place[0] < right + 2 and top - 2 < place[1] < bottom + 2
@@ -300,7 +307,7 @@ class Frame:
         return [arrow.get("d") for side in (self.plaza, self.chart)
                 for arrow, later in itertools.combinations(of_class(side, "link"), 2)
                 if name in classes(arrow) and name not in classes(later)
-                and any(distance(place, trace(later)) < 3 for place in trace(arrow))]
+                and near(trace(arrow), trace(later), 3)]
 
     def carpets(self):
         """Returns who is standing on each carpet."""

@@ -8,7 +8,7 @@ import re
 import subprocess
 
 from player import (SVG, THE_END, Film, Frame, arm_gestures, arms, between, boxes, classes, crosses,
-                    cuts, dashed_lines, distance, is_on, minute_of, numbers, of_class, spans, trace)
+                    cuts, dashed_lines, is_on, minute_of, near, numbers, of_class, spans, trace)
 
 PACES = {"100ms": 100, "333ms": 333, "2s": 2000, "1h": 3_600_000}
 
@@ -182,10 +182,10 @@ def check_held(film, scene, strokes):
     for side in (frame.plaza, frame.chart):
         marks = [place for cross in crosses(side) for place in arms(*cross)]
         for path in of_class(side, "link") + of_class(side, "meeting"):
-            assert all(distance(place, trace(path)) > 3 for place in marks), "through a cross"
+            assert not near(marks, trace(path), 3), "through a cross"
             for line in dashed_lines(side):
                 shorter, longer = sorted([trace(line), trace(path)], key=len)
-                shared = [place for place in shorter if distance(place, longer) < 3]
+                shared = near(shorter, longer, 3)
                 assert len(shared) < max(4, len(shorter) / 10), "along a crossed-out line"
 
     assert frame.chart_curves("meeting") == sorted(strokes)
@@ -205,7 +205,7 @@ def check_held(film, scene, strokes):
         assert not any(is_on(place, carpet) for place in marks), "on a carpet"
     for hop in {hop.get("values") for hop in scene.findall(f".//{SVG}use/{SVG}animateTransform")}:
         for leg in itertools.pairwise(map(numbers, hop.split(";"))):
-            assert all(distance(place, marks) > 15 for place in between(*leg)[::4]), "in a hop"
+            assert not near(marks, between(*leg), 15), "in a hop"
 
 
 def check_lost_meeting(film, scene, lost):

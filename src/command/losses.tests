@@ -165,3 +165,27 @@ test "a meeting matters most though its teller reminds its listener later" with 
     """
   expect_report("--from Ana --forget 10 -o film.svg", input, stdout)
 }
+
+test "no meeting is named if each has a stand-in or comes too early, as 1:00 does" with scenarios {
+  input = """
+    people: Ana, Ben, Cai
+    9:00 Ana, Ben
+    9:00-9:30 Ana, Ben
+    1:00 Ben, Cai
+
+    """
+  stdout = """
+    A rumor starts with Ana at 09:00.
+    People can retell it after 1 minute, and never forget it.
+
+    09:00  Ana  Ana
+    09:00  Ben  Ana → Ben 09:00
+    never  Cai
+
+    Reached 2 of 3 people.
+
+    No single meeting's loss would change who is reached, or when.
+
+    """
+  expect_report("--from Ana", input, stdout)
+}

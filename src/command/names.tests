@@ -108,3 +108,57 @@ test "names in capitals are reported as they are spelled" with scenarios {
     """
   expect_report("--from Amanda -o film.svg", input, stdout)
 }
+
+test "names match in any case and spacing, and P10 comes before P2" with scenarios {
+  input = "9:00\tmary  ann ,p2\r\n\u{feff}People: P2, Mary Ann, P10\r\n09:00 p10, MARY ANN\r\n"
+  stdout = """
+    A rumor starts with Mary Ann at 09:00.
+    People can retell it after 1 minute, and never forget it.
+
+    09:00  Mary Ann  Mary Ann
+    09:00  P10       Mary Ann → P10 09:00
+    09:00  P2        Mary Ann → P2 09:00
+
+    Reached 3 of 3 people.
+
+    The meeting that mattered most: Mary Ann and P10 at 09:00. Without it, 1 person misses out.
+
+    09:00  Mary Ann  Mary Ann
+    09:00  P2        Mary Ann → P2 09:00
+    never  P10
+
+    Reached 2 of 3 people in the replay.
+
+    """
+  expect_report("--from 'mary ann'", input, stdout)
+}
+
+test "a right-to-left name has marks in the tables and chains, and none in the verdict"
+    with scenarios {
+  input = """
+    people: Ana, Ben, דן
+    9:00 Ana, דן
+    9:10 דן, Ben
+
+    """
+  stdout = """
+    A rumor starts with Ana at 09:00.
+    People can retell it after 1 minute, and never forget it.
+
+    09:00  Ana  Ana
+    09:00  \u{200e}דן\u{200e}   Ana → \u{200e}דן\u{200e} 09:00
+    09:10  Ben  Ana → \u{200e}דן\u{200e} 09:00 → Ben 09:10
+
+    Reached 3 of 3 people.
+
+    The meeting that mattered most: Ana and דן at 09:00. Without it, 2 people miss out.
+
+    09:00  Ana  Ana
+    never  Ben
+    never  \u{200e}דן\u{200e}
+
+    Reached 1 of 3 people in the replay.
+
+    """
+  expect_report("--from Ana", input, stdout)
+}

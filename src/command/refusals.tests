@@ -1,5 +1,5 @@
 // Lists and options that are refused, each with its message and exit code.
-import server/scenarios { run_command }
+import server/scenarios { run_command, write_file }
 import ./tool { refusal, with_tool }
 
 test "each refusal has its message and exit code" with scenarios {
@@ -72,5 +72,20 @@ test "a title or a name with nothing visible in it is a mistake on its line" wit
   )
   with_tool(() => {
     expect run_command("- --from Ana", input: input) == refusal(1, message)
+  })
+}
+
+test "a misspelled name is a stranger, on its line" with scenarios {
+  with_tool(() => {
+    expect run_command("- --from Ana", input: "people: Ana, Ben\n9:00 Ana, Ben\n9:30 Ben, Cia\n")
+      == refusal(1, `line 3: Cia isn't on any "people:" line`)
+  })
+}
+
+test "the film may not replace the list, even by another spelling of its name" with scenarios {
+  with_tool(() => {
+    write_file("day.txt", "people: Ana, Ben\n9:00 Ana, Ben\n")
+    expect run_command("day.txt --from Ana -o ./day.txt")
+      == refusal(2, "--out would replace the list")
   })
 }

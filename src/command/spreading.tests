@@ -165,3 +165,58 @@ test "the news may start inside a meeting, which may end at midnight" with scena
     """
   expect_report("--from Ana --at 23:58", input, stdout)
 }
+
+test "a token is shared from the end of the delay until it's lost" with scenarios {
+  input = """
+    people: Ana, Ben, Cai, Dev
+    9:00 Ana, Ben
+    9:04 Ben, Dev
+    9:05 Ben, Cai
+    9:20 Ben, Dev
+
+    """
+  stdout = """
+    A lucky token starts with Ana at 09:00.
+    People can share it after 5 minutes, and lose it after 20 minutes.
+
+    09:00  Ana  Ana
+    09:00  Ben  Ana → Ben 09:00
+    09:05  Cai  Ana → Ben 09:00 → Cai 09:05
+    never  Dev
+
+    Reached 3 of 4 people.
+
+    The meeting that mattered most: Ana and Ben at 09:00. Without it, 2 people miss out.
+
+    09:00  Ana  Ana
+    never  Ben
+    never  Cai
+    never  Dev
+
+    Reached 1 of 4 people in the replay.
+
+    """
+  expect_report("--from Ana --news token --delay 5 --forget 20", input, stdout)
+}
+
+test "a source who meets nobody starts at midnight, though others meet" with scenarios {
+  input = """
+    people: Ana, Ben, Cai
+    9:00 Ben, Cai
+
+    """
+  stdout = """
+    A rumor starts with Ana at 00:00.
+    People can retell it after 1 minute, and never forget it.
+
+    00:00  Ana  Ana
+    never  Ben
+    never  Cai
+
+    Reached 1 of 3 people.
+
+    No single meeting's loss would change who is reached, or when.
+
+    """
+  expect_report("--from Ana", input, stdout)
+}

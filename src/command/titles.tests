@@ -134,3 +134,31 @@ test "titles add the named meeting's own to the report, and nothing else" (seed:
       == CommandResult { stdout: expected }
   })
 }
+
+test "a meeting with several titles has the first by character code" with scenarios {
+  input = """
+    people: Ana, Ben
+    [art] 9:00-9:30 Ana, Ben
+    9:00-9:30 Ben, Ana
+    [Physics] 9:00-9:30 Ben, Ana
+
+    """
+  stdout = """
+    A rumor starts with Ana at 09:00.
+    People can retell it after 1 minute, and never forget it.
+
+    09:00  Ana  Ana
+    09:00  Ben  Ana → Ben 09:00
+
+    Reached 2 of 2 people.
+
+    The meeting that mattered most: Physics (Ana and Ben from 09:00 to 09:30). Without it, 1 person misses out.
+
+    09:00  Ana  Ana
+    never  Ben
+
+    Reached 1 of 2 people in the replay.
+
+    """
+  expect_report("--from Ana", input, stdout)
+}

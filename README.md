@@ -135,7 +135,7 @@ start may move and other people may be reached.
 - The time that a full timetable takes (test/large.sh).
 - The report's text. Its tables, chains, counts and verdict are read back, and compared with a slow
   model that tries every chain and every loss.
-- What the film shows as it plays. test/watch.py plays saved films of about 150 days, with a small
+- What the film shows as it plays. test/handshakes.py plays saved films of about 150 days, with a small
   player of its own, and checks that:
   - each turn of the tour has just that person's arrows, from teller to listener, on both the plaza
     and the chart;

@@ -80,7 +80,7 @@ def run(names, meetings, *options, length=1, titles=()):
 
 
 def check_player(rng, size=2, length=1):
-    """Checks that the browser shows what player.py does, since watch.py relies on that."""
+    """Checks that the browser shows what player.py does, since other scripts rely on that."""
     names = "ABCDEF"
     meetings = [(rng.randrange(20), *rng.sample(names, size)) for _ in range(20)]
     _, svg = run(names, meetings, "--delay", "2", "--forget", "8", length=length)

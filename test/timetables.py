@@ -1,5 +1,5 @@
 #!/usr/bin/env python3
-"""Plays the films that $PROGRAM makes of groups and meetings that last, as watch.py does."""
+"""Plays the films that $PROGRAM makes of groups and meetings that last."""
 import itertools
 import math
 import os
@@ -7,9 +7,10 @@ import random
 import re
 import subprocess
 
+from checks import check_arrows, check_chart, check_held, check_outcome, check_tour, lit_people
+from model import signs_after, tellings
 from player import SVG, THE_END, Film, Frame, boxes, cuts, minute_of, numbers, of_class, spans
-from watch import (check_arrows, check_chart, check_held, check_outcome, check_tour, clock,
-                   lit_people, read_report, signs_after, tellings)
+from program import clock, read_report
 
 PACE = 2000
 LONG_TITLE = "Field trip to the Natural History Museum and the river"

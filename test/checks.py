@@ -1,0 +1,101 @@
+"""What has to be true of any film, whether its day has handshakes or gatherings."""
+import itertools
+
+from model import signs_after, tellings
+from player import (SVG, Frame, arms, between, boxes, classes, crosses, cuts, dashed_lines, is_on,
+                    near, numbers, of_class, trace)
+from program import clock
+
+
+def lit_people(frame):
+    """Returns who is lit, after checking that the count on screen agrees."""
+    lit = frame.lit()
+    assert frame.text("tally") == f"Reached {len(lit)} of {len(frame.people)} people"
+    return lit
+
+
+def check_arrows(frame, name, steps):
+    """Checks that the plaza and the chart have just these arrows, from teller to listener."""
+    assert frame.plaza_curves(name) == sorted(step[1:] for step in steps)
+    assert frame.chart_curves(name) == sorted(steps)
+
+
+def check_outcome(frame, table):
+    assert lit_people(frame) == table.reached
+    assert frame.arrivals() == sorted(table.arrivals.items())
+
+
+def check_chart(frame, meetings, rules):
+    """Checks that the chart's bars cover just the minutes when each person waits or can tell."""
+    steps = tellings(meetings, *rules)
+    expected = set()
+    for now in range(frame.film.minute_at(frame.film.marks[-1])):
+        signs = signs_after([step for step in steps if step[0] <= now], now, *rules)
+        expected |= {(person, now, sign) for person, sign in signs.items() if sign != "#forgotten"}
+
+    assert expected == {(person, now, sign)
+                        for name, sign in [("waiting", "#waiting"), ("ready", "#rumor")]
+                        for person, first, end in frame.chart_bars(name)
+                        for now in range(first, end)}
+
+
+def check_chain(frame, table, person):
+    """Checks that a frame of the tour shows one person's whole chain, and nothing of another's."""
+    chain = table.chains[person]
+    check_arrows(frame, "link", chain)
+    check_arrows(frame, "carried", chain)
+    check_outcome(frame, table)
+
+    # Bars join the arrows on the chart into one line, which runs forward in time.
+    times = [table.arrivals[table.source]] + [minute for minute, _, _ in chain]
+    assert times == sorted(times)
+    assert frame.chart_bars("held") == sorted(
+        (teller, since, minute) for since, (minute, teller, _) in zip(times, chain))
+
+    stops = [table.source] + [
+        f"{listener} {clock(minute)}" + " (again)" * (minute > table.arrivals[listener])
+        for minute, _, listener in chain]
+    if len(stops) > 8:
+        stops[2:-5] = [f"({len(stops) - 7} more)"]
+    assert frame.caption() == " → ".join(stops)
+
+
+def check_tour(film, scene, table):
+    turns = []
+    for time in cuts(scene):
+        frame = Frame(film, time)
+        turns.append(frame.text("heading").removeprefix("The earliest chain to "))
+        check_chain(frame, table, turns[-1])
+    assert [person for person, _ in itertools.groupby(turns)] == list(table.arrivals)[1:]
+
+
+def check_held(film, scene, strokes):
+    """Checks that the replay shows just the held meetings, with nothing of theirs crossed out."""
+    frame = Frame(film, cuts(scene)[-1])
+    for side in (frame.plaza, frame.chart):
+        marks = [place for cross in crosses(side) for place in arms(*cross)]
+        for path in of_class(side, "link") + of_class(side, "meeting"):
+            assert not near(marks, trace(path), 3), "through a cross"
+            for line in dashed_lines(side):
+                shorter, longer = sorted([trace(line), trace(path)], key=len)
+                shared = near(shorter, longer, 3)
+                assert len(shared) < max(4, len(shorter) / 10), "along a crossed-out line"
+
+    assert frame.chart_curves("meeting") == sorted(strokes)
+    for stroke, later in itertools.combinations(frame.chart, 2):
+        if "meeting" in classes(stroke):
+            assert not {"absent", "leader", "ring"}.intersection(classes(later)), "over a stroke"
+    for x, _ in crosses(frame.chart):
+        assert 628 + frame.chart_scale * (x + 10.5) < 1280, "out of the picture"
+    for band in boxes(frame.chart, "band"):
+        assert not any(is_on(place, band) for at in crosses(frame.chart) for place in arms(*at))
+        assert all(abs(lost[1] - band[1]) > 1.5 for lost in boxes(frame.chart, "absent"))
+
+    # On the plaza, people also gather on carpets, and the news hops from head to head.
+    marks = [place for cross in crosses(frame.plaza) for place in arms(*cross)]
+    marks += [place for line in dashed_lines(frame.plaza) for place in trace(line)]
+    for carpet in boxes(list(scene.iter()), "carpet"):
+        assert not any(is_on(place, carpet) for place in marks), "on a carpet"
+    for hop in {hop.get("values") for hop in scene.findall(f".//{SVG}use/{SVG}animateTransform")}:
+        for leg in itertools.pairwise(map(numbers, hop.split(";"))):
+            assert not near(marks, between(*leg), 15), "in a hop"

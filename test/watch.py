@@ -1,345 +1,0 @@
-#!/usr/bin/env python3
-"""Plays the films that $PROGRAM saves, and compares them with its reports and its input."""
-import itertools
-import math
-import os
-import random
-import re
-import subprocess
-
-from player import (SVG, THE_END, Film, Frame, arm_gestures, arms, between, boxes, classes, crosses,
-                    cuts, dashed_lines, is_on, minute_of, near, numbers, of_class, spans, trace)
-
-PACES = {"100ms": 100, "333ms": 333, "2s": 2000, "1h": 3_600_000}
-
-
-def clock(minute):
-    return "%02d:%02d" % divmod(minute, 60)
-
-
-class Table:
-    """One table of a report. A chain's steps are each a minute, a teller and a listener."""
-
-    def __init__(self, rows):
-        self.arrivals, self.chains = {}, {}
-        for when, name, source, stops in re.findall(r"^(\d\d:\d\d) +(\w+) +(\w+)(.*)", rows, re.M):
-            self.arrivals[name] = minute_of(when)
-            self.chains[name] = []
-            teller = source
-            for listener, told in re.findall(r"→ (\w+) (\S+)", stops):
-                self.chains[name].append((minute_of(told), teller, listener))
-                teller = listener
-        self.source = next(iter(self.arrivals))
-        self.reached = set(self.arrivals)
-        self.steps = {step for chain in self.chains.values() for step in chain}
-
-
-def read_report(report):
-    """Returns the real day's table and any replay's, and the meeting that mattered most."""
-    tables = []
-    for rows, count in re.findall(r"((?:(?:\d\d:\d\d|never) .*\n)+)\nReached (\d+)", report):
-        tables.append(Table(rows))
-        assert len(tables[-1].reached) == int(count)
-    named = re.search(r"mattered most: (\w+) and (\w+) at (\d\d:\d\d)", report)
-    return tables, named and (minute_of(named[3]), named[1], named[2])
-
-
-def meeting_of(step):
-    return step[0], *sorted(step[1:])
-
-
-def tellings(meetings, source, start, delay, forget):
-    """Returns every step that carries the news, from the rules alone."""
-    steps = set()
-    for now, *pair in sorted(meetings):
-        for teller, listener in (pair, pair[::-1]):
-            since = [then for then, _, told in steps
-                     if told == teller and now - then >= max(delay, 1)]
-            since += [start] if teller == source and now >= start else []
-            if any(forget is None or now - then < forget for then in since):
-                steps.add((now, teller, listener))
-    return steps
-
-
-def signs_after(steps, now, source, start, delay, forget):
-    """Returns the sign that each person should have at a minute, after just these steps."""
-    ranks = {}
-    hearings = [(then, told, max(delay, 1)) for then, _, told in steps]
-    for then, person, wait in hearings + [(start, source, 0)] * (now >= start):
-        rank = 0 if forget is not None and now - then >= forget else 1 if now - then < wait else 2
-        ranks[person] = max(rank, ranks.get(person, 0))
-    return {person: ("#forgotten", "#waiting", "#rumor")[rank] for person, rank in ranks.items()}
-
-
-def check_story(frame):
-    """Checks that as two people take hands, the caption says what the audience can see of them."""
-    signs = frame.signs()
-    truths = []
-    for one, other in itertools.permutations(frame.hands()):
-        match signs.get(one), signs.get(other):
-            case "#rumor", "#rumor":
-                truths.append(f"{one} and {other} both have it, and pass it to each other")
-            case "#rumor", _:
-                again = ", who has had it before" if other in frame.lit() else ""
-                truths.append(f"{one} passes it to {other}{again}")
-            case "#waiting", "#waiting" | "#forgotten" | None:
-                truths.append(f"{one} meets {other}, too soon to pass it on")
-            case "#forgotten", "#forgotten" | None:
-                truths.append(f"{one} meets {other}, but has forgotten it")
-            case None, None:
-                truths.append(f"{one} and {other} meet, but neither has it")
-    assert frame.caption().split(" · ")[1] in truths, (frame.caption(), signs)
-
-
-def lit_people(frame):
-    """Returns who is lit, after checking that the count on screen agrees."""
-    lit = frame.lit()
-    assert frame.text("tally") == f"Reached {len(lit)} of {len(frame.people)} people"
-    return lit
-
-
-def check_arrows(frame, name, steps):
-    """Checks that the plaza and the chart have just these arrows, from teller to listener."""
-    assert frame.plaza_curves(name) == sorted(step[1:] for step in steps)
-    assert frame.chart_curves(name) == sorted(steps)
-
-
-def check_outcome(frame, table):
-    assert lit_people(frame) == table.reached
-    assert frame.arrivals() == sorted(table.arrivals.items())
-
-
-def check_chart(frame, meetings, rules):
-    """Checks that the chart's bars cover just the minutes when each person waits or can tell."""
-    steps = tellings(meetings, *rules)
-    expected = set()
-    for now in range(frame.film.minute_at(frame.film.marks[-1])):
-        signs = signs_after([step for step in steps if step[0] <= now], now, *rules)
-        expected |= {(person, now, sign) for person, sign in signs.items() if sign != "#forgotten"}
-
-    assert expected == {(person, now, sign)
-                        for name, sign in [("waiting", "#waiting"), ("ready", "#rumor")]
-                        for person, first, end in frame.chart_bars(name)
-                        for now in range(first, end)}
-
-
-def check_pace(scene, pace):
-    starts = sorted({begin for gesture in arm_gestures(scene) for begin, _ in spans(gesture)})
-    assert all(later - earlier == PACES[pace] for earlier, later in zip(starts, starts[1:]))
-
-
-def check_day(film, scene, meetings, table):
-    """Checks that people light up one handshake at a time, until they're those reported."""
-    [(begin, end)] = spans(scene.find(SVG + "set"))
-    lightings = scene.findall(f".//{SVG}set[@attributeName='color']")
-    before = set()
-    for time in sorted({begin} | {spans(change)[0][0] for change in lightings}):
-        frame = Frame(film, time)
-        lit = lit_people(frame)
-        for listener in lit - before - {table.source}:
-            caption = re.fullmatch(rf"(\S+) · (\w+) passes it to {listener}", frame.caption())
-            when, teller = caption.groups()
-            assert teller in before and meeting_of((minute_of(when), teller, listener)) in meetings
-            assert frame.hands().keys() == {teller, listener}
-            assert frame.minute() == table.arrivals[listener]
-        before = lit
-
-    frame = Frame(film, end - 1)
-    check_outcome(frame, table)
-    check_arrows(frame, "link", table.steps)
-
-
-def check_handshakes(film, scene, meetings, rules):
-    """Checks that each meeting has one handshake, and that news passes in just the right ones."""
-    steps = tellings(meetings, *rules)
-    handshakes = sorted({span for gesture in arm_gestures(scene) for span in spans(gesture)})
-    shaken, passed = [], []
-    for begin, end in handshakes:
-        greeting, parting = Frame(film, begin), Frame(film, end - 1)
-        for frame in (greeting, parting):
-            (one, hand), (other, other_hand) = sorted(frame.hands().items())
-            assert math.dist(hand, other_hand) < 1
-            assert frame.caption().startswith(clock(frame.minute()))
-        shaken.append((greeting.minute(), one, other))
-        hops = greeting.hops()
-        assert {teller for teller, _ in hops} == greeting.holders() & {one, other}
-
-        # The signs and the caption follow from what has been shown so far, and from nothing later.
-        check_story(greeting)
-        assert greeting.signs() == signs_after(passed, greeting.minute(), *rules)
-        passed += [(greeting.minute(), *hop) for hop in hops]
-        assert parting.signs() == signs_after(passed, greeting.minute(), *rules)
-    assert shaken == sorted(meetings)
-    assert sorted(passed) == sorted(steps)
-
-    # No news flies between the handshakes.
-    assert len(scene.findall(f".//{SVG}use/{SVG}animateTransform")) == len(steps)
-
-
-def check_held(film, scene, strokes):
-    """Checks that the replay shows just the held meetings, with nothing of theirs crossed out."""
-    frame = Frame(film, cuts(scene)[-1])
-    for side in (frame.plaza, frame.chart):
-        marks = [place for cross in crosses(side) for place in arms(*cross)]
-        for path in of_class(side, "link") + of_class(side, "meeting"):
-            assert not near(marks, trace(path), 3), "through a cross"
-            for line in dashed_lines(side):
-                shorter, longer = sorted([trace(line), trace(path)], key=len)
-                shared = near(shorter, longer, 3)
-                assert len(shared) < max(4, len(shorter) / 10), "along a crossed-out line"
-
-    assert frame.chart_curves("meeting") == sorted(strokes)
-    for stroke, later in itertools.combinations(frame.chart, 2):
-        if "meeting" in classes(stroke):
-            assert not {"absent", "leader", "ring"}.intersection(classes(later)), "over a stroke"
-    for x, _ in crosses(frame.chart):
-        assert 628 + frame.chart_scale * (x + 10.5) < 1280, "out of the picture"
-    for band in boxes(frame.chart, "band"):
-        assert not any(is_on(place, band) for at in crosses(frame.chart) for place in arms(*at))
-        assert all(abs(lost[1] - band[1]) > 1.5 for lost in boxes(frame.chart, "absent"))
-
-    # On the plaza, people also gather on carpets, and the news hops from head to head.
-    marks = [place for cross in crosses(frame.plaza) for place in arms(*cross)]
-    marks += [place for line in dashed_lines(frame.plaza) for place in trace(line)]
-    for carpet in boxes(list(scene.iter()), "carpet"):
-        assert not any(is_on(place, carpet) for place in marks), "on a carpet"
-    for hop in {hop.get("values") for hop in scene.findall(f".//{SVG}use/{SVG}animateTransform")}:
-        for leg in itertools.pairwise(map(numbers, hop.split(";"))):
-            assert not near(marks, between(*leg), 15), "in a hop"
-
-
-def check_lost_meeting(film, scene, lost):
-    """Checks that the lost meeting is struck out, and that in its turn nobody meets."""
-    minute, one, other = lost
-    frames = [Frame(film, time) for time in cuts(scene)]
-    for frame in frames:
-        assert frame.text("heading") == f"Replay, without {one} and {other} at {clock(minute)}"
-        assert frame.crossed_homes() == [one, other]
-        assert frame.lost_strokes() == [lost]
-        assert frame.crossed_rows() == {one, other}
-
-    caption = f"{clock(minute)} · This time, {one} and {other} don't meet"
-    turn = [frame for frame in frames if frame.caption() == caption]
-    assert turn and not any(frame.hands() or frame.hops() for frame in turn)
-    assert all(math.dist(turn[-1].place(name), home) < 1 for name, home in turn[-1].homes.items())
-
-
-def check_turn(frame, table, person):
-    """Checks that a frame of the tour shows one person's whole chain, and nothing of another's."""
-    chain = table.chains[person]
-    check_arrows(frame, "link", chain)
-    check_arrows(frame, "carried", chain)
-    check_outcome(frame, table)
-
-    # Bars join the arrows on the chart into one line, which runs forward in time.
-    times = [table.arrivals[table.source]] + [minute for minute, _, _ in chain]
-    assert times == sorted(times)
-    assert frame.chart_bars("held") == sorted(
-        (teller, since, minute) for since, (minute, teller, _) in zip(times, chain))
-
-    stops = [table.source] + [
-        f"{listener} {clock(minute)}" + " (again)" * (minute > table.arrivals[listener])
-        for minute, _, listener in chain]
-    if len(stops) > 8:
-        stops[2:-5] = [f"({len(stops) - 7} more)"]
-    assert frame.caption() == " → ".join(stops)
-
-
-def check_tour(film, scene, table):
-    turns = []
-    for time in cuts(scene):
-        frame = Frame(film, time)
-        turns.append(frame.text("heading").removeprefix("The earliest chain to "))
-        check_turn(frame, table, turns[-1])
-    assert [person for person, _ in itertools.groupby(turns)] == list(table.arrivals)[1:]
-
-
-def check_last_frame(frame, tables, lost):
-    real, replay = tables[0], tables[-1]
-    check_outcome(frame, real)
-    check_arrows(frame, "link", real.steps)
-    check_arrows(frame, "key", [step for step in real.steps if meeting_of(step) == lost])
-    assert not frame.painted_over("key")
-    assert frame.ringed() == real.reached - replay.reached
-
-
-def watch(rng, names, meetings, source, delay=0, forget=None, start=None, pace="2s"):
-    lines = [f"{clock(minute)} {one}, {other}" for minute, one, other in meetings]
-    lines += [f"people: {name}" for name in names]
-    rng.shuffle(lines)
-    options = ["--from", source, "--delay", str(delay), "--pace", pace]
-    options += [] if forget is None else ["--forget", str(forget)]
-    options += [] if start is None else ["--at", clock(start)]
-    report = subprocess.check_output([os.environ["PROGRAM"], "-", "-o", "film.svg", *options],
-                                     input="\n".join(lines), encoding="utf-8")
-
-    tables, lost = read_report(report)
-    meetings = set(map(meeting_of, meetings))
-    film = Film("film.svg")
-    scenes = list(film.scenes)
-    if start is None:
-        start = min((minute for minute, *pair in meetings if source in pair), default=0)
-
-    rules = source, start, delay, forget
-
-    def check_playing(scene, held, table):
-        check_day(film, scene, held, table)
-        check_handshakes(film, scene, held, rules)
-        check_chart(Frame(film, cuts(scene)[-1]), held, rules)
-
-    check_pace(scenes[0], pace)
-    check_playing(scenes.pop(0), meetings, tables[0])
-    if len(tables[0].reached) > 1:
-        check_tour(film, scenes.pop(0), tables[0])
-    if lost:
-        check_lost_meeting(film, scenes[0], lost)
-        check_held(film, scenes[0], meetings - {lost})
-        check_playing(scenes.pop(0), meetings - {lost}, tables[1])
-    assert not scenes
-
-    # Each scene starts as the one before it ends, and the last frame then stays.
-    end = 0
-    for scene in film.scenes:
-        [(begin, next_end)] = spans(scene.find(SVG + "set"))
-        assert begin == end
-        end = next_end
-    for time in (end, THE_END):
-        frame = Frame(film, time)
-        check_last_frame(frame, tables, lost)
-        check_chart(frame, meetings, rules)
-        assert frame.chart_curves("meeting") == sorted(meetings)
-        assert frame.caption() == report.split("\n\n")[3].strip()
-
-
-def watch_random_day(rng):
-    names = list("ABCDEFGH"[:rng.randint(2, 8)])
-    first = rng.choice([0, 530, 1410])
-    meetings = [(first + rng.randrange(30), *rng.sample(names, 2))
-                for _ in range(rng.randrange(30))]
-    watch(rng, names, meetings, source=rng.choice(names), delay=rng.randrange(4),
-          forget=rng.choice([None, rng.randint(1, 15)]),
-          start=rng.choice([None, first + rng.randrange(10)]),
-          pace=rng.choice(list(PACES)))
-
-
-if __name__ == "__main__":
-    for seed in range(150):
-        print("seed", seed)
-        watch_random_day(random.Random(seed))
-
-    print("a chain that passes through B twice, and back along the way it came")
-    watch(random.Random(0), "ABCD", [(0, "A", "B"), (8, "B", "C"), (16, "C", "B"), (24, "B", "D")],
-          source="A", forget=10)
-
-    print("a chain that fills the day, in a crowd that the picture has to be scaled for")
-    crowd = "ZYXWVUTSRQPONMLKJIHGFEDCBA"
-    relay = [(at * 59, crowd[at], crowd[at + 1]) for at in range(25)]
-    watch(random.Random(0), crowd, relay, source="Z")
-
-    print("two people who meet again, on an axis so long that a minute has no width")
-    watch(random.Random(0), "ABCD", [(0, "A", "B"), (1, "A", "B"), (1, "B", "C"), (1439, "A", "D"),
-                                     (1438, "A", "D")], source="A")
-
-    print("a chart with no room for a cross, anywhere between its first minute and its last")
-    busy = [(at, "A", "Z") for at in range(0, 120, 3)] + [(119, "A", "Z")]
-    watch(random.Random(0), "AMZ", busy + [(0, "A", "M")], source="A")

@@ -15,7 +15,9 @@ import unicodedata
 import urllib.parse
 
 from player import SVG, Film, Frame, of_class, spans
+from program import FILM, Day, Meeting, clock, handshake, run
 
+NINE = 540  # The minute that these days start at.
 CHROMIUM = shutil.which("chromium") or shutil.which("chromium-browser")
 
 # Arabic digits, and letters by their direction and by their part of Unicode.
@@ -67,29 +69,39 @@ def ask(svg, expression):
     return json.loads(urllib.parse.unquote(re.search(r' answer="([^"]*)"', dump.stdout)[1]))
 
 
-def run(names, meetings, *options, length=1, titles=()):
-    """Returns the report and the film of a day whose news starts with the first name."""
-    lines = [f"people: {name}" for name in names]
-    for at, (minute, *people) in enumerate(meetings):
-        title = f"[{titles[at % len(titles)]}] " if titles else ""
-        lines.append(f"{title}9:{minute:02}-9:{minute + length:02} {', '.join(people)}")
-    report = subprocess.check_output(
-        [os.environ["PROGRAM"], "-", "--from", names[0], "-o", "film.svg", *options],
-        input="\n".join(lines), encoding="utf-8")
-    return report, pathlib.Path("film.svg").read_text(encoding="utf-8")
+def saved_film():
+    return pathlib.Path(FILM).read_text(encoding="utf-8")
+
+
+def random_meetings(rng, names, count, size, length):
+    return [Meeting(start := NINE + rng.randrange(20), start + length, rng.sample(names, size))
+            for _ in range(count)]
+
+
+def gathering(people, start=NINE):
+    return Meeting(start, start + 30, people)
+
+
+def relay(names, start=NINE):
+    return [handshake(start + at, *pair) for at, pair in enumerate(itertools.pairwise(names))]
+
+
+def titled(meetings, titles):
+    """Gives the meetings each of the titles in turn."""
+    return [meeting._replace(title=title)
+            for meeting, title in zip(meetings, itertools.cycle(titles))]
 
 
 def check_player(rng, size=2, length=1):
     """Checks that the browser shows what player.py does, since other scripts rely on that."""
     names = "ABCDEF"
-    meetings = [(rng.randrange(20), *rng.sample(names, size)) for _ in range(20)]
-    _, svg = run(names, meetings, "--delay", "2", "--forget", "8", length=length)
-    film = Film("film.svg")
+    run(Day(names, random_meetings(rng, names, 20, size, length), "A", delay=2, forget=8))
+    film = Film(FILM)
     [(_, end)] = spans(film.scenes[-1].find(SVG + "set"))
 
     # Everything happens on a whole millisecond, so these times are clear of any rounding.
     times = [time + 0.5 for time in range(0, int(end) + 2000, 370)]
-    views = ask(svg, f"""{times}.map(time => (seek(time), {{
+    views = ask(saved_film(), f"""{times}.map(time => (seek(time), {{
         words: shown("text").map(label => label.textContent),
         arrows: shown(".link").map(path => path.getAttribute("d")),
         signs: shown("use").map(sign => sign.getAttribute("href")),
@@ -112,12 +124,12 @@ def check_player(rng, size=2, length=1):
 def check_titles(rng, size, length):
     """Checks that in the browser's own font, a title touches no figure, name or other title."""
     names = ["Ana", "Bartholomew", "Cai", "Dev", "Esi", "Finn", "Gus", "Hana", "Ivo"]
-    meetings = [(rng.randrange(20), *rng.sample(names, size)) for _ in range(12)]
+    meetings = random_meetings(rng, names, 12, size, length)
     titles = ["Seminar", "W" * 60, "m" * 60, "FIELD TRIP TO THE MUSEUM OF MODERN ART", "研究会" * 9,
               "Шумный семинар по общей химии"]
-    _, svg = run(names, meetings, length=length, titles=titles)
-    [(_, end)] = spans(Film("film.svg").scenes[0].find(SVG + "set"))
-    views = ask(svg, f"""{list(range(5950, int(end) - 4000, 2000))}.map(time => (seek(time),
+    run(Day(names, titled(meetings, titles), "Ana"))
+    [(_, end)] = spans(Film(FILM).scenes[0].find(SVG + "set"))
+    views = ask(saved_film(), f"""{list(range(5950, int(end) - 4000, 2000))}.map(time => (seek(time),
         shown("text, .person > *").filter(part => part.getBBox).map(part => {{
           const box = part.getBoundingClientRect();
           return [part.matches(".banner"), box.left, box.top, box.right, box.bottom];
@@ -130,12 +142,12 @@ def check_titles(rng, size, length):
             assert not one[0] or across <= 0 or down <= 0, (one, other)
 
 
-def check_fit(names, meetings, length=1, titles=(), times=None):
+def check_fit(names, meetings, times=None):
     """Checks that in the browser's own font, all lettering has its own place in the picture."""
-    _, svg = run(names, meetings, length=length, titles=titles)
-    [(_, end)] = spans(Film("film.svg").root[-1].find(SVG + "set"))
+    run(Day(names, meetings, names[0]))
+    [(_, end)] = spans(Film(FILM).root[-1].find(SVG + "set"))
     times = times or list(range(1950, int(end) + 2000, 2000))
-    rows, views = ask(svg, f"""[
+    rows, views = ask(saved_film(), f"""[
         [...film.querySelectorAll(".row")].map(label => [label.textContent, label.getBBox().x]),
         {times}.map(time => (seek(time), shown("text:not(.arrival, .initial)").map(label => {{
           const {{x, width}} = label.getBBox(), baseline = +label.getAttribute("y");
@@ -155,10 +167,6 @@ def check_fit(names, meetings, length=1, titles=(), times=None):
             assert gap > 0.3 * size or abs(one[3] - other[3]) > size, (one, other)
 
 
-def relay(names):
-    return [(at, *pair) for at, pair in enumerate(itertools.pairwise(names))]
-
-
 def check_random_names(rng, count, group_size):
     """Checks a day whose names are each made of a few letters, so that widths don't average out."""
     names = {}
@@ -169,23 +177,25 @@ def check_random_names(rng, count, group_size):
         names[unicodedata.normalize("NFD", name).casefold()] = name
     names = list(names.values())
     if group_size == 2:
-        check_fit(names, relay(names), titles=names)
+        check_fit(names, titled(relay(names), names))
     else:
-        groups = [(at, *names[at:at + group_size]) for at in range(0, count - 1, group_size - 1)]
-        check_fit(names, groups, length=30, titles=rng.choice([names, ()]))
+        groups = [gathering(names[at:at + group_size], NINE + at)
+                  for at in range(0, count - 1, group_size - 1)]
+        check_fit(names, rng.choice([titled(groups, names), groups]))
 
 
 def check_reading_order(names):
     """Checks that a chain through these people is set from left to right, as its arrows point."""
-    meetings = [(at + 1, names[at], names[at + 1]) for at in range(len(names) - 1)]
-    report, svg = run(names, meetings)
-    [(_, end_of_tour)] = spans(Film("film.svg").scenes[1].find(SVG + "set"))
+    meetings = relay(names, NINE + 1)
+    report = run(Day(names, meetings, names[0]))
+    [(_, end_of_tour)] = spans(Film(FILM).scenes[1].find(SVG + "set"))
     words = [names[0]]
-    for minute, _, name in meetings:
-        words += ["→", name, f"09:{minute:02}"]
+    for name, meeting in zip(names[1:], meetings):
+        words += ["→", name, clock(meeting.start)]
 
     caption = 'shown("text").find(label => label.textContent.includes("→"))'
-    places = ask(svg, f"(seek({end_of_tour - 1}), across({caption}, {json.dumps(words)}))")
+    places = ask(saved_film(),
+                 f"(seek({end_of_tour - 1}), across({caption}, {json.dumps(words)}))")
     assert places == sorted(places), f"on film: {[word for _, word in sorted(zip(places, words))]}"
 
     # An editor or a terminal may take the direction of a whole line from its first letter.
@@ -222,8 +232,8 @@ for size, length in [(2, 1), (2, 7), (4, 7)]:
 print("names in wide letters")
 capitals = ["AMANDA", "MOHAMMED", "HANNAH", "OWEN", "MEGAN", "GORDON", "NORMAN", "WANDA"]
 check_fit(capitals, relay(capitals))
-check_fit(capitals, [(0, *capitals[:4])], length=30)
-check_fit(["Emma", "Mohammed", "Muhammad"], [(0, "Emma", "Mohammed", "Muhammad")], length=30)
+check_fit(capitals, [gathering(capitals[:4])])
+check_fit(["Emma", "Mohammed", "Muhammad"], [gathering(["Emma", "Mohammed", "Muhammad"])])
 
 for count, group_size in itertools.product([4, 12, 30], [2, 3, 30]):
     print(count, "random names, who meet in groups of", group_size)
@@ -231,14 +241,14 @@ for count, group_size in itertools.product([4, 12, 30], [2, 3, 30]):
 
 print("Arabic letters that don't join, and so are at their widest")
 unjoined = ["llOOlOOOlOOOO", "ب——ب—بب—ب—ب", "ف.ت.ك.ف.ث"]
-check_fit(unjoined, [(0, *unjoined)], length=30)
+check_fit(unjoined, [gathering(unjoined)])
 
 for is_capital in (True, False):
     print("a tag for every letter, in", "capitals" if is_capital else "lower case")
     letters = {char.casefold(): char for char in LETTERS if char.isupper() == is_capital}
     tags = [char * 6 for char in letters.values()]
     for at in range(0, len(tags), 30):
-        check_fit(tags[at:at + 30], [(0, *tags[at:at + 30])], length=30, times=[5950])
+        check_fit(tags[at:at + 30], [gathering(tags[at:at + 30])], times=[5950])
 
 for seed in range(10):
     print("names from seed", seed)

@@ -7,6 +7,18 @@ from player import (SVG, Frame, arms, between, boxes, classes, crosses, cuts, da
 from program import clock
 
 
+def bands(meetings):
+    """Returns the row and the span of each band that the chart has for these meetings."""
+    return sorted((name, meeting.start, meeting.end) for meeting in meetings
+                  if not meeting.is_handshake() for name in meeting.people)
+
+
+def strokes(meetings):
+    """Returns the minute and the rows of each stroke that the chart has for these meetings."""
+    return sorted((meeting.start, *pair) for meeting in meetings
+                  for pair in itertools.pairwise(meeting.people))
+
+
 def lit_people(frame):
     """Returns who is lit, after checking that the count on screen agrees."""
     lit = frame.lit()
@@ -25,12 +37,12 @@ def check_outcome(frame, table):
     assert frame.arrivals() == sorted(table.arrivals.items())
 
 
-def check_chart(frame, meetings, rules):
+def check_chart(frame, day):
     """Checks that the chart's bars cover just the minutes when each person waits or can tell."""
-    steps = tellings(meetings, *rules)
+    steps = tellings(day)
     expected = set()
     for now in range(frame.film.minute_at(frame.film.marks[-1])):
-        signs = signs_after([step for step in steps if step[0] <= now], now, *rules)
+        signs = signs_after(day, steps, now)
         expected |= {(person, now, sign) for person, sign in signs.items() if sign != "#forgotten"}
 
     assert expected == {(person, now, sign)
@@ -69,7 +81,7 @@ def check_tour(film, scene, table):
     assert [person for person, _ in itertools.groupby(turns)] == list(table.arrivals)[1:]
 
 
-def check_held(film, scene, strokes):
+def check_held(film, scene, held):
     """Checks that the replay shows just the held meetings, with nothing of theirs crossed out."""
     frame = Frame(film, cuts(scene)[-1])
     for side in (frame.plaza, frame.chart):
@@ -81,7 +93,7 @@ def check_held(film, scene, strokes):
                 shared = near(shorter, longer, 3)
                 assert len(shared) < max(4, len(shorter) / 10), "along a crossed-out line"
 
-    assert frame.chart_curves("meeting") == sorted(strokes)
+    assert frame.chart_curves("meeting") == strokes(held)
     for stroke, later in itertools.combinations(frame.chart, 2):
         if "meeting" in classes(stroke):
             assert not {"absent", "leader", "ring"}.intersection(classes(later)), "over a stroke"

@@ -2,21 +2,16 @@
 """Plays the films that $PROGRAM makes of handshakes, and compares them with its reports."""
 import itertools
 import math
-import os
 import random
 import re
-import subprocess
 
-from checks import check_arrows, check_chart, check_held, check_outcome, check_tour, lit_people
-from model import signs_after, tellings
+from checks import (check_arrows, check_chart, check_held, check_outcome, check_tour, lit_people,
+                    strokes)
+from model import settled, signs_after, tellings, without
 from player import SVG, THE_END, Film, Frame, arm_gestures, cuts, minute_of, spans
-from program import clock, read_report
+from program import FILM, Day, Report, clock, handshake, run
 
 PACES = {"100ms": 100, "333ms": 333, "2s": 2000, "1h": 3_600_000}
-
-
-def meeting_of(step):
-    return step[0], *sorted(step[1:])
 
 
 def check_story(frame):
@@ -44,7 +39,7 @@ def check_pace(scene, pace):
     assert all(later - earlier == PACES[pace] for earlier, later in zip(starts, starts[1:]))
 
 
-def check_day(film, scene, meetings, table):
+def check_day(film, scene, day, table):
     """Checks that people light up one handshake at a time, until they're those reported."""
     [(begin, end)] = spans(scene.find(SVG + "set"))
     lightings = scene.findall(f".//{SVG}set[@attributeName='color']")
@@ -55,7 +50,8 @@ def check_day(film, scene, meetings, table):
         for listener in lit - before - {table.source}:
             caption = re.fullmatch(rf"(\S+) · (\w+) passes it to {listener}", frame.caption())
             when, teller = caption.groups()
-            assert teller in before and meeting_of((minute_of(when), teller, listener)) in meetings
+            assert teller in before
+            assert handshake(minute_of(when), teller, listener) in day.meetings
             assert frame.hands().keys() == {teller, listener}
             assert frame.minute() == table.arrivals[listener]
         before = lit
@@ -65,9 +61,9 @@ def check_day(film, scene, meetings, table):
     check_arrows(frame, "link", table.steps)
 
 
-def check_handshakes(film, scene, meetings, rules):
+def check_handshakes(film, scene, day):
     """Checks that each meeting has one handshake, and that news passes in just the right ones."""
-    steps = tellings(meetings, *rules)
+    steps = tellings(day)
     handshakes = sorted({span for gesture in arm_gestures(scene) for span in spans(gesture)})
     shaken, passed = [], []
     for begin, end in handshakes:
@@ -76,16 +72,16 @@ def check_handshakes(film, scene, meetings, rules):
             (one, hand), (other, other_hand) = sorted(frame.hands().items())
             assert math.dist(hand, other_hand) < 1
             assert frame.caption().startswith(clock(frame.minute()))
-        shaken.append((greeting.minute(), one, other))
+        shaken.append(handshake(greeting.minute(), one, other))
         hops = greeting.hops()
         assert {teller for teller, _ in hops} == greeting.holders() & {one, other}
 
         # The signs and the caption follow from what has been shown so far, and from nothing later.
         check_story(greeting)
-        assert greeting.signs() == signs_after(passed, greeting.minute(), *rules)
+        assert greeting.signs() == signs_after(day, passed, greeting.minute())
         passed += [(greeting.minute(), *hop) for hop in hops]
-        assert parting.signs() == signs_after(passed, greeting.minute(), *rules)
-    assert shaken == sorted(meetings)
+        assert parting.signs() == signs_after(day, passed, greeting.minute())
+    assert shaken == sorted(day.meetings)
     assert sorted(passed) == sorted(steps)
 
     # No news flies between the handshakes.
@@ -94,12 +90,12 @@ def check_handshakes(film, scene, meetings, rules):
 
 def check_lost_meeting(film, scene, lost):
     """Checks that the lost meeting is struck out, and that in its turn nobody meets."""
-    minute, one, other = lost
+    minute, (one, other) = lost.start, lost.people
     frames = [Frame(film, time) for time in cuts(scene)]
     for frame in frames:
         assert frame.text("heading") == f"Replay, without {one} and {other} at {clock(minute)}"
         assert frame.crossed_homes() == [one, other]
-        assert frame.lost_strokes() == [lost]
+        assert frame.lost_strokes() == strokes([lost])
         assert frame.crossed_rows() == {one, other}
 
     caption = f"{clock(minute)} · This time, {one} and {other} don't meet"
@@ -108,47 +104,35 @@ def check_lost_meeting(film, scene, lost):
     assert all(math.dist(turn[-1].place(name), home) < 1 for name, home in turn[-1].homes.items())
 
 
-def check_last_frame(frame, tables, lost):
-    real, replay = tables[0], tables[-1]
+def check_last_frame(frame, report):
+    real = report.real
     check_outcome(frame, real)
     check_arrows(frame, "link", real.steps)
-    check_arrows(frame, "key", [step for step in real.steps if meeting_of(step) == lost])
+    check_arrows(frame, "key", [step for step in real.steps if handshake(*step) == report.lost])
     assert not frame.painted_over("key")
-    assert frame.ringed() == real.reached - replay.reached
+    assert frame.ringed() == real.reached - (report.replay or real).reached
 
 
-def watch(rng, names, meetings, source, delay=0, forget=None, start=None, pace="2s"):
-    lines = [f"{clock(minute)} {one}, {other}" for minute, one, other in meetings]
-    lines += [f"people: {name}" for name in names]
-    rng.shuffle(lines)
-    options = ["--from", source, "--delay", str(delay), "--pace", pace]
-    options += [] if forget is None else ["--forget", str(forget)]
-    options += [] if start is None else ["--at", clock(start)]
-    report = subprocess.check_output([os.environ["PROGRAM"], "-", "-o", "film.svg", *options],
-                                     input="\n".join(lines), encoding="utf-8")
-
-    tables, lost = read_report(report)
-    meetings = set(map(meeting_of, meetings))
-    film = Film("film.svg")
+def watch(day, pace="2s"):
+    report = Report(run(day, "--pace", pace))
+    day = settled(day)
+    film = Film(FILM)
     scenes = list(film.scenes)
-    if start is None:
-        start = min((minute for minute, *pair in meetings if source in pair), default=0)
 
-    rules = source, start, delay, forget
-
-    def check_playing(scene, held, table):
-        check_day(film, scene, held, table)
-        check_handshakes(film, scene, held, rules)
-        check_chart(Frame(film, cuts(scene)[-1]), held, rules)
+    def check_playing(scene, played, table):
+        check_day(film, scene, played, table)
+        check_handshakes(film, scene, played)
+        check_chart(Frame(film, cuts(scene)[-1]), played)
 
     check_pace(scenes[0], pace)
-    check_playing(scenes.pop(0), meetings, tables[0])
-    if len(tables[0].reached) > 1:
-        check_tour(film, scenes.pop(0), tables[0])
-    if lost:
-        check_lost_meeting(film, scenes[0], lost)
-        check_held(film, scenes[0], meetings - {lost})
-        check_playing(scenes.pop(0), meetings - {lost}, tables[1])
+    check_playing(scenes.pop(0), day, report.real)
+    if len(report.real.reached) > 1:
+        check_tour(film, scenes.pop(0), report.real)
+    if report.lost:
+        replayed = without(day, report.lost)
+        check_lost_meeting(film, scenes[0], report.lost)
+        check_held(film, scenes[0], replayed.meetings)
+        check_playing(scenes.pop(0), replayed, report.replay)
     assert not scenes
 
     # Each scene starts as the one before it ends, and the last frame then stays.
@@ -159,21 +143,25 @@ def watch(rng, names, meetings, source, delay=0, forget=None, start=None, pace="
         end = next_end
     for time in (end, THE_END):
         frame = Frame(film, time)
-        check_last_frame(frame, tables, lost)
-        check_chart(frame, meetings, rules)
-        assert frame.chart_curves("meeting") == sorted(meetings)
-        assert frame.caption() == report.split("\n\n")[3].strip()
+        check_last_frame(frame, report)
+        check_chart(frame, day)
+        assert frame.chart_curves("meeting") == strokes(day.meetings)
+        assert frame.caption() == report.verdict
 
 
 def watch_random_day(rng):
     names = list("ABCDEFGH"[:rng.randint(2, 8)])
     first = rng.choice([0, 530, 1410])
-    meetings = [(first + rng.randrange(30), *rng.sample(names, 2))
+    meetings = [handshake(first + rng.randrange(30), *rng.sample(names, 2))
                 for _ in range(rng.randrange(30))]
-    watch(rng, names, meetings, source=rng.choice(names), delay=rng.randrange(4),
-          forget=rng.choice([None, rng.randint(1, 15)]),
-          start=rng.choice([None, first + rng.randrange(10)]),
-          pace=rng.choice(list(PACES)))
+    day = Day(names, meetings, source=rng.choice(names), delay=rng.randrange(4),
+              forget=rng.choice([None, rng.randint(1, 15)]),
+              start=rng.choice([None, first + rng.randrange(10)]))
+    watch(day, pace=rng.choice(list(PACES)))
+
+
+def handshakes(*listed):
+    return [handshake(minute, *pair) for minute, pair in listed]
 
 
 for seed in range(150):
@@ -181,18 +169,15 @@ for seed in range(150):
     watch_random_day(random.Random(seed))
 
 print("a chain that passes through B twice, and back along the way it came")
-watch(random.Random(0), "ABCD", [(0, "A", "B"), (8, "B", "C"), (16, "C", "B"), (24, "B", "D")],
-      source="A", forget=10)
+watch(Day("ABCD", handshakes((0, "AB"), (8, "BC"), (16, "CB"), (24, "BD")), "A", forget=10))
 
 print("a chain that fills the day, in a crowd that the picture has to be scaled for")
 crowd = "ZYXWVUTSRQPONMLKJIHGFEDCBA"
-relay = [(at * 59, crowd[at], crowd[at + 1]) for at in range(25)]
-watch(random.Random(0), crowd, relay, source="Z")
+watch(Day(crowd, [handshake(at * 59, crowd[at], crowd[at + 1]) for at in range(25)], "Z"))
 
 print("two people who meet again, on an axis so long that a minute has no width")
-watch(random.Random(0), "ABCD", [(0, "A", "B"), (1, "A", "B"), (1, "B", "C"), (1439, "A", "D"),
-                                 (1438, "A", "D")], source="A")
+watch(Day("ABCD", handshakes((0, "AB"), (1, "AB"), (1, "BC"), (1439, "AD"), (1438, "AD")), "A"))
 
 print("a chart with no room for a cross, anywhere between its first minute and its last")
-busy = [(at, "A", "Z") for at in range(0, 120, 3)] + [(119, "A", "Z")]
-watch(random.Random(0), "AMZ", busy + [(0, "A", "M")], source="A")
+busy = [handshake(at, "A", "Z") for at in range(0, 120, 3)]
+watch(Day("AMZ", busy + handshakes((119, "AZ"), (0, "AM")), "A"))

@@ -2,61 +2,17 @@
 """Plays the films that $PROGRAM makes of groups and meetings that last."""
 import itertools
 import math
-import os
 import random
 import re
-import subprocess
 
-from checks import check_arrows, check_chart, check_held, check_outcome, check_tour, lit_people
-from model import signs_after, tellings
+from checks import (bands, check_arrows, check_chart, check_held, check_outcome, check_tour,
+                    lit_people, strokes)
+from model import signs_after, tellings, without, written_out
 from player import SVG, THE_END, Film, Frame, boxes, cuts, minute_of, numbers, of_class, spans
-from program import clock, read_report
+from program import FILM, Day, Meeting, Report, handshake, run
 
 PACE = 2000
 LONG_TITLE = "Field trip to the Natural History Museum and the river"
-
-
-def run(names, meetings, rules, *options, titles={}):
-    """Returns the report. Each meeting is a start, an end and its people in order."""
-    source, start, delay, forget = rules
-    lines = [f"people: {name}" for name in names]
-    for meeting in meetings:
-        first, end, people = meeting
-        title = f"[{titles[meeting]}] " if meeting in titles else ""
-        lines.append(f"{title}{clock(first)}-{clock(end)} {', '.join(people)}")
-    options += ("--from", source, "--at", clock(start), "--delay", str(delay))
-    options += () if forget is None else ("--forget", str(forget))
-    return subprocess.check_output([os.environ["PROGRAM"], "-", *options],
-                                   input="\n".join(lines), encoding="utf-8")
-
-
-def written_out(meetings):
-    return {(now, *pair) for start, end, people in meetings
-            for now in range(start, end) for pair in itertools.combinations(people, 2)}
-
-
-def is_handshake(meeting):
-    start, end, people = meeting
-    return end == start + 1 and len(people) == 2
-
-
-def bands(meetings):
-    return sorted((name, *meeting[:2]) for meeting in meetings if not is_handshake(meeting)
-                  for name in meeting[2])
-
-
-def strokes(meetings):
-    return sorted((start, *pair) for start, _, people in meetings
-                  for pair in itertools.pairwise(people))
-
-
-def named_meeting(report):
-    named = re.search(r"mattered most: (?:.*\()?(.*?) (?:at|from) (\d\d:\d\d)(?: to (\d\d:\d\d))?",
-                      report)
-    if named:
-        start = minute_of(named[2])
-        end = minute_of(named[3]) if named[3] else start + 1
-        return start, end, tuple(re.split(", | and ", named[1]))
 
 
 def parties(frame):
@@ -96,25 +52,25 @@ def banners_of(frame, groups):
     return shown
 
 
-def check_company(frame, meetings, titles, now, has_all_begun):
+def check_company(frame, day, now, has_all_begun):
     """Checks that each party is at a meeting under way, and that nobody in one is left at home."""
     groups = parties(frame)
-    under_way = [meeting for meeting in meetings if meeting[0] <= now < meeting[1]]
+    under_way = [meeting for meeting in day.meetings if meeting.start <= now < meeting.end]
     for group, shown in zip(groups, banners_of(frame, groups)):
-        assert any(group <= set(meeting[2]) and is_title(shown, titles.get(meeting))
+        assert any(group <= set(meeting.people) and is_title(shown, meeting.title)
                    for meeting in under_way)
-    for start, end, people in under_way:
-        if start < now or (has_all_begun and end > start + 1):
-            assert set(people) <= set().union(*groups)
+    for meeting in under_way:
+        if meeting.start < now or (has_all_begun and meeting.lasts()):
+            assert set(meeting.people) <= set().union(*groups)
     return groups
 
 
-def check_turn(film, begin, meetings, titles, steps, table):
+def check_turn(film, begin, day, steps, table):
     """Checks that news hops only within a party, and lights up just those who first hear it."""
     greeting, parting = Frame(film, begin + 900), Frame(film, begin + PACE - 1)
     now = minute_of(greeting.caption()[:5])
     assert greeting.minute() == parting.minute() == now
-    groups = check_company(greeting, meetings, titles, now, has_all_begun=False)
+    groups = check_company(greeting, day, now, has_all_begun=False)
     assert parties(parting) == groups and parting.banners() == greeting.banners()
     title, story = re.fullmatch(r"\S+ · (?:(.*) · )?(.*)", greeting.caption()).groups()
     hops = greeting.hops()
@@ -134,35 +90,35 @@ def check_turn(film, begin, meetings, titles, steps, table):
     return [(now, group, (title, banner)) for group, banner in shown], newcomers
 
 
-def check_wait(film, begin, meetings, titles, steps, rules):
+def check_wait(film, begin, day, steps):
     """Checks that while the clock runs, people stay in their meetings and their signs keep up."""
     first, end = map(minute_of, re.findall(r"\d\d:\d\d", Frame(film, begin).caption()))
     for now in {first, (first + end) // 2, end - 1}:
         frame = Frame(film, begin + 900 + 1100 * (now - first + 0.4) / (end - first))
         assert frame.minute() == now and not frame.hops()
-        check_company(frame, meetings, titles, now, has_all_begun=True)
-        assert frame.signs() == signs_after([step for step in steps if step[0] <= now], now, *rules)
+        check_company(frame, day, now, has_all_begun=True)
+        assert frame.signs() == signs_after(day, steps, now)
     return range(first, end)
 
 
-def check_playing(film, scene, meetings, titles, table, rules):
+def check_playing(film, scene, day, table):
     [(begin, end)] = spans(scene.find(SVG + "set"))
-    steps = tellings(written_out(meetings), *rules)
+    steps = tellings(day)
     turns, waited, heard = [], set(), []
     for time in range(int(begin) + 2 * PACE, int(end) - 2 * PACE, PACE):
         if re.match(r"\S+ to ", Frame(film, time).caption()):
-            waited.update(check_wait(film, time, meetings, titles, steps, rules))
+            waited.update(check_wait(film, time, day, steps))
         else:
-            seen, newcomers = check_turn(film, time, meetings, titles, steps, table)
+            seen, newcomers = check_turn(film, time, day, steps, table)
             turns += seen
             heard += newcomers
     assert sorted(heard) == sorted(table.reached - {table.source})
-    for meeting in meetings:
-        assert any((now, group) == (meeting[0], set(meeting[2]))
-                   and all(is_title(text, titles.get(meeting)) for text in texts)
+    for meeting in day.meetings:
+        assert any((now, group) == (meeting.start, set(meeting.people))
+                   and all(is_title(text, meeting.title) for text in texts)
                    for now, group, texts in turns)
-    assert waited == {now for start, end, _ in meetings if end > start + 1
-                      for now in range(start, end)}
+    assert waited == {now for meeting in day.meetings if meeting.lasts()
+                      for now in range(meeting.start, meeting.end)}
 
     [line] = of_class(scene.iter(), "now")
     [sweep] = [group[0] for group in scene.iter(SVG + "g") if line in group]
@@ -173,56 +129,54 @@ def check_playing(film, scene, meetings, titles, table, rules):
     assert not parties(frame) and not frame.banners()
     check_outcome(frame, table)
     check_arrows(frame, "link", table.steps)
-    check_chart(frame, written_out(meetings), rules)
+    check_chart(frame, day)
 
 
-def check_last_frame(frame, meetings, tables, lost):
-    check_outcome(frame, tables[0])
-    check_arrows(frame, "link", tables[0].steps)
-    assert frame.ringed() == tables[0].reached - tables[-1].reached
-    assert frame.chart_bands("band") == bands(meetings)
-    assert frame.chart_curves("meeting") == strokes(meetings)
+def check_last_frame(frame, day, report):
+    real, lost = report.real, {report.lost} - {None}
+    check_outcome(frame, real)
+    check_arrows(frame, "link", real.steps)
+    assert frame.ringed() == real.reached - (report.replay or real).reached
+    assert frame.chart_bands("band") == bands(day.meetings)
+    assert frame.chart_curves("meeting") == strokes(day.meetings)
 
     inside = written_out(lost)
-    check_arrows(frame, "key", [(now, *pair) for now, *pair in tables[0].steps
-                                if (now, *sorted(pair)) in inside])
+    check_arrows(frame, "key", [step for step in real.steps if handshake(*step) in inside])
     assert not frame.painted_over("key")
     assert frame.chart_bands("lost") == bands(lost)
     assert frame.carpets() == [{name} for name, *_ in bands(lost)]
 
 
-def check_loss(film, meetings, lost):
+def check_loss(film, day, lost):
     """Checks that the replay shows one meeting as lost, and every other as held."""
-    check_held(film, film.scenes[2], strokes(meetings - lost))
+    held = without(day, lost).meetings
+    check_held(film, film.scenes[2], held)
     frame = Frame(film, cuts(film.scenes[2])[0])
-    members = [name for *_, people in lost for name in people]
-    assert frame.chart_bands("band") == bands(meetings - lost)
-    assert frame.chart_bands("absent") == bands(lost)
-    assert frame.lost_strokes() == strokes(lost)
-    assert frame.crossed_rows() == set(members) and frame.crossed_homes() == members
+    assert frame.chart_bands("band") == bands(held)
+    assert frame.chart_bands("absent") == bands([lost])
+    assert frame.lost_strokes() == strokes([lost])
+    assert frame.crossed_rows() == set(lost.people) and frame.crossed_homes() == list(lost.people)
     return frame
 
 
-def watch(names, meetings, rules, titles={}):
+def watch(day):
     """Checks a day's report and film, and returns the film."""
-    report = run(names, meetings, rules, "-o", "film.svg", titles=titles)
-    handshakes = [(now, now + 1, tuple(pair)) for now, *pair in written_out(meetings)]
-    assert report.split("\n\n")[:3] == run(names, handshakes, rules).split("\n\n")[:3]
+    report = Report(run(day))
+    in_pairs = Report(run(day._replace(meetings=written_out(day.meetings)), out=None))
+    assert report.paragraphs[:3] == in_pairs.paragraphs[:3]
 
-    tables, _ = read_report(report)
-    lost = {named_meeting(report)} - {None}
-    film = Film("film.svg")
-    check_playing(film, film.scenes[0], meetings, titles, tables[0], rules)
-    if len(tables[0].reached) > 1:
-        check_tour(film, film.scenes[1], tables[0])
-    if lost:
-        check_playing(film, film.scenes[2], meetings - lost, titles, tables[1], rules)
-        frame = check_loss(film, meetings, lost)
-        for title in [titles[meeting] for meeting in lost if meeting in titles]:
+    film = Film(FILM)
+    check_playing(film, film.scenes[0], day, report.real)
+    if len(report.real.reached) > 1:
+        check_tour(film, film.scenes[1], report.real)
+    if lost := report.lost:
+        check_playing(film, film.scenes[2], without(day, lost), report.replay)
+        frame = check_loss(film, day, lost)
+        if lost.title:
             heading = re.fullmatch(r"Replay, without (.*?) (at|from) \d.*", frame.text("heading"))
             verdict = re.search(r"most: (.*) \(", Frame(film, THE_END).caption())
-            assert is_title(heading[1], title) and is_title(verdict[1], title)
-    check_last_frame(Frame(film, THE_END), meetings, tables, lost)
+            assert is_title(heading[1], lost.title) and is_title(verdict[1], lost.title)
+    check_last_frame(Frame(film, THE_END), day, report)
     return film
 
 
@@ -252,11 +206,13 @@ def watch_random_day(rng, titles=()):
         start = first + rng.randrange(30)
         end = min(start + rng.choice([1, rng.randint(1, 20)]), 1440)
         size = rng.choice([2, rng.randint(2, len(names))])
-        meetings.add((start, end, tuple(sorted(rng.sample(names, size)))))
+        meetings.add(Meeting(start, end, rng.sample(names, size)))
     forget = rng.choice([None, rng.randint(1, 15)])
-    rules = rng.choice(names), first + rng.randrange(10), rng.randrange(6), forget
-    titled = [meeting for meeting in sorted(meetings) if titles and rng.randrange(4)]
-    watch(names, meetings, rules, {meeting: rng.choice(titles) for meeting in titled})
+    source, start, delay = rng.choice(names), first + rng.randrange(10), rng.randrange(6)
+    for meeting in [meeting for meeting in sorted(meetings) if titles and rng.randrange(4)]:
+        meetings.remove(meeting)
+        meetings.add(meeting._replace(title=rng.choice(titles)))
+    watch(Day(names, meetings, source, start, delay, forget))
 
 
 def watch_busy_replay(rng):
@@ -266,11 +222,15 @@ def watch_busy_replay(rng):
     for _ in range(rng.randint(20, 80)):
         start = rng.choice([540, rng.randrange(540, 1020)])
         length, size = rng.choice([(1, 2), (1, 2), (rng.randint(1, 90), rng.randint(2, 8))])
-        people = rng.sample(names, min(size, len(names)))
-        meetings.add((start, start + length, tuple(sorted(people))))
-    rules = names[0], 540, rng.randrange(20), rng.choice([None, rng.randint(20, 200)])
-    if lost := named_meeting(run(names, meetings, rules, "-o", "film.svg")):
-        check_loss(Film("film.svg"), meetings, {lost})
+        meetings.add(Meeting(start, start + length, rng.sample(names, min(size, len(names)))))
+    day = Day(names, meetings, names[0], start=540, delay=rng.randrange(20),
+              forget=rng.choice([None, rng.randint(20, 200)]))
+    if lost := Report(run(day)).lost:
+        check_loss(Film(FILM), day, lost)
+
+
+def timetable(*listed):
+    return {Meeting(*meeting) for meeting in listed}
 
 
 for seed in range(100):
@@ -286,41 +246,43 @@ for seed in range(20):
     watch_busy_replay(random.Random(seed))
 
 print("titles on a day of nothing but handshakes")
-chats = {(540 + at, 541 + at, pair) for at, pair in enumerate(itertools.combinations("ABCDEF", 2))}
-watch("ABCDEF", chats, ("A", 540, 0, None),
-      dict(zip(sorted(chats)[1:], itertools.cycle(["Coffee", LONG_TITLE]))))
+titles = itertools.chain([None], itertools.cycle(["Coffee", LONG_TITLE]))
+chats = {Meeting(540 + at, 541 + at, pair, next(titles))
+         for at, pair in enumerate(itertools.combinations("ABCDEF", 2))}
+watch(Day("ABCDEF", chats, "A", start=540))
 
 print("the lecturer's timetable takes under three minutes")
-timetable = {(525, 526, "AB"), (530, 531, "AC"), (540, 590, "ABCDEF"), (540, 630, "GHIJK"),
-             (560, 561, "DE"), (640, 660, "DF"), (675, 720, "EFGH"), (750, 800, "GHIJK"),
-             (820, 821, "KL")}
-timetable = {(start, end, tuple(people)) for start, end, people in timetable}
-assert length(watch("ABCDEFGHIJKL", timetable, ("A", 525, 15, 120))) < 180_000
+lectures = timetable((525, 526, "AB"), (530, 531, "AC"), (540, 590, "ABCDEF"), (540, 630, "GHIJK"),
+                     (560, 561, "DE"), (640, 660, "DF"), (675, 720, "EFGH"), (750, 800, "GHIJK"),
+                     (820, 821, "KL"))
+assert length(watch(Day("ABCDEFGHIJKL", lectures, "A", start=525, delay=15, forget=120))) < 180_000
 
 print("a lost meeting has outsiders between its members, on the narrowest rows")
-letters = "ABCDEFGHIJKLMNOPQRSTUVWXYZ"
-watch(letters, {(540, 543, tuple("ACEFIZ"))}, ("A", 540, 0, None))
+watch(Day("ABCDEFGHIJKLMNOPQRSTUVWXYZ", {Meeting(540, 543, "ACEFIZ")}, "A", start=540))
 
 print("held meetings share a lost one's start, its span or all of its people")
-for held in [{(540, 541, "AB"), (540, 541, "CD")}, {(540, 590, "AB")}, {(540, 541, "AC")},
-             {(530, 600, "BD"), (589, 590, "ABC")}]:
+for held in [[(540, 541, "AB"), (540, 541, "CD")], [(540, 590, "AB")], [(540, 541, "AC")],
+             [(530, 600, "BD"), (589, 590, "ABC")]]:
     for lost in [(540, 590, "ABCD"), (540, 590, "ABCDF")]:
-        day = {(*span, tuple(people)) for *span, people in held | {lost, (600, 601, "BE")}}
-        watch("ABCDEF", day, ("A", 540, 0, None))
+        watch(Day("ABCDEF", timetable(*held, lost, (600, 601, "BE")), "A", start=540))
+
+crowd = [f"Guest{number:02}" for number in range(30)]
+
+
+def crowded_day(*listed):
+    return Day(crowd, timetable(*listed), crowd[7], start=540)
+
 
 print("a group of 30 stays readable, and takes no longer on film if it lasts all day")
-crowd = tuple(f"Guest{number:02}" for number in range(30))
-rules = crowd[7], 540, 0, None
-film = watch(crowd, {(540, 543, crowd), (541, 542, crowd[:2])}, rules)
+film = watch(crowded_day((540, 543, crowd), (541, 542, crowd[:2])))
 check_lettering(film)
-run(crowd, {(540, 1440, crowd), (541, 542, crowd[:2])}, rules, "-o", "film.svg")
-assert length(Film("film.svg")) == length(film)
+run(crowded_day((540, 1440, crowd), (541, 542, crowd[:2])))
+assert length(Film(FILM)) == length(film)
 
 print("and so do 15 pairs at once")
-check_lettering(watch(crowd, {(540, 545, crowd[at:at + 2]) for at in range(0, 30, 2)}, rules))
+pairs = [crowd[at:at + 2] for at in range(0, 30, 2)]
+check_lettering(watch(crowded_day(*[(540, 545, pair) for pair in pairs])))
 
 print("and both do with long titles, though 15 of those take some room from the names")
-trip = {(540, 543, crowd): LONG_TITLE}
-check_lettering(watch(crowd, set(trip), rules, trip))
-pairs = {(540, 545, crowd[at:at + 2]): LONG_TITLE for at in range(0, 30, 2)}
-check_lettering(watch(crowd, set(pairs), rules, pairs), least=9.5)
+check_lettering(watch(crowded_day((540, 543, crowd, LONG_TITLE))))
+check_lettering(watch(crowded_day(*[(540, 545, pair, LONG_TITLE) for pair in pairs])), least=9.5)

@@ -129,7 +129,8 @@ def check_titles(rng, size, length):
               "Шумный семинар по общей химии"]
     run(Day(names, titled(meetings, titles), "Ana"))
     [(_, end)] = spans(Film(FILM).scenes[0].find(SVG + "set"))
-    views = ask(saved_film(), f"""{list(range(5950, int(end) - 4000, 2000))}.map(time => (seek(time),
+    times = list(range(5950, int(end) - 4000, 2000))
+    views = ask(saved_film(), f"""{times}.map(time => (seek(time),
         shown("text, .person > *").filter(part => part.getBBox).map(part => {{
           const box = part.getBoundingClientRect();
           return [part.matches(".banner"), box.left, box.top, box.right, box.bottom];

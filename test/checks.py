@@ -1,10 +1,11 @@
 """What has to be true of any film, whether its day has handshakes or gatherings."""
 import itertools
+import re
 
-from model import signs_after, tellings
-from player import (SVG, Frame, arms, between, boxes, classes, crosses, cuts, dashed_lines, is_on,
-                    near, numbers, of_class, trace)
-from program import clock
+from model import settled, signs_after, tellings, without, written_out
+from player import (SVG, THE_END, Film, Frame, arms, between, boxes, classes, crosses, cuts,
+                    dashed_lines, is_on, near, numbers, of_class, spans, trace)
+from program import FILM, Report, clock, handshake, run
 
 
 def bands(meetings):
@@ -17,6 +18,18 @@ def strokes(meetings):
     """Returns the minute and the rows of each stroke that the chart has for these meetings."""
     return sorted((meeting.start, *pair) for meeting in meetings
                   for pair in itertools.pairwise(meeting.people))
+
+
+def is_title(shown, title):
+    """Whether `shown` is the title, or the start of a long one. Either may be None."""
+    is_cut = shown and title and len(title) > 10 and shown.endswith("…")
+    return title.startswith(shown[:-1]) and len(shown) > 8 if is_cut else shown == title
+
+
+def is_list_of(shown, people):
+    """Whether `shown` names these people, or the first of them and how many others there are."""
+    names, hidden = re.fullmatch(r"(.*?)(?: and (\d+) others)?", shown).groups()
+    return hidden != "1" and re.split(", | and ", names) == people[:len(people) - int(hidden or 0)]
 
 
 def lit_people(frame):
@@ -111,3 +124,88 @@ def check_held(film, scene, held):
     for hop in {hop.get("values") for hop in scene.findall(f".//{SVG}use/{SVG}animateTransform")}:
         for leg in itertools.pairwise(map(numbers, hop.split(";"))):
             assert not near(marks, between(*leg), 15), "in a hop"
+
+
+def check_loss(frame, day, lost):
+    """Checks that a frame of the replay names one meeting as lost, and strikes out just that."""
+    start, end = clock(lost.start), clock(lost.end)
+    when = f"from {start} to {end}" if lost.lasts() else f"at {start}"
+    called = re.fullmatch(f"Replay, without (.*) {when}", frame.text("heading"))[1]
+    if lost.title:
+        assert is_title(called, lost.title)
+    elif len(lost.people) == 2:
+        assert called == " and ".join(lost.people)
+    else:
+        assert is_list_of(called, list(lost.people))
+
+    assert frame.chart_bands("band") == bands(without(day, lost).meetings)
+    assert frame.chart_bands("absent") == bands([lost])
+    assert frame.lost_strokes() == strokes([lost])
+    assert frame.crossed_rows() == set(lost.people)
+    assert frame.crossed_homes() == list(lost.people)
+
+
+def check_replay_marks(film, day, lost):
+    """Checks that the replay shows one meeting as lost, and every other as held."""
+    scene = film.scenes[2]
+    check_loss(Frame(film, cuts(scene)[0]), day, lost)
+    check_held(film, scene, without(day, lost).meetings)
+
+
+def check_playing(film, scene, day, table, check_beats):
+    """Checks a scene in which a day plays out, and that it ends as the report's table says."""
+    check_beats(film, scene, day, table)
+    frame = Frame(film, cuts(scene)[-1])
+    check_outcome(frame, table)
+    check_arrows(frame, "link", table.steps)
+    check_chart(frame, day)
+
+
+def check_last_frame(frame, day, report):
+    """Checks that the film ends on the real day, with the lost meeting picked out."""
+    real, lost = report.real, [report.lost] if report.lost else []
+    check_outcome(frame, real)
+    check_arrows(frame, "link", real.steps)
+    check_chart(frame, day)
+    assert frame.chart_bands("band") == bands(day.meetings)
+    assert frame.chart_curves("meeting") == strokes(day.meetings)
+
+    inside = written_out(lost)
+    check_arrows(frame, "key", [step for step in real.steps if handshake(*step) in inside])
+    assert not frame.painted_over("key")
+    assert frame.ringed() == real.reached - (report.replay or real).reached
+    assert frame.chart_bands("lost") == bands(lost)
+    assert frame.carpets() == [{name} for name, *_ in bands(lost)]
+
+    # The film may shorten a title or a group's names, and nothing else.
+    if report.lost and report.lost.title:
+        assert is_title(re.search(r"most: (.*) \(", frame.caption())[1], report.lost.title)
+    elif not report.lost or len(report.lost.people) == 2:
+        assert frame.caption() == report.verdict
+
+
+def watch(day, check_beats, *options):
+    """Runs the program, checks its film from start to end, and returns the film and the report.
+
+    `check_beats(film, scene, day, table)` checks what people do in the real day and the replay.
+    """
+    report = Report(run(day, *options))
+    film, day = Film(FILM), settled(day)
+    scenes = list(film.scenes)
+    check_playing(film, scenes.pop(0), day, report.real, check_beats)
+    if len(report.real.reached) > 1:
+        check_tour(film, scenes.pop(0), report.real)
+    if report.lost:
+        check_playing(film, scenes.pop(0), without(day, report.lost), report.replay, check_beats)
+        check_replay_marks(film, day, report.lost)
+    assert not scenes
+
+    # Each scene starts as the one before it ends, and the last frame then stays.
+    end = 0
+    for scene in film.scenes:
+        [(begin, next_end)] = spans(scene.find(SVG + "set"))
+        assert begin == end
+        end = next_end
+    for time in (end, THE_END):
+        check_last_frame(Frame(film, time), day, report)
+    return film, report

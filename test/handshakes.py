@@ -5,11 +5,10 @@ import math
 import random
 import re
 
-from checks import (check_arrows, check_chart, check_held, check_outcome, check_tour, lit_people,
-                    strokes)
-from model import settled, signs_after, tellings, without
-from player import SVG, THE_END, Film, Frame, arm_gestures, cuts, minute_of, spans
-from program import FILM, Day, Report, clock, handshake, run
+from checks import check_loss, lit_people, watch
+from model import settled, signs_after, tellings
+from player import SVG, Frame, arm_gestures, cuts, minute_of, spans
+from program import Day, clock, handshake
 
 PACES = {"100ms": 100, "333ms": 333, "2s": 2000, "1h": 3_600_000}
 
@@ -39,9 +38,9 @@ def check_pace(scene, pace):
     assert all(later - earlier == PACES[pace] for earlier, later in zip(starts, starts[1:]))
 
 
-def check_day(film, scene, day, table):
-    """Checks that people light up one handshake at a time, until they're those reported."""
-    [(begin, end)] = spans(scene.find(SVG + "set"))
+def check_lighting(film, scene, day, table):
+    """Checks that people light up one handshake at a time, at the minutes that are reported."""
+    [(begin, _)] = spans(scene.find(SVG + "set"))
     lightings = scene.findall(f".//{SVG}set[@attributeName='color']")
     before = set()
     for time in sorted({begin} | {spans(change)[0][0] for change in lightings}):
@@ -55,10 +54,6 @@ def check_day(film, scene, day, table):
             assert frame.hands().keys() == {teller, listener}
             assert frame.minute() == table.arrivals[listener]
         before = lit
-
-    frame = Frame(film, end - 1)
-    check_outcome(frame, table)
-    check_arrows(frame, "link", table.steps)
 
 
 def check_handshakes(film, scene, day):
@@ -88,65 +83,28 @@ def check_handshakes(film, scene, day):
     assert len(scene.findall(f".//{SVG}use/{SVG}animateTransform")) == len(steps)
 
 
-def check_lost_meeting(film, scene, lost):
-    """Checks that the lost meeting is struck out, and that in its turn nobody meets."""
-    minute, (one, other) = lost.start, lost.people
-    frames = [Frame(film, time) for time in cuts(scene)]
-    for frame in frames:
-        assert frame.text("heading") == f"Replay, without {one} and {other} at {clock(minute)}"
-        assert frame.crossed_homes() == [one, other]
-        assert frame.lost_strokes() == strokes([lost])
-        assert frame.crossed_rows() == {one, other}
+def check_beats(film, scene, day, table):
+    check_lighting(film, scene, day, table)
+    check_handshakes(film, scene, day)
 
-    caption = f"{clock(minute)} · This time, {one} and {other} don't meet"
+
+def check_lost_turn(film, day, lost):
+    """Checks that the lost handshake stays struck out, and that in its turn nobody meets."""
+    frames = [Frame(film, time) for time in cuts(film.scenes[2])]
+    for frame in frames:
+        check_loss(frame, day, lost)
+
+    caption = f"{clock(lost.start)} · This time, {' and '.join(lost.people)} don't meet"
     turn = [frame for frame in frames if frame.caption() == caption]
     assert turn and not any(frame.hands() or frame.hops() for frame in turn)
     assert all(math.dist(turn[-1].place(name), home) < 1 for name, home in turn[-1].homes.items())
 
 
-def check_last_frame(frame, report):
-    real = report.real
-    check_outcome(frame, real)
-    check_arrows(frame, "link", real.steps)
-    check_arrows(frame, "key", [step for step in real.steps if handshake(*step) == report.lost])
-    assert not frame.painted_over("key")
-    assert frame.ringed() == real.reached - (report.replay or real).reached
-
-
-def watch(day, pace="2s"):
-    report = Report(run(day, "--pace", pace))
-    day = settled(day)
-    film = Film(FILM)
-    scenes = list(film.scenes)
-
-    def check_playing(scene, played, table):
-        check_day(film, scene, played, table)
-        check_handshakes(film, scene, played)
-        check_chart(Frame(film, cuts(scene)[-1]), played)
-
-    check_pace(scenes[0], pace)
-    check_playing(scenes.pop(0), day, report.real)
-    if len(report.real.reached) > 1:
-        check_tour(film, scenes.pop(0), report.real)
+def watch_handshakes(day, pace="2s"):
+    film, report = watch(day, check_beats, "--pace", pace)
+    check_pace(film.scenes[0], pace)
     if report.lost:
-        replayed = without(day, report.lost)
-        check_lost_meeting(film, scenes[0], report.lost)
-        check_held(film, scenes[0], replayed.meetings)
-        check_playing(scenes.pop(0), replayed, report.replay)
-    assert not scenes
-
-    # Each scene starts as the one before it ends, and the last frame then stays.
-    end = 0
-    for scene in film.scenes:
-        [(begin, next_end)] = spans(scene.find(SVG + "set"))
-        assert begin == end
-        end = next_end
-    for time in (end, THE_END):
-        frame = Frame(film, time)
-        check_last_frame(frame, report)
-        check_chart(frame, day)
-        assert frame.chart_curves("meeting") == strokes(day.meetings)
-        assert frame.caption() == report.verdict
+        check_lost_turn(film, settled(day), report.lost)
 
 
 def watch_random_day(rng):
@@ -157,7 +115,7 @@ def watch_random_day(rng):
     day = Day(names, meetings, source=rng.choice(names), delay=rng.randrange(4),
               forget=rng.choice([None, rng.randint(1, 15)]),
               start=rng.choice([None, first + rng.randrange(10)]))
-    watch(day, pace=rng.choice(list(PACES)))
+    watch_handshakes(day, pace=rng.choice(list(PACES)))
 
 
 def handshakes(*listed):
@@ -169,15 +127,18 @@ for seed in range(150):
     watch_random_day(random.Random(seed))
 
 print("a chain that passes through B twice, and back along the way it came")
-watch(Day("ABCD", handshakes((0, "AB"), (8, "BC"), (16, "CB"), (24, "BD")), "A", forget=10))
+back_and_forth = handshakes((0, "AB"), (8, "BC"), (16, "CB"), (24, "BD"))
+watch_handshakes(Day("ABCD", back_and_forth, "A", forget=10))
 
 print("a chain that fills the day, in a crowd that the picture has to be scaled for")
 crowd = "ZYXWVUTSRQPONMLKJIHGFEDCBA"
-watch(Day(crowd, [handshake(at * 59, crowd[at], crowd[at + 1]) for at in range(25)], "Z"))
+relay = [handshake(at * 59, crowd[at], crowd[at + 1]) for at in range(25)]
+watch_handshakes(Day(crowd, relay, "Z"))
 
 print("two people who meet again, on an axis so long that a minute has no width")
-watch(Day("ABCD", handshakes((0, "AB"), (1, "AB"), (1, "BC"), (1439, "AD"), (1438, "AD")), "A"))
+repeats = handshakes((0, "AB"), (1, "AB"), (1, "BC"), (1439, "AD"), (1438, "AD"))
+watch_handshakes(Day("ABCD", repeats, "A"))
 
 print("a chart with no room for a cross, anywhere between its first minute and its last")
 busy = [handshake(at, "A", "Z") for at in range(0, 120, 3)]
-watch(Day("AMZ", busy + handshakes((119, "AZ"), (0, "AM")), "A"))
+watch_handshakes(Day("AMZ", busy + handshakes((119, "AZ"), (0, "AM")), "A"))

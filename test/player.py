@@ -143,7 +143,7 @@ def dashed_lines(elements):
 
 
 def distance(place, points):
-    return min(math.dist(place, other) for other in points)
+    return min(map(math.dist, itertools.repeat(place), points))
 
 
 def near(places, points, reach):

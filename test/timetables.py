@@ -5,11 +5,10 @@ import math
 import random
 import re
 
-from checks import (bands, check_arrows, check_chart, check_held, check_outcome, check_tour,
-                    lit_people, strokes)
-from model import signs_after, tellings, without, written_out
-from player import SVG, THE_END, Film, Frame, boxes, cuts, minute_of, numbers, of_class, spans
-from program import FILM, Day, Meeting, Report, handshake, run
+from checks import check_replay_marks, is_list_of, is_title, lit_people, watch
+from model import signs_after, tellings, written_out
+from player import SVG, Film, Frame, boxes, minute_of, numbers, of_class, spans
+from program import FILM, Day, Meeting, Report, run
 
 PACE = 2000
 LONG_TITLE = "Field trip to the Natural History Museum and the river"
@@ -26,12 +25,6 @@ def parties(frame):
         is_home = math.dist(place, frame.homes[name]) < 1
         assert sum(name in group for group in groups) == (not is_home)
     return groups
-
-
-def is_title(shown, title):
-    """Whether `shown` is the title, or the start of a long one. Either may be None."""
-    is_cut = shown and title and len(title) > 10 and shown.endswith("…")
-    return title.startswith(shown[:-1]) and len(shown) > 8 if is_cut else shown == title
 
 
 def banners_of(frame, groups):
@@ -84,8 +77,7 @@ def check_turn(film, begin, day, steps, table):
         minute, teller, _ = table.chains[listener][-1]
         assert minute == now and (teller, listener) in hops
         told = re.fullmatch(rf"{teller} passes it to (.*?)(, and reminds the rest)?", story)
-        shown, hidden = re.fullmatch(r"(.*?)(?: and (\d+) others)?", told[1]).groups()
-        assert re.split(", | and ", shown) == newcomers[:len(newcomers) - int(hidden or 0)]
+        assert is_list_of(told[1], newcomers)
     shown = zip(groups, banners_of(greeting, groups))
     return [(now, group, (title, banner)) for group, banner in shown], newcomers
 
@@ -101,7 +93,8 @@ def check_wait(film, begin, day, steps):
     return range(first, end)
 
 
-def check_playing(film, scene, day, table):
+def check_beats(film, scene, day, table):
+    """Checks each turn and each wait, and that together they show every meeting in full."""
     [(begin, end)] = spans(scene.find(SVG + "set"))
     steps = tellings(day)
     turns, waited, heard = [], set(), []
@@ -127,56 +120,13 @@ def check_playing(film, scene, day, table):
 
     frame = Frame(film, end - 1)
     assert not parties(frame) and not frame.banners()
-    check_outcome(frame, table)
-    check_arrows(frame, "link", table.steps)
-    check_chart(frame, day)
 
 
-def check_last_frame(frame, day, report):
-    real, lost = report.real, {report.lost} - {None}
-    check_outcome(frame, real)
-    check_arrows(frame, "link", real.steps)
-    assert frame.ringed() == real.reached - (report.replay or real).reached
-    assert frame.chart_bands("band") == bands(day.meetings)
-    assert frame.chart_curves("meeting") == strokes(day.meetings)
-
-    inside = written_out(lost)
-    check_arrows(frame, "key", [step for step in real.steps if handshake(*step) in inside])
-    assert not frame.painted_over("key")
-    assert frame.chart_bands("lost") == bands(lost)
-    assert frame.carpets() == [{name} for name, *_ in bands(lost)]
-
-
-def check_loss(film, day, lost):
-    """Checks that the replay shows one meeting as lost, and every other as held."""
-    held = without(day, lost).meetings
-    check_held(film, film.scenes[2], held)
-    frame = Frame(film, cuts(film.scenes[2])[0])
-    assert frame.chart_bands("band") == bands(held)
-    assert frame.chart_bands("absent") == bands([lost])
-    assert frame.lost_strokes() == strokes([lost])
-    assert frame.crossed_rows() == set(lost.people) and frame.crossed_homes() == list(lost.people)
-    return frame
-
-
-def watch(day):
-    """Checks a day's report and film, and returns the film."""
-    report = Report(run(day))
+def watch_timetable(day):
+    """Checks a day's film, and that its report is that of the day written out. Returns the film."""
+    film, report = watch(day, check_beats)
     in_pairs = Report(run(day._replace(meetings=written_out(day.meetings)), out=None))
     assert report.paragraphs[:3] == in_pairs.paragraphs[:3]
-
-    film = Film(FILM)
-    check_playing(film, film.scenes[0], day, report.real)
-    if len(report.real.reached) > 1:
-        check_tour(film, film.scenes[1], report.real)
-    if lost := report.lost:
-        check_playing(film, film.scenes[2], without(day, lost), report.replay)
-        frame = check_loss(film, day, lost)
-        if lost.title:
-            heading = re.fullmatch(r"Replay, without (.*?) (at|from) \d.*", frame.text("heading"))
-            verdict = re.search(r"most: (.*) \(", Frame(film, THE_END).caption())
-            assert is_title(heading[1], lost.title) and is_title(verdict[1], lost.title)
-    check_last_frame(Frame(film, THE_END), day, report)
     return film
 
 
@@ -212,7 +162,7 @@ def watch_random_day(rng, titles=()):
     for meeting in [meeting for meeting in sorted(meetings) if titles and rng.randrange(4)]:
         meetings.remove(meeting)
         meetings.add(meeting._replace(title=rng.choice(titles)))
-    watch(Day(names, meetings, source, start, delay, forget))
+    watch_timetable(Day(names, meetings, source, start, delay, forget))
 
 
 def watch_busy_replay(rng):
@@ -226,7 +176,7 @@ def watch_busy_replay(rng):
     day = Day(names, meetings, names[0], start=540, delay=rng.randrange(20),
               forget=rng.choice([None, rng.randint(20, 200)]))
     if lost := Report(run(day)).lost:
-        check_loss(Film(FILM), day, lost)
+        check_replay_marks(Film(FILM), day, lost)
 
 
 def timetable(*listed):
@@ -249,22 +199,23 @@ print("titles on a day of nothing but handshakes")
 titles = itertools.chain([None], itertools.cycle(["Coffee", LONG_TITLE]))
 chats = {Meeting(540 + at, 541 + at, pair, next(titles))
          for at, pair in enumerate(itertools.combinations("ABCDEF", 2))}
-watch(Day("ABCDEF", chats, "A", start=540))
+watch_timetable(Day("ABCDEF", chats, "A", start=540))
 
 print("the lecturer's timetable takes under three minutes")
 lectures = timetable((525, 526, "AB"), (530, 531, "AC"), (540, 590, "ABCDEF"), (540, 630, "GHIJK"),
                      (560, 561, "DE"), (640, 660, "DF"), (675, 720, "EFGH"), (750, 800, "GHIJK"),
                      (820, 821, "KL"))
-assert length(watch(Day("ABCDEFGHIJKL", lectures, "A", start=525, delay=15, forget=120))) < 180_000
+film = watch_timetable(Day("ABCDEFGHIJKL", lectures, "A", start=525, delay=15, forget=120))
+assert length(film) < 180_000
 
 print("a lost meeting has outsiders between its members, on the narrowest rows")
-watch(Day("ABCDEFGHIJKLMNOPQRSTUVWXYZ", {Meeting(540, 543, "ACEFIZ")}, "A", start=540))
+watch_timetable(Day("ABCDEFGHIJKLMNOPQRSTUVWXYZ", {Meeting(540, 543, "ACEFIZ")}, "A", start=540))
 
 print("held meetings share a lost one's start, its span or all of its people")
 for held in [[(540, 541, "AB"), (540, 541, "CD")], [(540, 590, "AB")], [(540, 541, "AC")],
              [(530, 600, "BD"), (589, 590, "ABC")]]:
     for lost in [(540, 590, "ABCD"), (540, 590, "ABCDF")]:
-        watch(Day("ABCDEF", timetable(*held, lost, (600, 601, "BE")), "A", start=540))
+        watch_timetable(Day("ABCDEF", timetable(*held, lost, (600, 601, "BE")), "A", start=540))
 
 crowd = [f"Guest{number:02}" for number in range(30)]
 
@@ -274,15 +225,16 @@ def crowded_day(*listed):
 
 
 print("a group of 30 stays readable, and takes no longer on film if it lasts all day")
-film = watch(crowded_day((540, 543, crowd), (541, 542, crowd[:2])))
+film = watch_timetable(crowded_day((540, 543, crowd), (541, 542, crowd[:2])))
 check_lettering(film)
 run(crowded_day((540, 1440, crowd), (541, 542, crowd[:2])))
 assert length(Film(FILM)) == length(film)
 
 print("and so do 15 pairs at once")
 pairs = [crowd[at:at + 2] for at in range(0, 30, 2)]
-check_lettering(watch(crowded_day(*[(540, 545, pair) for pair in pairs])))
+check_lettering(watch_timetable(crowded_day(*[(540, 545, pair) for pair in pairs])))
 
 print("and both do with long titles, though 15 of those take some room from the names")
-check_lettering(watch(crowded_day((540, 543, crowd, LONG_TITLE))))
-check_lettering(watch(crowded_day(*[(540, 545, pair, LONG_TITLE) for pair in pairs])), least=9.5)
+check_lettering(watch_timetable(crowded_day((540, 543, crowd, LONG_TITLE))))
+film = watch_timetable(crowded_day(*[(540, 545, pair, LONG_TITLE) for pair in pairs]))
+check_lettering(film, least=9.5)

@@ -122,9 +122,9 @@ proof fn titles_are_ordered(a: Title, b: Title, c: Title) {
   claim not title_comes_before(a, c) or title_comes_before(a, b) or title_comes_before(b, c)
 }
 
-// The canceled meeting keeps its title, for the replay to call it by.
-pub fn Day.without(self, canceled: Meeting) -> Day {
-  Day { names: @names, meetings: @meetings.filter(meeting => meeting != canceled), titles: @titles }
+// The lost meeting keeps its title, for the replay to call it by.
+pub fn Day.without(self, lost: Meeting) -> Day {
+  Day { names: @names, meetings: @meetings.filter(meeting => meeting != lost), titles: @titles }
 }
 
 // If a meeting's lines give it several titles, this is the first by character code.

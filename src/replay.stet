@@ -1,4 +1,5 @@
-// Finds the meeting whose loss reduces the spread most.
+// Finds the meeting whose loss reduces the spread most. The user is told that it "mattered most",
+// and the code calls it the lost meeting.
 import ./day { Meeting, Person, comes_before }
 import ./spread { Spread, Telling, count_reached, is_reached, reached_at }
 
@@ -6,7 +7,7 @@ part replay_spec
 
 // The same day, without one meeting.
 pub data Replay {
-  canceled: Meeting,
+  lost: Meeting,
   spread: Spread,
   minutes_late: Int,  // added up over the people who are still reached
 }
@@ -29,9 +30,7 @@ pub fn worst(actual: Spread) -> Replay? {
       is_replay_of(actual, replay)
         and costs_more(fewest, latest, count_reached(actual), 0)
         and every earlier in actual.day.meetings {
-          if comes_before(earlier, replay.canceled) {
-            loss_costs_less(actual, earlier, fewest, latest)
-          }
+          if comes_before(earlier, replay.lost) { loss_costs_less(actual, earlier, fewest, latest) }
         }
     }
 
@@ -56,7 +55,7 @@ pub fn worst(actual: Spread) -> Replay? {
   }
 
   if worst is some(replay) {
-    proof cost_shows_a_change(actual, replay.spread, replay.canceled)
+    proof cost_shows_a_change(actual, replay.spread, replay.lost)
   } else {
     proof free_losses_change_nothing(actual)
   }
@@ -64,13 +63,13 @@ pub fn worst(actual: Spread) -> Replay? {
   worst
 }
 
-fn without(actual: Spread, canceled: Meeting) -> Replay {
-  claim result.canceled == canceled and is_without(result.spread, actual, canceled)
+fn without(actual: Spread, lost: Meeting) -> Replay {
+  claim result.lost == lost and is_without(result.spread, actual, lost)
   claim result.minutes_late == lateness(actual, result.spread)
 
-  replayed = spread.follow(actual.day.without(canceled), actual.rules)
+  replayed = spread.follow(actual.day.without(lost), actual.rules)
   minutes_late = total_lateness(actual, replayed)
-  Replay { canceled, spread: replayed, minutes_late }
+  Replay { lost, spread: replayed, minutes_late }
 }
 
 fn total_lateness(actual: Spread, replayed: Spread) -> Int {

@@ -2,20 +2,18 @@
 part of replay
 
 // `other` has the same people, rules and meetings as `actual`, apart from one meeting.
-pub spec fn is_without(other: Spread, actual: Spread, canceled: Meeting) -> Bool {
+pub spec fn is_without(other: Spread, actual: Spread, lost: Meeting) -> Bool {
   other.rules == actual.rules
     and other.day.names == actual.day.names
     and (every meeting in other.day.meetings {
-      meeting != canceled and actual.day.meetings.has(meeting)
+      meeting != lost and actual.day.meetings.has(meeting)
     })
-    and every meeting in actual.day.meetings {
-      meeting == canceled or other.day.meetings.has(meeting)
-    }
+    and every meeting in actual.day.meetings { meeting == lost or other.day.meetings.has(meeting) }
 }
 
-pub spec fn loss_leaves_at_least(actual: Spread, canceled: Meeting, count: Int) -> Bool {
+pub spec fn loss_leaves_at_least(actual: Spread, lost: Meeting, count: Int) -> Bool {
   every other: Spread {
-    if is_without(other, actual, canceled) { count_reached(other) >= count }
+    if is_without(other, actual, lost) { count_reached(other) >= count }
   }
 }
 
@@ -51,25 +49,25 @@ spec fn costs_more(count: Int, late: Int, other_count: Int, other_late: Int) -> 
   count < other_count or (count == other_count and late > other_late)
 }
 
-spec fn loss_costs_at_most(actual: Spread, canceled: Meeting, count: Int, late: Int) -> Bool {
+spec fn loss_costs_at_most(actual: Spread, lost: Meeting, count: Int, late: Int) -> Bool {
   every other: Spread {
-    if is_without(other, actual, canceled) {
+    if is_without(other, actual, lost) {
       not costs_more(count_reached(other), lateness(actual, other), count, late)
     }
   }
 }
 
-spec fn loss_costs_less(actual: Spread, canceled: Meeting, count: Int, late: Int) -> Bool {
+spec fn loss_costs_less(actual: Spread, lost: Meeting, count: Int, late: Int) -> Bool {
   every other: Spread {
-    if is_without(other, actual, canceled) {
+    if is_without(other, actual, lost) {
       costs_more(count, late, count_reached(other), lateness(actual, other))
     }
   }
 }
 
 spec fn is_replay_of(actual: Spread, replay: Replay) -> Bool {
-  actual.day.meetings.has(replay.canceled)
-    and is_without(replay.spread, actual, replay.canceled)
+  actual.day.meetings.has(replay.lost)
+    and is_without(replay.spread, actual, replay.lost)
     and replay.minutes_late == lateness(actual, replay.spread)
 }
 
@@ -82,7 +80,7 @@ pub spec fn is_worst(actual: Spread, replay: Replay) -> Bool {
       loss_costs_at_most(actual, meeting, count, replay.minutes_late)
     })
     and every meeting in actual.day.meetings {
-      if comes_before(meeting, replay.canceled) {
+      if comes_before(meeting, replay.lost) {
         loss_costs_less(actual, meeting, count, replay.minutes_late)
       }
     }
@@ -108,26 +106,26 @@ pub proof fn titles_are_ignored(
 
   claim one.arrival(person) == other.arrival(person)
   claim one.chain_to(person) == other.chain_to(person)
-  claim first?.canceled == second?.canceled
+  claim first?.lost == second?.lost
 
   spread.grouping_is_ignored(one, other, person)
   spread.more_meetings_never_hurt(one, other)
   spread.more_meetings_never_hurt(other, one)
   prove has_same_arrivals(one, other)
   if first is some(replay) {
-    prove is_without(replay.spread, other, replay.canceled)
+    prove is_without(replay.spread, other, replay.lost)
     prove lateness(one, replay.spread) == lateness(other, replay.spread)
   }
 
   if second is some(replay) {
-    prove is_without(replay.spread, one, replay.canceled)
+    prove is_without(replay.spread, one, replay.lost)
     prove lateness(one, replay.spread) == lateness(other, replay.spread)
   }
 }
 
 // A loss is free just when it changes no arrival.
-proof fn cost_shows_a_change(actual: Spread, other: Spread, canceled: Meeting) {
-  require is_without(other, actual, canceled)
+proof fn cost_shows_a_change(actual: Spread, other: Spread, lost: Meeting) {
+  require is_without(other, actual, lost)
 
   claim has_same_arrivals(actual, other)
     == (count_reached(other) == count_reached(actual) and lateness(actual, other) == 0)
@@ -173,14 +171,14 @@ proof fn free_losses_change_nothing(actual: Spread) {
   }
 }
 
-proof fn unused_meeting_costs_nothing(actual: Spread, steps: Set<Telling>, canceled: Meeting) {
+proof fn unused_meeting_costs_nothing(actual: Spread, steps: Set<Telling>, lost: Meeting) {
   require every person in 0..actual.heard.size { spread.is_covered(actual, steps, person) }
-  require every step in steps { not spread.happens_at(step, canceled) }
+  require every step in steps { not spread.happens_at(step, lost) }
 
-  claim loss_costs_at_most(actual, canceled, count_reached(actual), 0)
+  claim loss_costs_at_most(actual, lost, count_reached(actual), 0)
 
   prove every other: Spread {
-    if is_without(other, actual, canceled) {
+    if is_without(other, actual, lost) {
       count_reached(other) == count_reached(actual) and lateness(actual, other) == 0
     }
   } by {
@@ -196,17 +194,17 @@ proof fn unused_meeting_costs_nothing(actual: Spread, steps: Set<Telling>, cance
 
     spread.more_meetings_never_hurt(other, actual)
     prove has_same_arrivals(actual, other)
-    cost_shows_a_change(actual, other, canceled)
+    cost_shows_a_change(actual, other, lost)
   }
 }
 
-proof fn replay_shows_the_loss(actual: Spread, replayed: Spread, canceled: Meeting) {
-  require is_without(replayed, actual, canceled)
+proof fn replay_shows_the_loss(actual: Spread, replayed: Spread, lost: Meeting) {
+  require is_without(replayed, actual, lost)
 
-  claim loss_costs_at_most(actual, canceled, count_reached(replayed), lateness(actual, replayed))
+  claim loss_costs_at_most(actual, lost, count_reached(replayed), lateness(actual, replayed))
 
   prove every other: Spread {
-    if is_without(other, actual, canceled) {
+    if is_without(other, actual, lost) {
       count_reached(other) == count_reached(replayed)
         and lateness(actual, other) == lateness(actual, replayed)
     }

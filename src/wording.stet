@@ -83,7 +83,7 @@ pub fn verdict(actual: Spread, worst: Replay?, room: Int? = none) -> Text {
   claim (result == nothing_mattered) == no_loss_matters(actual)
 
   replay = worst else return nothing_mattered
-  "The meeting that mattered most: {meeting(actual.day, replay.canceled, room)}. {cost(actual, replay)}."
+  "The meeting that mattered most: {meeting(actual.day, replay.lost, room)}. {cost(actual, replay)}."
 }
 
 // What is lost along with the meeting that mattered most.

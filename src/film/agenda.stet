@@ -6,7 +6,7 @@ import ../spread { Spread }
 
 pub type Action =
   | meet(Meeting)
-  | skip(Meeting)  // the turn of a meeting that's canceled
+  | skip(Meeting)  // the turn of the lost meeting, in which nobody sets off
   | wait           // the clock runs, while people stay in the meetings that last
 
 // Once a slot is over, the day's clock shows its minute.
@@ -14,12 +14,12 @@ pub data Slot { minute: Int, action: Action }
 
 data Turn { minute: Minute, meeting: Meeting }
 
-// `listed` has the meetings of `spread`, and any that's canceled.
-pub fn plan(listed: Day, spread: Spread, canceled: Meeting?) -> List<Slot> {
+// `listed` has the meetings of `spread`, and any that's lost.
+pub fn plan(listed: Day, spread: Spread, lost: Meeting?) -> List<Slot> {
   var slots = List<Slot>(), ends = Set<Int>()
   for Turn { minute, meeting } in turns(listed, spread) {
     wait_until(minute, edit slots, edit ends)
-    if meeting == canceled {
+    if meeting == lost {
       slots.push(Slot { minute, action: :skip(meeting) })
     } else {
       slots.push(Slot { minute, action: :meet(meeting) })

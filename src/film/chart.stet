@@ -67,22 +67,22 @@ fn Chart.y(self, person: Person) -> F64 {
 fn Chart.point(self, person: Person, minute: Int) -> Point { vec2(@x(minute), @y(person)) }
 
 pub fn Chart.frame(self, behind_strokes: Html, content: [Html], is_replay: Bool = false) -> Html {
-  key_bands: Html = if is_replay { "" } else { "<use href='#key-spans'/>" }
-  key_strokes: Html = if is_replay { "" } else { "<use href='#key-strokes'/>" }
+  lost_bands: Html = if is_replay { "" } else { "<use href='#key-spans'/>" }
+  lost_strokes: Html = if is_replay { "" } else { "<use href='#key-strokes'/>" }
   """
     <g transform="translate(628 92) scale({frame_size.y / @size.y})">
-    <use href="#grid"/>{key_bands}{behind_strokes}<use href="#meetings"/>{key_strokes}{content}</g>
+    <use href="#grid"/>{lost_bands}{behind_strokes}<use href="#meetings"/>{lost_strokes}{content}</g>
 
     """
 }
 
-// The axis, the rows and the meetings, which are drawn once and shown by every frame. The `key`
+// The axis, the rows and the meetings, which are drawn once and shown by every frame. The `lost`
 // meeting is kept apart, for the replay to leave out.
 pub fn Chart.grid(
   self,
   meetings: [Meeting],
   tints: Map<Meeting, Text>,
-  key: Meeting? = none,
+  lost: Meeting? = none,
 ) -> Html {
   var parts = List<Html>()
   for mark in @first..=@last by @step {
@@ -104,12 +104,12 @@ pub fn Chart.grid(
     )
   }
 
-  (bands, strokes) = @layers(meetings.filter(meeting => meeting != key), tints)
-  (key_bands, key_strokes) = @layers(meetings.filter(meeting => meeting == key), tints)
+  (bands, strokes) = @layers(meetings.filter(meeting => meeting != lost), tints)
+  (lost_bands, lost_strokes) = @layers(meetings.filter(meeting => meeting == lost), tints)
   """
     <defs><g id="grid"><rect class="panel" width="{number(@size.x)}" height="{number(@size.y)}" rx="14"/>
     {parts}{bands}</g><g id="meetings">{strokes}</g>
-    <g id="key-spans">{key_bands}</g><g id="key-strokes">{key_strokes}</g></defs>
+    <g id="key-spans">{lost_bands}</g><g id="key-strokes">{lost_strokes}</g></defs>
 
     """
 }

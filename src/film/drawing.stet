@@ -8,8 +8,12 @@ pub type Point = Vec2<F64>
 // Where a curve starts, the point that it bends toward, and where it ends.
 pub type Curve = (Point, Point, Point)
 
-// How an arrow is drawn. Each is a class in style.svg.
-pub type Emphasis = faint | carried | key
+// How an arrow is drawn, with its class in style.svg.
+pub table Emphasis | class: Str {
+  faint            | "faint"
+  carried          | "carried"
+  lost             | "key"  // for news that passed in the lost meeting
+}
 
 // The columns that a list of names may take in a short sentence, and in a long one or a heading.
 pub const room_for_names = 60
@@ -31,7 +35,7 @@ pub fn label(text: Str, class: Literal, at: Point, size: F64, room: F64) -> Html
 
 // An arrow along a curve that bends toward `bend`.
 pub fn arrow(from: Point, bend: Point, to: Point, emphasis: Emphasis) -> Html {
-  "<path class='link {emphasis.name}' d='M{pair(from)}Q{pair(bend)} {pair(to)}'/>\n"
+  "<path class='link {emphasis.class}' d='M{pair(from)}Q{pair(bend)} {pair(to)}'/>\n"
 }
 
 pub fn box(corner: Point, size: Point, rounding: F64, class: Str) -> Html {

@@ -36,7 +36,7 @@ fn picture(actual: Spread, worst: Replay?, stage: Stage, pace: Millis) -> Html {
     {style}{badges}<rect class="backdrop" width="1280" height="720"/>
     {label(title, "title", vec2(32.0, 44.0), 26.0, 820.0)}
     {label(wording.rules(actual, stage.news), "note", vec2(32.0, 70.0), 16.0, 640.0)}
-    {extras}{legend}{stage.chart.grid(actual.day.meetings, stage.tints, worst?.canceled)}
+    {extras}{legend}{stage.chart.grid(actual.day.meetings, stage.tints, worst?.lost)}
     {scenes(actual, worst, stage, pace)}</svg>
 
     """
@@ -87,14 +87,14 @@ fn last_frame(actual: Spread, worst: Replay?, stage: Stage) -> Html {
 
   Stage { plaza, chart, .. } = stage
   var on_plaza = List<Html>(), on_chart = List<Html>()
-  if worst?.canceled is some(lost) and not lost.is_handshake() {
+  if worst?.lost is some(lost) and not lost.is_handshake() {
     on_plaza.push(plaza.picked_out(lost))
     on_chart.push(chart.picked_out(lost))
   }
 
   // Arrows can overlap, so those of the meeting that mattered most go on top.
-  for step in actual.chain_steps().keys().sorted_by(step => is_key(step, worst)) {
-    emphasis: Emphasis = if is_key(step, worst) { :key } else { :carried }
+  for step in actual.chain_steps().keys().sorted_by(step => is_in_lost_meeting(step, worst)) {
+    emphasis: Emphasis = if is_in_lost_meeting(step, worst) { :lost } else { :carried }
     on_plaza.push(plaza.arrow(step, emphasis))
     on_chart.push(chart.arrow(step, emphasis))
   }
@@ -117,6 +117,6 @@ fn last_frame(actual: Spread, worst: Replay?, stage: Stage) -> Html {
     """
 }
 
-fn is_key(step: Telling, worst: Replay?) -> Bool {
-  worst is some(replay) and step.is_during(replay.canceled)
+fn is_in_lost_meeting(step: Telling, worst: Replay?) -> Bool {
+  worst is some(replay) and step.is_during(replay.lost)
 }

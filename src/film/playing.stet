@@ -28,15 +28,15 @@ pub fn real_day(actual: Spread, stage: Stage, schedule: Schedule) -> Html {
   ])
 }
 
-// The canceled meeting keeps its beat, in which nobody sets off.
+// The lost meeting keeps its beat, in which nobody sets off.
 pub fn replayed_day(actual: Spread, replay: Replay, stage: Stage, schedule: Schedule) -> Html {
   proved require is_verdict(actual, replay)
 
-  meeting = wording.meeting(actual.day, replay.canceled, tight_room_for_names)
+  meeting = wording.meeting(actual.day, replay.lost, tight_room_for_names)
 
   // The heading has no room for both a title and names.
-  (in_heading, in_caption) = if actual.day.title_of(replay.canceled) is some(title) {
-    ("{wording.short_title(title)} {wording.when(replay.canceled)}", meeting)
+  (in_heading, in_caption) = if actual.day.title_of(replay.lost) is some(title) {
+    ("{wording.short_title(title)} {wording.when(replay.lost)}", meeting)
   } else {
     (meeting, "the meeting of {meeting}")
   }
@@ -44,7 +44,7 @@ pub fn replayed_day(actual: Spread, replay: Replay, stage: Stage, schedule: Sche
   position =
     schedule.slots.find_where(slot => slot.action is :skip(_)) else panic("it keeps its beat")
   Html.join([
-    play(replay.spread, stage, schedule, canceled: replay.canceled),
+    play(replay.spread, stage, schedule, lost: replay.lost),
     drawing.heading("Replay, without {in_heading}"),
     caption(replay.spread, schedule, position, stage.news),
     bookends(
@@ -63,13 +63,13 @@ fn bookends(opening: Str, closing: Str, schedule: Schedule) -> Html {
   ])
 }
 
-fn play(spread: Spread, stage: Stage, schedule: Schedule, canceled: Meeting? = none) -> Html {
+fn play(spread: Spread, stage: Stage, schedule: Schedule, lost: Meeting? = none) -> Html {
   Stage { plaza, chart, news, .. } = stage
-  floor = if canceled is none { stage.floor } else { stage.replay_floor }
+  floor = if lost is none { stage.floor } else { stage.replay_floor }
   end = schedule.end()
   var on_plaza = List<Html>(), on_chart = List<Html>()
   var behind_strokes = sweep(spread, chart, schedule)
-  if canceled is some(meeting) {
+  if lost is some(meeting) {
     on_plaza.push(plaza.struck_out(meeting))
     behind_strokes.add(chart.struck_out(meeting, spread))
   }
@@ -99,7 +99,7 @@ fn play(spread: Spread, stage: Stage, schedule: Schedule, canceled: Meeting? = n
 
   Html.join([
     plaza.frame(on_plaza),
-    chart.frame(behind_strokes, on_chart, is_replay: canceled is not none),
+    chart.frame(behind_strokes, on_chart, is_replay: lost is not none),
     running_tally(spread, schedule),
     captions(spread, schedule, news),
   ])

@@ -26,7 +26,7 @@ pub fn Stage.new(actual: Spread, worst: Replay?, news: News) -> Stage {
   day = actual.day
   var plaza = Plaza(day.names, day.has_gatherings())
   floor = Floor(plaza, day, agenda.plan(day, actual, none))
-  replayed = worst.map(replay => agenda.plan(day, replay.spread, replay.canceled)) else []
+  replayed = worst.map(replay => agenda.plan(day, replay.spread, replay.lost)) else []
   replay_floor = Floor(plaza, day, replayed)
   plaza.make_room(max(floor.reach(), replay_floor.reach()))
 

@@ -9,21 +9,20 @@ import ../spread { Spread, Telling }
 import ../standing
 import ./drawing { Curve, Emphasis, Point, label, number, pair }
 import ./letters
-import ./sidestep { Clash, cross_room }
 
 const frame_size = vec2(620.0, 510.0)
 const least_names_width = 100.0
 const name_size = 16.0
 const axis_height = 40.0
 const margin = 24.0
-const least_row_height = 22.0
-const band_height = 18.0  // more than a bar's, so that a band shows around it
+pub const least_row_height = 22.0
+pub const band_height = 18.0  // more than a bar's, so that a band shows around it
 
 // The axis runs from the minute `first` to the minute `last`, with a mark every `step`.
 pub type Chart {
   names: [Text],
   pub readonly size: Point,
-  first: Int,
+  pub readonly first: Int,
   pub readonly last: Int,
   step: Int,
   names_width: F64,
@@ -60,11 +59,11 @@ pub fn Chart.x(self, minute: Int) -> F64 {
   @names_width + share * (@size.x - @names_width - margin)
 }
 
-fn Chart.y(self, person: Person) -> F64 {
+pub fn Chart.y(self, person: Person) -> F64 {
   axis_height + (F64(person) + 0.5) * (@size.y - axis_height - margin) / F64(@names.size)
 }
 
-fn Chart.point(self, person: Person, minute: Int) -> Point { vec2(@x(minute), @y(person)) }
+pub fn Chart.point(self, person: Person, minute: Int) -> Point { vec2(@x(minute), @y(person)) }
 
 pub fn Chart.frame(self, behind_strokes: Html, content: [Html], is_replay: Bool = false) -> Html {
   lost_bands: Html = if is_replay { "" } else { "<use href='#key-spans'/>" }
@@ -140,7 +139,7 @@ pub fn Chart.bar(self, person: Person, from: Int, to: Int, class: Str) -> Html {
 }
 
 // A gathering's whole span, on the row of each of its people.
-fn Chart.bands(self, meeting: Meeting, class: Str, height: F64 = band_height) -> Html {
+pub fn Chart.bands(self, meeting: Meeting, class: Str, height: F64 = band_height) -> Html {
   size = vec2(@x(meeting.end) - @x(meeting.start), height)
   Html.join(meeting.people.map(person => {
     drawing.box(@point(person, meeting.start) - vec2(0.0, height / 2.0), size, 3.0, class)
@@ -148,19 +147,19 @@ fn Chart.bands(self, meeting: Meeting, class: Str, height: F64 = band_height) ->
 }
 
 // Strokes from each of a meeting's people to the next, at its start.
-fn Chart.strokes(self, meeting: Meeting, class: Str) -> Html {
+pub fn Chart.strokes(self, meeting: Meeting, class: Str) -> Html {
   Html.join(@curves(meeting).map(((from, bend, to)) => {
     stroke: Html = "<path class='{class}' d='M{pair(from)}Q{pair(bend)} {pair(to)}'/>\n"
     stroke
   }))
 }
 
-fn Chart.curves(self, meeting: Meeting) -> List<Curve> {
+pub fn Chart.curves(self, meeting: Meeting) -> List<Curve> {
   meeting.neighbors().map(((one, other)) => @curve(one, other, meeting.start))
 }
 
 // Longer strokes bow out further, so that meetings in the same minute don't hide each other.
-fn Chart.curve(self, one: Person, other: Person, minute: Minute) -> Curve {
+pub fn Chart.curve(self, one: Person, other: Person, minute: Minute) -> Curve {
   top = @point(min(one, other), minute)
   bottom = @point(max(one, other), minute)
   bend = top.mix(bottom, 0.5) + vec2(@bow * (bottom.y - top.y) / @size.y, 0.0)
@@ -170,87 +169,6 @@ fn Chart.curve(self, one: Person, other: Person, minute: Minute) -> Curve {
 pub fn Chart.arrow(self, step: Telling, emphasis: Emphasis) -> Html {
   (from, bend, to) = @curve(step.teller, step.listener, step.minute)
   drawing.arrow(from, bend, to, emphasis)
-}
-
-// Marks the meeting that a replay lacks. Its line and crosses keep clear of all that's held.
-pub fn Chart.struck_out(self, lost: Meeting, replay: Spread) -> Html {
-  lines = @curves(lost)
-  crosses = @crosses(lost)
-  shift = vec2(sidestep.least(@clashes(lines, crosses, replay), @x(@first) - @x(lost.start)), 0.0)
-  var parts = lines.map(((from, bend, to)) => {
-    drawing.dashed("M{pair(from + shift)}Q{pair(bend + shift)} {pair(to + shift)}")
-  })
-
-  for center in crosses { parts.push(drawing.cross(center + shift)) }
-  parts.push(@leaders(lost, @x(lost.start) + shift.x))
-
-  // These are taller than a held gathering's bands, so that both show if they share a span.
-  if not lost.is_handshake() { parts.push(@bands(lost, "lost absent", least_row_height)) }
-  Html.join(parts)
-}
-
-// No cross may be on an outsider's row. So members on neighboring rows share one between them, and
-// any other member has one on their own row.
-fn Chart.crosses(self, lost: Meeting) -> List<Point> {
-  var centers = List<Point>()
-  for (one, other) in lost.neighbors() {
-    (from, bend, to) = @curve(one, other, lost.start)
-    if other == one + 1 { centers.push(from.mix(to, 0.5).mix(bend, 0.5)) }
-  }
-
-  for person in lost.people {
-    has_neighbor = lost.people.any(other => (other - person).abs() == 1)
-    if not has_neighbor { centers.push(@point(person, lost.start)) }
-  }
-
-  centers
-}
-
-// The shifts that would put a lost meeting's marks on a meeting that's held, or on an arrow.
-fn Chart.clashes(self, lines: [Curve], crosses: [Point], replay: Spread) -> List<Clash> {
-  marks = sidestep.marks(lines, crosses, @y(1) - @y(0))
-  var curves = replay.day.meetings.flat_map(held => @curves(held))
-  for step in replay.chain_steps() { curves.push(@curve(step.teller, step.listener, step.minute)) }
-  var clashes = curves.filter_map(curve => sidestep.clash(marks, curve))
-
-  // A line may pass over a band, but a cross there would seem to be that gathering's.
-  for held in replay.day.meetings {
-    if held.is_handshake() { continue }
-    for person in held.people {
-      for center in crosses {
-        if (center.y - @y(person)).abs() >= cross_room + band_height / 2.0 { continue }
-        clashes.push(Clash {
-          from: @x(held.start) - center.x - cross_room,
-          to: @x(held.end) - center.x + cross_room,
-        })
-      }
-    }
-  }
-
-  clashes
-}
-
-// Where a lost meeting's line has moved away from its time, dotted lines lead back along its
-// people's rows, to a gathering's bands or to rings at a handshake's minute.
-fn Chart.leaders(self, lost: Meeting, moved_to: F64) -> Html {
-  anchor =
-    moved_to.clamp(@x(lost.start), @x(if lost.is_handshake() { lost.start } else { lost.end }))
-  if anchor == moved_to { return "" }
-  var parts = List<Html>()
-  for person in lost.people {
-    at = vec2(anchor, @y(person))
-    parts.push("<path class='leader' d='M{pair(at)}H{number(moved_to)}'/>\n")
-    if lost.is_handshake() {
-      parts.push(drawing.box(at - vec2(6.0, 6.0), vec2(12.0, 12.0), 6.0, "ring"))
-    }
-  }
-
-  Html.join(parts)
-}
-
-// Marks the gathering that mattered most.
-pub fn Chart.picked_out(self, meeting: Meeting) -> Html {
-  Html.join([@bands(meeting, "lost"), @strokes(meeting, "lost")])
 }
 
 // Bars for the times when each person has the news.

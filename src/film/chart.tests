@@ -37,21 +37,3 @@ test "on a day with a gathering, a full name keeps its size" {
   chart = Chart(spread.follow(day, Rules { source: 0, start: 540 }))
   expect chart.grid([], Map()).text().contains(`font-size="16">Bartholomew Okonkwo<`)
 }
-
-test "a lost meeting's crosses keep off the rows of those who weren't in it" {
-  spread = from_a("9:00-9:30 A, C, E")
-  chart = Chart(spread)
-  struck = chart.struck_out(spread.day.meetings[0], from_a("")).text()
-  expect struck.count("m-9-9") == 3
-  expect struck.contains(drawing.cross(chart.point(each(0, 2, 4), 540)).text())
-}
-
-test "members on neighboring rows share the cross between them" {
-  spread = from_a("9:00 A, B, D")
-  chart = Chart(spread)
-  struck = chart.struck_out(spread.day.meetings[0], from_a("")).text()
-  (from, bend, to) = chart.curve(0, 1, 540)
-  expect struck.count("m-9-9") == 2 and struck.contains("M{pair(from)}Q{pair(bend)} {pair(to)}")
-  expect struck.contains(drawing.cross(from.mix(to, 0.5).mix(bend, 0.5)).text())
-  expect struck.contains(drawing.cross(chart.point(3, 540)).text())
-}

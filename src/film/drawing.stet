@@ -53,18 +53,3 @@ pub fn tally(text: Str) -> Html { label(text, "tally", vec2(1248.0, 44.0), 26.0,
 
 // The scene's name, below the count.
 pub fn heading(text: Str) -> Html { label(text, "heading", vec2(1248.0, 72.0), 18.0, 560.0) }
-
-// A dashed line along an SVG path, for a meeting that doesn't happen.
-pub fn dashed(path: Str) -> Html {
-  """
-    <path class="canceled" stroke-dasharray="2 7" d="{path}"/>
-
-    """
-}
-
-pub fn cross(center: Point) -> Html {
-  """
-    <path class="canceled" d="M{pair(center)}m-9-9 18 18m0-18-18 18"/>
-
-    """
-}

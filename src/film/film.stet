@@ -2,10 +2,11 @@
 import markup
 import vectors { vec2 }
 import ../replay { Replay, is_verdict }
-import ../spread { Spread, Telling }
+import ../spread { Spread }
 import ../wording { News }
-import ./drawing { Emphasis, label }
+import ./drawing { label }
 import ./figures
+import ./lost_marks
 import ./motion { Millis }
 import ./playing
 import ./schedule { Schedule }
@@ -87,14 +88,12 @@ fn last_frame(actual: Spread, worst: Replay?, stage: Stage) -> Html {
 
   Stage { plaza, chart, .. } = stage
   var on_plaza = List<Html>(), on_chart = List<Html>()
-  if worst?.lost is some(lost) and not lost.is_handshake() {
-    on_plaza.push(plaza.picked_out(lost))
-    on_chart.push(chart.picked_out(lost))
+  if worst?.lost is some(lost) {
+    on_plaza.push(lost_marks.picked_out_on_plaza(plaza, lost))
+    on_chart.push(lost_marks.picked_out_on_chart(chart, lost))
   }
 
-  // Arrows can overlap, so those of the meeting that mattered most go on top.
-  for step in actual.chain_steps().keys().sorted_by(step => is_in_lost_meeting(step, worst)) {
-    emphasis: Emphasis = if is_in_lost_meeting(step, worst) { :lost } else { :carried }
+  for (step, emphasis) in lost_marks.arrows(actual, worst?.lost) {
     on_plaza.push(plaza.arrow(step, emphasis))
     on_chart.push(chart.arrow(step, emphasis))
   }
@@ -115,8 +114,4 @@ fn last_frame(actual: Spread, worst: Replay?, stage: Stage) -> Html {
     {drawing.tally(wording.tally(actual.day, actual.reached_count()))}{drawing.caption(verdict)}</g>
 
     """
-}
-
-fn is_in_lost_meeting(step: Telling, worst: Replay?) -> Bool {
-  worst is some(replay) and step.is_during(replay.lost)
 }

@@ -11,6 +11,7 @@ import ./circle { Area }
 import ./drawing { number, tight_room_for_names }
 import ./figures
 import ./floor { Floor, Showing }
+import ./lost_marks
 import ./motion { Waypoint, shown }
 import ./narration
 import ./schedule { Schedule }
@@ -70,8 +71,8 @@ fn play(spread: Spread, stage: Stage, schedule: Schedule, lost: Meeting? = none)
   var on_plaza = List<Html>(), on_chart = List<Html>()
   var behind_strokes = sweep(spread, chart, schedule)
   if lost is some(meeting) {
-    on_plaza.push(plaza.struck_out(meeting))
-    behind_strokes.add(chart.struck_out(meeting, spread))
+    on_plaza.push(lost_marks.struck_out_on_plaza(plaza, meeting))
+    behind_strokes.add(lost_marks.struck_out_on_chart(chart, meeting, spread))
   }
 
   on_plaza.append(carpets(floor, stage, schedule))

@@ -17,6 +17,10 @@ pub const arm_reach = 29.0
 pub const head_room = 92.0  // for a figure and the sign over it
 const frame_radius = 288.0
 
+// Figures rise further above their homes than names hang below. So the plaza's disc is centered
+// this far above the ring of homes.
+const disc_rise = 15.0
+
 pub type Plaza {
   pub readonly names: [Text],
   pub readonly has_gatherings: Bool,
@@ -85,8 +89,8 @@ pub fn Plaza.frame(self, content: [Html]) -> Html {
   }
 
   """
-    <g transform="translate(314 376) scale({frame_radius / reach}) translate(0 15)">
-    <circle class="panel" cy="-15" r="{number(reach)}"/>
+    <g transform="translate(314 376) scale({frame_radius / reach}) translate(0 {disc_rise})">
+    <circle class="panel" cy="{-disc_rise}" r="{number(reach)}"/>
     {homes}{content}</g>
 
     """
@@ -117,28 +121,12 @@ pub fn Plaza.arrow(self, step: Telling, emphasis: Emphasis) -> Html {
   drawing.arrow(from, bend, to, emphasis)
 }
 
-// Arrows and meetings may be anywhere among the homes, so a lost meeting is marked on the plaza's
-// edge. Each member has a cross there, and a dashed line joins them by the shortest way around.
-pub fn Plaza.struck_out(self, meeting: Meeting) -> Html {
-  reach = (@radius + margin) * (frame_radius + 4.0) / frame_radius
-  crosses = meeting.people.map(person => @home(person).scale(reach / @radius) - vec2(0.0, 15.0))
-  count = meeting.people.size
-  gaps = List.filled_by(
-    count,
-    at => (meeting.people[(at + 1) % count] - meeting.people[at]).floor_mod(@names.size),
-  )
-  last = gaps.find_max_by(gap => gap) else panic("a meeting has people")
-  is_long_way = if 2 * gaps[last] < @names.size { 1 } else { 0 }
-  arc = "A{pair(vec2(reach, reach))} 0 {is_long_way} 1"
-  line = drawing.dashed("M{pair(crosses[(last + 1) % count])}{arc} {pair(crosses[last])}")
-  Html.join([line, Html.join(crosses.map(center => drawing.cross(center)))])
-}
+// The radius of a circle that runs just outside the plaza's edge.
+pub fn Plaza.edge_radius(self) -> F64 { (@radius + margin) * (frame_radius + 4.0) / frame_radius }
 
-// Puts a carpet behind each person in the gathering that mattered most.
-pub fn Plaza.picked_out(self, meeting: Meeting) -> Html {
-  Html.join(meeting.people.map(person => {
-    drawing.box(@home(person) - vec2(36.0, 72.0), vec2(72.0, 86.0), 16.0, "carpet lost")
-  }))
+// The point on that circle that's behind a person's home.
+pub fn Plaza.edge_by(self, person: Person) -> Point {
+  @home(person).scale(@edge_radius() / @radius) - vec2(0.0, disc_rise)
 }
 
 // A curve from home to home. It bends inward, and to one side, so that a reply doesn't cover it.

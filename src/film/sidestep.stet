@@ -1,18 +1,53 @@
 // Finds how far the lost meeting's marks have to shift along the chart, to be clear of the rest.
+import ../day { Meeting }
+import ../spread { Spread }
+import ./chart { Chart, band_height }
 import ./drawing { Curve, Point }
 
-pub const cross_room = 12.0  // on each side of its center
+const cross_room = 12.0  // on each side of its center
 const line_room = 2.0
 const stroke_room = 3.0
 
 // A cross, or a point on a dashed line.
-pub data Mark { center: Point, room: F64 }
+data Mark { center: Point, room: F64 }
 
 // The shifts between these two won't do.
-pub data Clash { from: F64, to: F64 }
+data Clash { from: F64, to: F64 }
+
+// The smallest shift that takes the line and the crosses off every held meeting and every arrow.
+pub fn least_shift(chart: Chart, lost: Meeting, crosses: [Point], replay: Spread) -> F64 {
+  marks = marks_along(chart.curves(lost), crosses, chart.y(1) - chart.y(0))
+  var curves = replay.day.meetings.flat_map(held => chart.curves(held))
+  for step in replay.chain_steps() {
+    curves.push(chart.curve(step.teller, step.listener, step.minute))
+  }
+
+  var clashes = curves.filter_map(curve => clash(marks, curve))
+  clashes.append(clashes_with_bands(chart, crosses, replay.day.meetings))
+  least(clashes, chart.x(chart.first) - chart.x(lost.start))
+}
+
+// A line may pass over a band, but a cross there would seem to be that gathering's.
+fn clashes_with_bands(chart: Chart, crosses: [Point], meetings: [Meeting]) -> List<Clash> {
+  var clashes = List<Clash>()
+  for held in meetings {
+    if held.is_handshake() { continue }
+    for person in held.people {
+      for center in crosses {
+        if (center.y - chart.y(person)).abs() >= cross_room + band_height / 2.0 { continue }
+        clashes.push(Clash {
+          from: chart.x(held.start) - center.x - cross_room,
+          to: chart.x(held.end) - center.x + cross_room,
+        })
+      }
+    }
+  }
+
+  clashes
+}
 
 // The crosses, and the lines at each row and halfway between. Each line runs downward.
-pub fn marks(lines: [Curve], crosses: [Point], row_height: F64) -> List<Mark> {
+fn marks_along(lines: [Curve], crosses: [Point], row_height: F64) -> List<Mark> {
   var marks = crosses.map(center => Mark { center, room: cross_room })
   for line in lines {
     var y = line.0.y
@@ -26,7 +61,7 @@ pub fn marks(lines: [Curve], crosses: [Point], row_height: F64) -> List<Mark> {
 }
 
 // The shifts that would bring a mark too near a stroke or an arrow, if any would.
-pub fn clash(marks: [Mark], curve: Curve) -> Clash? {
+fn clash(marks: [Mark], curve: Curve) -> Clash? {
   top = min(curve.0.y, curve.2.y)
   bottom = max(curve.0.y, curve.2.y)
   var from = F64.infinity(), to = -F64.infinity()
@@ -49,7 +84,7 @@ fn level_with(curve: Curve, y: F64) -> Point {
 }
 
 // The smallest shift that's in no clash, and no further left than `leftmost`.
-pub fn least(clashes: [Clash], leftmost: F64) -> F64 {
+fn least(clashes: [Clash], leftmost: F64) -> F64 {
   right = first_gap(clashes)
   left = -first_gap(clashes.map(clash => Clash { from: -clash.to, to: -clash.from }))
   if left >= leftmost and -left < right { left } else { right }

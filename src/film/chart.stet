@@ -65,12 +65,18 @@ pub fn Chart.y(self, person: Person) -> F64 {
 
 pub fn Chart.point(self, person: Person, minute: Int) -> Point { vec2(@x(minute), @y(person)) }
 
-pub fn Chart.frame(self, behind_strokes: Html, content: [Html], is_replay: Bool = false) -> Html {
-  lost_bands: Html = if is_replay { "" } else { "<use href='#key-spans'/>" }
-  lost_strokes: Html = if is_replay { "" } else { "<use href='#key-strokes'/>" }
+// What a frame shows of the lost meeting, from back to front.
+pub data LostLayers { under_bars: Html = "", over_bars: Html = "", over_strokes: Html = "" }
+
+// The lost meeting looks like any other, with the parts that `grid` keeps apart.
+pub fn shown_as_held() -> LostLayers {
+  LostLayers { under_bars: "<use href='#key-spans'/>", over_strokes: "<use href='#key-strokes'/>" }
+}
+
+pub fn Chart.frame(self, bars: Html, lost: LostLayers, content: [Html]) -> Html {
   """
     <g transform="translate(628 92) scale({frame_size.y / @size.y})">
-    <use href="#grid"/>{lost_bands}{behind_strokes}<use href="#meetings"/>{lost_strokes}{content}</g>
+    <use href="#grid"/>{lost.under_bars}{bars}{lost.over_bars}<use href="#meetings"/>{lost.over_strokes}{content}</g>
 
     """
 }

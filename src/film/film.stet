@@ -4,6 +4,7 @@ import vectors { vec2 }
 import ../replay { Replay, is_verdict }
 import ../spread { Spread }
 import ../wording { News }
+import ./chart { shown_as_held }
 import ./drawing { label }
 import ./figures
 import ./lost_marks
@@ -12,6 +13,7 @@ import ./playing
 import ./schedule { Schedule }
 import ./stage { Stage }
 import ./tour
+import ./versions { Version }
 
 const style: Html = embed "style.svg"
 const badges: Html = embed "badges.svg"
@@ -49,30 +51,33 @@ fn scenes(actual: Spread, worst: Replay?, stage: Stage, pace: Millis) -> List<Ht
   claim result.last() is some(scene)
     and scene.text().ends_with(last_frame(actual, worst, stage).text() + "</g>\n")
 
-  var scenes = List<Html>()
-  schedule = Schedule {
-    slots: stage.floor.slots,
-    first_minute: actual.time_span().0,
-    last_minute: stage.chart.last,
-    begin: 0,
-    pace,
-  }
-
-  var now = schedule.end()
-  scenes.push(motion.shown(playing.real_day(actual, stage, schedule), 0, now))
+  var scenes = List<Html>(), now = 0
+  scenes.push(played(versions.as_listed(actual, stage), stage, pace, edit now))
 
   tour_end = now + tour.length(actual, pace)
   scenes.push(motion.shown(tour.scene(actual, stage, now, pace), now, tour_end))
   now = tour_end
 
   if worst is some(replay) {
-    again = Schedule { ..schedule, slots: stage.replay_floor.slots, begin: now }
-    scenes.push(motion.shown(playing.replayed_day(actual, replay, stage, again), now, again.end()))
-    now = again.end()
+    scenes.push(played(versions.replayed(actual, replay, stage), stage, pace, edit now))
   }
 
   scenes.push(motion.shown_last(last_frame(actual, worst, stage), now))
   scenes
+}
+
+// Plays a version of the day from `now`, and moves that on to the end of its scene.
+fn played(version: Version, stage: Stage, pace: Millis, edit now: Millis) -> Html {
+  schedule = Schedule {
+    slots: version.floor.slots,
+    first_minute: stage.first_minute,
+    last_minute: stage.chart.last,
+    begin: now,
+    pace,
+  }
+
+  now = schedule.end()
+  motion.shown(playing.scene(version, stage, schedule), schedule.begin, now)
 }
 
 // The end of the real day, with the meeting that mattered most picked out.
@@ -109,8 +114,8 @@ fn last_frame(actual: Spread, worst: Replay?, stage: Stage) -> Html {
   verdict = wording.verdict(actual, worst, drawing.tight_room_for_names)
   """
     <g id="last-frame">
-    {plaza.frame(on_plaza)}{chart.frame(chart.knowledge(actual), on_chart)}
-    {drawing.heading("The day as listed")}
+    {plaza.frame(on_plaza)}{chart.frame(chart.knowledge(actual), shown_as_held(), on_chart)}
+    {drawing.heading(versions.listed_heading)}
     {drawing.tally(wording.tally(actual.day, actual.reached_count()))}{drawing.caption(verdict)}</g>
 
     """

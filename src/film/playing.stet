@@ -1,80 +1,25 @@
-// The scenes in which a day plays out, one meeting after another.
+// A scene in which one version of the day plays out, one meeting after another.
 import markup
 import vectors { vec2 }
-import ../day { Meeting }
-import ../replay { Replay, is_verdict }
 import ../spread { Spread, Telling }
 import ../wording { News }
 import ./agenda { Slot }
 import ./chart { Chart }
 import ./circle { Area }
-import ./drawing { number, tight_room_for_names }
+import ./drawing { caption, number }
 import ./figures
 import ./floor { Floor, Showing }
-import ./lost_marks
 import ./motion { Waypoint, shown }
 import ./narration
 import ./schedule { Schedule }
 import ./stage { Stage }
+import ./versions { Version }
 
-pub fn real_day(actual: Spread, stage: Stage, schedule: Schedule) -> Html {
-  Html.join([
-    play(actual, stage, schedule),
-    drawing.heading("The day as listed"),
-    bookends(
-      "People light up when the {stage.news.noun} first reaches them.",
-      "The day is over.",
-      schedule,
-    ),
-  ])
-}
-
-// The lost meeting keeps its beat, in which nobody sets off.
-pub fn replayed_day(actual: Spread, replay: Replay, stage: Stage, schedule: Schedule) -> Html {
-  proved require is_verdict(actual, replay)
-
-  meeting = wording.meeting(actual.day, replay.lost, tight_room_for_names)
-
-  // The heading has no room for both a title and names.
-  (in_heading, in_caption) = if actual.day.title_of(replay.lost) is some(title) {
-    ("{wording.short_title(title)} {wording.when(replay.lost)}", meeting)
-  } else {
-    (meeting, "the meeting of {meeting}")
-  }
-
-  position =
-    schedule.slots.find_where(slot => slot.action is :skip(_)) else panic("it keeps its beat")
-  Html.join([
-    play(replay.spread, stage, schedule, lost: replay.lost),
-    drawing.heading("Replay, without {in_heading}"),
-    caption(replay.spread, schedule, position, stage.news),
-    bookends(
-      "Now the same day, without {in_caption}.",
-      wording.verdict(actual, replay, tight_room_for_names),
-      schedule,
-    ),
-  ])
-}
-
-// Captions for the pauses before the first meeting and after the last.
-fn bookends(opening: Str, closing: Str, schedule: Schedule) -> Html {
-  Html.join([
-    shown(drawing.caption(opening), schedule.begin, schedule.begin + schedule.pause_length()),
-    shown(drawing.caption(closing), schedule.end() - schedule.pause_length(), schedule.end()),
-  ])
-}
-
-fn play(spread: Spread, stage: Stage, schedule: Schedule, lost: Meeting? = none) -> Html {
+pub fn scene(version: Version, stage: Stage, schedule: Schedule) -> Html {
+  Version { spread, floor, .. } = version
   Stage { plaza, chart, news, .. } = stage
-  floor = if lost is none { stage.floor } else { stage.replay_floor }
   end = schedule.end()
-  var on_plaza = List<Html>(), on_chart = List<Html>()
-  var behind_strokes = sweep(spread, chart, schedule)
-  if lost is some(meeting) {
-    on_plaza.push(lost_marks.struck_out_on_plaza(plaza, meeting))
-    behind_strokes.add(lost_marks.struck_out_on_chart(chart, meeting, spread))
-  }
-
+  var on_plaza: List<Html> = [version.lost_on_plaza], on_chart = List<Html>()
   on_plaza.append(carpets(floor, stage, schedule))
   for step in spread.chain_steps() {
     // Two people may stand apart at a reminder that has no beat, so the plaza shows it afterward.
@@ -100,9 +45,9 @@ fn play(spread: Spread, stage: Stage, schedule: Schedule, lost: Meeting? = none)
 
   Html.join([
     plaza.frame(on_plaza),
-    chart.frame(behind_strokes, on_chart, is_replay: lost is not none),
+    chart.frame(sweep(spread, chart, schedule), version.lost_on_chart, on_chart),
     running_tally(spread, schedule),
-    captions(spread, schedule, news),
+    words(version, schedule, news),
   ])
 }
 
@@ -176,16 +121,20 @@ fn running_tally(spread: Spread, schedule: Schedule) -> Html {
   Html.join(tallies)
 }
 
-fn captions(spread: Spread, schedule: Schedule, news: News) -> Html {
-  var captions = List<Html>()
+// The heading, and a caption for each beat and each pause. Only one caption shows at a time, so
+// their order matters only to the bytes of the file, where a skipped turn's comes after the
+// heading.
+fn words(version: Version, schedule: Schedule, news: News) -> Html {
+  var held = List<Html>(), skipped = List<Html>()
   for position, slot in schedule.slots {
-    if slot.action is not :skip(_) { captions.push(caption(spread, schedule, position, news)) }
+    beat = schedule.beat(position)
+    story = narration.of_beat(version.spread, schedule, position, news)
+    edit captions = if slot.action is :skip(_) { skipped } else { held }
+    captions.push(shown(caption(story), beat.begin, beat.end))
   }
 
-  Html.join(captions)
-}
-
-fn caption(spread: Spread, schedule: Schedule, position: Int, news: News) -> Html {
-  beat = schedule.beat(position)
-  shown(drawing.caption(narration.of_beat(spread, schedule, position, news)), beat.begin, beat.end)
+  pause = schedule.pause_length()
+  opening = shown(caption(version.opening), schedule.begin, schedule.begin + pause)
+  closing = shown(caption(version.closing), schedule.end() - pause, schedule.end())
+  "{held}{drawing.heading(version.heading)}{skipped}{opening}{closing}"
 }

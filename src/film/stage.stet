@@ -1,4 +1,5 @@
 // What every scene of one film has in common.
+import ../clock { Minute }
 import ../day { Meeting }
 import ../replay { Replay }
 import ../spread { Spread }
@@ -15,6 +16,7 @@ pub data Stage {
   plaza: Plaza,
   chart: Chart,
   news: News,
+  first_minute: Minute,  // where the clock starts, in the replay too
   floor: Floor,
   replay_floor: Floor,
   tints: Map<Meeting, Text>,  // a class for each gathering, to tell it from those around it
@@ -35,5 +37,13 @@ pub fn Stage.new(actual: Spread, worst: Replay?, news: News) -> Stage {
     if not meeting.is_handshake() { tints[meeting] = "tint-{tints.size % tint_count}" }
   }
 
-  Stage { plaza, chart: Chart(actual), news, floor, replay_floor, tints }
+  Stage {
+    plaza,
+    chart: Chart(actual),
+    news,
+    first_minute: actual.time_span().0,
+    floor,
+    replay_floor,
+    tints,
+  }
 }

@@ -4,6 +4,7 @@ import ../clock { Minute }
 import ../day { Person }
 import ../spread { Spread, Telling, is_reached }
 import ../wording
+import ./chart { shown_as_held }
 import ./drawing
 import ./figures
 import ./motion { Millis, shown }
@@ -39,7 +40,7 @@ pub fn scene(actual: Spread, stage: Stage, begin: Millis, pace: Millis) -> Html 
 
   on_plaza.append(figures.at_rest(plaza, actual))
   words.push(drawing.tally(wording.tally(actual.day, actual.reached_count())))
-  "{plaza.frame(on_plaza)}{chart.frame(chart.knowledge(actual), on_chart)}{words}"
+  "{plaza.frame(on_plaza)}{chart.frame(chart.knowledge(actual), shown_as_held(), on_chart)}{words}"
 }
 
 // Everyone who has a turn, in order.

@@ -1,6 +1,7 @@
 import ../fixtures { spread_of }
 import ../model
 import ./agenda
+import ./handshake_places { spot }
 
 test "everyone is within reach for each of their handshakes, and ends at home" (seed: u32) {
   spread = spread_of(model.random_case(seed))
@@ -21,11 +22,11 @@ test "everyone is within reach for each of their handshakes, and ends at home" (
   for position, meeting in day.meetings {
     for time in [schedule.beat(position).greet, schedule.beat(position).end] {
       for person in [meeting.people[0], meeting.people[1]] {
-        expect routes[person].has(Waypoint { time, point: plaza.spot(person, meeting) })
+        expect routes[person].has(Waypoint { time, point: spot(plaza, person, meeting) })
       }
     }
 
-    gap = plaza.spot(meeting.people[0], meeting) - plaza.spot(meeting.people[1], meeting)
+    gap = spot(plaza, meeting.people[0], meeting) - spot(plaza, meeting.people[1], meeting)
     expect gap.length().round() == 58.0
   }
 }

@@ -2,8 +2,9 @@
 import ../day { Day, Meeting, Person }
 import ./agenda { Slot }
 import ./banner { Banner }
-import ./circle { Circle }
 import ./drawing { Point }
+import ./gathering_places { Block }
+import ./handshake_places
 import ./plaza { Plaza }
 
 // A person sets off for a spot in the beat `first`, and is there until the end of the beat `last`.
@@ -13,7 +14,7 @@ pub data Stay { spot: Point, first: Int, last: Int, shakes: Side? }
 pub type Side = left | right
 
 // The ground that a meeting takes up, from the beat `first` to the beat `last`.
-pub data Carpet { circle: Circle, first: Int, last: Int }
+pub data Carpet { block: Block, first: Int, last: Int }
 
 pub data Showing { banner: Banner, first: Int, last: Int }
 
@@ -36,25 +37,17 @@ pub fn Floor.new(plaza: Plaza, day: Day, slots: [Slot]) -> Floor {
   floor
 }
 
-// With nothing but handshakes, each has the whole floor to itself.
 fn Floor.shake_hands(edit self, plaza: Plaza, day: Day) {
   for position, slot in @slots {
     :meet(meeting) = slot.action else continue
     if day.title_of(meeting) is some(title) {
-      @banners.push(Showing {
-        banner: plaza.banner_beside(meeting, title),
-        first: position,
-        last: position,
-      })
+      banner = handshake_places.banner_beside(plaza, meeting, title)
+      @banners.push(Showing { banner, first: position, last: position })
     }
 
     for person in meeting.people {
-      stand(
-        edit @diaries[person],
-        plaza.spot(person, meeting),
-        position,
-        side(plaza, person, meeting),
-      )
+      spot = handshake_places.spot(plaza, person, meeting)
+      stand(edit @diaries[person], spot, position, side(plaza, person, meeting))
     }
   }
 }
@@ -70,14 +63,14 @@ fn Floor.gather(edit self, plaza: Plaza, day: Day) {
     }
 
     parties = attendance(under_way)
-    circles = circle.arrange(plaza, day, parties, laid.map(carpet => carpet.circle))
-    @carpets.append(laid.filter(carpet => not circles.has(carpet.circle)))
-    laid = circles.map(circle => {
-      first = laid.first_where(carpet => carpet.circle == circle)?.first else position
-      Carpet { circle, first, last: position }
+    blocks = gathering_places.arrange(plaza, day, parties, laid.map(carpet => carpet.block))
+    @carpets.append(laid.filter(carpet => not blocks.has(carpet.block)))
+    laid = blocks.map(block => {
+      first = laid.first_where(carpet => carpet.block == block)?.first else position
+      Carpet { block, first, last: position }
     })
 
-    for Circle { meeting, spots, .. } in circles {
+    for Block { meeting, spots, .. } in blocks {
       for person in parties[meeting] {
         stand(edit @diaries[person], spots[person], position, side(plaza, person, meeting))
       }
@@ -86,7 +79,7 @@ fn Floor.gather(edit self, plaza: Plaza, day: Day) {
 
   @carpets.append(laid)
   @banners = @carpets.filter_map(carpet => {
-    Showing { banner: try carpet.circle.banner, first: carpet.first, last: carpet.last }
+    Showing { banner: try carpet.block.banner, first: carpet.first, last: carpet.last }
   })
 }
 
@@ -120,7 +113,7 @@ fn stand(edit diary: List<Stay>, spot: Point, position: Int, shakes: Side?) {
 
 // How far from the middle of the plaza the meetings spread.
 pub fn Floor.reach(self) -> F64 {
-  @carpets.map(carpet => carpet.circle.area.reach()).max() else 0.0
+  @carpets.map(carpet => carpet.block.area.reach()).max() else 0.0
 }
 
 // Where someone stands in a beat in which they're at a meeting.

@@ -14,15 +14,15 @@ fn floor_of(spread: Spread) -> Floor {
 fn Floor.meeting_of(self, person: Person, position: Int) -> Meeting? {
   stay = try @diaries[person].first_where(stay => stay.first <= position <= stay.last)
   under = @carpets.filter(carpet => {
-    offset = stay.spot - carpet.circle.area.center
-    size = carpet.circle.area.size
+    offset = stay.spot - carpet.block.area.center
+    size = carpet.block.area.size
     carpet.first <= position <= carpet.last
       and offset.x.abs() < size.x / 2.0
       and offset.y.abs() < size.y / 2.0
   })
 
   expect under.size == 1
-  under[0].circle.meeting
+  under[0].block.meeting
 }
 
 test "people are at a meeting of theirs while it lasts, and all there for its turns" (seed: u32) {

@@ -5,10 +5,10 @@ import ../spread { Spread, Telling }
 import ../wording { News }
 import ./agenda { Slot }
 import ./chart { Chart }
-import ./circle { Area }
 import ./drawing { caption, number }
 import ./figures
 import ./floor { Floor, Showing }
+import ./gathering_places { Area }
 import ./motion { Waypoint, shown }
 import ./narration
 import ./schedule { Schedule }
@@ -54,8 +54,8 @@ pub fn scene(version: Version, stage: Stage, schedule: Schedule) -> Html {
 // The ground under each gathering, for as long as people stand there.
 fn carpets(floor: Floor, stage: Stage, schedule: Schedule) -> List<Html> {
   floor.carpets.filter_map(carpet => {
-    tint = try stage.tints.get(carpet.circle.meeting)
-    Area { center, size } = carpet.circle.area
+    tint = try stage.tints.get(carpet.block.meeting)
+    Area { center, size } = carpet.block.area
     ground = drawing.box(center - size.scale(0.5), size, 28.0, "carpet {tint}")
     shown(ground, schedule.beat(carpet.first).greet, schedule.beat(carpet.last).end)
   })

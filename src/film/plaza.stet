@@ -6,7 +6,6 @@ import vectors { vec2 }
 import ../clock { Minute }
 import ../day { Meeting, Person }
 import ../spread { Telling }
-import ./banner { Banner }
 import ./drawing { Curve, Emphasis, Point, label, number, pair }
 import ./letters
 
@@ -36,6 +35,9 @@ pub fn Plaza.new(names: [Text], has_gatherings: Bool = false) -> Plaza {
 
 // Moves the homes out of the way of meetings that spread this far from the middle.
 pub fn Plaza.make_room(edit self, reach: F64) { @radius = max(@radius, reach + rim_width) }
+
+// How far from the middle things may spread, and be clear of the homes.
+pub fn Plaza.open_radius(self) -> F64 { @radius - rim_width }
 
 // Whether name tags would still be easy to read, after making that much room.
 pub fn Plaza.is_readable_with(self, reach: F64) -> Bool {
@@ -145,23 +147,11 @@ fn step_toward(from: Point, target: Point) -> Point {
   from + (target - from).normalize_or_zero().times(vec2(44.0, 70.0))
 }
 
-// Two people meet between their homes, and toward the middle, where they're clear of the others.
-pub fn Plaza.spot(self, person: Person, meeting: Meeting) -> Point {
-  middle = @home(meeting.people[0]).mix(@home(meeting.people[1]), 0.5).scale(0.4)
-  middle + vec2(if @stands_left(person, meeting) { -arm_reach } else { arm_reach }, 20.0)
-}
-
-// The title of two people at their spots. It's on the side of them that's toward the middle, and
-// within the rim, so that it's clear of the homes.
-pub fn Plaza.banner_beside(self, meeting: Meeting, title: Str) -> Banner {
-  reach = @radius - rim_width
-  banner = Banner(title, @tag_size, min(@banner_room(1), 2.0 * reach))
-  feet = @spot(meeting.people[0], meeting).mix(@spot(meeting.people[1], meeting), 0.5)
-  leeway = reach - banner.size().x / 2.0
-  y = if feet.y > head_room / 2.0 { feet.y - head_room - banner.size().y } else { feet.y + 6.0 }
-  Banner { ..banner, top: vec2(feet.x.clamp(-leeway, leeway), y) }
-}
-
 pub fn Plaza.stands_left(self, person: Person, meeting: Meeting) -> Bool {
   (person == meeting.people[0]) == (@home(meeting.people[0]).x <= @home(meeting.people[1]).x)
+}
+
+// How far to the right of a handshake's middle one of its people stands.
+pub fn Plaza.handshake_offset(self, person: Person, meeting: Meeting) -> F64 {
+  if @stands_left(person, meeting) { -arm_reach } else { arm_reach }
 }

@@ -1,4 +1,5 @@
-// Where the people at one meeting stand, in the middle of the plaza and clear of other meetings.
+// Where people stand on a day with gatherings. Each meeting under way has a block of its own, in
+// the middle of the plaza and clear of the others.
 import vectors { vec2 }
 import ../day { Day, Meeting, Person }
 import ./banner { Banner }
@@ -23,35 +24,35 @@ fn apart(one: Point, other: Point) -> Point {
   vec2((one.x - other.x).abs(), (one.y - other.y).abs())
 }
 
-pub data Circle { meeting: Meeting, area: Area, spots: Map<Person, Point>, banner: Banner? }
+// A rectangle with a meeting's people in rows, or face to face for a handshake.
+pub data Block { meeting: Meeting, area: Area, spots: Map<Person, Point>, banner: Banner? }
 
-// Gives each party a circle. They keep the ones that they had, unless a new one would then be too
+// Gives each party a block. They keep the ones that they had, unless a new one would then be too
 // far out, in which case everyone closes ranks.
 pub fn arrange(
   plaza: Plaza,
   day: Day,
   parties: Map<Meeting, List<Person>>,
-  had: [Circle],
-) -> List<Circle> {
-  kept =
-    had.filter(circle => parties.get(circle.meeting) is some(present) and circle.suits(present))
-  circles = completed(plaza, day, parties, kept)
-  is_too_wide = circles[kept.size..].any(circle => not plaza.is_readable_with(circle.area.reach()))
-  if is_too_wide { completed(plaza, day, parties, []) } else { circles }
+  had: [Block],
+) -> List<Block> {
+  kept = had.filter(block => parties.get(block.meeting) is some(present) and block.suits(present))
+  blocks = completed(plaza, day, parties, kept)
+  is_too_wide = blocks[kept.size..].any(block => not plaza.is_readable_with(block.area.reach()))
+  if is_too_wide { completed(plaza, day, parties, []) } else { blocks }
 }
 
-// Adds a circle for each party that lacks one, with the largest first.
+// Adds a block for each party that lacks one, with the largest first.
 fn completed(
   plaza: Plaza,
   day: Day,
   parties: Map<Meeting, List<Person>>,
-  take circles: List<Circle>,
-) -> List<Circle> {
+  take blocks: List<Block>,
+) -> List<Block> {
   for meeting in parties.keys().sorted_by(meeting => -parties[meeting].size) {
-    if circles.any(circle => circle.meeting == meeting) { continue }
-    others = circles.map(circle => circle.area)
-    circles.push(
-      Circle(
+    if blocks.any(block => block.meeting == meeting) { continue }
+    others = blocks.map(block => block.area)
+    blocks.push(
+      Block(
         plaza,
         meeting,
         parties[meeting],
@@ -62,19 +63,19 @@ fn completed(
     )
   }
 
-  circles
+  blocks
 }
 
-// Finds room beside the other circles for those of a meeting's people who are present, with any
+// Finds room beside the other blocks for those of a meeting's people who are present, with any
 // title over their heads. That may be as wide as they are, or as `banner_room` if that's more.
-fn Circle.new(
+fn Block.new(
   plaza: Plaza,
   meeting: Meeting,
   present: [Person],
   others: [Area],
   title: Str?,
   banner_room: F64,
-) -> Circle {
+) -> Block {
   var spots = if meeting.is_handshake() {
     face_to_face(plaza, meeting)
   } else {
@@ -93,7 +94,7 @@ fn Circle.new(
 
   area = nearest_room(size + vec2(2.0 * padding, 2.0 * padding), others)
   top = area.center - vec2(0.0, size.y / 2.0)
-  Circle {
+  Block {
     meeting,
     area,
     spots: Map.of(spots.keys(), person => (person, top + vec2(0.0, overhead.y) + spots[person])),
@@ -101,8 +102,8 @@ fn Circle.new(
   }
 }
 
-// People keep their spots while others come and go, until most of the circle is empty.
-fn Circle.suits(self, present: [Person]) -> Bool {
+// People keep their spots while others come and go, until most of the block is empty.
+fn Block.suits(self, present: [Person]) -> Bool {
   present.all(person => @spots.has(person)) and @spots.size <= 3 * present.size
 }
 
@@ -112,14 +113,12 @@ fn width_of(plaza: Plaza, meeting: Meeting, person: Person) -> F64 {
   if meeting.is_handshake() { 2.0 * arm_reach } else { plaza.shoulder_room(person) }
 }
 
-// These two give spots that are measured from the middle of the circle's top.
+// These two give spots that are measured from the middle of the block's top.
 fn face_to_face(plaza: Plaza, meeting: Meeting) -> Map<Person, Point> {
-  Map.of(meeting.people, person => {
-    (
-      person,
-      vec2(if plaza.stands_left(person, meeting) { -arm_reach } else { arm_reach }, head_room),
-    )
-  })
+  Map.of(
+    meeting.people,
+    person => (person, vec2(plaza.handshake_offset(person, meeting), head_room)),
+  )
 }
 
 fn in_rows(plaza: Plaza, people: [Person]) -> Map<Person, Point> {

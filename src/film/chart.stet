@@ -4,10 +4,11 @@
 import markup
 import vectors { vec2 }
 import ../clock { Minute }
-import ../day { Day, Meeting, Person }
+import ../day { Meeting, Person }
 import ../spread { Spread, Telling }
 import ../standing
 import ./drawing { Curve, Emphasis, Point, label, number, pair }
+import ./layout { Layout }
 import ./letters
 
 const frame_size = vec2(620.0, 510.0)
@@ -29,7 +30,9 @@ pub type Chart {
   bow: F64,
 }
 
-pub fn Chart.new(actual: Spread) -> Chart {
+pub fn Chart.new(actual: Spread, layout: Layout) -> Chart {
+  from actual
+
   (earliest, latest) = actual.time_span()
   step =
     [1, 2, 5, 10, 15, 30, 60, 120].first_where(minutes => latest - earliest <= 7 * minutes) else 240
@@ -40,18 +43,15 @@ pub fn Chart.new(actual: Spread) -> Chart {
     first: earliest / step * step,
     last: (latest + 1).round_up(step),
     step,
-    names_width: names_width(actual.day),
-    // A gathering can have a sheaf of arrows in one minute, so they bow away from the bars that
-    // start there.
-    bow: if actual.day.has_gatherings() { -40.0 } else { 40.0 },
+    names_width: names_width(actual.day.names, layout.names_column_room),
+    bow: layout.bow,
   }
 }
 
-// Captions may leave out some of a gathering's names, so there the rows make room for long ones.
-fn names_width(day: Day) -> F64 {
-  if not day.has_gatherings() { return least_names_width }
-  widest = day.names.map(name => name_size * letters.width(name)).max() else panic("someone meets")
-  (widest + margin).clamp(least_names_width, 2.0 * least_names_width)
+// The column of names widens to fit the longest, as far as there's room.
+fn names_width(names: [Text], room: F64) -> F64 {
+  widest = names.map(name => name_size * letters.width(name)).max() else panic("there is a source")
+  (widest + margin).clamp(least_names_width, room)
 }
 
 pub fn Chart.x(self, minute: Int) -> F64 {

@@ -4,7 +4,7 @@ import ../spread { Rules }
 
 test "the axis covers the start and every meeting, with room for its labels" (minute: Minute) {
   spread = from_a("{clock.text(minute)} A, B")
-  chart = Chart(spread)
+  chart = Chart(spread, Layout.of(spread.day))
   expect chart.x(0) == least_names_width
   expect chart.x(minute) < chart.x(chart.last) and chart.x(chart.last) < frame_size.x
   expect chart.x(chart.step) - chart.x(0) >= 60.0
@@ -12,7 +12,7 @@ test "the axis covers the start and every meeting, with room for its labels" (mi
 
 test "bars show the wait and then the time to tell, up to the end of the axis" {
   spread = from_a("0:10 A, B; 0:29 C, D", delay: 5, memory: 25)
-  chart = Chart(spread)
+  chart = Chart(spread, Layout.of(spread.day))
   bars = [
     chart.bar(0, 0, 25, "ready"),
     chart.bar(1, 10, 15, "waiting"),
@@ -23,7 +23,7 @@ test "bars show the wait and then the time to tell, up to the end of the axis" {
 
 test "a gathering has a band for each of its people, which is drawn behind the bars" {
   spread = from_a("0:05-0:25 A, C, E; 0:10 B, D")
-  chart = Chart(spread)
+  chart = Chart(spread, Layout.of(spread.day))
   gathering = spread.day.meetings[0]
   grid = chart.grid(spread.day.meetings, Map.of_pairs([(gathering, "tint-0")])).text()
   (behind, some(in_front)) = grid.cut_text(`id="meetings"`) else panic("it has two layers")
@@ -34,6 +34,6 @@ test "a gathering has a band for each of its people, which is drawn behind the b
 
 test "on a day with a gathering, a full name keeps its size" {
   day = input.parse("people: Ana, Bartholomew Okonkwo\n9:00-9:30 Ana, Bartholomew Okonkwo")
-  chart = Chart(spread.follow(day, Rules { source: 0, start: 540 }))
+  chart = Chart(spread.follow(day, Rules { source: 0, start: 540 }), Layout.of(day))
   expect chart.grid([], Map()).text().contains(`font-size="16">Bartholomew Okonkwo<`)
 }

@@ -2,12 +2,13 @@ import ../fixtures { spread_of }
 import ../model
 import ./agenda
 import ./handshake_places { spot }
+import ./layout
 
 test "everyone is within reach for each of their handshakes, and ends at home" (seed: u32) {
   spread = spread_of(model.random_case(seed))
   day = spread.day
   slots = agenda.plan(day, spread, none)
-  plaza = Plaza(day.names)
+  plaza = Plaza(day.names, layout.for_handshakes)
   schedule = Schedule { slots, first_minute: 0, last_minute: 20, begin: 0, pace: 100 }
   floor = Floor(plaza, day, slots)
   routes = List.filled_by(day.names.size, person => {

@@ -18,7 +18,6 @@ import ./versions { Version }
 const style: Html = embed "style.svg"
 const badges: Html = embed "badges.svg"
 const legend: Html = embed "legend.svg"
-const gatherings: Html = embed "gatherings.svg"
 
 pub fn svg(actual: Spread, worst: Replay?, news: News, pace: Millis) -> Text {
   proved require is_verdict(actual, worst)
@@ -32,14 +31,13 @@ fn picture(actual: Spread, worst: Replay?, stage: Stage, pace: Millis) -> Html {
   claim result.text().ends_with(last_frame(actual, worst, stage).text() + "</g>\n</svg>\n")
 
   title = wording.opening(actual, stage.news)
-  extras: Html = if stage.plaza.has_gatherings { gatherings } else { "" }
   """
     <svg xmlns="http://www.w3.org/2000/svg" viewBox="0 0 1280 720" role="img" style="background: #141a30">
     <title>{title}</title>
     {style}{badges}<rect class="backdrop" width="1280" height="720"/>
     {label(title, "title", vec2(32.0, 44.0), 26.0, 820.0)}
     {label(wording.rules(actual, stage.news), "note", vec2(32.0, 70.0), 16.0, 640.0)}
-    {extras}{legend}{stage.chart.grid(actual.day.meetings, stage.tints, worst?.lost)}
+    {stage.plaza.layout.extras}{legend}{stage.chart.grid(actual.day.meetings, stage.tints, worst?.lost)}
     {scenes(actual, worst, stage, pace)}</svg>
 
     """

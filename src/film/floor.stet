@@ -33,7 +33,11 @@ pub fn Floor.new(plaza: Plaza, day: Day, slots: [Slot]) -> Floor {
     banners: [],
   }
 
-  if plaza.has_gatherings { floor.gather(plaza, day) } else { floor.shake_hands(plaza, day) }
+  match plaza.layout.places {
+    :between_homes => floor.shake_hands(plaza, day)
+    :in_blocks => floor.gather(plaza, day)
+  }
+
   floor
 }
 

@@ -1,10 +1,11 @@
 import ../fixtures { from_a, spread_of }
 import ../model
 import ../spread { Spread }
+import ./layout
 
 fn floor_of(spread: Spread) -> Floor {
   Floor(
-    Plaza(spread.day.names, has_gatherings: true),
+    Plaza(spread.day.names, layout.for_gatherings),
     spread.day,
     agenda.plan(spread.day, spread, none),
   )

@@ -1,3 +1,5 @@
+import ./layout
+
 // Whether a banner's letters are clear of the box between two corners.
 fn is_clear(banner: Banner, corner: Point, opposite: Point) -> Bool {
   reach = banner.size().x / 2.0
@@ -11,7 +13,7 @@ test "a handshake's title is beside the pair, and clear of them and of every hom
   title = each("Hi", "Coffee break", "x".repeat(50))
   for size in 2..=32 {
     names = List.filled(size, Text("A"))
-    plaza = Plaza(names)
+    plaza = Plaza(names, layout.for_handshakes)
     for other in 1..size {
       for one in 0..other {
         meeting = Meeting.between(one, other, 0)

@@ -7,9 +7,9 @@ import ../clock { Minute }
 import ../day { Meeting, Person }
 import ../spread { Telling }
 import ./drawing { Curve, Emphasis, Point, label, number, pair }
+import ./layout { Layout }
 import ./letters
 
-const home_spacing = 140.0
 const rim_width = 105.0  // what the homes take up, inside the rim
 const margin = 85.0      // and outside it
 pub const arm_reach = 29.0
@@ -22,15 +22,18 @@ const disc_rise = 15.0
 
 pub type Plaza {
   pub readonly names: [Text],
-  pub readonly has_gatherings: Bool,
+  pub readonly layout: Layout,
   pub readonly tag_size: F64,  // of the names that people wear at a gathering
   radius: F64,
 }
 
-pub fn Plaza.new(names: [Text], has_gatherings: Bool = false) -> Plaza {
-  spacing = if has_gatherings { home_spacing + 15.0 } else { home_spacing }
-  radius = max(235.0, F64(names.size) * spacing / tau)
-  Plaza { names, has_gatherings, tag_size: readable_size(radius), radius }
+pub fn Plaza.new(names: [Text], layout: Layout) -> Plaza {
+  from names
+
+  radius = max(235.0, F64(names.size) * layout.home_spacing / tau)
+
+  // Any larger, and a tag would dwarf its figure.
+  Plaza { names, layout, tag_size: readable_size(radius).clamp(20.0, 36.0), radius }
 }
 
 // Moves the homes out of the way of meetings that spread this far from the middle.
@@ -44,14 +47,13 @@ pub fn Plaza.is_readable_with(self, reach: F64) -> Bool {
   @tag_size * frame_radius / (reach + rim_width + margin) >= 10.5
 }
 
-// Letters grow with the plaza, to stay readable once it's scaled down, until they'd dwarf a figure.
-fn readable_size(radius: F64) -> F64 { (12.0 * (radius + margin) / frame_radius).clamp(20.0, 36.0) }
+// Letters grow with the plaza, to stay readable once it's scaled down.
+fn readable_size(radius: F64) -> F64 { 12.0 * (radius + margin) / frame_radius }
 
 // The size and the greatest width of the name at each home, which leaves a gap to the next.
 fn Plaza.lettering(self) -> (F64, F64) {
-  if not @has_gatherings { return (18.0, 120.0) }
-  size = readable_size(@radius)
-  (size, min(tau * @radius / F64(@names.size) - 0.4 * size, 170.0))
+  size = readable_size(@radius).clamp(@layout.least_name_size, @layout.greatest_name_size)
+  (size, min(tau * @radius / F64(@names.size) - 0.4 * size, @layout.name_room))
 }
 
 fn Plaza.tag_width(self, person: Person) -> F64 {

@@ -7,6 +7,7 @@ import ../wording { News }
 import ./agenda
 import ./chart { Chart }
 import ./floor { Floor }
+import ./layout { Layout }
 import ./plaza { Plaza }
 
 // The number of tints in gatherings.svg.
@@ -26,7 +27,8 @@ pub fn Stage.new(actual: Spread, worst: Replay?, news: News) -> Stage {
   claim result.plaza.names == actual.day.names
 
   day = actual.day
-  var plaza = Plaza(day.names, day.has_gatherings())
+  layout = Layout.of(day)
+  var plaza = Plaza(day.names, layout)
   floor = Floor(plaza, day, agenda.plan(day, actual, none))
   replayed = worst.map(replay => agenda.plan(day, replay.spread, replay.lost)) else []
   replay_floor = Floor(plaza, day, replayed)
@@ -39,7 +41,7 @@ pub fn Stage.new(actual: Spread, worst: Replay?, news: News) -> Stage {
 
   Stage {
     plaza,
-    chart: Chart(actual),
+    chart: Chart(actual, layout),
     news,
     first_minute: actual.time_span().0,
     floor,

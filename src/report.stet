@@ -14,7 +14,7 @@ pub fn text(actual: Spread, worst: Replay?, news: News) -> Text {
     "{wording.opening(actual, news)}.\n{wording.rules(actual, news)}.\n",
     outcome(actual),
     "{wording.tally(actual.day, actual.reached_count())}.\n",
-    "{wording.verdict(actual, worst)}\n",
+    "{wording.verdict(actual, worst, wording.meeting)}\n",
   ]
   if worst is some(replay) {
     paragraphs.push(outcome(replay.spread))

@@ -1,5 +1,4 @@
-// Phrases that the report and the film share.
-import unicode
+// Phrases that the report and the film share. film/shortened.stet cuts some of them to fit.
 import ./clock
 import ./day { Day, Meeting, Person }
 import ./replay { Replay, is_verdict, no_loss_matters }
@@ -33,39 +32,18 @@ pub fn tally(day: Day, reached: Int) -> Text {
   "Reached {reached.with_commas()} of {day.names.size.with_noun("person", "people")}"
 }
 
-// On film, a title takes up to half of the `room` that the names would have had.
-pub fn meeting(day: Day, meeting: Meeting, room: Int? = none) -> Text {
-  title = day.title_of(meeting) else return who_and_when(day, meeting, room)
-  columns = room else return "{title} ({who_and_when(day, meeting, none)})"
-  left = max(columns - unicode.display_width(title), columns / 2)
-  "{short_title(title)} ({who_and_when(day, meeting, left)})"
+// Such as "Lunch (Ana, Ben and Cai from 12:00 to 13:00)".
+pub fn meeting(day: Day, meeting: Meeting) -> Text {
+  described(meeting, day.title_of(meeting), listed(meeting.people.map(person => day.names[person])))
 }
 
-fn who_and_when(day: Day, meeting: Meeting, room: Int?) -> Text {
-  "{names(day, meeting.people, room)} {when(meeting)}"
+// The same, from a title and names that are in words already.
+pub fn described(meeting: Meeting, title: Str?, names: Str) -> Text {
+  if title is some(text) { "{text} ({names} {when(meeting)})" } else { "{names} {when(meeting)}" }
 }
 
-// The most columns that a title takes on film.
-pub const room_for_title = 40
-
-// A title for a caption or a heading.
-pub fn short_title(title: Str) -> Text { anchored(unicode.truncate(title, room_for_title)) }
-
-// Such as "Ana, Ben and Cai". The film has only so much `room`, in columns, so there the end of a
-// long list becomes "and 26 others".
-pub fn names(day: Day, people: [Person], room: Int? = none) -> Text {
-  all = people.map(person => day.names[person])
-  var text = listed(all)
-  columns = room else return text
-  for kept in reverse 1..min(all.size - 1, columns) {
-    if unicode.display_width(text) <= columns { break }
-    text = "{all[..kept].join(", ")} and {(all.size - kept).with_commas()} others"
-  }
-
-  text
-}
-
-fn listed(names: [Text]) -> Text {
+// Such as "Ana, Ben and Cai".
+pub fn listed(names: [Text]) -> Text {
   last = names.size - 1
   if last == 0 { names[0] } else { "{names[..last].join(", ")} and {names[last]}" }
 }
@@ -77,13 +55,14 @@ pub fn when(meeting: Meeting) -> Text {
 
 const nothing_mattered: Str = "No single meeting's loss would change who is reached, or when."
 
-pub fn verdict(actual: Spread, worst: Replay?, room: Int? = none) -> Text {
+// `describe` puts the lost meeting into words.
+pub fn verdict(actual: Spread, worst: Replay?, describe: fn(Day, Meeting) -> Text) -> Text {
   proved require is_verdict(actual, worst)
 
   claim (result == nothing_mattered) == no_loss_matters(actual)
 
   replay = worst else return nothing_mattered
-  "The meeting that mattered most: {meeting(actual.day, replay.lost, room)}. {cost(actual, replay)}."
+  "The meeting that mattered most: {describe(actual.day, replay.lost)}. {cost(actual, replay)}."
 }
 
 // What is lost along with the meeting that mattered most.
@@ -113,7 +92,7 @@ pub fn anchored_name(day: Day, person: Person) -> Text { anchored(day.names[pers
 
 // Text that's written from right to left would take its neighbors with it and turn a chain around,
 // so it gets a left-to-right mark on each side.
-fn anchored(text: Str) -> Text {
+pub fn anchored(text: Str) -> Text {
   if text.chars.any(char => is_right_to_left(char)) { "\u{200e}{text}\u{200e}" } else { text }
 }
 

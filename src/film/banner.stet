@@ -2,9 +2,9 @@
 import markup
 import unicode
 import vectors { vec2 }
-import ../wording
 import ./drawing { Point, number }
 import ./letters
+import ./shortened
 
 const clearance = 16.0  // below the letters, for the news to hop through
 
@@ -13,7 +13,7 @@ pub data Banner { text: Text, font_size: F64, top: Point = vec2(0.0, 0.0) }
 
 // Shortens a title that would be wider than `room`, and keeps its letters at full size.
 pub fn Banner.new(title: Str, font_size: F64, room: F64) -> Banner {
-  var columns = wording.room_for_title
+  var columns = shortened.title_columns
   var text = unicode.truncate(title, columns)
   while font_size * letters.width(text, :bold) > room and columns > 1 {
     columns -= 1

@@ -15,10 +15,6 @@ pub table Emphasis | class: Str {
   lost             | "key"  // for news that passed in the lost meeting
 }
 
-// The columns that a list of names may take in a short sentence, and in a long one or a heading.
-pub const room_for_names = 60
-pub const tight_room_for_names = 34
-
 pub fn number(value: F64) -> Text { value.to_fixed(1).trim_suffix(".0") }
 
 pub fn pair(point: Point) -> Text { "{number(point.x)} {number(point.y)}" }

@@ -11,6 +11,7 @@ import ./lost_marks
 import ./motion { Millis }
 import ./playing
 import ./schedule { Schedule }
+import ./shortened
 import ./stage { Stage }
 import ./tour
 import ./versions { Version }
@@ -109,7 +110,7 @@ fn last_frame(actual: Spread, worst: Replay?, stage: Stage) -> Html {
   }
 
   on_plaza.push(Html.join(figures.at_rest(plaza, actual)))
-  verdict = wording.verdict(actual, worst, drawing.tight_room_for_names)
+  verdict = wording.verdict(actual, worst, shortened.lost_meeting)
   """
     <g id="last-frame">
     {plaza.frame(on_plaza)}{chart.frame(chart.knowledge(actual), shown_as_held(), on_chart)}

@@ -4,8 +4,8 @@ import ../day { Meeting, Person }
 import ../spread { Spread }
 import ../standing
 import ../wording { News }
-import ./drawing { room_for_names }
 import ./schedule { Schedule }
+import ./shortened
 
 pub fn of_beat(spread: Spread, schedule: Schedule, position: Int, news: News) -> Text {
   (from, to) = schedule.minutes_run(position)
@@ -17,13 +17,11 @@ pub fn of_beat(spread: Spread, schedule: Schedule, position: Int, news: News) ->
   }
 }
 
-fn names(spread: Spread, people: [Person]) -> Text {
-  wording.names(spread.day, people, room_for_names)
-}
+fn names(spread: Spread, people: [Person]) -> Text { shortened.names(spread.day, people) }
 
 fn titled(spread: Spread, meeting: Meeting, story: Str) -> Text {
   title = spread.day.title_of(meeting) else return story
-  "{wording.short_title(title)} · {story}"
+  "{shortened.title(title)} · {story}"
 }
 
 fn who_stays_away(spread: Spread, meeting: Meeting) -> Text {

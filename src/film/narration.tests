@@ -43,13 +43,6 @@ test "each kind of turn that a group has, and each wait, has its own caption" {
   expect captions(from_a("0:00 B, C, D")) == ["00:00 · B, C and D meet, but none of them has it"]
 }
 
-test "a list of names is shortened to fit, but a pair never is" {
-  day = from_a("").day
-  expect [17, 16, 15, 3].map(room => wording.names(day, [0, 1, 2, 3, 4], room))
-    == ["A, B, C, D and E", "A, B, C, D and E", "A and 4 others", "A and 4 others"]
-  expect wording.names(day, [0, 1], 3) == "A and B"
-}
-
 test "a title is in the captions of its own meeting, and of no other" {
   expect captions(from_a("0:00 A, B; [Lab] 0:02-0:09 B, C; [Hi] 0:20 C, D", delay: 5)) == [
     "00:00 · A passes it to B",

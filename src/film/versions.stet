@@ -5,9 +5,9 @@ import ../replay { Replay, is_verdict }
 import ../spread { Spread }
 import ../wording
 import ./chart { LostLayers, shown_as_held }
-import ./drawing { tight_room_for_names }
 import ./floor { Floor }
 import ./lost_marks
+import ./shortened
 import ./stage { Stage }
 
 pub data Version {
@@ -39,11 +39,11 @@ pub fn replayed(actual: Spread, replay: Replay, stage: Stage) -> Version {
   proved require is_verdict(actual, replay)
 
   Replay { lost, spread, .. } = replay
-  meeting = wording.meeting(actual.day, lost, tight_room_for_names)
+  meeting = shortened.lost_meeting(actual.day, lost)
 
   // The heading has no room for both a title and names.
   (in_heading, in_caption) = if actual.day.title_of(lost) is some(title) {
-    ("{wording.short_title(title)} {wording.when(lost)}", meeting)
+    ("{shortened.title(title)} {wording.when(lost)}", meeting)
   } else {
     (meeting, "the meeting of {meeting}")
   }
@@ -53,7 +53,7 @@ pub fn replayed(actual: Spread, replay: Replay, stage: Stage) -> Version {
     floor: stage.replay_floor,
     heading: "Replay, without {in_heading}",
     opening: "Now the same day, without {in_caption}.",
-    closing: wording.verdict(actual, replay, tight_room_for_names),
+    closing: wording.verdict(actual, replay, shortened.lost_meeting),
     lost_on_plaza: lost_marks.struck_out_on_plaza(stage.plaza, lost),
     lost_on_chart: LostLayers {
       over_bars: lost_marks.struck_out_on_chart(stage.chart, lost, spread),

@@ -2,7 +2,7 @@
 import markup
 import unicode
 import vectors { vec2 }
-import ./drawing { Point, number }
+import ./drawing { Point, Style, number }
 import ./letters
 import ./shortened
 
@@ -15,7 +15,7 @@ pub data Banner { text: Text, font_size: F64, top: Point = vec2(0.0, 0.0) }
 pub fn Banner.new(title: Str, font_size: F64, room: F64) -> Banner {
   var columns = shortened.title_columns
   var text = unicode.truncate(title, columns)
-  while font_size * letters.width(text, :bold) > room and columns > 1 {
+  while font_size * letters.width(text, Style.banner.weight) > room and columns > 1 {
     columns -= 1
     text = unicode.truncate(title, columns)
   }
@@ -24,13 +24,13 @@ pub fn Banner.new(title: Str, font_size: F64, room: F64) -> Banner {
 }
 
 pub fn Banner.size(self) -> Point {
-  vec2(@font_size * letters.width(@text, :bold), @font_size + clearance)
+  vec2(@font_size * letters.width(@text, Style.banner.weight), @font_size + clearance)
 }
 
 pub fn Banner.drawn(self) -> Html {
   baseline = @top.y + 0.8 * @font_size
   """
-    <text class="banner title centered" x="{number(@top.x)}" y="{number(baseline)}" font-size="{number(@font_size)}">{@text}</text>
+    <text class="{Style.banner.class}" x="{number(@top.x)}" y="{number(baseline)}" font-size="{number(@font_size)}">{@text}</text>
 
     """
 }

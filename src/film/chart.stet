@@ -93,7 +93,7 @@ pub fn Chart.grid(
   for mark in @first..=@last by @step {
     parts.push(@upright(mark, "rule"))
     minute = Minute.of(mark) else continue  // The midnight that ends the day has no label.
-    parts.push(label(clock.text(minute), "note centered", vec2(@x(mark), 26.0), 14.0, 60.0))
+    parts.push(label(clock.text(minute), :axis, vec2(@x(mark), 26.0), 14.0, 60.0))
   }
 
   for person, name in @names {
@@ -101,7 +101,7 @@ pub fn Chart.grid(
     parts.push(
       label(
         name,
-        "row",
+        :row,
         vec2(@names_width - 18.0, @y(person) + 5.0),
         name_size,
         @names_width - margin,

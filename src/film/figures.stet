@@ -118,7 +118,7 @@ fn figure(plaza: Plaza, person: Person, is_lit: Bool, acting: Acting) -> Html {
     {acting.whole}
     <path class="limb" d="{legs}">{acting.legs}</path>
     <path class="limb" d="{arms}">{acting.arms}</path>
-    <use href="#body"/>{label(initial, "initial", vec2(0.0, -21.0), 15.0, 20.0)}
+    <use href="#body"/>{label(initial, :initial, vec2(0.0, -21.0), 15.0, 20.0)}
     """
   painted(parts, is_lit, pair(plaza.home(person)))
 }

@@ -36,8 +36,8 @@ fn picture(actual: Spread, worst: Replay?, stage: Stage, pace: Millis) -> Html {
     <svg xmlns="http://www.w3.org/2000/svg" viewBox="0 0 1280 720" role="img" style="background: #141a30">
     <title>{title}</title>
     {style}{badges}<rect class="backdrop" width="1280" height="720"/>
-    {label(title, "title", vec2(32.0, 44.0), 26.0, 820.0)}
-    {label(wording.rules(actual, stage.news), "note", vec2(32.0, 70.0), 16.0, 640.0)}
+    {label(title, :title, vec2(32.0, 44.0), 26.0, 820.0)}
+    {label(wording.rules(actual, stage.news), :note, vec2(32.0, 70.0), 16.0, 640.0)}
     {stage.plaza.layout.extras}{legend}{stage.chart.grid(actual.day.meetings, stage.tints, worst?.lost)}
     {scenes(actual, worst, stage, pace)}</svg>
 

@@ -16,6 +16,10 @@ pub const arm_reach = 29.0
 pub const head_room = 92.0  // for a figure and the sign over it
 const frame_radius = 288.0
 
+// As a multiple of its font's size, which is about a dozen letters. A longer name is set smaller,
+// so that it doesn't push a whole gathering apart.
+const longest_tag = 7.0
+
 // Figures rise further above their homes than names hang below. So the plaza's disc is centered
 // this far above the ring of homes.
 const disc_rise = 15.0
@@ -57,7 +61,7 @@ fn Plaza.lettering(self) -> (F64, F64) {
 }
 
 fn Plaza.tag_width(self, person: Person) -> F64 {
-  @tag_size * min(letters.width(@names[person]), 7.0)
+  @tag_size * min(letters.width(@names[person]), longest_tag)
 }
 
 // The width that a person takes up at a gathering.
@@ -72,7 +76,7 @@ pub fn Plaza.banner_room(self, meeting_count: Int) -> F64 {
 
 // A person's name, for below their feet.
 pub fn Plaza.tag(self, person: Person) -> Html {
-  label(@names[person], "tag", vec2(0.0, @tag_size), @tag_size, @tag_width(person))
+  label(@names[person], :tag, vec2(0.0, @tag_size), @tag_size, @tag_width(person))
 }
 
 // Where a person's feet are when they're at home.
@@ -89,7 +93,7 @@ pub fn Plaza.frame(self, content: [Html]) -> Html {
   var homes = List<Html>()
   for person, name in @names {
     homes.push(@mat(person, "home"))
-    homes.push(label(name, "centered", @home(person) + vec2(0.0, 10.0 + size), size, width))
+    homes.push(label(name, :centered, @home(person) + vec2(0.0, 10.0 + size), size, width))
   }
 
   """
@@ -113,7 +117,7 @@ pub fn Plaza.arrival_label(self, person: Person, minute: Minute) -> Html {
   size = 6.0 + name_size / 2.0
   label(
     clock.text(minute),
-    "arrival",
+    :arrival,
     @home(person) + vec2(0.0, 13.0 + name_size + size),
     size,
     width,

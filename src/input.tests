@@ -1,6 +1,23 @@
 import random
 import ./model
 
+fn problem_with(line: Str) -> Problem? {
+  _ = parse("people: Ana, Ben\n\n{line}") catch mistake {
+    expect mistake.line_number == 3
+    return mistake.problem
+  }
+
+  none
+}
+
+fn title_from(lines: Str) -> Text? {
+  day = parse("people: Ana, Ben\n{lines}")
+  expect day.meetings == [Meeting.between(0, 1, 540)]
+  day.title_of(day.meetings[0])
+}
+
+// People and meetings
+
 test "reads people and meetings in any order, with comments and loose spacing" {
   day = parse("\u{feff}9:30\tmary  ann ,BEN # late\r\n\n# cast\nPeople: Mary Ann, Zoë\npeople:Ben")
   expect day.names == ["Ben", "Mary Ann", "Zoë"]
@@ -11,37 +28,10 @@ test "reads people and meetings in any order, with comments and loose spacing" {
 
 expect parse("").names.is_empty()
 
-test "a byte order mark may move with its line" {
-  expect parse("9:00 A, B\n\u{feff}people: A, B") == parse("\u{feff}people: A, B\n9:00 A, B")
-}
-
-test "a list with a mistake is refused in any order" (seed: u32) {
-  mistake = each("people: ana", "people: Cai, CAI", "9:00 Ana, Cai", "9:00 Ben, ben", "Ana met Ben")
-  var lines: List<Str> = ["people: Ana", "people: Ben", "9:00 Ana, Ben", mistake]
-  var rng = random.new(seed)
-  rng.shuffle(edit lines)
-  expect parse(lines.join("\n")) fails Mistake { .. }
-}
-
-fn problem_with(line: Str) -> Problem? {
-  _ = parse("people: Ana, Ben\n\n{line}") catch mistake {
-    expect mistake.line_number == 3
-    return mistake.problem
-  }
-
-  none
-}
-
-test "each mistake is reported with its line" {
-  expect problem_with("Ana met Ben") == :unknown_line
-  expect problem_with("24:00 Ana, Ben") == :bad_time("24:00")
-  expect problem_with(each("9:00", "9:00 Ana Ben", "9:00-9:30 Ana")) == :too_few_names
-  expect problem_with(each("9:00 Ana,", "people:", "people: Cai,, Dev")) == :empty_name
-  expect problem_with("people: C\u{1b}ai") == :unprintable_name
-  expect problem_with("people: ANA") == :named_twice("ANA")
-  expect problem_with("9:00 Ana, Bem") == :stranger("Bem")
-  expect problem_with("9:00 Ana, ana") == :meets_self("ana")
-  expect problem_with("9:00 Ana, Ben, Ana") == :meets_self("Ana")
+test "lines are one meeting just if they have the same people and minutes" {
+  day = parse("people: A, B, C\n9:00 C, A, B\n9:00-9:01 b, c, a\n9:00-24:00 A, B, C\n9:00 A, B")
+  expect day.meetings
+    == [Meeting([0, 1], 540, 541), Meeting([0, 1, 2], 540, 541), Meeting([0, 1, 2], 540, 1440)]
 }
 
 test "a span has two times, and ends after it starts" {
@@ -51,17 +41,7 @@ test "a span has two times, and ends after it starts" {
   expect problem_with("{empty} Ana, Ben") == :empty_span(empty)
 }
 
-test "lines are one meeting just if they have the same people and minutes" {
-  day = parse("people: A, B, C\n9:00 C, A, B\n9:00-9:01 b, c, a\n9:00-24:00 A, B, C\n9:00 A, B")
-  expect day.meetings
-    == [Meeting([0, 1], 540, 541), Meeting([0, 1, 2], 540, 541), Meeting([0, 1, 2], 540, 1440)]
-}
-
-fn title_from(lines: Str) -> Text? {
-  day = parse("people: Ana, Ben\n{lines}")
-  expect day.meetings == [Meeting.between(0, 1, 540)]
-  day.title_of(day.meetings[0])
-}
+// Titles
 
 test "a title runs to the first closing bracket, with its spacing tidied and its case kept" {
   expect title_from("\u{feff} [ LAB\t2,\u{a0} [east ]9:00 Ana, Ben # [no]") == "LAB 2, [east"
@@ -85,48 +65,10 @@ test "a title has to be closed, have something printable in it, and come before 
   expect problem_with("[Lab] 9:00 Ana") == :too_few_names
 }
 
-test "damaged input is read or refused, without a panic" (position: u8, noise: Text) {
-  var text =
-    "people: Ana, Ben, Cai # all\n09:00 Ana, Ben\n9:30-9:45 Cai, Ben, Ana\n[Tea] 9:50 Ana, Cai\n"
-  text.insert(Int(position) % text.size, noise)
-  _ = parse(text) catch mistake { expect 1 <= mistake.line_number <= text.lines().size }
-}
+// Line endings and comments
 
-test "each mistake has its own message" {
-  lines = [
-    "Ana met Ben",
-    "people: Cai\rpeople: Dev",
-    "[Lab #2] 9:00 Ana, Ben",
-    "24:00 Ana, Ben",
-    "9:00-25:00 Ana, Ben",
-    "9:00-8:00 Ana, Ben",
-    "9:00 Ana",
-    "people:",
-    "people: \u{1b}",
-    "people: ANA",
-    "9:00 Ana, ana",
-    "[Lab 9:00 Ana, Ben",
-    "[] 9:00 Ana, Ben",
-    "[\u{1b}] 9:00 Ana, Ben",
-    "[Lab] people: Cai",
-  ]
-  expect lines.map(line => problem_with(line)?.message() else "accepted") == [
-    `expected a line like "people: Ana, Ben" or "09:00 Ana, Ben"`,
-    "this runs into the next line: end each line with LF or CR LF",
-    `names and titles can't hold "#": for a comment, put a space after it`,
-    `"24:00" isn't a time from 00:00 to 23:59`,
-    `"9:00-25:00" isn't a span like 09:00-09:50, from 00:00 up to 24:00`,
-    "9:00-8:00 doesn't end after it starts",
-    "a meeting needs two names or more, with commas between them",
-    "a name is missing",
-    "a name has a character that can't be printed",
-    "ANA is already one of the people",
-    "ana is named twice in this meeting",
-    `a title needs a "]" to end it, before any "#"`,
-    "a title is empty",
-    "a title has a character that can't be printed",
-    `a title goes before a meeting's time, as in "[Seminar] 09:00 Ana, Ben"`,
-  ]
+test "a byte order mark may move with its line" {
+  expect parse("9:00 A, B\n\u{feff}people: A, B") == parse("\u{feff}people: A, B\n9:00 A, B")
 }
 
 test "a meeting after a lone carriage return isn't dropped" {
@@ -170,6 +112,80 @@ test "every other comment changes nothing" (seed: u32, noise: Text) {
   lines = plain.lines().map(line => "{alone}{remark}\n{line}{after}{remark}")
   expect parse(lines.join("\n")) == parse(plain)
 }
+
+// Mistakes
+
+test "each mistake is reported with its line" {
+  expect problem_with("Ana met Ben") == :unknown_line
+  expect problem_with("24:00 Ana, Ben") == :bad_time("24:00")
+  expect problem_with(each("9:00", "9:00 Ana Ben", "9:00-9:30 Ana")) == :too_few_names
+  expect problem_with(each("9:00 Ana,", "people:", "people: Cai,, Dev")) == :empty_name
+  expect problem_with("people: C\u{1b}ai") == :unprintable_name
+  expect problem_with("people: ANA") == :named_twice("ANA")
+  expect problem_with("9:00 Ana, Bem") == :stranger("Bem")
+  expect problem_with("9:00 Ana, ana") == :meets_self("ana")
+  expect problem_with("9:00 Ana, Ben, Ana") == :meets_self("Ana")
+}
+
+test "each mistake has its own message" {
+  lines = [
+    "Ana met Ben",
+    "people: Cai\rpeople: Dev",
+    "[Lab #2] 9:00 Ana, Ben",
+    "24:00 Ana, Ben",
+    "9:00-25:00 Ana, Ben",
+    "9:00-8:00 Ana, Ben",
+    "9:00 Ana",
+    "people:",
+    "people: \u{1b}",
+    "people: \u{200b}",
+    "people: ANA",
+    "9:00 Ana, Bem",
+    "9:00 Ana, ana",
+    "[Lab 9:00 Ana, Ben",
+    "[] 9:00 Ana, Ben",
+    "[\u{1b}] 9:00 Ana, Ben",
+    "[\u{200b}] 9:00 Ana, Ben",
+    "[Lab] people: Cai",
+  ]
+  expect lines.map(line => problem_with(line)?.message() else "accepted") == [
+    `expected a line like "people: Ana, Ben" or "09:00 Ana, Ben"`,
+    "this runs into the next line: end each line with LF or CR LF",
+    `names and titles can't hold "#": for a comment, put a space after it`,
+    `"24:00" isn't a time from 00:00 to 23:59`,
+    `"9:00-25:00" isn't a span like 09:00-09:50, from 00:00 up to 24:00`,
+    "9:00-8:00 doesn't end after it starts",
+    "a meeting needs two names or more, with commas between them",
+    "a name is missing",
+    "a name has a character that can't be printed",
+    "a name has nothing visible in it",
+    "ANA is already one of the people",
+    `Bem isn't on any "people:" line`,
+    "ana is named twice in this meeting",
+    `a title needs a "]" to end it, before any "#"`,
+    "a title is empty",
+    "a title has a character that can't be printed",
+    "a title has nothing visible in it",
+    `a title goes before a meeting's time, as in "[Seminar] 09:00 Ana, Ben"`,
+  ]
+}
+
+test "a list with a mistake is refused in any order" (seed: u32) {
+  mistake = each("people: ana", "people: Cai, CAI", "9:00 Ana, Cai", "9:00 Ben, ben", "Ana met Ben")
+  var lines: List<Str> = ["people: Ana", "people: Ben", "9:00 Ana, Ben", mistake]
+  var rng = random.new(seed)
+  rng.shuffle(edit lines)
+  expect parse(lines.join("\n")) fails Mistake { .. }
+}
+
+test "damaged input is read or refused, without a panic" (position: u8, noise: Text) {
+  var text =
+    "people: Ana, Ben, Cai # all\n09:00 Ana, Ben\n9:30-9:45 Cai, Ben, Ana\n[Tea] 9:50 Ana, Cai\n"
+  text.insert(Int(position) % text.size, noise)
+  _ = parse(text) catch mistake { expect 1 <= mistake.line_number <= text.lines().size }
+}
+
+// Text with nothing visible in it
 
 // Spaces, joiners, fillers, selectors and tags, symbols that are blank, and codes for no character.
 const blanks: List<(Int, Int)> = [

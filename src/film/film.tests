@@ -5,9 +5,16 @@ import ../spread { Rules }
 
 fn film_of(actual: Spread) -> Text { svg(actual, replay.worst(actual), :rumor, pace: 1000) }
 
+// A film's text up to its last frame, and from there on.
+fn cut_at_last_frame(actual: Spread) -> (Text, Text) {
+  film = film_of(actual)
+  (before, some(frame)) = film.cut_text(`id="last-frame"`) else panic("it has a last frame")
+  (before, frame)
+}
+
 test "the last frame lights just the people that the model reaches" (seed: u32) {
   case = model.any_case(seed)
-  frame = film_of(spread_of(case)).cut_text(`id="last-frame"`).1 else panic("it has a last frame")
+  (_, frame) = cut_at_last_frame(spread_of(case))
   figures = frame.lines().filter(line => line.contains(`class="person"`))
   reached = case.arrivals()
   expect figures.map(figure => figure.contains(`color="#ffc94d"`))
@@ -22,17 +29,13 @@ test "a name can't become markup" {
 }
 
 test "the replay and the last frame mark each person of a lost gathering, on both sides" {
-  (before, some(frame)) = film_of(from_a("0:00-0:30 A, B, C; 0:40 C, D"))
-      .cut_text(`id="last-frame"`)
-    else panic("it has a last frame")
+  (before, frame) = cut_at_last_frame(from_a("0:00-0:30 A, B, C; 0:40 C, D"))
   expect before.count(`class="lost absent"`) == 3
   expect frame.count(`class="lost"`) == 3 and frame.count(`class="carpet lost"`) == 3
 }
 
 test "the replay and the last frame give the lost meeting's title" {
-  (before, some(frame)) = film_of(from_a("[Q&A <b>] 0:00-0:30 A, B, C; [Tea] 0:40 C, D"))
-      .cut_text(`id="last-frame"`)
-    else panic("it has a last frame")
+  (before, frame) = cut_at_last_frame(from_a("[Q&A <b>] 0:00-0:30 A, B, C; [Tea] 0:40 C, D"))
   title = "Q&amp;A &lt;b&gt;"
   expect before.contains(">Replay, without {title} from 00:00 to 00:30<")
   expect before.contains(">Now the same day, without {title} (A, B and C from 00:00 to 00:30).<")
@@ -44,8 +47,7 @@ test "the replay and the last frame give the lost meeting's title" {
 test "a later reminder doesn't hide the pink arrow on the plaza" {
   meetings =
     "0:00 A, B; 0:05 B, C; 0:06 B, D; 0:08 A, E; 0:12 A, E; 0:20 A, B; 0:25 B, F; people: F"
-  frame = film_of(from_a(meetings, memory: 10)).cut_text(`id="last-frame"`).1
-    else panic("it has a last frame")
+  (_, frame) = cut_at_last_frame(from_a(meetings, memory: 10))
   rest = frame.cut_text("'link key'").1 else panic("a meeting mattered")
   path = rest.cut('\n').0
   expect frame.lines().filter(line => line.ends_with(path)).last() == "<path class='link key'{path}"
@@ -68,5 +70,9 @@ test "in the replay, no arrow runs along a crossed-out line, and no stroke is ru
   crossed_out = shapes(scene, "canceled")
   expect not crossed_out.is_empty() and not shapes(scene, "link").is_empty()
   expect shapes(scene, "link").filter(arrow => crossed_out.has(arrow)).is_empty()
-  expect shapes(scene, "erased").is_empty()
+
+  // Between the held meetings' strokes and the count, nothing is drawn but arrows.
+  later = scene.cut_text(`href="#meetings"`).1 else panic("the chart shows the meetings")
+  on_top = later.cut_text("<text").0
+  expect on_top.count(" class=") == shapes(on_top, "link").size
 }

@@ -19,17 +19,16 @@ pub type Problem =
   | bad_span(Text)
   | empty_span(Text)
   | too_few_names
-  | empty_name
-  | unprintable_name
-  | blank_name
-  | named_twice(Text)
+  | bad_name(Flaw)
+  | twice_among_people(Text)
   | stranger(Text)
-  | meets_self(Text)
+  | twice_in_meeting(Text)
   | unclosed_title
-  | empty_title
-  | unprintable_title
-  | blank_title
+  | bad_title(Flaw)
   | stray_title
+
+// Why some text can be neither a name nor a title.
+pub type Flaw = empty | unprintable | blank
 
 pub fn Problem.message(self) -> Text {
   match self {
@@ -40,16 +39,16 @@ pub fn Problem.message(self) -> Text {
     :bad_span(word) => "\"{word}\" isn't a span like 09:00-09:50, from 00:00 up to 24:00"
     :empty_span(word) => "{word} doesn't end after it starts"
     :too_few_names => "a meeting needs two names or more, with commas between them"
-    :empty_name => "a name is missing"
-    :unprintable_name => "a name has a character that can't be printed"
-    :blank_name => "a name has nothing visible in it"
-    :named_twice(name) => "{name} is already one of the people"
+    :bad_name(:empty) => "a name is missing"
+    :bad_name(:unprintable) => "a name has a character that can't be printed"
+    :bad_name(:blank) => "a name has nothing visible in it"
+    :twice_among_people(name) => "{name} is already one of the people"
     :stranger(name) => "{name} isn't on any \"people:\" line"
-    :meets_self(name) => "{name} is named twice in this meeting"
+    :twice_in_meeting(name) => "{name} is named twice in this meeting"
     :unclosed_title => `a title needs a "]" to end it, before any "#"`
-    :empty_title => "a title is empty"
-    :unprintable_title => "a title has a character that can't be printed"
-    :blank_title => "a title has nothing visible in it"
+    :bad_title(:empty) => "a title is empty"
+    :bad_title(:unprintable) => "a title has a character that can't be printed"
+    :bad_title(:blank) => "a title has nothing visible in it"
     :stray_title => `a title goes before a meeting's time, as in "[Seminar] 09:00 Ana, Ben"`
   }
 }
@@ -114,7 +113,7 @@ fn Draft.add(edit self, line: Str, line_number: Int) {
       invariant @names() == (old self).names() + names[..index]
       invariant every key, known in @names_by_key { key == known.key }
 
-      if @names_by_key.has(name.key) { fail Problem.named_twice(name.spelling) }
+      if @names_by_key.has(name.key) { fail Problem.twice_among_people(name.spelling) }
       @names_by_key[name.key] = name
     }
     :meeting(named) => @meetings.push((line_number, named))
@@ -199,9 +198,7 @@ fn without_comment(line: Str) -> Str {
 fn parse_titled_meeting(opened: Str) -> NamedMeeting {
   (inside, some(after)) = opened.cut(']') else fail Problem.unclosed_title
   title = inside.trim()
-  if title.is_empty() { fail Problem.empty_title }
-  if title.chars.any(char => char.is_unsafe_to_print()) { fail Problem.unprintable_title }
-  if title.chars.all(char => is_invisible(char)) { fail Problem.blank_title }
+  if flaw_in(title) is some(flaw) { fail Problem.bad_title(flaw) }
 
   rest = after.trim()
   if rest.is_empty() or not rest[0].is_digit() { fail Problem.stray_title }
@@ -234,6 +231,12 @@ fn breaks_line(char: Char) -> Bool {
   char is '\r' | '\u{b}' | '\u{c}' | '\u{85}' | '\u{2028}' | '\u{2029}'
 }
 
+fn flaw_in(text: Str) -> Flaw? {
+  if text.is_empty() { return :empty }
+  if text.chars.any(char => char.is_unsafe_to_print()) { return :unprintable }
+  if text.chars.all(char => is_invisible(char)) { :blank } else { none }
+}
+
 fn is_invisible(char: Char) -> Bool {
   // Unicode doesn't count these as ignorable: the blanks of Braille, hieroglyphs, Khitan and music,
   // and the placeholders for annotations and objects.
@@ -248,9 +251,7 @@ fn parse_names(list: Str) -> List<Name> {
   var names = List<Name>()
   for part in list.split(',') {
     name = part.trim()
-    if name.is_empty() { fail Problem.empty_name }
-    if name.chars.any(char => char.is_unsafe_to_print()) { fail Problem.unprintable_name }
-    if name.chars.all(char => is_invisible(char)) { fail Problem.blank_name }
+    if flaw_in(name) is some(flaw) { fail Problem.bad_name(flaw) }
     names.push(Name { key: unicode.name_key(name), spelling: name })
   }
 
@@ -290,7 +291,7 @@ fn NamedMeeting.resolve(self, people: Map<Text, Person>) -> Meeting {
     }
 
     person = people.get(name.key) else fail Problem.stranger(name.spelling)
-    if not members.add(person) { fail Problem.meets_self(name.spelling) }
+    if not members.add(person) { fail Problem.twice_in_meeting(name.spelling) }
   }
 
   Meeting(members.keys(), @start, @end)

@@ -59,8 +59,8 @@ test "a meeting that's listed again stays one, and has the first of its titles i
 
 test "a title has to be closed, have something printable in it, and come before a meeting" {
   expect problem_with(each("[", "[Lab 9:00 Ana, Ben", "[Lab #B] 9:00 Ana, Ben")) == :unclosed_title
-  expect problem_with(each("[] 9:00 Ana, Ben", "[ \t\u{a0}] 9:00 Ana, Ben")) == :empty_title
-  expect problem_with("[L{each("\u{1b}", "\u{202e}")}ab] 9:00 Ana, Ben") == :unprintable_title
+  expect problem_with(each("[] 9:00 Ana, Ben", "[ \t\u{a0}] 9:00 Ana, Ben")) == :bad_title(:empty)
+  expect problem_with("[L{each("\u{1b}", "\u{202e}")}ab] 9:00 Ana, Ben") == :bad_title(:unprintable)
   expect problem_with(each("[Lab]", "[Lab] people: Cai", "[A] [B] 9:00 Ana, Ben")) == :stray_title
   expect problem_with("[Lab] 9:00 Ana") == :too_few_names
 }
@@ -119,12 +119,12 @@ test "each mistake is reported with its line" {
   expect problem_with("Ana met Ben") == :unknown_line
   expect problem_with("24:00 Ana, Ben") == :bad_time("24:00")
   expect problem_with(each("9:00", "9:00 Ana Ben", "9:00-9:30 Ana")) == :too_few_names
-  expect problem_with(each("9:00 Ana,", "people:", "people: Cai,, Dev")) == :empty_name
-  expect problem_with("people: C\u{1b}ai") == :unprintable_name
-  expect problem_with("people: ANA") == :named_twice("ANA")
+  expect problem_with(each("9:00 Ana,", "people:", "people: Cai,, Dev")) == :bad_name(:empty)
+  expect problem_with("people: C\u{1b}ai") == :bad_name(:unprintable)
+  expect problem_with("people: ANA") == :twice_among_people("ANA")
   expect problem_with("9:00 Ana, Bem") == :stranger("Bem")
-  expect problem_with("9:00 Ana, ana") == :meets_self("ana")
-  expect problem_with("9:00 Ana, Ben, Ana") == :meets_self("Ana")
+  expect problem_with("9:00 Ana, ana") == :twice_in_meeting("ana")
+  expect problem_with("9:00 Ana, Ben, Ana") == :twice_in_meeting("Ana")
 }
 
 test "each mistake has its own message" {

@@ -142,8 +142,7 @@ fn Draft.day(self) -> Day {
   prove every index, meeting in meetings { stands_for(meeting, @listed()[index], cast) }
   prove every index in 0..meetings.size { @listed()[index].names.all_distinct(name => name.key) }
   prove every index in 0..meetings.size { is_group_from(@listed()[index], @names()) }
-  day = Day(cast.map(name => name.spelling), meetings, @titles(meetings))
-  day
+  Day(cast.map(name => name.spelling), meetings, @titles(meetings))
 }
 
 // `meetings` has one for each of the draft's, in the same order.

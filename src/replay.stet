@@ -17,6 +17,9 @@ pub data Replay {
 // changes anything.
 pub fn worst(actual: Spread) -> Replay? {
   claim is_verdict(actual, result)
+
+  // This follows from the first claim, but doesn't lean on `costs_more`, which restates the loop's
+  // comparison. So it would still catch a slip that was made in both.
   claim every meeting in actual.day.meetings {
     loss_leaves_at_least(actual, meeting, count_reached(result?.spread else actual))
   }

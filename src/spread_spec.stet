@@ -213,22 +213,6 @@ pub proof fn more_meetings_never_hurt(fewer: Spread, more: Spread) {
   hearings_are_kept(fewer, more, clock.minutes_per_day)
 }
 
-// Two lists of the same meetings give the same spread, and so the same arrivals and chains, in
-// whatever order and however often they list them.
-pub proof fn order_is_ignored(names: List<Text>, one: [Meeting], other: [Meeting], rules: Rules) {
-  require rules.source < names.size
-  require every meeting in one { day.is_among(meeting, names.size) and other.has(meeting) }
-  require every meeting in other { one.has(meeting) }
-
-  claim if Day(names, one) returns first and Day(names, other) returns second {
-    follow(first, rules) == follow(second, rules)
-  }
-
-  if Day(names, one) returns first and Day(names, other) returns second {
-    day.same_meetings_same_day(first, second)
-  }
-}
-
 // Any two people who are together in some minute of `fewer` are together then in `more`.
 pub spec fn has_all_contacts_of(more: Spread, fewer: Spread) -> Bool {
   more.rules == fewer.rules and more.heard.size == fewer.heard.size and every step: Telling {

@@ -197,7 +197,6 @@ proof fn one_meeting_a_line(meeting: Meeting, twin: Meeting, named: NamedMeeting
   claim if stands_for(meeting, named, cast) and stands_for(twin, named, cast) { meeting == twin }
 
   if stands_for(meeting, named, cast) and stands_for(twin, named, cast) {
-    prove every person in twin.people { meeting.people.has(person) }
     same_members_sorted(meeting.people, twin.people, (a, b) => a < b)
   }
 }

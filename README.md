@@ -1,45 +1,14 @@
 # Passed On by Handshake
 
-Follows a rumor or a lucky token through a day of meetings. It prints the earliest chain to each
-person and the one meeting that mattered most, and makes a film of it as an animated SVG.
+This command shows why the order of meetings matters. You give it some people and a list of who met
+whom and when, and it follows a rumor or a lucky token through their day. It prints the earliest
+chain to each person and the one meeting that mattered most, and it can make a film of the day as an
+animated SVG.
 
-    stet build
-    tmp/main examples/campus.txt --from Ana --delay 15 --forget 120 -o tmp/campus.svg
+## A first example
 
-Open tmp/campus.svg in a browser, and reload it to watch again. People walk to their meetings and
-light up as the news reaches them, beside a chart of the day. Then the film highlights each chain,
-replays the day without the meeting that mattered most, and stops on the end of the real day.
-
-In the replay, the lost meeting is a dashed pink line with crosses, around the plaza's edge and on
-the chart. If a held meeting is in its way there, it moves aside, and dots lead back to its time.
-
-For seminars and lunches, try examples/timetable.txt with the same options. Members stand together
-under their meeting's title while it lasts, and the chart has a band for its span on each of their
-rows.
-
-## The list
-
-Name the people, and give each meeting a time or a span, and two names or more. Lines may come in any
-order, and `#` starts a comment.
-
-    people: Ana, Ben, Cai
-    8:45 Ana, Ben                        # a handshake, which takes one minute
-    [Seminar] 9:00-9:50 Ana, Ben, Cai    # from 9:00 through 9:49
-
-Names and titles can't hold `#`. A line is a mistake if its first `#` follows other text and has a
-digit, 0 to 9, straight after it, as in `Guest #1`. Any other `#` starts a comment, as in `#first`,
-`# room #2` or a line that begins `#9:00`. So `C# Dev` is still cut to `C`, with no warning, and the
-rest of its line is lost. A name or a title with nothing visible in it is a mistake too.
-
-A meeting's line may begin with a title in square brackets, which can hold any printable text but `]`
-and `#`. The film shows it, and the report gives it if that meeting mattered most, as in
-`Seminar (Ana, Ben and Cai from 09:00 to 09:50)`. Meetings may share a title, and stay separate.
-
-A span may end at 24:00, and meetings may overlap, even for one person. In every minute of a meeting,
-each member who can tell the news tells all the others. A chain marks a stop with `(again)` if that
-person had already been reached.
-
-Here Dev misses out, because Cai meets Dev before Cai has heard:
+Build the program with `stet build`, which writes tmp/main. In this day, Dev misses out, because Cai
+meets Dev before Cai has heard:
 
     $ printf 'people: Ana, Ben, Cai, Dev\n9:00 Ana, Ben\n9:10 Cai, Dev\n9:30 Ben, Cai\n' | tmp/main - --from Ana
     A rumor starts with Ana at 09:00.
@@ -61,6 +30,53 @@ Here Dev misses out, because Cai meets Dev before Cai has heard:
 
     Reached 1 of 4 people in the replay.
 
+## Making a film
+
+This follows a longer day, and saves its film:
+
+    tmp/main examples/campus.txt --from Ana --delay 15 --forget 120 -o tmp/campus.svg
+
+Open tmp/campus.svg in a browser, and reload it to watch again. People walk to their meetings on a
+round plaza and light up as the news reaches them, beside a chart of the day. Then the film
+highlights each chain, replays the day without the meeting that mattered most, and stops on the end
+of the real day.
+
+For seminars and lunches, try examples/timetable.txt with the same options. Members stand together
+under their meeting's title while it lasts, and the chart has a band for its span on each of their
+rows.
+
+In the replay, the lost meeting is a dashed pink line with crosses, around the plaza's edge and on
+the chart. If a held meeting is in its way there, it moves aside, and dots lead back to its time.
+
+## Writing the list
+
+Name the people, and give each meeting a time or a span, and two names or more with commas between
+them. The lines may come in any order, and `#` starts a comment.
+
+    people: Ana, Ben, Cai
+    8:45 Ana, Ben                        # a handshake, which takes one minute
+    [Seminar] 9:00-9:50 Ana, Ben, Cai    # from 9:00 through 9:49
+
+The clock has 24 hours, so `1:00` is at night, and one in the afternoon is `13:00`. A span has to
+end after it starts, and may end at 24:00. Meetings may overlap, even for one person, but lines with
+the same people and minutes are one meeting. Names match whatever their case and spacing.
+
+In every minute of a meeting, each member who can tell the news tells all the others. A chain marks
+a stop with `(again)` if that person had already been reached.
+
+A meeting's line may begin with a title in square brackets. The film shows it, and the report gives
+it if that meeting mattered most, as in `Seminar (Ana, Ben and Cai from 09:00 to 09:50)`. Meetings
+may share a title, and stay separate.
+
+Names and titles have to be printable, with something visible in them, and can't hold `#`. A line is
+a mistake if its first `#` follows other text and has a digit, 0 to 9, straight after it, as in
+`Guest #1`. Any other `#` starts a comment, as in `#first`, `# room #2` or a line that begins
+`#9:00`.
+
+## Options
+
+Give the list's file name, or `-` to read it from standard input.
+
 | Option | Meaning | Default |
 |-|-|-|
 | `--from NAME` | who starts with the news | required |
@@ -71,14 +87,8 @@ Here Dev misses out, because Cai meets Dev before Cai has heard:
 | `-o FILE` | where to save the film, or `-` to print it in place of the report | no film |
 | `--pace 1.5s` | how long each meeting or wait takes on film, from 100ms to 1h | `2s` |
 
-It exits with 1 for a mistake in the list, 2 for a wrong option or a file that can't be read, and 3
-for output that can't be written. A closed pipe ends it quietly, with 141.
-
-The film reads well up to about 30 people, though a name of more than eight letters or so, or six
-capitals, is then set small at its home. 30 people and 100 meetings take a second or so, even if
-every meeting has everyone all day. There's no limit, but the day is replayed once for each meeting
-that's on an earliest chain. So 1,000 people with 50,000 random handshakes take a few seconds, and
-some minutes if a short memory puts almost every one on a chain.
+The program exits with 1 for a mistake in the list, 2 for a wrong option or a file that can't be
+read, and 3 for output that can't be written. A closed pipe ends it quietly, with 141.
 
 ## What's proved
 
@@ -88,9 +98,9 @@ the person who starts with the news, and someone's arrival is the first minute t
 The proofs are about what the program works out. Reading each line and option, and putting the
 answers into words and pictures, are only tested, except where a rule below says more.
 
-A rule that compares two days takes the same source, start, delay and forgetting for both. The replay
-keeps them. But if you delete the source's first meeting from the list yourself, give `--at`, or the
-start may move and other people may be reached.
+A rule that compares two days takes the same source, start, delay and forgetting for both. The
+replay keeps them. But if you delete the source's first meeting from the list yourself, give `--at`,
+or the start may move and other people may be reached.
 
 **The spread** (src/spread_spec.stet)
 - News passes only during a listed meeting, from someone who knows it at that time.
@@ -103,16 +113,17 @@ start may move and other people may be reached.
 - Losing a meeting never brings the news to someone new, or to anyone sooner.
 
 **The meeting that mattered most** (src/replay_spec.stet)
-- The replay lacks just one listed meeting, for all its people and minutes, and that loss changes who
-  is reached, or when.
+- The replay lacks just one listed meeting, for all its people and minutes, and that loss changes
+  who is reached, or when.
 - No other meeting's loss would leave fewer people reached, or as many with more minutes of waiting
   in all. Any tie after that is settled by the earliest start, the earliest end, and then the names.
-- No meeting is named if, and only if, no single meeting's loss would change who is reached, or when.
+- No meeting is named if, and only if, no single meeting's loss would change who is reached, or
+  when.
 - Titles change no arrival, no chain, and not which meeting is named, even in a tie.
 
 **The list** (src/input_spec.stet, src/order.stet, src/day.stet)
-- A list is accepted if, and only if, every line can be read, nobody is listed twice among the people,
-  and each meeting names only listed people, once each.
+- A list is accepted if, and only if, every line can be read, nobody is listed twice among the
+  people, and each meeting names only listed people, once each.
 - The day has all the people, meetings and titles that were read from the lines, and no others.
 - A meeting has a title if any of its lines does. If they give several, it has the first by
   character code.
@@ -125,43 +136,44 @@ start may move and other people may be reached.
 - The number of lit figures is the number in the report's "Reached" line for the real day, and the
   number that the last frame is given to show. The replay's "Reached" line is only tested.
 - Everyone who is reached, apart from the source, has a turn in the tour, which is the scene that
-  highlights the chains one by one. The steps picked for their turn are exactly those of their chain.
+  highlights the chains one by one. The steps picked for their turn are exactly those of their
+  chain.
 
 ## What's only tested
 
-- Reading a line and the options, and that the program finishes without a panic.
-- Saving the film, and that it never replaces the list or runs into the report (test/files.sh). A
-  list that comes through a pipe can't be recognized, so `-o` can replace that one.
-- The time that a full timetable takes (test/large.sh).
-- The report's text. Its tables, chains, counts and verdict are read back, and compared with a slow
-  model that tries every chain and every loss.
-- What the film shows as it plays. test/handshakes.py plays saved films of about 150 days, with a small
-  player of its own, and checks that:
-  - each turn of the tour has just that person's arrows, from teller to listener, on both the plaza
-    and the chart;
-  - on a day of handshakes, each is played once, and the replay has none for the lost one;
-  - news hops, and people light up, only in the handshakes where the rules say so;
-  - the captions and the signs over people's heads follow from the handshakes shown so far;
-  - the chart has every meeting, and bars for just the minutes when each person has the news;
-  - each scene ends with the people lit and the arrival times that the report gives, and the last
-    frame picks out the meeting that's named and the people who depend on it, with no yellow arrow
-    over a pink one.
-- The same for groups and spans. test/timetables.py plays about 100 such days, and checks that:
-  - members stand together while their meeting lasts, and apart from everyone else;
-  - news hops only between people who stand together, and each first hearing is shown at its own
-    minute, with a caption that says who tells whom;
-  - the clock never runs backward, and a longer meeting makes no longer a film;
-  - the chart has each meeting's people and span, and all of the lost meeting is picked out;
-  - captions and names keep a readable size for a group of 30.
-- Titles on film, on about 50 more days. Each is in the caption when its meeting starts, and beside
-  the members while they stand together, without covering anyone. The replay's heading and the last
-  frame give the lost meeting's.
-- That the replay shows just the lost meeting as lost, on those days and on 20 crowded ones. Its
-  crosses are on its people's rows and by their homes, and no others'. No cross touches an arrow or a
-  held meeting, and no dashed line runs along one.
-- That in Chromium, for up to 30 people, captions and headings fit the picture, the chart's names fit
-  its panel, and names on the plaza have gaps between them. The names are in any case, and take in
-  every letter of everyday Latin, Greek and Cyrillic.
-- That a browser shows the same as that player, at moments throughout four films, that titles in wide
-  letters touch no figure or name, and that a chain reads forward in any script. test/browser.py uses
-  Chromium, and is skipped if that isn't installed. No other browser has been tried.
+These have been tried on many days, but aren't proved. `stet test --scripts` runs the tests.
+
+- Each line and option is read as described above, a mistake is reported with its line, and the
+  program finishes without a panic.
+- The report's tables, chains, counts and verdict agree with a slow model, which tries every chain
+  and every loss.
+- As the film plays, its people, captions, titles, arrows and chart agree with the list and the
+  report. News passes only between people who stand together, and each lights up at the right
+  minute.
+- The replay shows just one meeting as lost, and its marks keep clear of those that are held. The
+  last frame picks out that meeting, and the people who depend on it.
+- The film plays in Chromium, where its lettering fits for up to 30 people, and a chain reads
+  forward in any script. These tests are skipped if Chromium isn't installed.
+- The film never runs into the report, or replaces a list that's named or redirected with `<`.
+- A day of 30 people and 100 meetings takes a few seconds at most, film included, even if every
+  meeting has everyone for six hours.
+
+## Known limits
+
+- A `#` with no digit after it cuts its line with no warning, so `C# Dev` is read as `C`.
+- Turkish capitals don't match, so Işık and IŞIK are two different names.
+- A list that comes through a pipe can't be recognized, so `-o` can replace the file that it came
+  from.
+- The film reads well up to about 30 people, though a name of more than eight letters or so, or six
+  capitals, is then set small at its home. With 30 people and only handshakes, all of the plaza's
+  names are tiny.
+- Lettering is sized for Arial, and by estimates for other scripts. A much wider font, or a row of
+  rare signs such as Ǆ, may not fit. No browser but Chromium has been tried.
+- A long Hebrew title gets its "…" before its first word, and not where it was cut.
+- The film can't always tell titles apart. Two may be cut to the same letters on a busy plaza, and
+  the replay's heading doesn't say which is lost of two meetings with the same title and times.
+- On a crowded chart, the lost meeting's crosses can land far from its time, and on a full one they
+  go past the end of the axis.
+- A day may be of any size, but it's replayed once for each meeting that's on an earliest chain. So
+  1,000 people with 50,000 random handshakes take a few seconds, and some minutes if a short memory
+  puts almost every one on a chain.
